@@ -1,0 +1,38 @@
+// What the base station and the field radios say to each other.
+
+// The base is station 0, and the shelters follow it in the order of the roster.
+pub type Station = Size
+pub const base_station: Station = 0
+
+// All stations share one channel and one clock. A transmission fills one slot of time.
+pub type Slot = Size
+
+// The percentage of a station's transmissions that get through to a listener.
+pub type Signal = Int where 1 <= it <= 100
+
+// A charge is counted in transmissions, each of which uses a tenth of a percent of a battery.
+pub const sends_per_percent = 10
+pub type Charge = Int where 0 <= it <= 100 * sends_per_percent
+
+pub data Battery { charge: Charge, reserve: Charge }
+
+// How many transmissions the radio can make without going below its reserve.
+pub fn Battery.spare(self) -> Charge {
+  claim if @charge <= @reserve { result == 0 } else { @charge - result == @reserve }
+
+  max(@charge - @reserve, 0)
+}
+
+pub data Bulletin { number: Int, text: Text }
+
+// When a listener last heard a station, and how well.
+pub data Contact { slot: Slot, signal: Signal }
+
+pub data Answer {
+  shelter: Station,
+  acknowledges: Int,  // the number of a bulletin
+  needs: Text,
+  sent_at: Slot,
+  battery: Battery,  // as it was just before the answer was sent
+  heard: Map<Station, Contact> = Map(),
+}
