@@ -36,3 +36,30 @@ pub data Answer {
   battery: Battery,  // as it was just before the answer was sent
   heard: Map<Station, Contact> = Map(),
 }
+
+pub data Frame {
+  message: Message,
+  trail: List<Station>,  // who has sent it so far. An answer's trail continues its poll's.
+  turns: Frozen<Turns>,
+}
+
+pub type Message = call_sign | poll(Frozen<Bulletin>) | answer(Frozen<Answer>)
+
+// What a station can be asked to send.
+pub type Cargo = poll | answer_of(Station)
+
+// The base's orders: the slots in which a station is to send a cargo, if it has it by then. They
+// travel with the answers too, so that a relay that missed the poll can still do its part.
+pub type Turns = Map<(Station, Cargo), List<Slot>>
+
+pub data Reception { speaker: Station, contact: Contact, frame: Frozen<Frame> }
+
+// Before the first poll, the radios sign on: they take turns to send their call signs, a few times
+// over. That's how even a radio that hears nothing comes to be heard.
+const sign_on_passes = 3
+
+pub fn sign_on_slots(shelter: Station, shelter_count: Size) -> List<Slot> {
+  List.filled_by(sign_on_passes, pass => pass * shelter_count + shelter)
+}
+
+pub fn first_poll_slot(shelter_count: Size) -> Slot { sign_on_passes * shelter_count + 1 }

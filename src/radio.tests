@@ -1,0 +1,69 @@
+import ./protocol { Bulletin }
+
+const mill = Shelter { station: 2, needs: "fuel", battery: Battery { charge: 50, reserve: 10 } }
+
+// What the radio hears from station 1 in slot 20.
+fn reception(message: Message, turns: List<((Station, Cargo), List<Slot>)>) -> Reception {
+  frame = Frame { message, trail: [0, 1], turns: Frozen.of(Map.of_pairs(turns)) }
+  Reception { speaker: 1, contact: Contact { slot: 20, signal: 90 }, frame: Frozen.of(frame) }
+}
+
+fn poll() -> Message {
+  :poll(Frozen.of(Bulletin { number: 7, text: "Boil water." }))
+}
+
+fn Radio.take_all_turns(edit self) -> Map<Slot, Frame> {
+  var sent = Map<Slot, Frame>()
+  while @next_turn() is some(slot) {
+    if @speak(slot) is some(frame) { sent[slot] = frame }
+  }
+
+  sent
+}
+
+test "a radio that isn't called only signs on" {
+  var radio = Radio.new(mill, 3, 6)
+  radio.hear(reception(poll(), [((3, :poll), [21]), ((3, :answer_of(3)), [22])]))
+  sent = radio.take_all_turns()
+  expect sent.keys() == [2, 5, 8]
+  expect sent.all((_, frame) => frame.message is :call_sign)
+}
+
+test "an answer has the bulletin's number, the needs, the battery and who was heard" {
+  var radio = Radio.new(mill, 3, 6)
+  radio.hear(reception(poll(), [((2, :answer_of(2)), [25])]))
+  sent = radio.take_all_turns()
+  expect sent[25].trail == [0, 1, 2]
+  expect sent[25].message is :answer(answer)
+    and answer.value == Answer {
+      shelter: 2,
+      acknowledges: 7,
+      needs: "fuel",
+      sent_at: 25,
+      battery: Battery { charge: 47, reserve: 10 },
+      heard: Map.of_pairs([(1, Contact { slot: 20, signal: 90 })]),
+    }
+}
+
+test "a relay takes each turn that's still to come, once" {
+  var radio = Radio.new(mill, 3, 6)
+  for _ in 0..2 {
+    radio.hear(reception(poll(), [((2, :poll), [19, 20, 21, 23])]))
+  }
+
+  expect radio.take_all_turns().keys() == [2, 5, 8, 21, 23]
+}
+
+test "an old answer acknowledges the previous bulletin" {
+  var radio = Radio.new(Shelter { ..mill, old_answer: "sand" }, 3, 6)
+  sent = radio.take_all_turns()
+  expect sent[2].message is :answer(answer) and answer.acknowledges == 6 and answer.needs == "sand"
+}
+
+test "a radio falls silent when it fails or its battery is flat" {
+  var failing = Radio.new(Shelter { ..mill, fails_at: 5 }, 3, 6)
+  expect failing.take_all_turns().keys() == [2]
+
+  var draining = Radio.new(Shelter { ..mill, battery: Battery { charge: 2, reserve: 10 } }, 3, 6)
+  expect draining.take_all_turns().keys() == [2, 5]
+}
