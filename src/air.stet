@@ -1,0 +1,131 @@
+// The one channel that all stations share. Each station is a task, and a slot ends only when they
+// are all listening again, so a run doesn't depend on the order in which tasks happen to run.
+import random
+import sorted { SortedMap }
+import tasks
+import ./field { Link }
+import ./protocol { Contact, Frame, Reception, Slot, Station }
+
+pub shared port Air = Channel { send, begin_listening, take_wakeup, clock_bell, is_quiet, end_slot }
+
+pub type Channel {
+  links_from: List<List<Link>>,
+  rng: random.Rng,
+  now: Slot = 0,
+  on_air: SortedMap<Station, Frozen<Frame>> = SortedMap(),
+  alarms: SortedMap<Slot, Set<Station>> = SortedMap(),
+  wakeups: Map<Station, Wakeup> = Map(),
+  awake_count: Size,
+  bells: List<tasks.Notify>,
+  all_listening: tasks.Notify,
+}
+
+// A station that wakes may send in the slot `now`. What it heard is from the slot before.
+pub data Wakeup { now: Slot, heard: Reception? = none }
+
+// What happened in one slot, which only the simulation can see in full.
+pub data Traffic { slot: Slot, transmissions: List<Transmission> }
+
+pub data Transmission {
+  speaker: Station,
+  frame: Frozen<Frame>,
+  heard_by: List<Station> = [],
+  jammed_at: List<Station> = [],
+}
+
+// Waits until the station hears something or the slot `until` begins. Returns none if the task is
+// canceled, as it is when the run is over.
+pub fn listen(station: Station, until: Slot?) -> Wakeup? {
+  bell = Air.begin_listening(station, until)
+  :ok(wakeup) = bell.wait_for_item(() => Air.take_wakeup(station)) else return none
+  wakeup
+}
+
+// Moves time on until nobody has anything left to send, or the task is canceled. Each slot that's
+// used takes `pace` of real time.
+pub fn run_clock(pace: Duration, watch: fn(Traffic)) {
+  bell = Air.clock_bell()
+  while bell.wait_until(forever, () => Air.is_quiet()) and tasks.yield_now() {
+    traffic = Air.end_slot() else return
+    if traffic.transmissions.is_empty() { continue }
+    watch(traffic)
+    if pace > 0s and tasks.sleep(pace) is not :woke { return }
+  }
+}
+
+pub fn Channel.new(station_count: Size, links: [Link], seed: Int) -> Channel {
+  var links_from = List.filled(station_count, List<Link>())
+  for link in links { links_from[link.speaker].push(link) }
+
+  Channel {
+    links_from,
+    rng: random.new(seed),
+    awake_count: station_count,
+    bells: List.filled_by(station_count, _ => tasks.Notify.new()),
+    all_listening: tasks.Notify.new(),
+  }
+}
+
+pub fn Channel.send(edit self, station: Station, take frame: Frame) {
+  _ = @on_air.put(station, Frozen.of(frame))
+}
+
+fn Channel.begin_listening(edit self, station: Station, until: Slot?) -> tasks.Notify {
+  if until is some(slot) {
+    if slot <= @now { panic("a station only waits for a later slot") }
+    _ = @alarms.get_or_insert(slot, Set()).add(station)
+  }
+
+  @awake_count -= 1
+  if @is_quiet() { @all_listening.wake_all() }
+  @bells[station]
+}
+
+fn Channel.take_wakeup(edit self, station: Station) -> Wakeup? { @wakeups.swap_remove(station) }
+
+fn Channel.clock_bell(self) -> tasks.Notify { @all_listening }
+
+fn Channel.is_quiet(self) -> Bool { @awake_count == 0 }
+
+// Delivers what was sent, and wakes the stations that have something to do next. Returns none if
+// nothing was sent and nobody is waiting for a turn.
+fn Channel.end_slot(edit self) -> Traffic? {
+  slot = @now
+  @now = if @on_air.is_empty() { try @alarms.first()?.key } else { slot + 1 }
+  transmissions = @deliver(slot)
+  if @alarms.remove(@now) is some(due) {
+    for station in due { _ = @wakeups.get_or_insert(station, Wakeup { now: @now }) }
+  }
+
+  @awake_count = @wakeups.size
+  for station, _ in @wakeups { @bells[station].wake_all() }
+
+  Traffic { slot, transmissions }
+}
+
+// A station hears a frame if that's the only one to get through to it, and it isn't sending itself.
+fn Channel.deliver(edit self, slot: Slot) -> List<Transmission> {
+  on_air = replace(edit @on_air, SortedMap())
+  var transmissions = Map<Station, Transmission>(), arrivals = Map<Station, List<Link>>()
+  for (speaker, frame) in on_air.pairs() {
+    transmissions[speaker] = Transmission { speaker, frame }
+    for link in @links_from[speaker] {
+      if @rng.below(100) < link.signal { arrivals.get_or_insert(link.listener, []).push(link) }
+    }
+  }
+
+  for listener, links in arrivals {
+    if on_air.has(listener) { continue }
+    if links is [link] {
+      edit sent = transmissions[link.speaker]
+      sent.heard_by.push(listener)
+      contact = Contact { slot, signal: link.signal }
+      heard = Reception { speaker: link.speaker, contact, frame: sent.frame }
+      @wakeups[listener] = Wakeup { now: slot + 1, heard }
+    } else {
+      for link in links { transmissions[link.speaker].jammed_at.push(listener) }
+    }
+  }
+
+  transmissions.values()
+}
