@@ -1,0 +1,30 @@
+// Who hears whom, as far as the base has learned.
+import ./protocol { Contact, Slot, Station }
+
+pub type Chart { by_speaker: Map<Station, Map<Station, Contact>> = Map() }
+
+pub data Sighting { listener: Station, slot: Slot }
+
+const nobody = Map<Station, Contact>()
+
+pub fn Chart.new() -> Chart { Chart {} }
+
+pub fn Chart.listeners(self, speaker: Station) -> read Map<Station, Contact> {
+  @by_speaker.get(speaker) else nobody
+}
+
+pub fn Chart.hears(self, listener: Station, speaker: Station) -> Bool {
+  @listeners(speaker).has(listener)
+}
+
+// Reports can arrive out of order, so an earlier contact never replaces a later one.
+pub fn Chart.note(edit self, listener: Station, speaker: Station, contact: Contact) {
+  edit known = @by_speaker.get_or_insert(speaker, Map()).get_or_insert(listener, contact)
+  if known.slot < contact.slot { known = contact }
+}
+
+pub fn Chart.last_heard(self, speaker: Station) -> Sighting? {
+  sightings =
+    @listeners(speaker).map((listener, contact) => Sighting { listener, slot: contact.slot })
+  sightings.max_by(sighting => sighting.slot)
+}
