@@ -1,0 +1,132 @@
+// The transmissions of one round. The planner proposes them, and this module decides whether and
+// when each may go, so the rules about batteries and interference don't depend on the planner.
+import ./chart { Chart }
+import ./protocol { Battery, Cargo, Slot, Station, Turns, base_station }
+
+pub data Send { speaker: Station, cargo: Cargo, audience: Audience }
+
+// Nothing is known about whom an unreached shelter hears, so a send that's meant for anyone in
+// range needs the channel to itself.
+pub type Audience = anyone | only(List<Station>)
+
+// A slot, counted from the start of its round.
+pub type Offset = Size
+
+pub type Timetable {
+  chart: Chart,
+  batteries: Map<Station, Battery>,  // the least that each radio has at the start, if that's known
+  pub readonly slots: List<List<Send>> = [],
+  loads: Map<Station, Int> = Map(),
+  relays: Set<Station> = Set(),
+}
+  // A radio that relays still has its reserve after all that it sends in the round.
+  claim every sends in @slots {
+    every send in sends {
+      if send.speaker != base_station and send.cargo != :answer_of(send.speaker) {
+        @batteries.get(send.speaker) is some(battery)
+          and battery.charge - sends_by(@slots, send.speaker) >= battery.reserve
+      }
+    }
+  }
+  // Sends share a slot only if each leaves the other's audience free to hear it.
+  claim every sends in @slots {
+    every i in 0..sends.size {
+      every j in 0..sends.size { i == j or leaves_clear(@chart, sends[i].speaker, sends[j]) }
+    }
+  }
+  // `loads` and `relays` only sum up what's in `slots`.
+  claim not @relays.has(base_station)
+  claim every station: Station { (@loads.get(station) else 0) == sends_by(@slots, station) }
+  claim every sends in @slots {
+    every send in sends {
+      if send.is_relayed() { @relays.has(send.speaker) }
+    }
+  }
+
+spec fn sends_by(slots: [List<Send>], station: Station) -> Int {
+  slots.sum(sends => sends.count(send => send.speaker == station))
+}
+
+spec fn leaves_clear(chart: Chart, other: Station, send: Send) -> Bool {
+  other != send.speaker
+    and send.audience is :only(listeners)
+    and every listener in listeners { listener != other and not chart.hears(listener, other) }
+}
+
+pub fn Timetable.new(take chart: Chart, take batteries: Map<Station, Battery>) -> Timetable {
+  Timetable { chart, batteries }
+}
+
+// How many times the station sends in this round.
+pub fn Timetable.load(self, station: Station) -> Int { @loads.get(station) else 0 }
+
+// How many more times the station could be asked to relay in this round.
+pub fn Timetable.spare(self, station: Station) -> Int {
+  battery = @batteries.get(station) else return 0
+  max(battery.spare() - @load(station), 0)
+}
+
+// Books the first slot from `earliest` on in which the send fits. Returns none if it would ask a
+// radio to relay that can't afford to.
+pub fn Timetable.book(edit self, send: Send, earliest: Offset) -> Offset? {
+  require earliest <= @slots.size
+  claim if result is some(offset) { offset >= earliest and @slots[offset].has(send) }
+
+  // The base is never refused, and nor is a radio with charge to spare.
+  claim if send.speaker == base_station or (old self).spare(send.speaker) > 0 { result is not none }
+
+  // A relay's own answer counts too, since it may go out before what the radio relays.
+  is_relay = send.is_relayed() or @relays.has(send.speaker)
+  if is_relay and @spare(send.speaker) == 0 { return none }
+
+  offset = @first_fit(send, earliest)
+  load = @load(send.speaker)
+  place(edit @slots, offset, send)
+  @loads[send.speaker] = load + 1
+  if is_relay { _ = @relays.add(send.speaker) }
+  offset
+}
+
+fn Timetable.first_fit(self, send: Send, earliest: Offset) -> Offset {
+  require earliest <= @slots.size
+
+  for offset in earliest..@slots.size {
+    if not @slots[offset].any(other => interfere(@chart, send, other)) { return offset }
+  }
+
+  @slots.size
+}
+
+fn place(edit slots: List<List<Send>>, offset: Offset, send: Send) {
+  claim every station: Station {
+    sends_by(slots, station)
+      == sends_by(old slots, station) + if station == send.speaker { 1 } else { 0 }
+  }
+
+  if offset == slots.size { slots.push([send]) } else { slots[offset].push(send) }
+}
+
+fn Send.is_relayed(self) -> Bool { @speaker != base_station and @cargo != :answer_of(@speaker) }
+
+fn interfere(chart: Chart, a: Send, b: Send) -> Bool {
+  a.speaker == b.speaker or drowns_out(chart, a.speaker, b) or drowns_out(chart, b.speaker, a)
+}
+
+fn drowns_out(chart: Chart, other: Station, send: Send) -> Bool {
+  match send.audience {
+    :anyone => true
+    :only(listeners) => listeners.any(listener => listener == other or chart.hears(listener, other))
+  }
+}
+
+// The timetable as the radios are given it, for a round that begins in the slot `start`.
+pub fn Timetable.turns(self, start: Slot) -> Turns {
+  var turns: Turns = Map()
+  for offset, sends in @slots {
+    for send in sends {
+      turns.get_or_insert((send.speaker, send.cargo), []).push(start + offset)
+    }
+  }
+
+  turns
+}
