@@ -1,0 +1,68 @@
+// All that the base knows about the field. It starts with just the size of the roster, and learns
+// the rest from what it hears.
+import ./chart { Chart }
+import ./protocol { Answer, Battery, Reception, Slot, Station, Turns, base_station }
+import ./roll { Roll }
+
+pub type Survey {
+  pub readonly shelter_count: Size,
+  pub readonly roll: Roll,
+  pub readonly chart: Chart,
+  gauges: Map<Station, Gauge> = Map(),
+}
+
+// The base can't tell which of its turns a radio took, so it counts them all until the next report.
+data Gauge { reported: Battery, reported_at: Slot, turns_since: Size = 0 }
+
+fn Gauge.at_least(self) -> Battery {
+  Battery { ..@reported, charge: max(@reported.charge - @turns_since, 0) }
+}
+
+pub fn Survey.new(bulletin: Int, shelter_count: Size) -> Survey {
+  Survey { shelter_count, roll: Roll.new(bulletin), chart: Chart.new() }
+}
+
+pub fn Survey.hear(edit self, reception: Reception) {
+  // Being overheard, or relaying for another, doesn't make a shelter reached.
+  claim every shelter: Station {
+    @roll.has_reached(shelter)
+      == ((old @roll).has_reached(shelter)
+        or (reception.frame.message is :answer(answer)
+          and answer.shelter == shelter
+          and answer.acknowledges == @roll.bulletin))
+  }
+
+  @chart.note(base_station, reception.speaker, reception.contact)
+  :answer(answer) = reception.frame.message else return
+  match @roll.record(answer) {
+    :counted | :repeated => @learn_from(answer)
+    :other_bulletin => {}
+  }
+}
+
+fn Survey.learn_from(edit self, answer: Answer) {
+  for speaker, contact in answer.heard { @chart.note(answer.shelter, speaker, contact) }
+
+  if @gauges.get(answer.shelter) is some(gauge) and gauge.reported_at >= answer.sent_at { return }
+  @gauges[answer.shelter] = Gauge { reported: answer.battery, reported_at: answer.sent_at }
+}
+
+// Call this after the round's answers have been heard, since each accounts for the turns before it.
+pub fn Survey.close_round(edit self, turns: Turns) {
+  for (station, _), slots in turns {
+    edit gauge = @gauges.get(station) else continue
+    gauge.turns_since += slots.count(slot => slot >= gauge.reported_at)
+  }
+}
+
+pub fn Survey.missing(self) -> List<Station> {
+  reached = Set.of(@roll.answers.map(answer => answer.shelter))
+  List<Station>
+    .filled_by(@shelter_count, index => index + 1)
+    .filter(shelter => not reached.has(shelter))
+}
+
+// The least that each reached shelter's battery can have left.
+pub fn Survey.batteries(self) -> Map<Station, Battery> {
+  Map.of_pairs(@gauges.map((shelter, gauge) => (shelter, gauge.at_least())))
+}

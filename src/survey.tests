@@ -1,0 +1,30 @@
+import ./hearsay { answer_from, arrival, survey_after }
+
+test "an answer reaches its own shelter, and only charts its relay and those that it heard" {
+  survey = survey_after(3, [answer_from(2, [3])])
+  expect survey.missing() == [1, 3]
+  expect survey.chart.hears(0, 1) and survey.chart.hears(2, 3)
+  expect survey.batteries().keys() == [2]
+}
+
+test "nothing in an answer to another bulletin is trusted" {
+  survey = survey_after(2, [Answer { ..answer_from(1, [2]), acknowledges: 6 }])
+  expect survey.missing() == [1, 2]
+  expect survey.chart.hears(0, 1) and not survey.chart.hears(1, 2)
+  expect survey.batteries().is_empty()
+}
+
+test "a battery is charged for every turn since its latest report" {
+  first = answer_from(1, [0], charge: 500)
+  var survey = survey_after(1, [first])
+  survey.close_round(Map.of_pairs([((1, :poll), [9]), ((1, :answer_of(1)), [10, 11])]))
+  expect survey.batteries()[1].charge == 498
+
+  survey.hear(arrival(first))
+  survey.close_round(Map.of_pairs([((1, :poll), [20, 21, 22])]))
+  expect survey.batteries()[1].charge == 495
+
+  survey.hear(arrival(Answer { ..answer_from(1, [0], charge: 498), sent_at: 30 }))
+  survey.close_round(Map.of_pairs([((1, :answer_of(1)), [30])]))
+  expect survey.batteries()[1].charge == 497
+}
