@@ -1,0 +1,82 @@
+// Relay paths over the links that the base knows of. The way out and the way home are found
+// separately, since a link may work in one direction only.
+import graph
+import ./chart { Chart }
+import ./protocol { Signal, Station, base_station }
+import ./timetable { Timetable }
+
+pub data Hop { speaker: Station, listener: Station, repeats: Size }
+
+// A listener may have no way to confirm a hop, so a hop over a faint link is simply repeated.
+const acceptable_loss = 0.02
+const max_repeats = 6
+
+const sends_needed: List<Size> = List.filled_by(100, loss => count_sends(F64(loss) / 100.0))
+
+fn count_sends(loss: F64) -> Size {
+  var sends = 1, all_lost = loss
+  while all_lost > acceptable_loss {
+    sends += 1
+    all_lost *= loss
+  }
+
+  sends
+}
+
+fn sends_for(signal: Signal) -> Size { sends_needed[100 - signal] }
+
+// The hops that take a poll to each of the targets that can be reached. They form a tree, and each
+// comes after the hop that feeds it.
+pub fn way_out(chart: Chart, timetable: Timetable, targets: [Station]) -> List<Hop> {
+  paths = cheapest_paths(chart, timetable, base_station, none)
+  var hops = Set<Hop>()
+  for target in targets {
+    if paths.path(target) is some(path) { hops.extend(hops_along(chart, path)) }
+  }
+
+  hops.keys()
+}
+
+pub fn way_home(chart: Chart, timetable: Timetable, shelter: Station) -> List<Hop>? {
+  paths = cheapest_paths(chart, timetable, shelter, base_station)
+  hops_along(chart, try paths.path(base_station))
+}
+
+fn cheapest_paths(
+  chart: Chart,
+  timetable: Timetable,
+  start: Station,
+  goal: Station?,
+) -> graph.ShortestPaths {
+  var search = graph.Search.new(1 << 30)  // This is only an upper bound, and takes no memory.
+  search.start([graph.Step { to: start, cost: 0 }])
+  while search.next() is some((speaker, _)) and goal != speaker {
+    var price = airtime_price
+    if speaker != start {
+      price += battery_price(timetable.spare(speaker)) else continue
+    }
+
+    for listener, contact in chart.listeners(speaker) {
+      _ = search.relax(graph.Step { to: listener, cost: u32(price * sends_for(contact.signal)) })
+    }
+  }
+
+  search.paths
+}
+
+const airtime_price = 10
+
+// A send costs double from a radio with 20% to spare, and ever more as it nears its reserve.
+fn battery_price(spare: Int) -> Int? {
+  if spare == 0 { return none }
+  airtime_price * 20 * protocol.sends_per_percent / spare
+}
+
+fn hops_along(chart: Chart, path: graph.ShortestPath) -> List<Hop> {
+  List.filled_by(path.edges.size, index => {
+    speaker = Int(path.nodes[index])
+    listener = Int(path.nodes[index + 1])
+    signal = chart.listeners(speaker)[listener].signal
+    Hop { speaker, listener, repeats: min(sends_for(signal), max_repeats) }
+  })
+}

@@ -1,0 +1,57 @@
+import ./protocol { Battery, Charge, Contact }
+
+// Each link is a speaker, its listener and the signal between them.
+fn chart_of(links: [(Station, Station, Signal)]) -> Chart {
+  var chart = Chart.new()
+  for (speaker, listener, signal) in links {
+    chart.note(listener, speaker, Contact { slot: 0, signal })
+  }
+
+  chart
+}
+
+// The charges are those of stations 1, 2 and so on.
+fn timetable_of(chart: Chart, charges: [Charge]) -> Timetable {
+  var batteries = Map<Station, Battery>()
+  for index, charge in charges { batteries[index + 1] = Battery { charge, reserve: 200 } }
+
+  Timetable.new(chart, batteries)
+}
+
+fn describe(hops: List<Hop>?) -> Text {
+  found = hops else return "no way"
+  found.map(hop => "{hop.speaker}{">".repeat(hop.repeats)}{hop.listener}").join(" ")
+}
+
+fn home_from_3(chart: Chart, charges: [Charge]) -> Text {
+  describe(way_home(chart, timetable_of(chart, charges), 3))
+}
+
+test "the way home needn't be the way out" {
+  chart = chart_of([(0, 1, 100), (1, 3, 100), (3, 2, 100), (2, 0, 100)])
+  expect describe(way_out(chart, timetable_of(chart, [900, 900]), [3])) == "0>1 1>3"
+  expect home_from_3(chart, [900, 900]) == "3>2 2>0"
+}
+
+test "the stronger battery relays, and one at its reserve never does" {
+  chart = chart_of([(3, 1, 100), (3, 2, 100), (1, 0, 100), (2, 0, 100)])
+  expect home_from_3(chart, [900, 300]) == "3>1 1>0"
+  expect home_from_3(chart, [300, 900]) == "3>2 2>0"
+  expect home_from_3(chart, [200, 100]) == "no way"
+}
+
+test "a longer way spares a battery that's nearly at its reserve" {
+  chart = chart_of([(3, 1, 100), (1, 0, 100), (3, 4, 100), (4, 2, 100), (2, 0, 100)])
+  expect home_from_3(chart, [250, 900, 900, 900]) == "3>4 4>2 2>0"
+}
+
+test "a faint link is avoided, or else repeated" {
+  chart = chart_of([(3, 0, 75), (3, 1, 100), (1, 0, 100)])
+  expect home_from_3(chart, [900]) == "3>1 1>0"
+  expect home_from_3(chart, [100]) == "3>>>0"
+}
+
+test "the way out shares its hops, and leaves out whom it can't reach" {
+  chart = chart_of([(0, 1, 100), (1, 2, 100), (1, 3, 100), (3, 4, 100)])
+  expect describe(way_out(chart, timetable_of(chart, [900, 900, 100]), [4, 3, 2])) == "0>1 1>3 1>2"
+}
