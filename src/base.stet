@@ -1,0 +1,59 @@
+// The base station, which calls the roll. The air is its only way to learn about the field.
+import ./air { Air }
+import ./planner
+import ./protocol { Bulletin, Frame, Slot, base_station }
+import ./survey { Survey }
+import ./timetable { Timetable }
+
+pub type Base {
+  pub readonly bulletin: Bulletin,
+  pub readonly survey: Survey,
+  pub readonly now: Slot = 0,
+  pub readonly rounds: Size = 0,
+  pub readonly is_finished: Bool = false,
+}
+
+type Interrupted {}
+
+// If the task is canceled, this returns a Base that isn't finished, with what it has learned so
+// far.
+pub fn call_roll(bulletin: Bulletin, shelter_count: Size) -> Base {
+  var base = Base { bulletin, survey: Survey.new(bulletin.number, shelter_count) }
+  base.run() catch Interrupted {} {}
+  base
+}
+
+fn Base.run(edit self) {
+  @listen_until(protocol.first_poll_slot(@survey.shelter_count))
+  loop {
+    reached = @survey.roll.answers.size
+    @run_round(planner.plan(@survey))
+    if @survey.roll.answers.size == reached { break }
+  }
+
+  @is_finished = true
+}
+
+fn Base.run_round(edit self, timetable: Timetable) {
+  if timetable.slots.is_empty() { return }
+
+  @rounds += 1
+  end = @now + timetable.slots.size
+  turns = Frozen.of(timetable.turns(@now))
+  poll = Frame { message: :poll(Frozen.of(@bulletin)), trail: [base_station], turns }
+  for slot in turns[(base_station, :poll)] {
+    @listen_until(slot)
+    Air.send(base_station, poll)
+  }
+
+  @listen_until(end)
+  @survey.close_round(turns)
+}
+
+fn Base.listen_until(edit self, slot: Slot) {
+  while @now < slot {
+    wakeup = air.listen(base_station, slot) else fail Interrupted {}
+    @now = wakeup.now
+    if wakeup.heard is some(reception) { @survey.hear(reception) }
+  }
+}

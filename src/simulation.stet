@@ -1,0 +1,42 @@
+// Runs the base, every radio and the clock side by side, each as a task.
+import tasks
+import ./air { Air, Channel, Traffic }
+import ./base { Base }
+import ./field { Field, Shelter }
+import ./protocol { Bulletin }
+import ./radio { Radio }
+
+pub data Setup { bulletin: Bulletin, seed: Int = 1, pace: Duration = 0s }
+
+// `watch` is shown each slot in which something was sent.
+pub fn run(field: Field, setup: Setup, watch: fn(Traffic)) -> Base {
+  with Air = Channel.new(field.names.size, field.links, setup.seed) {
+    // The clock stops when all is silent, and that switches the radios off.
+    tasks.race(() => air.run_clock(setup.pace, watch), () => run_stations(field, setup)).1
+  }
+}
+
+fn run_stations(field: Field, setup: Setup) -> Base {
+  count = field.shelters.size
+  tasks.all(
+    () => run_base(setup, count),
+    () => tasks.each_index(count, index => run_radio(field.shelters[index], count, setup)),
+  ).0
+}
+
+fn run_base(setup: Setup, shelter_count: Size) -> Base {
+  outcome = base.call_roll(setup.bulletin, shelter_count)
+
+  // The clock can't stop until every station is listening.
+  while air.listen(protocol.base_station, none) is not none {}
+
+  outcome
+}
+
+fn run_radio(shelter: Shelter, shelter_count: Size, setup: Setup) {
+  var radio = Radio.new(shelter, shelter_count, setup.bulletin.number - 1)
+  while air.listen(shelter.station, radio.next_turn()) is some(wakeup) {
+    if wakeup.heard is some(reception) { radio.hear(reception) }
+    if radio.speak(wakeup.now) is some(frame) { Air.send(shelter.station, frame) }
+  }
+}
