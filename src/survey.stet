@@ -8,6 +8,7 @@ pub type Survey {
   pub readonly shelter_count: Size,
   pub readonly roll: Roll,
   pub readonly chart: Chart,
+  pub readonly trails: Map<Station, List<Station>> = Map(),  // who carried each counted answer
   gauges: Map<Station, Gauge> = Map(),
 }
 
@@ -35,9 +36,12 @@ pub fn Survey.hear(edit self, reception: Reception) {
   @chart.note(base_station, reception.speaker, reception.contact)
   :answer(answer) = reception.frame.message else return
   match @roll.record(answer) {
-    :counted | :repeated => @learn_from(answer)
-    :other_bulletin => {}
+    :counted => @trails[answer.shelter] = reception.frame.trail
+    :repeated => {}
+    :other_bulletin => return
   }
+
+  @learn_from(answer)
 }
 
 fn Survey.learn_from(edit self, answer: Answer) {
@@ -66,3 +70,6 @@ pub fn Survey.missing(self) -> List<Station> {
 pub fn Survey.batteries(self) -> Map<Station, Battery> {
   Map.of_pairs(@gauges.map((shelter, gauge) => (shelter, gauge.at_least())))
 }
+
+// The latest report from a reached shelter.
+pub fn Survey.reported_battery(self, shelter: Station) -> Battery { @gauges[shelter].reported }

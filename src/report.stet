@@ -1,0 +1,53 @@
+// What the crew reads. Names and needs come from outside, so control characters are replaced.
+import printf
+import unicode
+import ./base { Base }
+import ./protocol { Answer, Battery, Station, base_station }
+import ./survey { Survey }
+
+pub fn summary(base: Base, names: [Text]) -> Text {
+  survey = base.survey
+  answers = survey.roll.answers.sorted_by(answer => answer.shelter)
+  var text = "Bulletin {base.bulletin.number}: {printf.replace_control_chars(base.bulletin.text)}\n"
+  text += "Reached {answers.size} of {survey.shelter_count.with_noun("shelter", "shelters")}"
+  text += " in {base.rounds.with_noun("round", "rounds")}, by slot {base.now}.\n"
+  text += section(
+    ["REACHED", "NEEDS", "BATTERY", "OUT AND BACK"],
+    answers.map(answer => reached_row(survey, names, answer)),
+  )
+  text += section(["NOT REACHED", "LAST HEARD"], survey.missing()
+    .map(shelter => [names[shelter], last_heard(survey, names, shelter)]))
+  text
+}
+
+fn section(headings: List<Text>, take rows: List<List<Text>>) -> Text {
+  if rows.is_empty() { return "" }
+  rows.insert(0, headings)
+  "\n{unicode.format_table(rows, [])}"
+}
+
+fn reached_row(survey: Survey, names: [Text], answer: Answer) -> List<Text> {
+  trail = survey.trails[answer.shelter] + [base_station]
+  [
+    names[answer.shelter],
+    answer.needs,
+    battery_level(survey.reported_battery(answer.shelter)),
+    list_names(names, trail, " > "),
+  ]
+}
+
+fn battery_level(battery: Battery) -> Text {
+  percent = battery.charge / protocol.sends_per_percent
+  if battery.spare() == 0 { "{percent}% low" } else { "{percent}%" }
+}
+
+fn last_heard(survey: Survey, names: [Text], shelter: Station) -> Text {
+  last = survey.chart.last_heard(shelter) else return "never"
+  place = "at {names[last.listener]} in slot {last.slot}"
+  is_weak = last.listener != base_station and survey.reported_battery(last.listener).spare() == 0
+  if is_weak { "{place}, where the battery is too low to relay" } else { place }
+}
+
+fn list_names(names: [Text], stations: [Station], separator: Str) -> Text {
+  stations.map(station => names[station]).join(separator)
+}
