@@ -13,25 +13,38 @@ pub type Base {
   pub readonly is_finished: Bool = false,
 }
 
+// How many times in a row the base tries every kind of round in vain, before it gives up.
+pub type Tries = Int where it >= 1
+pub const default_tries = 3
+
 type Interrupted {}
 
 // If the task is canceled, this returns a Base that isn't finished, with what it has learned so
 // far.
-pub fn call_roll(bulletin: Bulletin, shelter_count: Size) -> Base {
+pub fn call_roll(bulletin: Bulletin, shelter_count: Size, tries: Tries) -> Base {
   var base = Base { bulletin, survey: Survey.new(bulletin.number, shelter_count) }
-  base.run() catch Interrupted {} {}
+  base.run(tries) catch Interrupted {} {}
   base
 }
 
-fn Base.run(edit self) {
+fn Base.run(edit self, tries: Tries) {
   @listen_until(protocol.first_poll_slot(@survey.shelter_count))
-  loop {
-    reached = @survey.roll.answers.size
-    @run_round(planner.plan(@survey))
-    if @survey.roll.answers.size == reached { break }
+  var failed_tries = 0
+  while failed_tries < tries and not @survey.missing().is_empty() {
+    failed_tries = if @try_for_progress() { 0 } else { failed_tries + 1 }
   }
 
   @is_finished = true
+}
+
+fn Base.try_for_progress(edit self) -> Bool {
+  before = @survey.progress()
+  for effort in planner.Effort.all {
+    @run_round(planner.plan(@survey, effort))
+    if @survey.progress() > before { return true }
+  }
+
+  false
 }
 
 fn Base.run_round(edit self, timetable: Timetable) {

@@ -2,6 +2,7 @@
 import cli
 import io
 import system
+import ./base { Tries, default_tries }
 import ./field
 import ./protocol { Bulletin }
 import ./report
@@ -9,10 +10,11 @@ import ./simulation { Setup }
 
 // Delivers a bulletin to a field of simulated radios, and reports each shelter's answer.
 data Options {
-  field: cli.FileOrDash,       // the radios and who hears whom, as JSON
-  bulletin: BulletinText,      // what to tell the shelters
-  number: BulletinNumber = 1,  // the bulletin's number, which each answer has to quote
-  seed: Int = 1,               // decides which transmissions a faint link loses
+  field: cli.FileOrDash,         // the radios and who hears whom, as JSON
+  bulletin: BulletinText,        // what to tell the shelters
+  number: BulletinNumber = 1,    // the bulletin's number, which each answer has to quote
+  tries: Tries = default_tries,  // give up after this many searches in a row find nothing new
+  seed: Int = 1,                 // decides which transmissions a faint link loses
 }
 
 Options is cli.Cli { field as "FIELD", bulletin as "BULLETIN" }
@@ -39,13 +41,14 @@ fn main() -> u8 {
 
   setup = Setup {
     bulletin: Bulletin { number: options.number, text: options.bulletin },
+    tries: options.tries,
     seed: options.seed,
   }
 
-  base = simulation.run(radios, setup, _ => {})
-  io.write_stdout(report.summary(base, radios.names)) catch e {
+  outcome = simulation.run(radios, setup, _ => {})
+  io.write_stdout(report.summary(outcome, radios.names)) catch e {
     return give_up(:output_lost, "the report is incomplete: {e}")
   }
 
-  if base.survey.missing().is_empty() { Exit.all_reached.code } else { Exit.some_missing.code }
+  if outcome.survey.missing().is_empty() { Exit.all_reached.code } else { Exit.some_missing.code }
 }

@@ -2,50 +2,105 @@
 import ./protocol { Cargo, Station, base_station }
 import ./routes { Hop }
 import ./survey { Survey }
-import ./timetable { Offset, Send, Timetable }
+import ./timetable { Audience, Offset, Send, Timetable }
 
-// Calls each missing shelter that has a way home. Most links go both ways, so the stations that
-// have heard it are the ones that call out for it.
-pub fn plan(survey: Survey) -> Timetable {
+// The base tries the cheapest kind of round first, and the others when it's getting nowhere.
+pub type Effort =
+  | leads   // Most links go both ways, so those who have heard a missing shelter call out for it.
+  | search  // Every relay calls out, since a shelter may hear only stations that can't hear it.
+  | census  // A search in which everyone may speak, so that new links and silences come to light.
+
+// After this many calls, a shelter is no longer a lead, and is left to the wider rounds.
+const calls_per_lead = 2
+
+// Reached shelters check in only while that takes under a tenth of what each relay can spare.
+const check_in_share = 10
+
+pub fn plan(survey: Survey, effort: Effort) -> Timetable {
   var timetable = Timetable.new(survey.chart, survey.batteries())
-  called = survey.missing()
-    .filter(shelter => routes.way_home(survey.chart, timetable, shelter) is not none)
-  if called.is_empty() { return timetable }
+  called = whom_to_call(survey, timetable, effort)
+  if called.is_empty() and effort is :leads { return timetable }
 
-  callers = called.flat_map(shelter => survey.chart.listeners(shelter).keys())
-  book_poll(edit timetable, survey, callers.filter(station => can_relay(timetable, station)))
+  check_ins = if effort is :census { survey.due_to_check_in() } else { List<Station>() }
+  callers = who_calls(survey, effort, called).filter(station => can_relay(timetable, station))
+  book_poll(edit timetable, survey, Set.of(callers), check_ins)
 
   poll_end = timetable.slots.size
-  for shelter in called {
-    way = routes.way_home(survey.chart, timetable, shelter) else continue
-    book_way(edit timetable, way, :answer_of(shelter), poll_end)
-  }
+  for shelter in called { book_answer(edit timetable, survey, shelter, poll_end) }
+
+  // Check-ins come last, so that they can tell of everything else in the round.
+  answers_end = timetable.slots.size
+  for shelter in check_ins { book_check_in(edit timetable, survey, shelter, answers_end) }
 
   timetable
+}
+
+// Those who've been called least come first, in case the relays can't afford them all.
+fn whom_to_call(survey: Survey, timetable: Timetable, effort: Effort) -> List<Station> {
+  called = survey.missing().filter(shelter => match effort {
+    :leads =>
+      survey.times_called(shelter) < calls_per_lead and has_way_home(survey, timetable, shelter)
+    :search => has_way_home(survey, timetable, shelter)
+    :census => true
+  })
+
+  called.sorted_by(shelter => survey.times_called(shelter))
+}
+
+fn who_calls(survey: Survey, effort: Effort, called: [Station]) -> List<Station> {
+  match effort {
+    :leads => called.flat_map(shelter => survey.chart.listeners(shelter).keys())
+    :search | :census => survey.roll.answers.map(answer => answer.shelter) + [base_station]
+  }
+}
+
+fn has_way_home(survey: Survey, timetable: Timetable, shelter: Station) -> Bool {
+  routes.way_home(survey.chart, timetable, shelter) is not none
 }
 
 fn can_relay(timetable: Timetable, station: Station) -> Bool {
   station == base_station or timetable.spare(station) > 0
 }
 
-// The callers send the poll to anyone in range. Other relays only pass it on toward them.
-fn book_poll(edit timetable: Timetable, survey: Survey, callers: [Station]) {
-  hops = routes.way_out(survey.chart, timetable, callers)
+// The callers send the poll to anyone in range. Other relays only pass it on down the tree.
+fn book_poll(
+  edit timetable: Timetable,
+  survey: Survey,
+  callers: Set<Station>,
+  check_ins: [Station],
+) {
+  hops = routes.way_out(survey.chart, timetable, callers.keys() + check_ins)
   var holders = Deque<(Station, Offset)>()
   holders.push_back((base_station, 0))
   while holders.pop_front() is some((speaker, ready)) {
     onward = hops.filter(hop => hop.speaker == speaker)
-    listeners = onward.map(hop => hop.listener)
-    is_caller = callers.has(speaker)
-    send = Send {
-      speaker,
-      cargo: :poll,
-      audience: if is_caller { :anyone } else { :only(listeners) },
-    }
+    if onward.is_empty() and not callers.has(speaker) { continue }
 
+    listeners = onward.map(hop => hop.listener)
+    audience: Audience = if callers.has(speaker) { :anyone } else { :only(listeners) }
     repeats = onward.map(hop => hop.repeats).max() else 1
-    done = book_repeats(edit timetable, send, repeats, ready)
+    done = book_repeats(edit timetable, Send { speaker, cargo: :poll, audience }, repeats, ready)
     for listener in listeners { holders.push_back((listener, done)) }
+  }
+}
+
+fn book_answer(edit timetable: Timetable, survey: Survey, shelter: Station, earliest: Offset) {
+  cargo = Cargo.answer_of(shelter)
+  way = routes.way_home(survey.chart, timetable, shelter) else {
+    // Nobody can carry its answer, but somebody may hear it, and say so when they check in.
+    _ = timetable.book(Send { speaker: shelter, cargo, audience: :anyone }, earliest)
+    return
+  }
+
+  book_way(edit timetable, way, cargo, earliest)
+}
+
+fn book_check_in(edit timetable: Timetable, survey: Survey, shelter: Station, earliest: Offset) {
+  way = routes.way_home(survey.chart, timetable, shelter) else return
+  if way[1..].all(
+    hop => timetable.load(hop.speaker) * check_in_share < timetable.spare(hop.speaker)
+  ) {
+    book_way(edit timetable, way, :answer_of(shelter), earliest)
   }
 }
 

@@ -49,6 +49,8 @@ fn cheapest_paths(
   goal: Station?,
 ) -> graph.ShortestPaths {
   var search = graph.Search.new(1 << 30)  // This is only an upper bound, and takes no memory.
+
+  // allow(slow-guard): the list has one item.
   search.start([graph.Step { to: start, cost: 0 }])
   while search.next() is some((speaker, _)) and goal != speaker {
     var price = airtime_price

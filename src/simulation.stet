@@ -6,7 +6,12 @@ import ./field { Field, Shelter }
 import ./protocol { Bulletin }
 import ./radio { Radio }
 
-pub data Setup { bulletin: Bulletin, seed: Int = 1, pace: Duration = 0s }
+pub data Setup {
+  bulletin: Bulletin,
+  tries: base.Tries = base.default_tries,
+  seed: Int = 1,
+  pace: Duration = 0s,
+}
 
 // `watch` is shown each slot in which something was sent.
 pub fn run(field: Field, setup: Setup, watch: fn(Traffic)) -> Base {
@@ -25,7 +30,7 @@ fn run_stations(field: Field, setup: Setup) -> Base {
 }
 
 fn run_base(setup: Setup, shelter_count: Size) -> Base {
-  outcome = base.call_roll(setup.bulletin, shelter_count)
+  outcome = base.call_roll(setup.bulletin, shelter_count, setup.tries)
 
   // The clock can't stop until every station is listening.
   while air.listen(protocol.base_station, none) is not none {}

@@ -80,3 +80,42 @@ test "distant paths are used at once, the same in any order of tasks" {
   expect seen.log.any(traffic => traffic.transmissions.map(sent => sent.speaker) == [3, 6])
   expect seen.log == observe(valleys).log
 }
+
+test "a shelter is found though it hears only a relay that can't hear it" {
+  seen = observe(sketch(3, "0=1 0=2 1>3 3>2"))
+  expect seen.base.survey.trails[3] == [0, 1, 3, 2]
+}
+
+test "a shelter that can't be heard gets the bulletin, but isn't reached" {
+  seen = observe(sketch(2, "0=1 1>2"))
+  expect seen.sent().any(sent => sent.frame.message is :poll(_) and sent.heard_by.has(2))
+  expect seen.reached() == [1] and seen.base.survey.chart.last_heard(2) is none
+}
+
+test "a deaf shelter that repeats an old answer is heard, but isn't reached" {
+  var valley = sketch(1, "1>0")
+  valley.shelter(1).old_answer = "nothing"
+  seen = observe(valley)
+  expect seen.reached().is_empty() and seen.base.survey.chart.last_heard(1)?.listener == 0
+}
+
+test "nobody on a one-way loop is asked to relay, since no battery there is known" {
+  seen = observe(sketch(2, "0>1 1>2 2>0"))
+  expect seen.reached().is_empty() and not seen.sent().any(sent => sent.is_relayed())
+}
+
+test "a weak radio answers once, however long the search for others goes on" {
+  var valley = sketch(2, "0=1")
+  valley.shelter(1).battery.charge = 100
+  expect observe(valley).sent().count(sent => sent.frame.message is :answer(_)) == 1
+}
+
+test "a census finds shelters whose call signs were all lost" {
+  var valley = sketch(2, "0=1 1>2")
+  valley.links.push(Link { speaker: 2, listener: 1, signal: 20 })
+  runs = List.filled_by(40, seed => observe(valley, seed))
+  unheard = runs.filter(
+    seen => not seen.sent().any(sent => sent.frame.message is :call_sign and sent.heard_by.has(1))
+  )
+  expect unheard.any(seen => seen.reached() == [1, 2])
+}

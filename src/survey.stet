@@ -10,6 +10,7 @@ pub type Survey {
   pub readonly chart: Chart,
   pub readonly trails: Map<Station, List<Station>> = Map(),  // who carried each counted answer
   gauges: Map<Station, Gauge> = Map(),
+  calls: Map<Station, Int> = Map(),
 }
 
 // The base can't tell which of its turns a radio took, so it counts them all until the next report.
@@ -53,7 +54,8 @@ fn Survey.learn_from(edit self, answer: Answer) {
 
 // Call this after the round's answers have been heard, since each accounts for the turns before it.
 pub fn Survey.close_round(edit self, turns: Turns) {
-  for (station, _), slots in turns {
+  for (station, cargo), slots in turns {
+    if cargo == :answer_of(station) { @calls.increment(station) }
     edit gauge = @gauges.get(station) else continue
     gauge.turns_since += slots.count(slot => slot >= gauge.reported_at)
   }
@@ -73,3 +75,17 @@ pub fn Survey.batteries(self) -> Map<Station, Battery> {
 
 // The latest report from a reached shelter.
 pub fn Survey.reported_battery(self, shelter: Station) -> Battery { @gauges[shelter].reported }
+
+pub fn Survey.times_called(self, shelter: Station) -> Int { @calls.get(shelter) else 0 }
+
+// The reached shelters, oldest report first. One that has said its battery is low is left in peace.
+pub fn Survey.due_to_check_in(self) -> List<Station> {
+  strong = @gauges.filter((_, gauge) => gauge.reported.spare() > 0)
+  strong.keys().sorted_by(shelter => strong[shelter].reported_at)
+}
+
+// This rises when a shelter is reached, or a missing one is heard somewhere new. It never falls,
+// and can only rise so often, which is why a roll call ends.
+pub fn Survey.progress(self) -> (Int, Int) {
+  (@roll.answers.size, @missing().sum(shelter => @chart.listeners(shelter).size))
+}
