@@ -19,13 +19,14 @@ const check_in_share = 10
 pub fn plan(survey: Survey, effort: Effort) -> Timetable {
   var timetable = Timetable.new(survey.chart, survey.batteries())
   called = whom_to_call(survey, timetable, effort)
-  if called.is_empty() and effort is :leads { return timetable }
-
   check_ins = if effort is :census { survey.due_to_check_in() } else { List<Station>() }
   callers = who_calls(survey, effort, called).filter(station => can_relay(timetable, station))
   book_poll(edit timetable, survey, Set.of(callers), check_ins)
 
+  // There's no poll if there are no leads, or the relays toward them have all run low.
   poll_end = timetable.slots.size
+  if poll_end == 0 { return timetable }
+
   for shelter in called { book_answer(edit timetable, survey, shelter, poll_end) }
 
   // Check-ins come last, so that they can tell of everything else in the round.

@@ -1,0 +1,60 @@
+// Ways for a test to build a field, call its roll and see all that went over the air.
+import ./air { Traffic, Transmission }
+import ./base { Base }
+import ./field { Field, Link, Shelter }
+import ./protocol { Battery, Bulletin, Signal, Station }
+import ./simulation { Setup }
+
+// Builds a field from words such as "0=1", for two stations that hear each other, and "1>2", where
+// only 2 hears 1.
+pub fn sketch(shelter_count: Size, words: Str, signal: Signal = 100) -> Field {
+  var links = List<Link>()
+  for word in words.words() {
+    [speaker, listener] =
+      word.split_in(ascii_set("=>")).map(end => station_named(end)) else panic("two ends")
+    links.push(Link { speaker, listener, signal })
+    if word.has('=') {
+      links.push(Link { speaker: listener, listener: speaker, signal })
+    }
+  }
+
+  field_of(shelter_count, links)
+}
+
+fn station_named(name: Str) -> Station { name.to_int() else panic("a station's number") }
+
+pub fn field_of(shelter_count: Size, take links: List<Link>) -> Field {
+  shelters = List.filled_by(shelter_count, index => Shelter {
+    station: index + 1,
+    needs: "needs of {index + 1}",
+    battery: Battery { charge: 1000, reserve: 200 },
+  })
+
+  Field { names: List.filled_by(shelter_count + 1, station => "{station}"), shelters, links }
+}
+
+pub fn shelter_at(field: Field, station: Station) -> edit Shelter { field.shelters[station - 1] }
+
+pub data Run { base: Base, log: List<Traffic> }
+
+pub fn observe(field: Field, seed: Int = 1) -> Run {
+  var log = List<Traffic>()
+  setup = Setup { bulletin: Bulletin { number: 7, text: "Boil water." }, seed }
+  outcome = simulation.run(field, setup, traffic => log.push(traffic))
+  expect outcome.is_finished
+  Run { base: outcome, log }
+}
+
+pub fn Run.reached(self) -> List<Station> {
+  @base.survey.roll.answers.map(answer => answer.shelter).sorted()
+}
+
+pub fn Run.sent(self) -> List<Transmission> { @log.flat_map(traffic => traffic.transmissions) }
+
+pub fn is_relayed(sent: Transmission) -> Bool {
+  match sent.frame.message {
+    :call_sign => false
+    :poll(_) => sent.speaker != 0
+    :answer(answer) => answer.shelter != sent.speaker
+  }
+}
