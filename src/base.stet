@@ -51,16 +51,16 @@ fn Base.run_round(edit self, timetable: Timetable) {
   if timetable.slots.is_empty() { return }
 
   @rounds += 1
-  end = @now + timetable.slots.size
-  turns = Frozen.of(timetable.turns(@now))
+  start = @now
+  turns = Frozen.of(timetable.turns(start))
   poll = Frame { message: :poll(Frozen.of(@bulletin)), trail: [base_station], turns }
   for slot in turns[(base_station, :poll)] {
     @listen_until(slot)
     Air.send(base_station, poll)
   }
 
-  @listen_until(end)
-  @survey.close_round(turns)
+  @listen_until(start + timetable.slots.size)
+  @survey.close_round(turns, start)
 }
 
 fn Base.listen_until(edit self, slot: Slot) {

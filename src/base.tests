@@ -166,3 +166,13 @@ test "the rules hold with faint links, marginal batteries, old answers and faili
 test "a lead can have a way home when there's no longer a way out to it" {
   audit_rough_field(7, 12)
 }
+
+test "a relay that fails costs no shelter that has another way" (seed: Int, count: ShelterCount) {
+  var rng = random.new(seed), valley = scatter(edit rng, count + 1, 7)
+  failing = rng.between(1, count + 1)
+  shelter_at(edit valley, failing).fails_at = rng.below(8 * (count + 1))
+  reached = audit(valley, seed).reached()
+  for shelter in reachable(valley, station => station != failing) {
+    expect shelter == failing or reached.has(shelter)
+  }
+}

@@ -28,3 +28,7 @@ pub fn Chart.last_heard(self, speaker: Station) -> Sighting? {
     @listeners(speaker).map((listener, contact) => Sighting { listener, slot: contact.slot })
   sightings.max_by(sighting => sighting.slot)
 }
+
+pub fn Chart.was_heard_since(self, speaker: Station, slot: Slot) -> Bool {
+  @listeners(speaker).any((_, contact) => contact.slot >= slot)
+}

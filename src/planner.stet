@@ -39,9 +39,9 @@ pub fn plan(survey: Survey, effort: Effort) -> Timetable {
 // Those who've been called least come first, in case the relays can't afford them all.
 fn whom_to_call(survey: Survey, timetable: Timetable, effort: Effort) -> List<Station> {
   called = survey.missing().filter(shelter => match effort {
-    :leads =>
-      survey.times_called(shelter) < calls_per_lead and has_way_home(survey, timetable, shelter)
-    :search => has_way_home(survey, timetable, shelter)
+    :leads => survey.times_called(shelter) < calls_per_lead
+      and way_home(survey, timetable, shelter) is not none
+    :search => way_home(survey, timetable, shelter) is not none
     :census => true
   })
 
@@ -55,8 +55,8 @@ fn who_calls(survey: Survey, effort: Effort, called: [Station]) -> List<Station>
   }
 }
 
-fn has_way_home(survey: Survey, timetable: Timetable, shelter: Station) -> Bool {
-  routes.way_home(survey.chart, timetable, shelter) is not none
+fn way_home(survey: Survey, timetable: Timetable, shelter: Station) -> List<Hop>? {
+  routes.way_home(survey.chart, timetable, survey.doubts, shelter)
 }
 
 fn can_relay(timetable: Timetable, station: Station) -> Bool {
@@ -70,7 +70,7 @@ fn book_poll(
   callers: Set<Station>,
   check_ins: [Station],
 ) {
-  hops = routes.way_out(survey.chart, timetable, callers.keys() + check_ins)
+  hops = routes.way_out(survey.chart, timetable, survey.doubts, callers.keys() + check_ins)
   var holders = Deque<(Station, Offset)>()
   holders.push_back((base_station, 0))
   while holders.pop_front() is some((speaker, ready)) {
@@ -87,7 +87,7 @@ fn book_poll(
 
 fn book_answer(edit timetable: Timetable, survey: Survey, shelter: Station, earliest: Offset) {
   cargo = Cargo.answer_of(shelter)
-  way = routes.way_home(survey.chart, timetable, shelter) else {
+  way = way_home(survey, timetable, shelter) else {
     // Nobody can carry its answer, but somebody may hear it, and say so when they check in.
     _ = timetable.book(Send { speaker: shelter, cargo, audience: :anyone }, earliest)
     return
@@ -97,7 +97,7 @@ fn book_answer(edit timetable: Timetable, survey: Survey, shelter: Station, earl
 }
 
 fn book_check_in(edit timetable: Timetable, survey: Survey, shelter: Station, earliest: Offset) {
-  way = routes.way_home(survey.chart, timetable, shelter) else return
+  way = way_home(survey, timetable, shelter) else return
   if way[1..].all(
     hop => timetable.load(hop.speaker) * check_in_share < timetable.spare(hop.speaker)
   ) {

@@ -7,6 +7,9 @@ import ./timetable { Timetable }
 
 pub data Hop { speaker: Station, listener: Station, repeats: Size }
 
+// How many reasons there are to avoid each relay. It's still used if there's no better way.
+pub type Doubts = Map<Station, Int>
+
 // A listener may have no way to confirm a hop, so a hop over a faint link is simply repeated.
 const acceptable_loss = 0.02
 const max_repeats = 6
@@ -27,8 +30,13 @@ fn sends_for(signal: Signal) -> Size { sends_needed[100 - signal] }
 
 // The hops that take a poll to each of the targets that can be reached. They form a tree, and each
 // comes after the hop that feeds it.
-pub fn way_out(chart: Chart, timetable: Timetable, targets: [Station]) -> List<Hop> {
-  paths = cheapest_paths(chart, timetable, base_station, none)
+pub fn way_out(
+  chart: Chart,
+  timetable: Timetable,
+  doubts: Doubts,
+  targets: [Station],
+) -> List<Hop> {
+  paths = cheapest_paths(chart, timetable, doubts, base_station, none)
   var hops = Set<Hop>()
   for target in targets {
     if paths.path(target) is some(path) { hops.extend(hops_along(chart, path)) }
@@ -37,14 +45,20 @@ pub fn way_out(chart: Chart, timetable: Timetable, targets: [Station]) -> List<H
   hops.keys()
 }
 
-pub fn way_home(chart: Chart, timetable: Timetable, shelter: Station) -> List<Hop>? {
-  paths = cheapest_paths(chart, timetable, shelter, base_station)
+pub fn way_home(
+  chart: Chart,
+  timetable: Timetable,
+  doubts: Doubts,
+  shelter: Station,
+) -> List<Hop>? {
+  paths = cheapest_paths(chart, timetable, doubts, shelter, base_station)
   hops_along(chart, try paths.path(base_station))
 }
 
 fn cheapest_paths(
   chart: Chart,
   timetable: Timetable,
+  doubts: Doubts,
   start: Station,
   goal: Station?,
 ) -> graph.ShortestPaths {
@@ -56,6 +70,7 @@ fn cheapest_paths(
     var price = airtime_price
     if speaker != start {
       price += battery_price(timetable.spare(speaker)) else continue
+      price += doubt_price * (doubts.get(speaker) else 0)
     }
 
     for listener, contact in chart.listeners(speaker) {
@@ -67,6 +82,7 @@ fn cheapest_paths(
 }
 
 const airtime_price = 10
+const doubt_price = 10 * airtime_price
 
 // A send costs double from a radio with 20% to spare, and ever more as it nears its reserve.
 fn battery_price(spare: Int) -> Int? {

@@ -64,3 +64,9 @@ test "a census finds shelters whose call signs were all lost" {
   )
   expect unheard.any(seen => seen.reached() == [1, 2])
 }
+
+test "the long way round is taken, whenever the short way's relay fails" {
+  var ring = sketch(9, "0=1 1=2 2=3 3=4 4=5 0=6 6=7 7=8 8=9 9=3")
+  shelter_at(edit ring, 1).fails_at = each(0..70)
+  expect Set.of(observe(ring).reached()).has_all(Set.of([2, 3, 4, 5, 6, 7, 8, 9]))
+}

@@ -3,14 +3,17 @@
 import ./chart { Chart }
 import ./protocol { Answer, Battery, Reception, Slot, Station, Turns, base_station }
 import ./roll { Roll }
+import ./routes { Doubts }
 
 pub type Survey {
   pub readonly shelter_count: Size,
   pub readonly roll: Roll,
   pub readonly chart: Chart,
   pub readonly trails: Map<Station, List<Station>> = Map(),  // who carried each counted answer
+  pub readonly doubts: Doubts = Map(),
   gauges: Map<Station, Gauge> = Map(),
   calls: Map<Station, Int> = Map(),
+  seen_on_trails: Set<Station> = Set(),  // in this round
 }
 
 // The base can't tell which of its turns a radio took, so it counts them all until the next report.
@@ -35,6 +38,7 @@ pub fn Survey.hear(edit self, reception: Reception) {
   }
 
   @chart.note(base_station, reception.speaker, reception.contact)
+  @seen_on_trails.extend(reception.frame.trail)
   :answer(answer) = reception.frame.message else return
   match @roll.record(answer) {
     :counted => @trails[answer.shelter] = reception.frame.trail
@@ -53,12 +57,39 @@ fn Survey.learn_from(edit self, answer: Answer) {
 }
 
 // Call this after the round's answers have been heard, since each accounts for the turns before it.
-pub fn Survey.close_round(edit self, turns: Turns) {
+pub fn Survey.close_round(edit self, turns: Turns, start: Slot) {
+  @count_turns(turns)
+  @weigh_doubts(turns, start)
+}
+
+fn Survey.count_turns(edit self, turns: Turns) {
   for (station, cargo), slots in turns {
     if cargo == :answer_of(station) { @calls.increment(station) }
     edit gauge = @gauges.get(station) else continue
     gauge.turns_since += slots.count(slot => slot >= gauge.reported_at)
   }
+}
+
+// When an answer doesn't come, the base can't tell who dropped it. So it doubts all who were to
+// carry it, apart from those that are known to have been on the air in this round.
+fn Survey.weigh_doubts(edit self, turns: Turns, start: Slot) {
+  var carriers = Set<Station>()
+  for (station, cargo), _ in turns {
+    if cargo is :answer_of(shelter) and not @has_answered_since(shelter, start) {
+      _ = carriers.add(station)
+    }
+  }
+
+  for station in carriers { @doubts.increment(station) }
+
+  on_air = replace(edit @seen_on_trails, Set())
+  @doubts.retain(
+    (station, _) => not on_air.has(station) and not @chart.was_heard_since(station, start)
+  )
+}
+
+fn Survey.has_answered_since(self, shelter: Station, start: Slot) -> Bool {
+  @gauges.get(shelter) is some(gauge) and gauge.reported_at >= start
 }
 
 pub fn Survey.missing(self) -> List<Station> {

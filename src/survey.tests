@@ -17,14 +17,26 @@ test "nothing in an answer to another bulletin is trusted" {
 test "a battery is charged for every turn since its latest report" {
   first = answer_from(1, [0], charge: 500)
   var survey = survey_after(1, [first])
-  survey.close_round(Map.of_pairs([((1, :poll), [9]), ((1, :answer_of(1)), [10, 11])]))
+  survey.close_round(Map.of_pairs([((1, :poll), [9]), ((1, :answer_of(1)), [10, 11])]), 8)
   expect survey.batteries()[1].charge == 498
 
   survey.hear(arrival(first))
-  survey.close_round(Map.of_pairs([((1, :poll), [20, 21, 22])]))
+  survey.close_round(Map.of_pairs([((1, :poll), [20, 21, 22])]), 19)
   expect survey.batteries()[1].charge == 495
 
   survey.hear(arrival(Answer { ..answer_from(1, [0], charge: 498), sent_at: 30 }))
-  survey.close_round(Map.of_pairs([((1, :answer_of(1)), [30])]))
+  survey.close_round(Map.of_pairs([((1, :answer_of(1)), [30])]), 29)
   expect survey.batteries()[1].charge == 497
+}
+
+test "a lost answer casts doubt on its silent carriers, until they're heard again" {
+  var survey = survey_after(3, [answer_from(1, [0]), answer_from(2, [1, 3])])
+  survey.close_round(Map.of_pairs([((2, :answer_of(3)), [9]), ((1, :answer_of(3)), [10])]), 8)
+  expect survey.doubts.keys() == [2]
+
+  var later = Answer { ..answer_from(1, [0]), sent_at: 30 }
+  later.heard[2] = protocol.Contact { slot: 25, signal: 100 }
+  survey.hear(arrival(later))
+  survey.close_round(Map(), 20)
+  expect survey.doubts.is_empty()
 }
