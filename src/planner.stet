@@ -21,7 +21,7 @@ pub fn plan(survey: Survey, effort: Effort) -> Timetable {
   called = whom_to_call(survey, timetable, effort)
   check_ins = if effort is :census { survey.due_to_check_in() } else { List<Station>() }
   callers = who_calls(survey, effort, called).filter(station => can_relay(timetable, station))
-  book_poll(edit timetable, survey, Set.of(callers), check_ins)
+  book_poll(edit timetable, survey, with_repeats(survey, callers, called), check_ins)
 
   // There's no poll if there are no leads, or the relays toward them have all run low.
   poll_end = timetable.slots.size
@@ -55,6 +55,21 @@ fn who_calls(survey: Survey, effort: Effort, called: [Station]) -> List<Station>
   }
 }
 
+// How many times each caller sends the poll. If a shelter has missed a call, it probably hears its
+// listeners as faintly as they hear it.
+fn with_repeats(survey: Survey, callers: [Station], called: [Station]) -> Map<Station, Size> {
+  var repeats: Map<Station, Size> = Map.of(callers, caller => (caller, 1))
+  for shelter in called {
+    if survey.times_called(shelter) == 0 { continue }
+    for listener, contact in survey.chart.listeners(shelter) {
+      edit count = repeats.get(listener) else continue
+      count = max(count, routes.repeats_for(contact.signal))
+    }
+  }
+
+  repeats
+}
+
 fn way_home(survey: Survey, timetable: Timetable, shelter: Station) -> List<Hop>? {
   routes.way_home(survey.chart, timetable, survey.doubts, shelter)
 }
@@ -67,7 +82,7 @@ fn can_relay(timetable: Timetable, station: Station) -> Bool {
 fn book_poll(
   edit timetable: Timetable,
   survey: Survey,
-  callers: Set<Station>,
+  callers: Map<Station, Size>,
   check_ins: [Station],
 ) {
   hops = routes.way_out(survey.chart, timetable, survey.doubts, callers.keys() + check_ins)
@@ -79,7 +94,9 @@ fn book_poll(
 
     listeners = onward.map(hop => hop.listener)
     audience: Audience = if callers.has(speaker) { :anyone } else { :only(listeners) }
-    repeats = onward.map(hop => hop.repeats).max() else 1
+    var repeats: Size = callers.get(speaker) else 0
+    for hop in onward { repeats = max(repeats, hop.repeats) }
+
     done = book_repeats(edit timetable, Send { speaker, cargo: :poll, audience }, repeats, ready)
     for listener in listeners { holders.push_back((listener, done)) }
   }
@@ -94,6 +111,11 @@ fn book_answer(edit timetable: Timetable, survey: Survey, shelter: Station, earl
   }
 
   book_way(edit timetable, way, cargo, earliest)
+
+  // If one way has let a shelter down before, its answer is sent by two.
+  if survey.times_called(shelter) == 0 { return }
+  other = routes.other_way_home(survey.chart, timetable, copy survey.doubts, way) else return
+  book_way(edit timetable, other, cargo, earliest)
 }
 
 fn book_check_in(edit timetable: Timetable, survey: Survey, shelter: Station, earliest: Offset) {

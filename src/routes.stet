@@ -28,6 +28,8 @@ fn count_sends(loss: F64) -> Size {
 
 fn sends_for(signal: Signal) -> Size { sends_needed[100 - signal] }
 
+pub fn repeats_for(signal: Signal) -> Size { min(sends_for(signal), max_repeats) }
+
 // The hops that take a poll to each of the targets that can be reached. They form a tree, and each
 // comes after the hop that feeds it.
 pub fn way_out(
@@ -53,6 +55,19 @@ pub fn way_home(
 ) -> List<Hop>? {
   paths = cheapest_paths(chart, timetable, doubts, shelter, base_station)
   hops_along(chart, try paths.path(base_station))
+}
+
+// A way home that leaves out some of the relays of `first`, if there's one that's worth its cost.
+pub fn other_way_home(
+  chart: Chart,
+  timetable: Timetable,
+  take doubts: Doubts,
+  first: [Hop],
+) -> List<Hop>? {
+  for hop in first[1..] { doubts.increment(hop.speaker) }
+
+  other = try way_home(chart, timetable, doubts, first[0].speaker)
+  if other == first { none } else { other }
 }
 
 fn cheapest_paths(
@@ -95,6 +110,6 @@ fn hops_along(chart: Chart, path: graph.ShortestPath) -> List<Hop> {
     speaker = Int(path.nodes[index])
     listener = Int(path.nodes[index + 1])
     signal = chart.listeners(speaker)[listener].signal
-    Hop { speaker, listener, repeats: min(sends_for(signal), max_repeats) }
+    Hop { speaker, listener, repeats: repeats_for(signal) }
   })
 }

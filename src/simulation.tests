@@ -70,3 +70,12 @@ test "the long way round is taken, whenever the short way's relay fails" {
   shelter_at(edit ring, 1).fails_at = each(0..70)
   expect Set.of(observe(ring).reached()).has_all(Set.of([2, 3, 4, 5, 6, 7, 8, 9]))
 }
+
+test "a second call is answered by two paths, and counted once" {
+  seen = observe(sketch(4, "0=1 0=2 0=3 3>4 4>1 4>2"))
+  copies = seen.sent().filter(
+    sent => sent.frame.message is :answer(answer) and answer.shelter == 4 and sent.heard_by.has(0)
+  )
+  expect copies.map(sent => sent.frame.trail).sorted() == [[0, 3, 4, 1], [0, 3, 4, 2]]
+  expect seen.reached() == [1, 2, 3, 4]
+}
