@@ -7,7 +7,7 @@ fn run_station(station: Station, slots: [Slot]) -> Heard {
   while listen(station, slots.get(sent)) is some(wakeup) {
     if wakeup.heard is some(reception) { heard.push((reception.contact.slot, reception.speaker)) }
     if slots.get(sent) == wakeup.now {
-      Air.send(station, Frame { message: :call_sign, trail: [station], turns: Frozen.of(Map()) })
+      Air.send(station, Frame { message: :call_sign, trail: [], turns: Frozen.of(Map()) })
       sent += 1
     }
   }

@@ -1,7 +1,7 @@
 // The base station, which calls the roll. The air is its only way to learn about the field.
 import ./air { Air }
 import ./planner
-import ./protocol { Bulletin, Frame, Slot, base_station }
+import ./protocol { Bulletin, Frame, Slot, Stamp, base_station }
 import ./survey { Survey }
 import ./timetable { Timetable }
 
@@ -53,10 +53,10 @@ fn Base.run_round(edit self, timetable: Timetable) {
   @rounds += 1
   start = @now
   turns = Frozen.of(timetable.turns(start))
-  poll = Frame { message: :poll(Frozen.of(@bulletin)), trail: [base_station], turns }
   for slot in turns[(base_station, :poll)] {
     @listen_until(slot)
-    Air.send(base_station, poll)
+    stamp = Stamp { station: base_station, slot }
+    Air.send(base_station, Frame { message: :poll(Frozen.of(@bulletin)), trail: [stamp], turns })
   }
 
   @listen_until(start + timetable.slots.size)

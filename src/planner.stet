@@ -13,8 +13,10 @@ pub type Effort =
 // After this many calls, a shelter is no longer a lead, and is left to the wider rounds.
 const calls_per_lead = 2
 
-// Reached shelters check in only while that takes under a tenth of what each relay can spare.
-const check_in_share = 10
+// The shares of what a relay can spare that one round may put into retries, and into check-ins. The
+// base has to count an unused turn as spent, so calls in vain could otherwise leave it no relays.
+const retry_percent = 25
+const check_in_percent = 5
 
 pub fn plan(survey: Survey, effort: Effort) -> Timetable {
   var timetable = Timetable.new(survey.chart, survey.batteries())
@@ -27,12 +29,10 @@ pub fn plan(survey: Survey, effort: Effort) -> Timetable {
   poll_end = timetable.slots.size
   if poll_end == 0 { return timetable }
 
-  for shelter in called { book_answer(edit timetable, survey, shelter, poll_end) }
+  book_answers(edit timetable, survey, called, poll_end)
 
   // Check-ins come last, so that they can tell of everything else in the round.
-  answers_end = timetable.slots.size
-  for shelter in check_ins { book_check_in(edit timetable, survey, shelter, answers_end) }
-
+  book_check_ins(edit timetable, survey, check_ins, timetable.slots.size)
   timetable
 }
 
@@ -102,29 +102,55 @@ fn book_poll(
   }
 }
 
-fn book_answer(edit timetable: Timetable, survey: Survey, shelter: Station, earliest: Offset) {
-  cargo = Cargo.answer_of(shelter)
-  way = way_home(survey, timetable, shelter) else {
-    // Nobody can carry its answer, but somebody may hear it, and say so when they check in.
-    _ = timetable.book(Send { speaker: shelter, cargo, audience: :anyone }, earliest)
-    return
+fn book_answers(edit timetable: Timetable, survey: Survey, called: [Station], earliest: Offset) {
+  limits = load_limits(timetable, survey, retry_percent)
+  for shelter in called {
+    cargo = Cargo.answer_of(shelter)
+    way = way_home(survey, timetable, shelter) else {
+      // Nobody can carry its answer, but somebody may hear it, and say so when they check in.
+      _ = timetable.book(Send { speaker: shelter, cargo, audience: :anyone }, earliest)
+      continue
+    }
+
+    if survey.times_called(shelter) == 0 {
+      book_way(edit timetable, way, cargo, earliest)
+      continue
+    }
+
+    // If one way has let a shelter down before, its answer is sent by two.
+    other = routes.other_way_home(survey.chart, timetable, copy survey.doubts, way)
+    for retry in [way, other else []] {
+      if is_within(timetable, retry, limits) { book_way(edit timetable, retry, cargo, earliest) }
+    }
   }
-
-  book_way(edit timetable, way, cargo, earliest)
-
-  // If one way has let a shelter down before, its answer is sent by two.
-  if survey.times_called(shelter) == 0 { return }
-  other = routes.other_way_home(survey.chart, timetable, copy survey.doubts, way) else return
-  book_way(edit timetable, other, cargo, earliest)
 }
 
-fn book_check_in(edit timetable: Timetable, survey: Survey, shelter: Station, earliest: Offset) {
-  way = way_home(survey, timetable, shelter) else return
-  if way[1..].all(
-    hop => timetable.load(hop.speaker) * check_in_share < timetable.spare(hop.speaker)
-  ) {
-    book_way(edit timetable, way, :answer_of(shelter), earliest)
+fn book_check_ins(
+  edit timetable: Timetable,
+  survey: Survey,
+  shelters: [Station],
+  earliest: Offset,
+) {
+  limits = load_limits(timetable, survey, check_in_percent)
+  for shelter in shelters {
+    way = way_home(survey, timetable, shelter) else continue
+    if is_within(timetable, way, limits) {
+      book_way(edit timetable, way, :answer_of(shelter), earliest)
+    }
   }
+}
+
+// For each station, its load once it has spent this share of what it can still spare.
+fn load_limits(timetable: Timetable, survey: Survey, percent: Int) -> List<Int> {
+  List.filled_by(
+    survey.shelter_count + 1,
+    station => timetable.load(station) + timetable.spare(station) * percent / 100,
+  )
+}
+
+// A way may take a relay past its limit, so that even the smallest share carries one answer.
+fn is_within(timetable: Timetable, way: [Hop], limits: [Int]) -> Bool {
+  way.all(hop => timetable.load(hop.listener) <= limits[hop.listener])
 }
 
 fn book_way(edit timetable: Timetable, way: [Hop], cargo: Cargo, earliest: Offset) {

@@ -39,9 +39,12 @@ pub data Answer {
 
 pub data Frame {
   message: Message,
-  trail: List<Station>,  // who has sent it so far. An answer's trail continues its poll's.
+  trail: List<Stamp>,  // who has sent it so far. An answer's trail continues its poll's.
   turns: Frozen<Turns>,
 }
+
+// The battery is as it was just before the send. The base has none.
+pub data Stamp { station: Station, slot: Slot, battery: Battery? = none }
 
 pub type Message = call_sign | poll(Frozen<Bulletin>) | answer(Frozen<Answer>)
 

@@ -64,18 +64,15 @@ fn Radio.is_dead(self, now: Slot) -> Bool {
 
 fn Radio.frame_for(self, duty: Duty, now: Slot) -> Frame {
   match duty {
-    :sign_on => Frame {
-      message: @greeting(now),
-      trail: [@shelter.station],
-      turns: Frozen.of(Map()),
-    }
-    :acknowledge(bulletin, poll) => @follow(poll, @answer(bulletin, @shelter.needs, now))
-    :relay(frame) => @follow(frame, frame.message)
+    :sign_on => Frame { message: @greeting(now), trail: [], turns: Frozen.of(Map()) }
+    :acknowledge(bulletin, poll) => @follow(poll, @answer(bulletin, @shelter.needs, now), now)
+    :relay(frame) => @follow(frame, frame.message, now)
   }
 }
 
-fn Radio.follow(self, earlier: Frame, message: Message) -> Frame {
-  Frame { message, trail: earlier.trail + [@shelter.station], turns: earlier.turns }
+fn Radio.follow(self, earlier: Frame, message: Message, now: Slot) -> Frame {
+  stamp = protocol.Stamp { station: @shelter.station, slot: now, battery: @battery }
+  Frame { message, trail: earlier.trail + [stamp], turns: earlier.turns }
 }
 
 fn Radio.greeting(self, now: Slot) -> Message {

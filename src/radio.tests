@@ -1,10 +1,15 @@
-import ./protocol { Bulletin }
+import ./protocol { Bulletin, Stamp }
 
 const mill = Shelter { station: 2, needs: "fuel", battery: Battery { charge: 50, reserve: 10 } }
 
 // What the radio hears from station 1 in slot 20.
 fn reception(message: Message, turns: List<((Station, Cargo), List<Slot>)>) -> Reception {
-  frame = Frame { message, trail: [0, 1], turns: Frozen.of(Map.of_pairs(turns)) }
+  frame = Frame {
+    message,
+    trail: [Stamp { station: 1, slot: 20 }],
+    turns: Frozen.of(Map.of_pairs(turns)),
+  }
+
   Reception { speaker: 1, contact: Contact { slot: 20, signal: 90 }, frame: Frozen.of(frame) }
 }
 
@@ -33,7 +38,10 @@ test "an answer has the bulletin's number, the needs, the battery and who was he
   var radio = Radio.new(mill, 3, 6)
   radio.hear(reception(poll(), [((2, :answer_of(2)), [25])]))
   sent = radio.take_all_turns()
-  expect sent[25].trail == [0, 1, 2]
+  expect sent[25].trail == [
+    Stamp { station: 1, slot: 20 },
+    Stamp { station: 2, slot: 25, battery: Battery { charge: 47, reserve: 10 } },
+  ]
   expect sent[25].message is :answer(answer)
     and answer.value == Answer {
       shelter: 2,

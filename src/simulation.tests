@@ -76,6 +76,17 @@ test "a second call is answered by two paths, and counted once" {
   copies = seen.sent().filter(
     sent => sent.frame.message is :answer(answer) and answer.shelter == 4 and sent.heard_by.has(0)
   )
-  expect copies.map(sent => sent.frame.trail).sorted() == [[0, 3, 4, 1], [0, 3, 4, 2]]
+  expect copies.map(sent => sent.frame.trail.map(stamp => stamp.station)).sorted()
+    == [[0, 3, 4, 1], [0, 3, 4, 2]]
   expect seen.reached() == [1, 2, 3, 4]
+}
+
+test "many deaf shelters don't use up the relay that a live one needs" {
+  var valley = sketch(23, "0=1 0=2 2>23 23>1")
+  for deaf in 3..23 {
+    valley.links.push(Link { speaker: deaf, listener: 1, signal: 100 })
+  }
+
+  shelter_at(edit valley, 1).battery.charge = 260
+  expect observe(valley).reached() == [1, 2, 23]
 }

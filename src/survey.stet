@@ -1,7 +1,7 @@
 // All that the base knows about the field. It starts with just the size of the roster, and learns
 // the rest from what it hears.
 import ./chart { Chart }
-import ./protocol { Answer, Battery, Reception, Slot, Station, Turns, base_station }
+import ./protocol { Answer, Battery, Reception, Slot, Stamp, Station, Turns, base_station }
 import ./roll { Roll }
 import ./routes { Doubts }
 
@@ -13,7 +13,7 @@ pub type Survey {
   pub readonly doubts: Doubts = Map(),
   gauges: Map<Station, Gauge> = Map(),
   calls: Map<Station, Int> = Map(),
-  seen_on_trails: Set<Station> = Set(),  // in this round
+  answered: Set<Station> = Set(),  // in this round
 }
 
 // The base can't tell which of its turns a radio took, so it counts them all until the next report.
@@ -21,6 +21,10 @@ data Gauge { reported: Battery, reported_at: Slot, turns_since: Size = 0 }
 
 fn Gauge.at_least(self) -> Battery {
   Battery { ..@reported, charge: max(@reported.charge - @turns_since, 0) }
+}
+
+fn Gauge.update(edit self, battery: Battery, slot: Slot) {
+  if slot > @reported_at { self = Gauge { reported: battery, reported_at: slot } }
 }
 
 pub fn Survey.new(bulletin: Int, shelter_count: Size) -> Survey {
@@ -38,28 +42,34 @@ pub fn Survey.hear(edit self, reception: Reception) {
   }
 
   @chart.note(base_station, reception.speaker, reception.contact)
-  @seen_on_trails.extend(reception.frame.trail)
-  :answer(answer) = reception.frame.message else return
+  frame = reception.frame
+  if frame.message is :answer(answer) { @take_answer(answer, frame.trail) }
+  for stamp in frame.trail {
+    if edit @gauges.get(stamp.station) is some(gauge) and stamp.battery is some(battery) {
+      gauge.update(battery, stamp.slot)
+    }
+  }
+}
+
+fn Survey.take_answer(edit self, answer: Answer, trail: [Stamp]) {
   match @roll.record(answer) {
-    :counted => @trails[answer.shelter] = reception.frame.trail
-    :repeated => {}
+    :counted => {
+      @trails[answer.shelter] = trail.map(stamp => stamp.station)
+      @gauges[answer.shelter] = Gauge { reported: answer.battery, reported_at: answer.sent_at }
+    }
+    :repeated => @gauges[answer.shelter].update(answer.battery, answer.sent_at)
     :other_bulletin => return
   }
 
-  @learn_from(answer)
-}
-
-fn Survey.learn_from(edit self, answer: Answer) {
+  _ = @answered.add(answer.shelter)
   for speaker, contact in answer.heard { @chart.note(answer.shelter, speaker, contact) }
-
-  if @gauges.get(answer.shelter) is some(gauge) and gauge.reported_at >= answer.sent_at { return }
-  @gauges[answer.shelter] = Gauge { reported: answer.battery, reported_at: answer.sent_at }
 }
 
 // Call this after the round's answers have been heard, since each accounts for the turns before it.
 pub fn Survey.close_round(edit self, turns: Turns, start: Slot) {
   @count_turns(turns)
   @weigh_doubts(turns, start)
+  @answered = Set()
 }
 
 fn Survey.count_turns(edit self, turns: Turns) {
@@ -75,21 +85,17 @@ fn Survey.count_turns(edit self, turns: Turns) {
 fn Survey.weigh_doubts(edit self, turns: Turns, start: Slot) {
   var carriers = Set<Station>()
   for (station, cargo), _ in turns {
-    if cargo is :answer_of(shelter) and not @has_answered_since(shelter, start) {
-      _ = carriers.add(station)
-    }
+    if cargo is :answer_of(shelter) and not @answered.has(shelter) { _ = carriers.add(station) }
   }
 
   for station in carriers { @doubts.increment(station) }
 
-  on_air = replace(edit @seen_on_trails, Set())
-  @doubts.retain(
-    (station, _) => not on_air.has(station) and not @chart.was_heard_since(station, start)
-  )
+  @doubts = @doubts.filter((station, _) => not @was_on_air_since(station, start))
 }
 
-fn Survey.has_answered_since(self, shelter: Station, start: Slot) -> Bool {
-  @gauges.get(shelter) is some(gauge) and gauge.reported_at >= start
+fn Survey.was_on_air_since(self, station: Station, start: Slot) -> Bool {
+  @chart.was_heard_since(station, start)
+    or (@gauges.get(station) is some(gauge) and gauge.reported_at >= start)
 }
 
 pub fn Survey.missing(self) -> List<Station> {
@@ -109,10 +115,12 @@ pub fn Survey.reported_battery(self, shelter: Station) -> Battery { @gauges[shel
 
 pub fn Survey.times_called(self, shelter: Station) -> Int { @calls.get(shelter) else 0 }
 
-// The reached shelters, oldest report first. One that has said its battery is low is left in peace.
+// The reached shelters, oldest report first, but after any that can't relay again until they
+// report. One that has said its battery is low is left in peace.
 pub fn Survey.due_to_check_in(self) -> List<Station> {
   strong = @gauges.filter((_, gauge) => gauge.reported.spare() > 0)
-  strong.keys().sorted_by(shelter => strong[shelter].reported_at)
+  strong.keys()
+    .sorted_by(shelter => (strong[shelter].at_least().spare() > 0, strong[shelter].reported_at))
 }
 
 // This rises when a shelter is reached, or a missing one is heard somewhere new. It never falls,

@@ -30,7 +30,8 @@ test "a battery is charged for every turn since its latest report" {
 }
 
 test "a lost answer casts doubt on its silent carriers, until they're heard again" {
-  var survey = survey_after(3, [answer_from(1, [0]), answer_from(2, [1, 3])])
+  var survey =
+    survey_after(3, [answer_from(1, [0]), Answer { ..answer_from(2, [1, 3]), sent_at: 6 }])
   survey.close_round(Map.of_pairs([((2, :answer_of(3)), [9]), ((1, :answer_of(3)), [10])]), 8)
   expect survey.doubts.keys() == [2]
 
@@ -39,4 +40,17 @@ test "a lost answer casts doubt on its silent carriers, until they're heard agai
   survey.hear(arrival(later))
   survey.close_round(Map(), 20)
   expect survey.doubts.is_empty()
+}
+
+test "a relay's stamp on another's answer refunds the turns that it didn't take" {
+  var survey = survey_after(2, [answer_from(1, [0], charge: 500)])
+  survey.close_round(Map.of_pairs([((1, :poll), [20, 21, 22, 23])]), 19)
+  expect survey.batteries()[1].charge == 496
+
+  var relayed = arrival(answer_from(2, [1]))
+  stamp = Stamp { station: 1, slot: 30, battery: Battery { charge: 499, reserve: 200 } }
+  relayed.frame.edit_value(frame => frame.trail.push(stamp))
+  survey.hear(relayed)
+  survey.close_round(Map.of_pairs([((1, :answer_of(2)), [30])]), 29)
+  expect survey.batteries()[1].charge == 498
 }
