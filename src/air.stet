@@ -15,7 +15,7 @@ pub type Channel {
   on_air: SortedMap<Station, Frozen<Frame>> = SortedMap(),
   alarms: SortedMap<Slot, Set<Station>> = SortedMap(),
   wakeups: Map<Station, Wakeup> = Map(),
-  awake_count: Size,
+  awake: Set<Station>,
   bells: List<tasks.Notify>,
   all_listening: tasks.Notify,
 }
@@ -60,7 +60,7 @@ pub fn Channel.new(station_count: Size, links: [Link], seed: Int) -> Channel {
   Channel {
     links_from,
     rng: random.new(seed),
-    awake_count: station_count,
+    awake: Set.of(List<Station>.filled_by(station_count, station => station)),
     bells: List.filled_by(station_count, _ => tasks.Notify.new()),
     all_listening: tasks.Notify.new(),
   }
@@ -76,7 +76,7 @@ fn Channel.begin_listening(edit self, station: Station, until: Slot?) -> tasks.N
     _ = @alarms.get_or_insert(slot, Set()).add(station)
   }
 
-  @awake_count -= 1
+  _ = @awake.swap_remove(station)
   if @is_quiet() { @all_listening.wake_all() }
   @bells[station]
 }
@@ -85,7 +85,7 @@ fn Channel.take_wakeup(edit self, station: Station) -> Wakeup? { @wakeups.swap_r
 
 fn Channel.clock_bell(self) -> tasks.Notify { @all_listening }
 
-fn Channel.is_quiet(self) -> Bool { @awake_count == 0 }
+fn Channel.is_quiet(self) -> Bool { @awake.is_empty() }
 
 // Delivers what was sent, and wakes the stations that have something to do next. Returns none if
 // nothing was sent and nobody is waiting for a turn.
@@ -97,8 +97,8 @@ fn Channel.end_slot(edit self) -> Traffic? {
     for station in due { _ = @wakeups.get_or_insert(station, Wakeup { now: @now }) }
   }
 
-  @awake_count = @wakeups.size
-  for station, _ in @wakeups { @bells[station].wake_all() }
+  @awake = Set.of(@wakeups.keys())
+  for station in @awake { @bells[station].wake_all() }
 
   Traffic { slot, transmissions }
 }

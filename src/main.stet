@@ -1,9 +1,10 @@
 // rollcall FIELD BULLETIN
 import cli
 import io
+import sockets
 import system
-import ./base { Tries, default_tries }
-import ./field
+import ./base { Base, Tries, default_tries }
+import ./field { Field }
 import ./protocol { Bulletin }
 import ./report
 import ./simulation { Setup }
@@ -15,12 +16,17 @@ data Options {
   number: BulletinNumber = 1,    // the bulletin's number, which each answer has to quote
   tries: Tries = default_tries,  // give up after this many searches in a row find nothing new
   seed: Int = 1,                 // decides which transmissions a faint link loses
+  log: Bool,                     // print every transmission on standard error
+  pace: Pace = 0s,               // the real time that a slot takes, as in 100ms
 }
 
-Options is cli.Cli { field as "FIELD", bulletin as "BULLETIN" }
+Options is cli.Cli {
+  field as "FIELD", bulletin as "BULLETIN", pace as "--pace DURATION"
+}
 
 type BulletinText = Text where not it.is_blank(), "can't be blank"
 type BulletinNumber = Int where it >= 1
+type Pace = Duration where it >= 0s
 
 table Exit     | code: u8 {
   all_reached  | 0
@@ -33,22 +39,29 @@ fn give_up(exit: Exit, message: Str) -> u8 {
   io.report(exit.code, "rollcall: {system.unquoted_line(message)}")
 }
 
+fn call_roll(radios: Field, options: Options) -> Base {
+  bulletin = Bulletin { number: options.number, text: options.bulletin }
+  setup = Setup { bulletin, tries: options.tries, seed: options.seed, pace: options.pace }
+  simulation.run(radios, setup, traffic => {
+    if options.log {
+      io.print_error(report.log_lines(traffic, radios.names).join("\n"))
+    }
+  })
+}
+
 fn main() -> u8 {
   options = cli.read<Options>("rollcall") catch e { return cli.report(e) }
   radios = field.parse(io.reader_or_stdin(options.field.path()).read_all()) catch e {
     return give_up(:bad_input, "can't read the field: {e}")
   }
 
-  setup = Setup {
-    bulletin: Bulletin { number: options.number, text: options.bulletin },
-    tries: options.tries,
-    seed: options.seed,
-  }
-
-  outcome = simulation.run(radios, setup, _ => {})
+  // A signal cuts the roll call short, but the answers so far are still reported.
+  (outcome, received) =
+    sockets.until_signal([:int, :term, :hup], 5s, () => call_roll(radios, options))
   io.write_stdout(report.summary(outcome, radios.names)) catch e {
     return give_up(:output_lost, "the report is incomplete: {e}")
   }
 
+  if received is some(signal) { Signals.exit_with_signal(signal) }
   if outcome.survey.missing().is_empty() { Exit.all_reached.code } else { Exit.some_missing.code }
 }

@@ -1,5 +1,5 @@
 // These tests run the real main on a simulated machine.
-import server/scenarios { CommandResult, run_command, start_command }
+import server/scenarios { CommandResult, run_command, start_command, wait }
 
 const valley: [u8] = embed "../examples/valley.json"
 
@@ -75,5 +75,41 @@ test "a report that can't be written is an error" with scenarios {
     process = start_command("pair Evacuate")
     process.close_output()
     expect process.wait_for_exit(1m) == 3
+  })
+}
+
+test "the log has every transmission" with scenarios {
+  with_tool(() => {
+    log = run_command("pair Evacuate --log").stderr
+    expect log.lines()[5..].join("\n") == """
+      slot 6: mill signs on; heard by school
+      slot 7: base sends bulletin 1; heard by school
+      slot 8: school answers bulletin 1; heard by base, mill
+      slot 9: base sends bulletin 1; heard by school
+      slot 10: school relays bulletin 1; heard by base, mill
+      slot 11: mill answers bulletin 1; heard by school
+      slot 12: school relays the answer of mill; heard by base, mill
+      """
+  })
+}
+
+test "an interrupted roll call reports the answers so far" with scenarios {
+  with_tool(() => {
+    process = start_command("pair Evacuate --pace 1s")
+    wait(8.5s)
+    process.signal(:int)
+    expect process.wait_for_exit(1s) == 130
+    expect process.stdout() == """
+      Bulletin 1: Evacuate
+      Reached 1 of 2 shelters in 2 rounds, by slot 9.
+      The roll call was interrupted.
+
+      REACHED  NEEDS  BATTERY  OUT AND BACK
+      school   water  99%      base > school > base
+
+      NOT REACHED  LAST HEARD
+      mill         at school in slot 6
+
+      """
   })
 }

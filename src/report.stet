@@ -1,6 +1,7 @@
 // What the crew reads. Names and needs come from outside, so control characters are replaced.
 import printf
 import unicode
+import ./air { Traffic, Transmission }
 import ./base { Base }
 import ./protocol { Answer, Battery, Station, base_station }
 import ./survey { Survey }
@@ -11,6 +12,7 @@ pub fn summary(base: Base, names: [Text]) -> Text {
   var text = "Bulletin {base.bulletin.number}: {printf.replace_control_chars(base.bulletin.text)}\n"
   text += "Reached {answers.size} of {survey.shelter_count.with_noun("shelter", "shelters")}"
   text += " in {base.rounds.with_noun("round", "rounds")}, by slot {base.now}.\n"
+  if not base.is_finished { text += "The roll call was interrupted.\n" }
   text += section(
     ["REACHED", "NEEDS", "BATTERY", "OUT AND BACK"],
     answers.map(answer => reached_row(survey, names, answer)),
@@ -46,6 +48,35 @@ fn last_heard(survey: Survey, names: [Text], shelter: Station) -> Text {
   place = "at {names[last.listener]} in slot {last.slot}"
   is_weak = last.listener != base_station and survey.reported_battery(last.listener).spare() == 0
   if is_weak { "{place}, where the battery is too low to relay" } else { place }
+}
+
+// A line for each transmission. Those that went out at once have the same slot.
+pub fn log_lines(traffic: Traffic, names: [Text]) -> List<Text> {
+  traffic.transmissions.map(sent => {
+    hearers = if sent.heard_by.is_empty() {
+      "nobody"
+    } else {
+      list_names(names, sent.heard_by, ", ")
+    }
+
+    var line =
+      "slot {traffic.slot}: {names[sent.speaker]} {action(sent, names)}; heard by {hearers}"
+    if not sent.jammed_at.is_empty() {
+      line += "; jammed at {list_names(names, sent.jammed_at, ", ")}"
+    }
+
+    printf.replace_control_chars(line)
+  })
+}
+
+fn action(sent: Transmission, names: [Text]) -> Text {
+  match sent.frame.message {
+    :call_sign => "signs on"
+    :poll(bulletin) if sent.speaker == base_station => "sends bulletin {bulletin.number}"
+    :poll(bulletin) => "relays bulletin {bulletin.number}"
+    :answer(answer) if answer.shelter == sent.speaker => "answers bulletin {answer.acknowledges}"
+    :answer(answer) => "relays the answer of {names[answer.shelter]}"
+  }
 }
 
 fn list_names(names: [Text], stations: [Station], separator: Str) -> Text {
