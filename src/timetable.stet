@@ -54,6 +54,8 @@ spec fn leaves_clear(chart: Chart, other: Station, send: Send) -> Bool {
 }
 
 pub fn Timetable.new(take chart: Chart, take batteries: Map<Station, Battery>) -> Timetable {
+  claim identical(result.chart, old chart) and identical(result.batteries, old batteries)
+
   Timetable { chart, batteries }
 }
 
@@ -62,6 +64,10 @@ pub fn Timetable.load(self, station: Station) -> Int { @loads.get(station) else 
 
 // How many more times the station could be asked to relay in this round.
 pub fn Timetable.spare(self, station: Station) -> Int {
+  claim if @batteries.get(station) is some(known) {
+    result == max(known.charge - known.reserve - sends_by(@slots, station), 0)
+  }
+
   battery = @batteries.get(station) else return 0
   max(battery.spare() - @load(station), 0)
 }
