@@ -1,0 +1,38 @@
+#!/usr/bin/env python3
+"""Calls the roll of about 1,000 shelters on a grid, with the base in the middle."""
+import json
+import os
+import subprocess
+
+places = {(x, y) for x in range(-16, 17) for y in range(-16, 17)}
+
+
+def name(place):
+    return "base" if place == (0, 0) else "{},{}".format(*place)
+
+
+def hears(place):
+    x, y = place
+    near = [(x - 1, y), (x + 1, y), (x, y - 1), (x, y + 1)]
+    return {name(other): 100 for other in near if other in places}
+
+
+def is_weak(place):
+    return place[0] % 4 == 2 and place[1] % 4 == 2
+
+
+shelters = [
+    {"name": name(place), "needs": "water", "hears": hears(place), "battery": 10 if is_weak(place) else 90}
+    for place in sorted(places - {(0, 0)})
+]
+field = json.dumps({"base": {"hears": hears((0, 0))}, "shelters": shelters})
+command = [os.environ["PROGRAM"], "-", "Boil all water.", "--log"]
+run = subprocess.run(command, input=field, capture_output=True, text=True, check=True, timeout=60)
+
+reached = [line.split()[0] for line in run.stdout.splitlines()[4:]]
+assert reached == [shelter["name"] for shelter in shelters], "each shelter is listed once"
+
+relayed = [line.split() for line in run.stderr.splitlines() if " relays " in line]
+weak = {name(place) for place in places if is_weak(place)}
+assert not weak & {words[2] for words in relayed}, "a weak radio relayed"
+assert len(relayed) > 3 * len({words[1] for words in relayed}), "too few relays worked at once"
