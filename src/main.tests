@@ -113,3 +113,20 @@ test "an interrupted roll call reports the answers so far" with scenarios {
       """
   })
 }
+
+test "a relay that has been used down to its reserve is shown as low" with scenarios {
+  // The school starts with ten sends to spare. Its call signs and its answer take four.
+  neighbors = ["a", "b", "c", "d", "e", "f"]
+  field = `{"base": {"hears": {"school": 100}}, "shelters": [`
+    + neighbors
+      .map(name => `{"name": "` + name + `", "needs": "", "hears": {"school": 100}},`)
+      .join("")
+    + `{"name": "school", "needs": "", "battery": 21, "hears": {"base": 100`
+    + neighbors.map(name => ", \"{name}\": 100").join("")
+    + `}}]}`
+  with_tool(() => {
+    stdout = run_command("- Evacuate", input: field).stdout
+    expect stdout.contains("Reached 6 of 7") and stdout.contains("20% low")
+    expect stdout.ends_with("where the battery is too low to relay\n")
+  })
+}

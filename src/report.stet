@@ -10,7 +10,8 @@ pub fn summary(base: Base, names: [Text]) -> Text {
   survey = base.survey
   answers = survey.roll.answers.sorted_by(answer => answer.shelter)
   var text = "Bulletin {base.bulletin.number}: {printf.replace_control_chars(base.bulletin.text)}\n"
-  text += "Reached {answers.size} of {survey.shelter_count.with_noun("shelter", "shelters")}"
+  text += "Reached {answers.size.with_commas()}"
+  text += " of {survey.shelter_count.with_noun("shelter", "shelters")}"
   text += " in {base.rounds.with_noun("round", "rounds")}, by slot {base.now}.\n"
   if not base.is_finished { text += "The roll call was interrupted.\n" }
   text += section(

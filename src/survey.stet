@@ -23,6 +23,9 @@ fn Gauge.at_least(self) -> Battery {
   Battery { ..@reported, charge: max(@reported.charge - @turns_since, 0) }
 }
 
+// The report itself cost one send.
+fn Gauge.at_most(self) -> Battery { Battery { ..@reported, charge: @reported.charge - 1 } }
+
 fn Gauge.update(edit self, battery: Battery, slot: Slot) {
   if slot > @reported_at { self = Gauge { reported: battery, reported_at: slot } }
 }
@@ -110,15 +113,15 @@ pub fn Survey.batteries(self) -> Map<Station, Battery> {
   Map.of_pairs(@gauges.map((shelter, gauge) => (shelter, gauge.at_least())))
 }
 
-// The latest report from a reached shelter.
-pub fn Survey.reported_battery(self, shelter: Station) -> Battery { @gauges[shelter].reported }
+// What a reached shelter had left once it had sent its latest report.
+pub fn Survey.reported_battery(self, shelter: Station) -> Battery { @gauges[shelter].at_most() }
 
 pub fn Survey.times_called(self, shelter: Station) -> Int { @calls.get(shelter) else 0 }
 
 // The reached shelters, oldest report first, but after any that can't relay again until they
 // report. One that has said its battery is low is left in peace.
 pub fn Survey.due_to_check_in(self) -> List<Station> {
-  strong = @gauges.filter((_, gauge) => gauge.reported.spare() > 0)
+  strong = @gauges.filter((_, gauge) => gauge.at_most().spare() > 0)
   strong.keys()
     .sorted_by(shelter => (strong[shelter].at_least().spare() > 0, strong[shelter].reported_at))
 }
