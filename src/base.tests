@@ -1,7 +1,7 @@
-// Whole roll calls on generated fields. They're judged by what really went over the air and what
-// the batteries really held, and not by what the base believes.
+// Whole roll calls on generated fields, each of them audited.
 import random
-import ./drill { Run, field_of, is_relayed, observe, shelter_at }
+import ./audit { audit }
+import ./drill { field_of, shelter_at }
 import ./field { Field, Link }
 import ./protocol { Station }
 
@@ -37,79 +37,6 @@ fn reachable(field: Field, is_fit: fn(Station) -> Bool) -> List<Station> {
   }
 
   reached.keys().sorted()
-}
-
-fn expect_only_acknowledgments_count(field: Field, seen: Run) {
-  var has_bulletin = Set<Station>(), acknowledged = Set<Station>(), came_back = Set<Station>()
-  for sent in seen.sent() {
-    if sent.frame.message is :poll(_) { has_bulletin.extend(sent.heard_by) }
-    if sent.frame.message is :answer(answer) and answer.acknowledges == 7 {
-      if sent.speaker == answer.shelter { _ = acknowledged.add(sent.speaker) }
-      expect has_bulletin.has(answer.shelter) and acknowledged.has(answer.shelter)
-      if sent.heard_by.has(0) { _ = came_back.add(answer.shelter) }
-    }
-  }
-
-  expect seen.reached() == came_back.keys().sorted()
-  expect seen.base.survey.roll.answers.all(answer => answer.needs == "needs of {answer.shelter}")
-  expect (seen.reached() + seen.base.survey.missing()).sorted()
-    == field.shelters.map(shelter => shelter.station)
-}
-
-fn expect_reserves_kept(field: Field, seen: Run) {
-  var margins = Map.of(
-    field.shelters,
-    shelter => (shelter.station, shelter.battery.charge - shelter.battery.reserve),
-  )
-  var orders: protocol.Turns = Map()
-  for sent in seen.sent() {
-    if sent.speaker != 0 {
-      margins[sent.speaker] -= 1
-      if is_relayed(sent) { expect margins[sent.speaker] >= 0 }
-    } else if sent.frame.turns.value != orders {
-      // To be named in a round's orders is to be asked, whether or not the turn is ever taken.
-      orders = sent.frame.turns.value
-      for (station, cargo), _ in orders {
-        if station != 0 and cargo != :answer_of(station) { expect margins[station] > 0 }
-      }
-    }
-  }
-}
-
-// The report's place and time are the latest that the base heard for itself or was told of.
-fn expect_true_sightings(seen: Run) {
-  var reported_at = Map<Station, Int>.of_pairs([(0, seen.base.now)])
-  for sent in seen.sent() {
-    if sent.frame.message is :answer(answer) and answer.acknowledges == 7 and sent.heard_by.has(0) {
-      edit latest = reported_at.get_or_insert(answer.shelter, 0)
-      latest = max(latest, answer.sent_at)
-    }
-  }
-
-  for shelter in seen.base.survey.missing() {
-    var sightings = List<(Int, Station)>()
-    for traffic in seen.log {
-      sent =
-        traffic.transmissions.first_where(each_sent => each_sent.speaker == shelter) else continue
-      for listener in sent.heard_by {
-        if reported_at.get(listener) is some(slot) and traffic.slot < slot {
-          sightings.push((traffic.slot, listener))
-        }
-      }
-    }
-
-    last = seen.base.survey.chart.last_heard(shelter)
-    expect last?.slot == sightings.map(sighting => sighting.0).max()
-    if last is some(sighting) { expect sightings.has((sighting.slot, sighting.listener)) }
-  }
-}
-
-fn audit(field: Field, seed: Int) -> Run {
-  seen = observe(field, seed)
-  expect_only_acknowledgments_count(field, seen)
-  expect_reserves_kept(field, seen)
-  expect_true_sightings(seen)
-  seen
 }
 
 test "over clear links, exactly the shelters that can be reached are" (

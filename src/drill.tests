@@ -2,7 +2,7 @@
 import ./air { Traffic, Transmission }
 import ./base { Base }
 import ./field { Field, Link, Shelter }
-import ./protocol { Battery, Bulletin, Signal, Station }
+import ./protocol { Battery, Bulletin, Frame, Signal, Station, Turns }
 import ./simulation { Setup }
 
 // Builds a field from words such as "0=1", for two stations that hear each other, and "1>2", where
@@ -50,6 +50,17 @@ pub fn Run.reached(self) -> List<Station> {
 }
 
 pub fn Run.sent(self) -> List<Transmission> { @log.flat_map(traffic => traffic.transmissions) }
+
+pub fn Run.heard_at_base(self) -> List<Frozen<Frame>> {
+  @sent().filter(sent => sent.heard_by.has(0)).map(sent => sent.frame)
+}
+
+// The turns that the base gave out in each round.
+pub fn Run.orders(self) -> List<Frozen<Turns>> {
+  var orders = @sent().filter(sent => sent.speaker == 0).map(sent => sent.frame.turns)
+  orders.dedup()
+  orders
+}
 
 pub fn is_relayed(sent: Transmission) -> Bool {
   match sent.frame.message {

@@ -1,0 +1,163 @@
+// Judges a whole roll call by what really went over the air and what the batteries really held, and
+// not by what the base believes.
+import ./drill { Run, is_relayed, observe, shelter_at }
+import ./field { Field }
+import ./protocol { Frame, Slot, Station }
+import ./report
+
+pub fn audit(field: Field, seed: Int) -> Run {
+  seen = observe(field, seed)
+  expect_only_acknowledgments_count(field, seen)
+  expect_reserves_kept(field, seen)
+  expect_true_sightings(seen)
+  expect_true_report(field, seen)
+  seen
+}
+
+fn expect_only_acknowledgments_count(field: Field, seen: Run) {
+  var has_bulletin = Set<Station>(), acknowledged = Set<Station>(), came_back = Set<Station>()
+  for sent in seen.sent() {
+    if sent.frame.message is :poll(_) { has_bulletin.extend(sent.heard_by) }
+    if sent.frame.message is :answer(answer) and answer.acknowledges == 7 {
+      if sent.speaker == answer.shelter { _ = acknowledged.add(sent.speaker) }
+      expect has_bulletin.has(answer.shelter) and acknowledged.has(answer.shelter)
+      if sent.heard_by.has(0) { _ = came_back.add(answer.shelter) }
+    }
+  }
+
+  expect seen.reached() == came_back.keys().sorted()
+  expect seen.base.survey.roll.answers.all(answer => answer.needs == "needs of {answer.shelter}")
+  expect (seen.reached() + seen.base.survey.missing()).sorted()
+    == field.shelters.map(shelter => shelter.station)
+}
+
+fn expect_reserves_kept(field: Field, seen: Run) {
+  var margins = Map.of(
+    field.shelters,
+    shelter => (shelter.station, shelter.battery.charge - shelter.battery.reserve),
+  )
+  var orders: protocol.Turns = Map()
+  for sent in seen.sent() {
+    if sent.speaker != 0 {
+      margins[sent.speaker] -= 1
+      if is_relayed(sent) { expect margins[sent.speaker] >= 0 }
+    } else if sent.frame.turns.value != orders {
+      // To be named in a round's orders is to be asked, whether or not the turn is ever taken.
+      orders = sent.frame.turns.value
+      for (station, cargo), _ in orders {
+        if station != 0 and cargo != :answer_of(station) { expect margins[station] > 0 }
+      }
+    }
+  }
+}
+
+// The base's chart has the latest place and time that it heard for itself or was told of.
+fn expect_true_sightings(seen: Run) {
+  known = latest_sightings(seen)
+  for shelter in seen.base.survey.missing() {
+    last = seen.base.survey.chart.last_heard(shelter)
+    expect last?.slot == known.get(shelter)?.slot
+    if last is some(sighting) { expect known[shelter].listeners.has(sighting.listener) }
+  }
+}
+
+data Heard { slot: Slot, listeners: List<Station> }
+
+// Each station's last send that the base heard, or that a shelter heard before it answered.
+fn latest_sightings(seen: Run) -> Map<Station, Heard> {
+  var told_until = Map<Station, Int>.of_pairs([(0, seen.base.now)])
+  for frame in seen.heard_at_base() {
+    if frame.message is :answer(answer) and answer.acknowledges == 7 {
+      edit latest = told_until.get_or_insert(answer.shelter, 0)
+      latest = max(latest, answer.sent_at)
+    }
+  }
+
+  var sightings = Map<Station, Heard>()
+  for traffic in seen.log {
+    for sent in traffic.transmissions {
+      listeners = sent.heard_by.filter(listener => traffic.slot < (told_until.get(listener) else 0))
+      if not listeners.is_empty() {
+        sightings[sent.speaker] = Heard { slot: traffic.slot, listeners }
+      }
+    }
+  }
+
+  sightings
+}
+
+// What each shelter really had left after the last send whose stamp got to the base.
+fn reported_charges(field: Field, seen: Run) -> Map<Station, Int> {
+  stamps = seen.heard_at_base().flat_map(frame => frame.trail)
+  stamped = Set.of(stamps.map(stamp => (stamp.station, stamp.slot)))
+  var charges =
+    Map<Station, Int>.of(field.shelters, shelter => (shelter.station, shelter.battery.charge))
+  var reported = Map<Station, Int>()
+  for traffic in seen.log {
+    for sent in traffic.transmissions {
+      edit charge = charges.get(sent.speaker) else continue
+      charge -= 1
+      if stamped.has((sent.speaker, traffic.slot)) { reported[sent.speaker] = charge }
+    }
+  }
+
+  reported
+}
+
+// The stations through which each shelter's first acknowledgment went out and came back.
+fn first_trails(seen: Run) -> Map<Station, List<Station>> {
+  var trails = Map<Station, List<Station>>()
+  for frame in seen.heard_at_base() {
+    if frame.message is :answer(answer) and answer.acknowledges == 7 {
+      _ = trails.get_or_insert(answer.shelter, frame.trail.map(stamp => stamp.station) + [0])
+    }
+  }
+
+  trails
+}
+
+// Every line of the printed report is what the log says that it should be, and there are no others.
+fn expect_true_report(field: Field, seen: Run) {
+  trails = first_trails(seen)
+  charges = reported_charges(field, seen)
+  sightings = latest_sightings(seen)
+  low = Set.of(charges.keys().filter(shelter => {
+    charges[shelter] <= shelter_at(field, shelter).battery.reserve
+  }))
+
+  // For each line, the ways that it may read, since a send can be heard in several places at once.
+  var reached = List<List<Text>>(), missing = List<List<Text>>()
+  for shelter in field.shelters {
+    station = shelter.station
+    name = field.names[station]
+    if trails.get(station) is some(trail) {
+      level = "{charges[station] / 10}%{if low.has(station) { " low" } else { "" }}"
+      way = trail.map(carrier => field.names[carrier]).join(" > ")
+      reached.push(["{name} {shelter.needs} {level} {way}"])
+    } else if sightings.get(station) is some(last) {
+      missing.push(last.listeners.map(listener => {
+        why = if low.has(listener) { ", where the battery is too low to relay" } else { "" }
+        "{name} at {field.names[listener]} in slot {last.slot}{why}"
+      }))
+    } else {
+      missing.push(["{name} never"])
+    }
+  }
+
+  shelters = field.shelters.size.with_noun("shelter", "shelters")
+  rounds = seen.orders().size.with_noun("round", "rounds")
+  var expected: List<List<Text>> = [
+    ["Bulletin 7: Boil water."],
+    ["Reached {reached.size} of {shelters} in {rounds}, by slot {seen.base.now}."],
+  ]
+  if not reached.is_empty() {
+    expected += [[""], ["REACHED NEEDS BATTERY OUT AND BACK"]] + reached
+  }
+
+  if not missing.is_empty() { expected += [[""], ["NOT REACHED LAST HEARD"]] + missing }
+
+  printed = report.summary(seen.base, field.names)
+  lines = printed.lines().map(line => line.words().list().join(" "))
+  expect lines.size == expected.size
+  for index, line in lines { expect expected[index].has(line) }
+}
