@@ -2,13 +2,16 @@
 // not by what the base believes.
 import ./drill { Run, is_relayed, observe, shelter_at }
 import ./field { Field }
-import ./protocol { Frame, Slot, Station }
+import ./protocol { Battery, Cargo, Frame, Slot, Stamp, Station }
 import ./report
 
 pub fn audit(field: Field, seed: Int) -> Run {
   seen = observe(field, seed)
   expect_only_acknowledgments_count(field, seen)
+  expect_radios_obey(field, seen)
   expect_reserves_kept(field, seen)
+  expect_orders_affordable(field, seen)
+  expect_low_radios_left_alone(seen)
   expect_true_sightings(seen)
   expect_true_report(field, seen)
   seen
@@ -31,6 +34,51 @@ fn expect_only_acknowledgments_count(field: Field, seen: Run) {
     == field.shelters.map(shelter => shelter.station)
 }
 
+// After signing on, a radio sends only in a turn that the base gave out and that the radio heard
+// of. What it sends follows on from a frame that it heard, and tells the truth about its battery.
+fn expect_radios_obey(field: Field, seen: Run) {
+  var batteries = Map.of(field.shelters, shelter => (shelter.station, shelter.battery))
+  var orders: protocol.Turns = Map(), overheard = Map<Station, List<Frozen<Frame>>>()
+  for traffic in seen.log {
+    for sent in traffic.transmissions {
+      (speaker, frame) = (sent.speaker, sent.frame)
+      if speaker == 0 and frame.turns.value != orders {
+        orders = frame.turns.value
+        overheard.clear()
+      }
+
+      for listener in sent.heard_by { overheard.get_or_insert(listener, []).push(frame) }
+
+      if traffic.slot < protocol.first_poll_slot(field.shelters.size) {
+        expect speaker != 0 and not is_relayed(sent) and frame.turns.is_empty()
+      } else {
+        expect orders.get((speaker, cargo_of(frame))) is some(slots) and slots.has(traffic.slot)
+        expect frame.trail.last()
+          == Stamp { station: speaker, slot: traffic.slot, battery: batteries.get(speaker) }
+        if speaker != 0 {
+          expect overheard[speaker].any(earlier => follows(frame, speaker, earlier))
+        }
+      }
+
+      if frame.message is :answer(answer) and answer.shelter == speaker {
+        expect answer.sent_at == traffic.slot and answer.battery == batteries[speaker]
+      }
+
+      if speaker != 0 { batteries[speaker].charge -= 1 }
+    }
+  }
+}
+
+fn cargo_of(frame: Frame) -> Cargo {
+  if frame.message is :answer(answer) { :answer_of(answer.shelter) } else { :poll }
+}
+
+fn follows(frame: Frame, speaker: Station, earlier: Frame) -> Bool {
+  if frame.trail[..frame.trail.size - 1] != earlier.trail { return false }
+  if cargo_of(frame) == :answer_of(speaker) { return earlier.message is :poll(_) }
+  frame.message == earlier.message
+}
+
 fn expect_reserves_kept(field: Field, seen: Run) {
   var margins = Map.of(
     field.shelters,
@@ -46,6 +94,45 @@ fn expect_reserves_kept(field: Field, seen: Run) {
       orders = sent.frame.turns.value
       for (station, cargo), _ in orders {
         if station != 0 and cargo != :answer_of(station) { expect margins[station] > 0 }
+      }
+    }
+  }
+}
+
+// A relay would have kept its reserve even if it had taken every turn that a round gave it.
+fn expect_orders_affordable(field: Field, seen: Run) {
+  var sends = Map<Station, List<Slot>>()
+  for traffic in seen.log {
+    for sent in traffic.transmissions { sends.get_or_insert(sent.speaker, []).push(traffic.slot) }
+  }
+
+  for orders in seen.orders() {
+    start = orders[(0, :poll)][0]
+    var loads = Map<Station, Int>()
+    for (station, _), slots in orders.value { loads.get_or_insert(station, 0) += slots.size }
+
+    for (station, cargo), _ in orders.value {
+      if station == 0 or cargo == :answer_of(station) { continue }
+      battery = shelter_at(field, station).battery
+      spent = sends[station].partition_point(slot => slot < start)
+      expect battery.charge - spent - loads[station] >= battery.reserve
+    }
+  }
+}
+
+// A radio gets no turn in any round that begins after the base has heard that it's low.
+fn expect_low_radios_left_alone(seen: Run) {
+  var low = Set<Station>(), orders: protocol.Turns = Map()
+  for sent in seen.sent() {
+    if sent.speaker == 0 and sent.frame.turns.value != orders {
+      orders = sent.frame.turns.value
+      expect orders.all((turn, _) => not low.has(turn.0))
+    }
+
+    if not sent.heard_by.has(0) { continue }
+    for stamp in sent.frame.trail {
+      if stamp.battery is some(Battery { charge, reserve }) and charge - 1 <= reserve {
+        _ = low.add(stamp.station)
       }
     }
   }
