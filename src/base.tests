@@ -1,7 +1,7 @@
 // Whole roll calls on generated fields, each of them audited.
 import random
 import ./audit { audit }
-import ./drill { field_of, shelter_at }
+import ./drill { Run, field_of, is_relayed, shelter_at }
 import ./field { Field, Link }
 import ./protocol { Station }
 
@@ -102,4 +102,50 @@ test "a relay that fails costs no shelter that has another way" (seed: Int, coun
   for shelter in reachable(valley, station => station != failing) {
     expect shelter == failing or reached.has(shelter)
   }
+}
+
+// Every battery starts full, and every link is faint.
+fn faint_field(seed: Int, count: Size) -> Field {
+  var rng = random.new(seed), valley = scatter(edit rng, count, 7)
+  for edit link in valley.links { link.signal = rng.between(1, 100) }
+
+  valley
+}
+
+// The relays that have used all 800 sends that a full battery can spare.
+fn worn_out(seen: Run) -> List<Station> {
+  var sends = Map<Station, Int>(), worn = List<Station>()
+  for sent in seen.sent() {
+    sends.increment(sent.speaker)
+    if is_relayed(sent) and sends[sent.speaker] == 800 { worn.push(sent.speaker) }
+  }
+
+  worn
+}
+
+type LargeCount = Int where 21 <= it <= 120
+
+test "the rules hold on larger fields with faint links" (seed: Int, count: LargeCount) {
+  set_time_limit(120s)
+  _ = audit(faint_field(seed, count), seed)
+}
+
+test "a strong relay in a large field is worn down to its reserve, and no further" {
+  seed = each(12, 41)
+  expect not worn_out(audit(faint_field(seed, 120), seed)).is_empty()
+}
+
+test "a strong relay that everyone needs is worn down to its reserve, and no further" {
+  set_time_limit(120s)
+  count = each(60, 120)
+  var links = List<Link>()
+  for other in 0..=count {
+    if other == 1 { continue }
+    links.push(Link { speaker: 1, listener: other, signal: 25 })
+    links.push(Link { speaker: other, listener: 1, signal: 25 })
+  }
+
+  // Some searches end by chance before that, and some spend the last of it on the relay's answers.
+  runs = List.filled_by(6, seed => audit(field_of(count, links), seed))
+  expect runs.any(seen => worn_out(seen) == [1])
 }
