@@ -30,7 +30,7 @@ fn expect_only_acknowledgments_count(field: Field, seen: Run) {
 
   expect seen.reached() == came_back.keys().sorted()
   expect seen.base.survey.roll.answers.all(answer => answer.needs == "needs of {answer.shelter}")
-  expect (seen.reached() + seen.base.survey.missing()).sorted()
+  expect (seen.reached() + seen.base.survey.roll.missing()).sorted()
     == field.shelters.map(shelter => shelter.station)
 }
 
@@ -141,7 +141,7 @@ fn expect_low_radios_left_alone(seen: Run) {
 // The base's chart has the latest place and time that it heard for itself or was told of.
 fn expect_true_sightings(seen: Run) {
   known = latest_sightings(seen)
-  for shelter in seen.base.survey.missing() {
+  for shelter in seen.base.survey.roll.missing() {
     last = seen.base.survey.chart.last_heard(shelter)
     expect last?.slot == known.get(shelter)?.slot
     if last is some(sighting) { expect known[shelter].listeners.has(sighting.listener) }

@@ -28,9 +28,9 @@ pub fn call_roll(bulletin: Bulletin, shelter_count: Size, tries: Tries) -> Base 
 }
 
 fn Base.run(edit self, tries: Tries) {
-  @listen_until(protocol.first_poll_slot(@survey.shelter_count))
+  @listen_until(protocol.first_poll_slot(@survey.roll.shelter_count))
   var failed_tries = 0
-  while failed_tries < tries and not @survey.missing().is_empty() {
+  while failed_tries < tries and not @survey.roll.missing().is_empty() {
     failed_tries = if @try_for_progress() { 0 } else { failed_tries + 1 }
   }
 

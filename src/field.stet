@@ -51,10 +51,19 @@ data ShelterEntry {
 }
 
 pub fn parse(source: [u8]) -> Field {
+  // The stations are numbered in the roster's order, so no two radios answer to the same number.
+  claim if succeeds {
+    result.names.size == result.shelters.size + 1
+      and every index, shelter in result.shelters { shelter.station == index + 1 }
+  }
+
   file = json.decode_strict<FieldFile>(source)
   var stations = Map<Text, Station>(), shelters = List<Shelter>()
   stations["base"] = protocol.base_station
   for entry in file.shelters {
+    invariant stations.size == shelters.size + 1
+    invariant every index, shelter in shelters { shelter.station == index + 1 }
+
     if stations.has(entry.name) { fail Mistake.name_taken(entry.name) }
     station = stations.size
     stations[entry.name] = station

@@ -63,5 +63,9 @@ fn main() -> u8 {
   }
 
   if received is some(signal) { Signals.exit_with_signal(signal) }
-  if outcome.survey.missing().is_empty() { Exit.all_reached.code } else { Exit.some_missing.code }
+  if outcome.survey.roll.missing().is_empty() {
+    Exit.all_reached.code
+  } else {
+    Exit.some_missing.code
+  }
 }

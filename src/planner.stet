@@ -38,7 +38,7 @@ pub fn plan(survey: Survey, effort: Effort) -> Timetable {
 
 // Those who've been called least come first, in case the relays can't afford them all.
 fn whom_to_call(survey: Survey, timetable: Timetable, effort: Effort) -> List<Station> {
-  called = survey.missing().filter(shelter => match effort {
+  called = survey.roll.missing().filter(shelter => match effort {
     :leads => survey.times_called(shelter) < calls_per_lead
       and way_home(survey, timetable, shelter) is not none
     :search => way_home(survey, timetable, shelter) is not none
@@ -143,7 +143,7 @@ fn book_check_ins(
 // For each station, its load once it has spent this share of what it can still spare.
 fn load_limits(timetable: Timetable, survey: Survey, percent: Int) -> List<Int> {
   List.filled_by(
-    survey.shelter_count + 1,
+    survey.roll.shelter_count + 1,
     station => timetable.load(station) + timetable.spare(station) * percent / 100,
   )
 }

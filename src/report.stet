@@ -8,17 +8,17 @@ import ./survey { Survey }
 
 pub fn summary(base: Base, names: [Text]) -> Text {
   survey = base.survey
-  answers = survey.roll.answers.sorted_by(answer => answer.shelter)
+  answers = survey.roll.reached()
   var text = "Bulletin {base.bulletin.number}: {printf.replace_control_chars(base.bulletin.text)}\n"
   text += "Reached {answers.size.with_commas()}"
-  text += " of {survey.shelter_count.with_noun("shelter", "shelters")}"
+  text += " of {survey.roll.shelter_count.with_noun("shelter", "shelters")}"
   text += " in {base.rounds.with_noun("round", "rounds")}, by slot {base.now}.\n"
   if not base.is_finished { text += "The roll call was interrupted.\n" }
   text += section(
     ["REACHED", "NEEDS", "BATTERY", "OUT AND BACK"],
     answers.map(answer => reached_row(survey, names, answer)),
   )
-  text += section(["NOT REACHED", "LAST HEARD"], survey.missing()
+  text += section(["NOT REACHED", "LAST HEARD"], survey.roll.missing()
     .map(shelter => [names[shelter], last_heard(survey, names, shelter)]))
   text
 }

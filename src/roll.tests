@@ -5,7 +5,7 @@ fn answer(shelter: Station, acknowledges: Int, needs: Str = "water") -> Answer {
 }
 
 test "an answer that arrives twice is counted once" {
-  var roll = Roll.new(7)
+  var roll = Roll.new(7, 3)
   expect roll.record(answer(1, 7)) == :counted
   expect roll.record(answer(1, 7)) == :repeated
   expect roll.answers.size == 1
@@ -13,9 +13,15 @@ test "an answer that arrives twice is counted once" {
 }
 
 test "an answer to another bulletin neither counts nor blocks the real one" {
-  var roll = Roll.new(7)
+  var roll = Roll.new(7, 3)
   expect roll.record(answer(1, each(6, 8), "nothing")) == :other_bulletin
   expect roll.answer_of(1) is none
   expect roll.record(answer(1, 7, "insulin")) == :counted
   expect roll.answer_of(1)?.needs == "insulin"
+}
+
+test "an answer in a name that isn't on the roster doesn't count" {
+  var roll = Roll.new(7, 3)
+  expect roll.record(answer(each(0, 4), 7)) == :stranger
+  expect roll.reached().is_empty() and roll.missing() == [1, 2, 3]
 }

@@ -6,7 +6,6 @@ import ./roll { Roll }
 import ./routes { Doubts }
 
 pub type Survey {
-  pub readonly shelter_count: Size,
   pub readonly roll: Roll,
   pub readonly chart: Chart,
   pub readonly trails: Map<Station, List<Station>> = Map(),  // who carried each counted answer
@@ -31,7 +30,7 @@ fn Gauge.update(edit self, battery: Battery, slot: Slot) {
 }
 
 pub fn Survey.new(bulletin: Int, shelter_count: Size) -> Survey {
-  Survey { shelter_count, roll: Roll.new(bulletin), chart: Chart.new() }
+  Survey { roll: Roll.new(bulletin, shelter_count), chart: Chart.new() }
 }
 
 pub fn Survey.hear(edit self, reception: Reception) {
@@ -41,7 +40,7 @@ pub fn Survey.hear(edit self, reception: Reception) {
       == ((old @roll).has_reached(shelter)
         or (reception.frame.message is :answer(answer)
           and answer.shelter == shelter
-          and answer.acknowledges == @roll.bulletin))
+          and @roll.accepts(answer)))
   }
 
   @chart.note(base_station, reception.speaker, reception.contact)
@@ -61,7 +60,7 @@ fn Survey.take_answer(edit self, answer: Answer, trail: [Stamp]) {
       @gauges[answer.shelter] = Gauge { reported: answer.battery, reported_at: answer.sent_at }
     }
     :repeated => @gauges[answer.shelter].update(answer.battery, answer.sent_at)
-    :other_bulletin => return
+    :other_bulletin | :stranger => return
   }
 
   _ = @answered.add(answer.shelter)
@@ -101,13 +100,6 @@ fn Survey.was_on_air_since(self, station: Station, start: Slot) -> Bool {
     or (@gauges.get(station) is some(gauge) and gauge.reported_at >= start)
 }
 
-pub fn Survey.missing(self) -> List<Station> {
-  reached = Set.of(@roll.answers.map(answer => answer.shelter))
-  List<Station>
-    .filled_by(@shelter_count, index => index + 1)
-    .filter(shelter => not reached.has(shelter))
-}
-
 // The least that each reached shelter's battery can have left.
 pub fn Survey.batteries(self) -> Map<Station, Battery> {
   Map.of_pairs(@gauges.map((shelter, gauge) => (shelter, gauge.at_least())))
@@ -129,5 +121,5 @@ pub fn Survey.due_to_check_in(self) -> List<Station> {
 // This rises when a shelter is reached, or a missing one is heard somewhere new. It never falls,
 // and can only rise so often, which is why a roll call ends.
 pub fn Survey.progress(self) -> (Int, Int) {
-  (@roll.answers.size, @missing().sum(shelter => @chart.listeners(shelter).size))
+  (@roll.answers.size, @roll.missing().sum(shelter => @chart.listeners(shelter).size))
 }

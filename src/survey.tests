@@ -2,14 +2,14 @@ import ./hearsay { answer_from, arrival, survey_after }
 
 test "an answer reaches its own shelter, and only charts its relay and those that it heard" {
   survey = survey_after(3, [answer_from(2, [3])])
-  expect survey.missing() == [1, 3]
+  expect survey.roll.missing() == [1, 3]
   expect survey.chart.hears(0, 1) and survey.chart.hears(2, 3)
   expect survey.batteries().keys() == [2]
 }
 
 test "nothing in an answer to another bulletin is trusted" {
   survey = survey_after(2, [Answer { ..answer_from(1, [2]), acknowledges: 6 }])
-  expect survey.missing() == [1, 2]
+  expect survey.roll.missing() == [1, 2]
   expect survey.chart.hears(0, 1) and not survey.chart.hears(1, 2)
   expect survey.batteries().is_empty()
 }
