@@ -83,6 +83,7 @@ pub fn Roll.record(edit self, answer: Answer) -> Verdict {
   // A shelter's first acknowledgment of this bulletin always counts, and nothing else does.
   claim (result is :counted) == (@accepts(answer) and not (old self).has_reached(answer.shelter))
   claim identical(@answers, if result is :counted { old @answers + [answer] } else { old @answers })
+  claim (result is :counted | :repeated) == @accepts(answer)
 
   // One shelter's answer never marks another as reached, or takes its mark away.
   claim every other: Station {

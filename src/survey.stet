@@ -1,7 +1,7 @@
 // All that the base knows about the field. It starts with just the size of the roster, and learns
 // the rest from what it hears.
-import ./chart { Chart }
-import ./protocol { Answer, Battery, Reception, Slot, Stamp, Station, Turns, base_station }
+import ./chart { Chart, later }
+import ./protocol { Answer, Battery, Contact, Reception, Slot, Stamp, Station, Turns, base_station }
 import ./roll { Roll }
 import ./routes { Doubts }
 
@@ -33,6 +33,17 @@ pub fn Survey.new(bulletin: Int, shelter_count: Size) -> Survey {
   Survey { roll: Roll.new(bulletin, shelter_count), chart: Chart.new() }
 }
 
+// The contact on this link that the base has just had itself, or that an acknowledgment lists.
+spec fn told(roll: Roll, reception: Reception, listener: Station, speaker: Station) -> Contact? {
+  if listener == base_station and speaker == reception.speaker { return reception.contact }
+  :answer(answer) = reception.frame.message else return none
+  listed(roll, answer, listener, speaker)
+}
+
+spec fn listed(roll: Roll, answer: Answer, listener: Station, speaker: Station) -> Contact? {
+  if roll.accepts(answer) and answer.shelter == listener { answer.heard.get(speaker) } else { none }
+}
+
 pub fn Survey.hear(edit self, reception: Reception) {
   // Being overheard, or relaying for another, doesn't make a shelter reached.
   claim every shelter: Station {
@@ -41,6 +52,14 @@ pub fn Survey.hear(edit self, reception: Reception) {
         or (reception.frame.message is :answer(answer)
           and answer.shelter == shelter
           and @roll.accepts(answer)))
+  }
+
+  // Each link on the chart has the later of what it had and what this reception tells of.
+  claim every to: Station {
+    every from: Station {
+      @chart.contact(to, from)
+        == later((old @chart).contact(to, from), told(old @roll, reception, to, from))
+    }
   }
 
   @chart.note(base_station, reception.speaker, reception.contact)
@@ -54,6 +73,13 @@ pub fn Survey.hear(edit self, reception: Reception) {
 }
 
 fn Survey.take_answer(edit self, answer: Answer, trail: [Stamp]) {
+  claim every to: Station {
+    every from: Station {
+      @chart.contact(to, from)
+        == later((old @chart).contact(to, from), listed(old @roll, answer, to, from))
+    }
+  }
+
   match @roll.record(answer) {
     :counted => {
       @trails[answer.shelter] = trail.map(stamp => stamp.station)
@@ -64,7 +90,7 @@ fn Survey.take_answer(edit self, answer: Answer, trail: [Stamp]) {
   }
 
   _ = @answered.add(answer.shelter)
-  for speaker, contact in answer.heard { @chart.note(answer.shelter, speaker, contact) }
+  @chart.note_all(answer.shelter, answer.heard)
 }
 
 // Call this after the round's answers have been heard, since each accounts for the turns before it.
