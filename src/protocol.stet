@@ -55,6 +55,10 @@ pub type Cargo = poll | answer_of(Station)
 // travel with the answers too, so that a relay that missed the poll can still do its part.
 pub type Turns = Map<(Station, Cargo), List<Slot>>
 
+pub spec fn has_turn(turns: Turns, station: Station, cargo: Cargo, slot: Slot) -> Bool {
+  turns.get((station, cargo)) is some(slots) and slots.has(slot)
+}
+
 pub data Reception { speaker: Station, contact: Contact, frame: Frozen<Frame> }
 
 // Before the first poll, the radios sign on: they take turns to send their call signs, a few times

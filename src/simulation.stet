@@ -15,6 +15,8 @@ pub data Setup {
 
 // `watch` is shown each slot in which something was sent.
 pub fn run(field: Field, setup: Setup, watch: fn(Traffic)) -> Base {
+  claim never uses Air.send except [run_radio, base.call_roll]
+
   with Air = Channel.new(field.names.size, field.links, setup.seed) {
     // The clock stops when all is silent, and that switches the radios off.
     tasks.race(() => air.run_clock(setup.pace, watch), () => run_stations(field, setup)).1
@@ -39,6 +41,22 @@ fn run_base(setup: Setup, shelter_count: Size) -> Base {
 }
 
 fn run_radio(shelter: Shelter, shelter_count: Size, setup: Setup) {
+  // A radio's task sends just what the radio has said, under its own name, and at once.
+  claim before Air.send(station, frame) {
+    station == shelter.station and last Radio.speak returned some(said) and identical(said, frame)
+  }
+
+  claim before Air.send { Air.send.calls.size < Radio.speak.calls.size }
+  claim before Radio.speak(radio, now) {
+    radio.shelter == shelter and last air.listen returned some(wakeup) and wakeup.now == now
+  }
+
+  // The radio is told of nothing but what the air brought it.
+  claim before air.listen(station, _) { station == shelter.station }
+  claim before Radio.hear(_, reception) {
+    last air.listen returned some(wakeup) and identical(wakeup.heard, some(reception))
+  }
+
   var radio = Radio.new(shelter, shelter_count, setup.bulletin.number - 1)
   while air.listen(shelter.station, radio.next_turn()) is some(wakeup) {
     if wakeup.heard is some(reception) { radio.hear(reception) }
