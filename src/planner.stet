@@ -19,6 +19,9 @@ const retry_percent = 25
 const check_in_percent = 5
 
 pub fn plan(survey: Survey, effort: Effort) -> Timetable {
+  // The timetable's rules are kept by all that the base knows, and not by some other figures.
+  claim identical(result.chart, survey.chart) and identical(result.batteries, survey.batteries())
+
   var timetable = Timetable.new(survey.chart, survey.batteries())
   called = whom_to_call(survey, timetable, effort)
   check_ins = if effort is :census { survey.due_to_check_in() } else { List<Station>() }

@@ -59,6 +59,13 @@ pub spec fn has_turn(turns: Turns, station: Station, cargo: Cargo, slot: Slot) -
   turns.get((station, cargo)) is some(slots) and slots.has(slot)
 }
 
+// How many turns the station has in the slot `first` or later.
+pub spec fn turns_from(turns: Turns, station: Station, first: Slot) -> Int {
+  turns.entry_list().sum(entry => {
+    if entry.key.0 == station { entry.value.count(slot => slot >= first) } else { 0 }
+  })
+}
+
 pub data Reception { speaker: Station, contact: Contact, frame: Frozen<Frame> }
 
 // Before the first poll, the radios sign on: they take turns to send their call signs, a few times

@@ -1,7 +1,7 @@
 // The transmissions of one round. The planner proposes them, and this module decides whether and
 // when each may go, so the rules about batteries and interference don't depend on the planner.
 import ./chart { Chart }
-import ./protocol { Battery, Cargo, Slot, Station, Turns, base_station }
+import ./protocol { Battery, Cargo, Slot, Station, Turns, base_station, has_turn, turns_from }
 
 pub data Send { speaker: Station, cargo: Cargo, audience: Audience }
 
@@ -13,8 +13,8 @@ pub type Audience = anyone | only(List<Station>)
 pub type Offset = Size
 
 pub type Timetable {
-  chart: Chart,
-  batteries: Map<Station, Battery>,  // the least that each radio has at the start, if that's known
+  pub readonly chart: Chart,
+  pub readonly batteries: Map<Station, Battery>,  // the least that each has at the start, if known
   pub readonly slots: List<List<Send>> = [],
   loads: Map<Station, Int> = Map(),
   relays: Set<Station> = Set(),
@@ -45,6 +45,14 @@ pub type Timetable {
 
 spec fn sends_by(slots: [List<Send>], station: Station) -> Int {
   slots.sum(sends => sends.count(send => send.speaker == station))
+}
+
+spec fn is_booked(slots: [List<Send>], station: Station, cargo: Cargo, offset: Int) -> Bool {
+  slots.get(offset) is some(sends) and has_send(sends, station, cargo)
+}
+
+spec fn has_send(sends: [Send], station: Station, cargo: Cargo) -> Bool {
+  any send in sends { send.speaker == station and send.cargo == cargo }
 }
 
 spec fn leaves_clear(chart: Chart, other: Station, send: Send) -> Bool {
@@ -127,12 +135,74 @@ fn drowns_out(chart: Chart, other: Station, send: Send) -> Bool {
 
 // The timetable as the radios are given it, for a round that begins in the slot `start`.
 pub fn Timetable.turns(self, start: Slot) -> Turns {
+  // There's a turn for each send, and no others.
+  claim every station: Station {
+    every cargo: Cargo {
+      every slot: Slot {
+        has_turn(result, station, cargo, slot) == is_booked(@slots, station, cargo, slot - start)
+      }
+    }
+  }
+
+  claim every station: Station { turns_from(result, station, 0) == sends_by(@slots, station) }
+
   var turns: Turns = Map()
   for offset, sends in @slots {
-    for send in sends {
-      turns.get_or_insert((send.speaker, send.cargo), []).push(start + offset)
+    invariant every station: Station {
+      turns_from(turns, station, 0) == sends_by(@slots[..offset], station)
+    }
+
+    invariant every station: Station {
+      every cargo: Cargo {
+        every slot: Slot {
+          has_turn(turns, station, cargo, slot)
+            == (slot - start < offset and is_booked(@slots, station, cargo, slot - start))
+        }
+      }
+    }
+
+    for done, send in sends {
+      invariant every station: Station {
+        turns_from(turns, station, 0)
+          == sends_by(@slots[..offset], station)
+            + sends[..done].count(other => other.speaker == station)
+      }
+
+      invariant every station: Station {
+        every cargo: Cargo {
+          every slot: Slot {
+            has_turn(turns, station, cargo, slot)
+              == if slot - start == offset {
+                has_send(sends[..done], station, cargo)
+              } else {
+                slot - start < offset and is_booked(@slots, station, cargo, slot - start)
+              }
+          }
+        }
+      }
+
+      add_turn(edit turns, send, start + offset)
     }
   }
 
   turns
+}
+
+fn add_turn(edit turns: Turns, send: Send, at: Slot) {
+  claim every station: Station {
+    every cargo: Cargo {
+      every slot: Slot {
+        has_turn(turns, station, cargo, slot)
+          == (has_turn(old turns, station, cargo, slot)
+            or (station == send.speaker and cargo == send.cargo and slot == at))
+      }
+    }
+  }
+
+  claim every station: Station {
+    turns_from(turns, station, 0)
+      == turns_from(old turns, station, 0) + Int(station == send.speaker)
+  }
+
+  turns.get_or_insert((send.speaker, send.cargo), []).push(at)
 }
