@@ -20,11 +20,12 @@ const check_in_percent = 5
 
 pub fn plan(survey: Survey, effort: Effort) -> Timetable {
   // The timetable's rules are kept by all that the base knows, and not by some other figures.
-  claim identical(result.chart, survey.chart) and identical(result.batteries, survey.batteries())
+  claim identical(result.chart, survey.chart)
+    and identical(result.batteries, survey.gauges.batteries())
 
-  var timetable = Timetable.new(survey.chart, survey.batteries())
+  var timetable = Timetable.new(survey.chart, survey.gauges.batteries())
   called = whom_to_call(survey, timetable, effort)
-  check_ins = if effort is :census { survey.due_to_check_in() } else { List<Station>() }
+  check_ins = if effort is :census { survey.gauges.due_to_check_in() } else { List<Station>() }
   callers = who_calls(survey, effort, called).filter(station => can_relay(timetable, station))
   book_poll(edit timetable, survey, with_repeats(survey, callers, called), check_ins)
 

@@ -34,7 +34,7 @@ fn reached_row(survey: Survey, names: [Text], answer: Answer) -> List<Text> {
   [
     names[answer.shelter],
     answer.needs,
-    battery_level(survey.reported_battery(answer.shelter)),
+    battery_level(survey.gauges.reported_battery(answer.shelter)),
     list_names(names, trail, " > "),
   ]
 }
@@ -47,7 +47,8 @@ fn battery_level(battery: Battery) -> Text {
 fn last_heard(survey: Survey, names: [Text], shelter: Station) -> Text {
   last = survey.chart.last_heard(shelter) else return "never"
   place = "at {names[last.listener]} in slot {last.slot}"
-  is_weak = last.listener != base_station and survey.reported_battery(last.listener).spare() == 0
+  is_weak =
+    last.listener != base_station and survey.gauges.reported_battery(last.listener).spare() == 0
   if is_weak { "{place}, where the battery is too low to relay" } else { place }
 }
 

@@ -1,36 +1,23 @@
 // All that the base knows about the field. It starts with just the size of the roster, and learns
 // the rest from what it hears.
 import ./chart { Chart, later }
-import ./protocol { Answer, Battery, Contact, Reception, Slot, Stamp, Station, Turns, base_station }
+import ./gauges { Gauges, Reading }
+import ./protocol { Answer, Contact, Reception, Slot, Stamp, Station, Turns, base_station }
 import ./roll { Roll }
 import ./routes { Doubts }
 
 pub type Survey {
   pub readonly roll: Roll,
   pub readonly chart: Chart,
+  pub readonly gauges: Gauges,
   pub readonly trails: Map<Station, List<Station>> = Map(),  // who carried each counted answer
   pub readonly doubts: Doubts = Map(),
-  gauges: Map<Station, Gauge> = Map(),
   calls: Map<Station, Int> = Map(),
   answered: Set<Station> = Set(),  // in this round
 }
 
-// The base can't tell which of its turns a radio took, so it counts them all until the next report.
-data Gauge { reported: Battery, reported_at: Slot, turns_since: Size = 0 }
-
-fn Gauge.at_least(self) -> Battery {
-  Battery { ..@reported, charge: max(@reported.charge - @turns_since, 0) }
-}
-
-// The report itself cost one send.
-fn Gauge.at_most(self) -> Battery { Battery { ..@reported, charge: @reported.charge - 1 } }
-
-fn Gauge.update(edit self, battery: Battery, slot: Slot) {
-  if slot > @reported_at { self = Gauge { reported: battery, reported_at: slot } }
-}
-
 pub fn Survey.new(bulletin: Int, shelter_count: Size) -> Survey {
-  Survey { roll: Roll.new(bulletin, shelter_count), chart: Chart.new() }
+  Survey { roll: Roll.new(bulletin, shelter_count), chart: Chart.new(), gauges: Gauges.new() }
 }
 
 // The contact on this link that the base has just had itself, or that an acknowledgment lists.
@@ -66,8 +53,8 @@ pub fn Survey.hear(edit self, reception: Reception) {
   frame = reception.frame
   if frame.message is :answer(answer) { @take_answer(answer, frame.trail) }
   for stamp in frame.trail {
-    if edit @gauges.get(stamp.station) is some(gauge) and stamp.battery is some(battery) {
-      gauge.update(battery, stamp.slot)
+    if @gauges.reported_at(stamp.station) is not none and stamp.battery is some(battery) {
+      @gauges.note(Reading { shelter: stamp.station, slot: stamp.slot, battery })
     }
   }
 }
@@ -81,31 +68,25 @@ fn Survey.take_answer(edit self, answer: Answer, trail: [Stamp]) {
   }
 
   match @roll.record(answer) {
-    :counted => {
-      @trails[answer.shelter] = trail.map(stamp => stamp.station)
-      @gauges[answer.shelter] = Gauge { reported: answer.battery, reported_at: answer.sent_at }
-    }
-    :repeated => @gauges[answer.shelter].update(answer.battery, answer.sent_at)
+    :counted => @trails[answer.shelter] = trail.map(stamp => stamp.station)
+    :repeated => {}
     :other_bulletin | :stranger => return
   }
 
+  @gauges.note(Reading { shelter: answer.shelter, slot: answer.sent_at, battery: answer.battery })
   _ = @answered.add(answer.shelter)
   @chart.note_all(answer.shelter, answer.heard)
 }
 
 // Call this after the round's answers have been heard, since each accounts for the turns before it.
 pub fn Survey.close_round(edit self, turns: Turns, start: Slot) {
-  @count_turns(turns)
+  for (station, cargo), _ in turns {
+    if cargo == :answer_of(station) { @calls.increment(station) }
+  }
+
+  @gauges.count_turns(turns)
   @weigh_doubts(turns, start)
   @answered = Set()
-}
-
-fn Survey.count_turns(edit self, turns: Turns) {
-  for (station, cargo), slots in turns {
-    if cargo == :answer_of(station) { @calls.increment(station) }
-    edit gauge = @gauges.get(station) else continue
-    gauge.turns_since += slots.count(slot => slot >= gauge.reported_at)
-  }
 }
 
 // When an answer doesn't come, the base can't tell who dropped it. So it doubts all who were to
@@ -123,26 +104,10 @@ fn Survey.weigh_doubts(edit self, turns: Turns, start: Slot) {
 
 fn Survey.was_on_air_since(self, station: Station, start: Slot) -> Bool {
   @chart.was_heard_since(station, start)
-    or (@gauges.get(station) is some(gauge) and gauge.reported_at >= start)
+    or (@gauges.reported_at(station) is some(slot) and slot >= start)
 }
-
-// The least that each reached shelter's battery can have left.
-pub fn Survey.batteries(self) -> Map<Station, Battery> {
-  Map.of_pairs(@gauges.map((shelter, gauge) => (shelter, gauge.at_least())))
-}
-
-// What a reached shelter had left once it had sent its latest report.
-pub fn Survey.reported_battery(self, shelter: Station) -> Battery { @gauges[shelter].at_most() }
 
 pub fn Survey.times_called(self, shelter: Station) -> Int { @calls.get(shelter) else 0 }
-
-// The reached shelters, oldest report first, but after any that can't relay again until they
-// report. One that has said its battery is low is left in peace.
-pub fn Survey.due_to_check_in(self) -> List<Station> {
-  strong = @gauges.filter((_, gauge) => gauge.at_most().spare() > 0)
-  strong.keys()
-    .sorted_by(shelter => (strong[shelter].at_least().spare() > 0, strong[shelter].reported_at))
-}
 
 // This rises when a shelter is reached, or a missing one is heard somewhere new. It never falls,
 // and can only rise so often, which is why a roll call ends.
