@@ -1,7 +1,31 @@
 // What the base knows of each reached shelter's battery.
-import ./protocol { Battery, Slot, Station, Turns }
+import ./protocol { Battery, Slot, Station, Turns, turns_among, turns_from }
 
-pub type Gauges { by_shelter: Map<Station, Gauge> = Map() }
+pub type Gauges {
+  by_shelter: Map<Station, Gauge> = Map(),
+  counted_until: Slot = 0,
+  pub readonly readings: ProofOnly<List<Reading>> = proof_only([]),  // all that it has been told
+  // all the turns that it has counted
+  pub readonly rounds: ProofOnly<List<Turns>> = proof_only([]),
+}
+  // A gauge starts from one of that shelter's readings, and is charged for every turn since.
+  claim every shelter, gauge in @by_shelter {
+    @readings.has(Reading { shelter, slot: gauge.reported_at, battery: gauge.reported })
+  }
+  claim every shelter, gauge in @by_shelter {
+    gauge.turns_since >= min(turns_in(@rounds, shelter, gauge.reported_at), gauge.reported.charge)
+  }
+  claim every turns in @rounds { ends_before(turns, @counted_until) }
+
+spec fn turns_in(rounds: [Turns], station: Station, first: Slot) -> Int {
+  rounds.sum(turns => turns_from(turns, station, first))
+}
+
+spec fn ends_before(turns: Turns, end: Slot) -> Bool {
+  every _, slots in turns {
+    every slot in slots { slot < end }
+  }
+}
 
 // A battery as it was just before the send in this slot.
 pub data Reading { shelter: Station, slot: Slot, battery: Battery }
@@ -16,24 +40,88 @@ fn Gauge.at_least(self) -> Battery {
 // The report itself cost one send.
 fn Gauge.at_most(self) -> Battery { Battery { ..@reported, charge: @reported.charge - 1 } }
 
-pub fn Gauges.new() -> Gauges { Gauges {} }
+pub fn Gauges.new() -> Gauges {
+  claim result.readings.is_empty() and result.rounds.is_empty()
+
+  Gauges {}
+}
 
 pub fn Gauges.reported_at(self, shelter: Station) -> Slot? { @by_shelter.get(shelter)?.reported_at }
 
 pub fn Gauges.note(edit self, reading: Reading) {
+  claim @readings == old @readings + [reading] and identical(@rounds, old @rounds)
+
+  @readings = proof_only(@readings + [reading])
   if @reported_at(reading.shelter) is some(slot) and slot >= reading.slot { return }
-  @by_shelter[reading.shelter] = Gauge { reported: reading.battery, reported_at: reading.slot }
+
+  // If its round has been counted already, the base no longer knows which turns came after it.
+  turns_since = if reading.slot < @counted_until { reading.battery.charge } else { 0 }
+  prove if reading.slot >= @counted_until {
+    every turns in @rounds { turns_from(turns, reading.shelter, reading.slot) == 0 }
+  }
+
+  @by_shelter[reading.shelter] = Gauge {
+    reported: reading.battery,
+    reported_at: reading.slot,
+    turns_since,
+  }
 }
 
 pub fn Gauges.count_turns(edit self, turns: Turns) {
-  for (station, _), slots in turns {
-    edit gauge = @by_shelter.get(station) else continue
-    gauge.turns_since += slots.count(slot => slot >= gauge.reported_at)
+  claim identical(@rounds, old @rounds + [turns]) and @readings == old @readings
+
+  charge_for(edit @by_shelter, turns)
+  @counted_until = max(@counted_until, end_of(turns))
+  @rounds = proof_only(@rounds + [turns])
+}
+
+fn charge_for(edit gauges: Map<Station, Gauge>, turns: Turns) {
+  claim every shelter, gauge in gauges {
+    (old gauges).get(shelter) is some(was)
+      and gauge.is_after(was, turns_from(turns, shelter, was.reported_at))
   }
+
+  entries = turns.entry_list()
+  for done, entry in entries {
+    invariant every shelter, gauge in gauges {
+      (old gauges).get(shelter) is some(was)
+        and gauge.is_after(was, turns_among(entries[..done], shelter, was.reported_at))
+    }
+
+    edit gauge = gauges.get(entry.key.0) else continue
+    gauge.turns_since += entry.value.count(slot => slot >= gauge.reported_at)
+  }
+}
+
+spec fn Gauge.is_after(self, was: Gauge, turns: Int) -> Bool {
+  @reported == was.reported
+    and @reported_at == was.reported_at
+    and @turns_since == was.turns_since + turns
+}
+
+fn end_of(turns: Turns) -> Slot {
+  claim ends_before(turns, result)
+
+  var end: Slot = 0
+  for _, slots in turns {
+    if slots.max() is some(last) { end = max(end, last + 1) }
+  }
+
+  end
 }
 
 // The least that each reached shelter's battery can have left.
 pub fn Gauges.batteries(self) -> Map<Station, Battery> {
+  // Each figure is one of that shelter's readings, less at least every turn since.
+  claim every shelter, figure in result {
+    any reading in @readings {
+      reading.shelter == shelter
+        and figure.reserve == reading.battery.reserve
+        and figure.charge
+          <= max(reading.battery.charge - turns_in(@rounds, shelter, reading.slot), 0)
+    }
+  }
+
   Map.of_pairs(@by_shelter.map((shelter, gauge) => (shelter, gauge.at_least())))
 }
 

@@ -61,7 +61,15 @@ pub spec fn has_turn(turns: Turns, station: Station, cargo: Cargo, slot: Slot) -
 
 // How many turns the station has in the slot `first` or later.
 pub spec fn turns_from(turns: Turns, station: Station, first: Slot) -> Int {
-  turns.entry_list().sum(entry => {
+  turns_among(turns.entry_list(), station, first)
+}
+
+pub spec fn turns_among(
+  entries: [MapEntry<(Station, Cargo), List<Slot>>],
+  station: Station,
+  first: Slot,
+) -> Int {
+  entries.sum(entry => {
     if entry.key.0 == station { entry.value.count(slot => slot >= first) } else { 0 }
   })
 }

@@ -2,7 +2,7 @@
 // the rest from what it hears.
 import ./chart { Chart, later }
 import ./gauges { Gauges, Reading }
-import ./protocol { Answer, Contact, Reception, Slot, Stamp, Station, Turns, base_station }
+import ./protocol { Answer, Contact, Frame, Reception, Slot, Stamp, Station, Turns, base_station }
 import ./roll { Roll }
 import ./routes { Doubts }
 
@@ -17,6 +17,8 @@ pub type Survey {
 }
 
 pub fn Survey.new(bulletin: Int, shelter_count: Size) -> Survey {
+  claim result.gauges.readings.is_empty() and result.gauges.rounds.is_empty()
+
   Survey { roll: Roll.new(bulletin, shelter_count), chart: Chart.new(), gauges: Gauges.new() }
 }
 
@@ -29,6 +31,15 @@ spec fn told(roll: Roll, reception: Reception, listener: Station, speaker: Stati
 
 spec fn listed(roll: Roll, answer: Answer, listener: Station, speaker: Station) -> Contact? {
   if roll.accepts(answer) and answer.shelter == listener { answer.heard.get(speaker) } else { none }
+}
+
+spec fn carries(frame: Frame, reading: Reading) -> Bool {
+  frame.trail.has(Stamp { station: reading.shelter, slot: reading.slot, battery: reading.battery })
+    or (frame.message is :answer(answer) and reading == reading_in(answer))
+}
+
+fn reading_in(answer: Answer) -> Reading {
+  Reading { shelter: answer.shelter, slot: answer.sent_at, battery: answer.battery }
 }
 
 pub fn Survey.hear(edit self, reception: Reception) {
@@ -49,10 +60,22 @@ pub fn Survey.hear(edit self, reception: Reception) {
     }
   }
 
+  // The gauges are told only what the frame says, and lose none of the turns that they've counted.
+  claim every reading in @gauges.readings {
+    (old @gauges).readings.has(reading) or carries(reception.frame, reading)
+  }
+
+  claim identical(@gauges.rounds, old @gauges.rounds)
+
   @chart.note(base_station, reception.speaker, reception.contact)
   frame = reception.frame
   if frame.message is :answer(answer) { @take_answer(answer, frame.trail) }
   for stamp in frame.trail {
+    invariant identical(@gauges.rounds, old @gauges.rounds)
+    invariant every reading in @gauges.readings {
+      (old @gauges).readings.has(reading) or carries(frame, reading)
+    }
+
     if @gauges.reported_at(stamp.station) is not none and stamp.battery is some(battery) {
       @gauges.note(Reading { shelter: stamp.station, slot: stamp.slot, battery })
     }
@@ -73,13 +96,17 @@ fn Survey.take_answer(edit self, answer: Answer, trail: [Stamp]) {
     :other_bulletin | :stranger => return
   }
 
-  @gauges.note(Reading { shelter: answer.shelter, slot: answer.sent_at, battery: answer.battery })
+  @gauges.note(reading_in(answer))
   _ = @answered.add(answer.shelter)
   @chart.note_all(answer.shelter, answer.heard)
 }
 
 // Call this after the round's answers have been heard, since each accounts for the turns before it.
 pub fn Survey.close_round(edit self, turns: Turns, start: Slot) {
+  claim identical(@gauges.rounds, old @gauges.rounds + [turns])
+  claim @gauges.readings == old @gauges.readings
+  claim identical(@roll, old @roll) and identical(@chart, old @chart)
+
   for (station, cargo), _ in turns {
     if cargo == :answer_of(station) { @calls.increment(station) }
   }

@@ -1,0 +1,17 @@
+fn reading(slot: Slot, charge: protocol.Charge) -> Reading {
+  Reading { shelter: 1, slot, battery: Battery { charge, reserve: 200 } }
+}
+
+test "a report that comes after its round has closed doesn't refund the turns since" {
+  var gauges = Gauges.new()
+  is_first_report = each(false, true)
+  if not is_first_report { gauges.note(reading(10, 500)) }
+  gauges.count_turns(Map.of_pairs([((1, :poll), [20, 21, 22])]))
+  gauges.note(reading(20, 499))
+  expect gauges.batteries()[1].charge <= 496
+  expect gauges.reported_battery(1).charge == 498
+
+  gauges.note(reading(23, 496))
+  gauges.count_turns(Map.of_pairs([((1, :answer_of(1)), [23])]))
+  expect gauges.batteries()[1].charge == 495
+}
