@@ -17,7 +17,7 @@ pub type Gauges {
   }
   claim every turns in @rounds { ends_before(turns, @counted_until) }
 
-spec fn turns_in(rounds: [Turns], station: Station, first: Slot) -> Int {
+pub spec fn turns_in(rounds: [Turns], station: Station, first: Slot) -> Int {
   rounds.sum(turns => turns_from(turns, station, first))
 }
 

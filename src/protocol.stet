@@ -54,6 +54,7 @@ pub type Cargo = poll | answer_of(Station)
 // The base's orders: the slots in which a station is to send a cargo, if it has it by then. They
 // travel with the answers too, so that a relay that missed the poll can still do its part.
 pub type Turns = Map<(Station, Cargo), List<Slot>>
+pub type TurnEntry = MapEntry<(Station, Cargo), List<Slot>>
 
 pub spec fn has_turn(turns: Turns, station: Station, cargo: Cargo, slot: Slot) -> Bool {
   turns.get((station, cargo)) is some(slots) and slots.has(slot)
@@ -64,14 +65,26 @@ pub spec fn turns_from(turns: Turns, station: Station, first: Slot) -> Int {
   turns_among(turns.entry_list(), station, first)
 }
 
-pub spec fn turns_among(
-  entries: [MapEntry<(Station, Cargo), List<Slot>>],
-  station: Station,
-  first: Slot,
-) -> Int {
+pub spec fn turns_among(entries: [TurnEntry], station: Station, first: Slot) -> Int {
   entries.sum(entry => {
     if entry.key.0 == station { entry.value.count(slot => slot >= first) } else { 0 }
   })
+}
+
+// Each radio that's asked to relay would still have its reserve after all of its turns.
+pub spec fn spares_reserves(turns: Turns, batteries: Map<Station, Battery>) -> Bool {
+  every station: Station {
+    every cargo: Cargo {
+      every slot: Slot {
+        if station != base_station
+            and cargo != :answer_of(station)
+            and has_turn(turns, station, cargo, slot) {
+          batteries.get(station) is some(battery)
+            and battery.charge - turns_from(turns, station, 0) >= battery.reserve
+        }
+      }
+    }
+  }
 }
 
 pub data Reception { speaker: Station, contact: Contact, frame: Frozen<Frame> }

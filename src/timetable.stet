@@ -145,6 +145,7 @@ pub fn Timetable.turns(self, start: Slot) -> Turns {
   }
 
   claim every station: Station { turns_from(result, station, 0) == sends_by(@slots, station) }
+  claim protocol.spares_reserves(result, @batteries)
 
   var turns: Turns = Map()
   for offset, sends in @slots {
