@@ -12,6 +12,11 @@ pub type Base {
   pub readonly rounds: Size = 0,
   pub readonly is_finished: Bool = false,
 }
+  // The roll counts answers to the bulletin that the base sends.
+  claim @survey.roll.bulletin == @bulletin.number
+  claim every method {
+    @bulletin == old @bulletin and @survey.roll.shelter_count == old @survey.roll.shelter_count
+  }
 
 // How many times in a row the base tries every kind of round in vain, before it gives up.
 pub type Tries = Int where it >= 1
@@ -22,15 +27,33 @@ type Interrupted {}
 // If the task is canceled, this returns a Base that isn't finished, with what it has learned so
 // far.
 pub fn call_roll(bulletin: Bulletin, shelter_count: Size, tries: Tries) -> Base {
+  claim result.bulletin == bulletin and result.survey.roll.shelter_count == shelter_count
+
+  // The base sends only in a round, and learns only what the air has just brought it.
+  claim never uses Air.send except [Base.run_round]
+  claim before air.listen(station, _) { station == base_station }
+  claim before Survey.hear(_, reception) {
+    last air.listen returned some(wakeup) and identical(wakeup.heard, some(reception))
+  }
+
+  // By the time that a round begins, the gauges have counted every turn that has been sent out.
+  claim before Base.run_round(caller, _) { caller.has_counted_all() }
+
   var base = Base { bulletin, survey: Survey.new(bulletin.number, shelter_count) }
   base.run(tries) catch Interrupted {} {}
   base
+}
+
+spec fn Base.has_counted_all(self) -> Bool {
+  every Air.send(_, frame) returned _ { @survey.gauges.has_counted(frame.turns) }
 }
 
 fn Base.run(edit self, tries: Tries) {
   @listen_until(protocol.first_poll_slot(@survey.roll.shelter_count))
   var failed_tries = 0
   while failed_tries < tries and not @survey.roll.missing().is_empty() {
+    invariant @has_counted_all()
+
     failed_tries = if @try_for_progress() { 0 } else { failed_tries + 1 }
   }
 
@@ -38,8 +61,15 @@ fn Base.run(edit self, tries: Tries) {
 }
 
 fn Base.try_for_progress(edit self) -> Bool {
+  claim if succeeds {
+    @has_counted_all() and @survey.gauges.includes(old @survey.gauges)
+  }
+
   before = @survey.progress()
   for effort in planner.Effort.all {
+    invariant @has_counted_all()
+    invariant @survey.gauges.includes(old @survey.gauges)
+
     @run_round(planner.plan(@survey, effort))
     if @survey.progress() > before { return true }
   }
@@ -48,12 +78,31 @@ fn Base.try_for_progress(edit self) -> Bool {
 }
 
 fn Base.run_round(edit self, timetable: Timetable) {
+  proved require identical(timetable.chart, @survey.chart)
+  proved require identical(timetable.batteries, @survey.gauges.batteries())
+
+  // What goes out is the bulletin, with just the timetable's turns, which the relays can afford.
+  claim before Air.send(station, frame) {
+    station == base_station
+      and frame.message is :poll(bulletin)
+      and bulletin.value == old @bulletin
+      and identical(frame.turns.value, timetable.turns(old @now))
+      and protocol.spares_reserves(frame.turns, (old @survey).gauges.batteries())
+  }
+
+  claim if succeeds {
+    @has_counted_all() and @survey.gauges.includes(old @survey.gauges)
+  }
+
   if timetable.slots.is_empty() { return }
 
   @rounds += 1
   start = @now
   turns = Frozen.of(timetable.turns(start))
   for slot in turns[(base_station, :poll)] {
+    invariant identical(@survey.gauges.rounds, old @survey.gauges.rounds)
+    invariant every Air.send(_, frame) returned _ { identical(frame.turns.value, turns.value) }
+
     @listen_until(slot)
     stamp = Stamp { station: base_station, slot }
     Air.send(base_station, Frame { message: :poll(Frozen.of(@bulletin)), trail: [stamp], turns })
@@ -64,7 +113,11 @@ fn Base.run_round(edit self, timetable: Timetable) {
 }
 
 fn Base.listen_until(edit self, slot: Slot) {
+  claim identical(@survey.gauges.rounds, old @survey.gauges.rounds)
+
   while @now < slot {
+    invariant identical(@survey.gauges.rounds, old @survey.gauges.rounds)
+
     wakeup = air.listen(base_station, slot) else fail Interrupted {}
     @now = wakeup.now
     if wakeup.heard is some(reception) { @survey.hear(reception) }

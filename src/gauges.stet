@@ -46,6 +46,14 @@ pub fn Gauges.new() -> Gauges {
   Gauges {}
 }
 
+pub spec fn Gauges.has_counted(self, turns: Turns) -> Bool {
+  any counted in @rounds { identical(counted, turns) }
+}
+
+pub spec fn Gauges.includes(self, earlier: Gauges) -> Bool {
+  every turns in earlier.rounds { @has_counted(turns) }
+}
+
 pub fn Gauges.reported_at(self, shelter: Station) -> Slot? { @by_shelter.get(shelter)?.reported_at }
 
 pub fn Gauges.note(edit self, reading: Reading) {
