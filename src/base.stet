@@ -2,7 +2,7 @@
 import ./air { Air }
 import ./planner
 import ./protocol { Bulletin, Frame, Slot, Stamp, base_station }
-import ./survey { Survey }
+import ./survey { Progress, Survey, is_possible, most_links }
 import ./timetable { Timetable }
 
 pub type Base {
@@ -49,32 +49,65 @@ spec fn Base.has_counted_all(self) -> Bool {
 }
 
 fn Base.run(edit self, tries: Tries) {
+  // The base gives up in the end, whatever it hears.
+  claim Base.try_for_progress.calls.size
+    <= tries * (highest_rank(old @survey.roll.shelter_count) + 1)
+
+  // And it finishes only when all are reached, or when it has just tried in vain.
+  claim if succeeds {
+    @is_finished and (@survey.roll.missing().is_empty() or last Base.try_for_progress returned none)
+  }
+
   @listen_until(protocol.first_poll_slot(@survey.roll.shelter_count))
-  var failed_tries = 0
+  var best = @survey.progress(), failed_tries = 0
   while failed_tries < tries and not @survey.roll.missing().is_empty() {
     invariant @has_counted_all()
+    invariant @survey.roll.shelter_count == old @survey.roll.shelter_count
+    invariant is_possible(best, @survey.roll.shelter_count) and 0 <= failed_tries <= tries
+    invariant failed_tries == 0 or last Base.try_for_progress returned none
+    invariant Base.try_for_progress.calls.size
+      <= tries * rank(best, @survey.roll.shelter_count) + failed_tries
 
-    failed_tries = if @try_for_progress() { 0 } else { failed_tries + 1 }
+    if @try_for_progress(best) is some(better) {
+      prove rank(better, @survey.roll.shelter_count) > rank(best, @survey.roll.shelter_count)
+      (best, failed_tries) = (better, 0)
+    } else {
+      failed_tries += 1
+    }
   }
 
   @is_finished = true
 }
 
-fn Base.try_for_progress(edit self) -> Bool {
+// Numbers the possible values of Progress in their order.
+spec fn rank(progress: Progress, shelter_count: Int) -> Int {
+  progress.0 * (most_links(shelter_count) + 1) + progress.1
+}
+
+spec fn highest_rank(shelter_count: Int) -> Int {
+  (shelter_count + 1) * (most_links(shelter_count) + 1) - 1
+}
+
+// Returns the new progress as soon as a round beats `best`, or none if no kind of round does.
+fn Base.try_for_progress(edit self, best: Progress) -> Progress? {
+  claim if succeeds and result is some(better) {
+    better > best and is_possible(better, @survey.roll.shelter_count)
+  }
+
   claim if succeeds {
     @has_counted_all() and @survey.gauges.includes(old @survey.gauges)
   }
 
-  before = @survey.progress()
   for effort in planner.Effort.all {
     invariant @has_counted_all()
     invariant @survey.gauges.includes(old @survey.gauges)
 
     @run_round(planner.plan(@survey, effort))
-    if @survey.progress() > before { return true }
+    progress = @survey.progress()
+    if progress > best { return progress }
   }
 
-  false
+  none
 }
 
 fn Base.run_round(edit self, timetable: Timetable) {

@@ -15,6 +15,14 @@ pub type Survey {
   calls: Map<Station, Int> = Map(),
   answered: Set<Station> = Set(),  // in this round
 }
+  // Only the base and the reached shelters are on the chart as listeners.
+  claim every listener: Station {
+    every speaker: Station {
+      if @chart.contact(listener, speaker) is not none {
+        listener == base_station or @roll.has_reached(listener)
+      }
+    }
+  }
 
 pub fn Survey.new(bulletin: Int, shelter_count: Size) -> Survey {
   claim result.gauges.readings.is_empty() and result.gauges.rounds.is_empty()
@@ -136,8 +144,35 @@ fn Survey.was_on_air_since(self, station: Station, start: Slot) -> Bool {
 
 pub fn Survey.times_called(self, shelter: Station) -> Int { @calls.get(shelter) else 0 }
 
-// This rises when a shelter is reached, or a missing one is heard somewhere new. It never falls,
-// and can only rise so often, which is why a roll call ends.
-pub fn Survey.progress(self) -> (Int, Int) {
-  (@roll.answers.size, @roll.missing().sum(shelter => @chart.listeners(shelter).size))
+// How many shelters are reached, and then in how many places the missing ones have been heard.
+pub type Progress = (Int, Int)
+
+pub spec fn most_links(shelter_count: Int) -> Int { shelter_count * (shelter_count + 1) }
+
+pub spec fn is_possible(progress: Progress, shelter_count: Int) -> Bool {
+  0 <= progress.0 <= shelter_count and 0 <= progress.1 <= most_links(shelter_count)
+}
+
+// This rises when a shelter is reached, or a missing one is heard somewhere new. It can only rise
+// so often, which is why a roll call ends.
+pub fn Survey.progress(self) -> Progress {
+  claim is_possible(result, @roll.shelter_count)
+
+  missing = @roll.missing()
+  proof pigeonhole_in_range(@roll.answers, answer => answer.shelter, 1, @roll.shelter_count + 1)
+  proof pigeonhole_in_range(missing, shelter => shelter, 1, @roll.shelter_count + 1)
+  prove every shelter in missing { @chart.listeners(shelter).size <= @roll.shelter_count + 1 } by {
+    prove every listener, _ in @chart.listeners(shelter) {
+      @chart.contact(listener, shelter) is not none
+    }
+
+    pigeonhole_in_range(
+      @chart.listeners(shelter).keys(),
+      listener => listener,
+      0,
+      @roll.shelter_count + 1,
+    )
+  }
+
+  (@roll.answers.size, missing.sum(shelter => @chart.listeners(shelter).size))
 }
