@@ -130,3 +130,47 @@ test "a relay that has been used down to its reserve is shown as low" with scena
     expect stdout.ends_with("where the battery is too low to relay\n")
   })
 }
+
+type Tenths = Int where 1 <= it <= 2000  // of a second
+
+test "every shelter is listed once, whenever the roll call is interrupted" (tenths: Tenths)
+    with scenarios {
+  roster = field.parse(valley).names[1..].sorted()
+  with_tool(() => {
+    process = start_command("valley Evacuate --pace 1s --tries 10")
+    wait(100ms * tenths)
+    process.signal(:term)
+    expect process.wait_for_exit(1s) == 143
+    lines = process.stdout().lines()
+    expect lines[2] == "The roll call was interrupted."
+    rows = lines[3..].filter(line => not line.is_empty() and not line.contains("REACHED"))
+    expect rows.map(row => "{row.cut(' ').0}").sorted() == roster
+  })
+}
+
+test "a hopeless search takes as many tries as were asked for" with scenarios {
+  // With no leads, a try is a search and a census.
+  island = `{"base": {"hears": {}}, "shelters": [{"name": "island", "needs": "", "hears": {}}]}`
+  (option, rounds) = each(("", 6), ("--tries 1", 2), ("--tries 5", 10))
+  with_tool(() => {
+    ran = run_command("- Evacuate --log {option}", input: island)
+    expect ran.exit_code == 1 and ran.stdout.contains("Reached 0 of 1 shelter in {rounds} rounds")
+    expect ran.stderr.starts_with("slot 1: island signs on; heard by nobody\n")
+  })
+}
+
+test "the seed alone decides what a faint link loses" with scenarios {
+  faint = pair.replace("100", "50")
+  with_tool(() => {
+    first = run_command("- Evacuate --log --seed 2", input: faint)
+    expect run_command("- Evacuate --log --seed 2", input: faint) == first
+    expect run_command("- Evacuate --log --seed 3", input: faint).stderr != first.stderr
+  })
+}
+
+test "a name can't forge a line of the report or the log" with scenarios {
+  with_tool(() => {
+    ran = run_command("- Evacuate --log", input: pair.replace("mill", `mill\nfarm`))
+    expect ran.stdout.lines().size == 6 and ran.stderr.lines().size == 12
+  })
+}

@@ -1,3 +1,4 @@
+import random
 import ./hearsay { answer_from, survey_after }
 
 test "no answer is booked if the poll can't get out" {
@@ -13,4 +14,52 @@ test "a faint shelter that missed its first call is called several times over" {
 
   survey.close_round(first, 20)
   expect plan(survey, :leads).turns(40)[(1, :poll)].size == 3
+}
+
+type Count = Int where 1 <= it <= 12
+
+// Some of the shelters have answered, with any links, and with batteries that are often marginal.
+fn any_survey(seed: Int, count: Size) -> Survey {
+  var rng = random.new(seed), answers = List<protocol.Answer>()
+  for shelter in 1..=count {
+    if shelter > 1 and rng.chance(0.4) { continue }
+    hears = List<Station>
+      .filled_by(count + 1, station => station)
+      .filter(station => station != shelter and rng.chance(0.4))
+    charge = if rng.chance(0.5) { 1000 } else { rng.between(195, 215) }
+    answers.push(answer_from(shelter, hears, charge, rng.between(1, 100)))
+  }
+
+  survey_after(count, answers)
+}
+
+fn is_meant_for(send: Send, listener: Station) -> Bool {
+  :only(listeners) = send.audience else return true
+  listeners.has(listener)
+}
+
+// A timetable only keeps the air clear for the listeners that the planner names.
+test "each send names the listeners that depend on it" (seed: Int, count: Count) {
+  var survey = any_survey(seed, count)
+  for effort in Effort.all {
+    timetable = plan(survey, effort)
+    for offset, sends in timetable.slots {
+      earlier = timetable.slots[..offset].flat_map(slot => slot)
+      later = timetable.slots[offset + 1..].flat_map(slot => slot)
+      for send in sends {
+        if send.cargo is :poll and send.speaker != base_station {
+          expect earlier.any(other => other.cargo is :poll and is_meant_for(other, send.speaker))
+        }
+
+        :only(listeners) = send.audience else continue
+        expect not listeners.is_empty()
+        expect listeners.all(listener => survey.chart.hears(listener, send.speaker))
+        if send.cargo is :answer_of(_) and listeners != [base_station] {
+          expect later.any(other => other.cargo == send.cargo and listeners == [other.speaker])
+        }
+      }
+    }
+
+    survey.close_round(timetable.turns(20), 20)
+  }
 }
