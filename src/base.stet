@@ -100,7 +100,6 @@ fn Base.try_for_progress(edit self, best: Progress) -> Progress? {
 
   for effort in planner.Effort.all {
     invariant @has_counted_all()
-    invariant @survey.gauges.includes(old @survey.gauges)
 
     @run_round(planner.plan(@survey, effort))
     progress = @survey.progress()
@@ -133,7 +132,6 @@ fn Base.run_round(edit self, timetable: Timetable) {
   start = @now
   turns = Frozen.of(timetable.turns(start))
   for slot in turns[(base_station, :poll)] {
-    invariant identical(@survey.gauges.rounds, old @survey.gauges.rounds)
     invariant every Air.send(_, frame) returned _ { identical(frame.turns.value, turns.value) }
 
     @listen_until(slot)
@@ -149,8 +147,6 @@ fn Base.listen_until(edit self, slot: Slot) {
   claim identical(@survey.gauges.rounds, old @survey.gauges.rounds)
 
   while @now < slot {
-    invariant identical(@survey.gauges.rounds, old @survey.gauges.rounds)
-
     wakeup = air.listen(base_station, slot) else fail Interrupted {}
     @now = wakeup.now
     if wakeup.heard is some(reception) { @survey.hear(reception) }

@@ -62,7 +62,6 @@ pub fn parse(source: [u8]) -> Field {
   stations["base"] = protocol.base_station
   for entry in file.shelters {
     invariant stations.size == shelters.size + 1
-    invariant every index, shelter in shelters { shelter.station == index + 1 }
 
     if stations.has(entry.name) { fail Mistake.name_taken(entry.name) }
     station = stations.size

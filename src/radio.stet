@@ -73,12 +73,7 @@ pub fn Radio.new(shelter: Shelter, shelter_count: Size, previous_bulletin: Int) 
 
   var duties = SortedMap<Slot, Duty>()
   slots = protocol.sign_on_slots(shelter.station, shelter_count)
-  for slot in slots {
-    invariant duties.is_valid()
-    invariant every entry in duties.entries() { entry.value is :sign_on and slots.has(entry.key) }
-
-    _ = duties.put(slot, :sign_on)
-  }
+  for slot in slots { _ = duties.put(slot, :sign_on) }
 
   Radio {
     shelter,

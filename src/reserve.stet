@@ -60,8 +60,6 @@ pub proof fn relay_keeps_its_reserve(
   prove every first: Slot {
     turns_from(turns, life.station, first) <= turns_from(turns, life.station, 0)
   }
-
-  prove turns_from(turns, life.station, 0) > 0
 }
 
 proof fn charge_is_covered(gauges: Gauges, life: Life, rounds: [Turns]) {
@@ -72,9 +70,6 @@ proof fn charge_is_covered(gauges: Gauges, life: Life, rounds: [Turns]) {
     }
   } by {
     sends_are_counted(rounds, life.station, life.sends, reading.slot)
-    prove life.sends.count(slot => slot < reading.slot)
-        + life.sends.count(slot => slot >= reading.slot)
-      == life.sends.size
   }
 }
 

@@ -71,9 +71,6 @@ pub proof fn each_shelter_is_listed_once(roll: Roll, station: Station) {
   claim roll.reached().count(answer => answer.shelter == station) + roll.missing().count_of(station)
     == if 1 <= station <= roll.shelter_count { 1 } else { 0 }
 
-  prove roll.reached().count(answer => answer.shelter == station)
-    == roll.answers.count(answer => answer.shelter == station)
-  prove roll.answers.count(answer => answer.shelter == station) == Int(roll.has_reached(station))
   prove roll.missing().count_of(station) == Int(roll.missing().has(station))
 }
 

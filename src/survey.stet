@@ -79,11 +79,6 @@ pub fn Survey.hear(edit self, reception: Reception) {
   frame = reception.frame
   if frame.message is :answer(answer) { @take_answer(answer, frame.trail) }
   for stamp in frame.trail {
-    invariant identical(@gauges.rounds, old @gauges.rounds)
-    invariant every reading in @gauges.readings {
-      (old @gauges).readings.has(reading) or carries(frame, reading)
-    }
-
     if @gauges.reported_at(stamp.station) is not none and stamp.battery is some(battery) {
       @gauges.note(Reading { shelter: stamp.station, slot: stamp.slot, battery })
     }
@@ -162,10 +157,6 @@ pub fn Survey.progress(self) -> Progress {
   proof pigeonhole_in_range(@roll.answers, answer => answer.shelter, 1, @roll.shelter_count + 1)
   proof pigeonhole_in_range(missing, shelter => shelter, 1, @roll.shelter_count + 1)
   prove every shelter in missing { @chart.listeners(shelter).size <= @roll.shelter_count + 1 } by {
-    prove every listener, _ in @chart.listeners(shelter) {
-      @chart.contact(listener, shelter) is not none
-    }
-
     pigeonhole_in_range(
       @chart.listeners(shelter).keys(),
       listener => listener,

@@ -153,15 +153,6 @@ pub fn Timetable.turns(self, start: Slot) -> Turns {
       turns_from(turns, station, 0) == sends_by(@slots[..offset], station)
     }
 
-    invariant every station: Station {
-      every cargo: Cargo {
-        every slot: Slot {
-          has_turn(turns, station, cargo, slot)
-            == (slot - start < offset and is_booked(@slots, station, cargo, slot - start))
-        }
-      }
-    }
-
     for done, send in sends {
       invariant every station: Station {
         turns_from(turns, station, 0)
