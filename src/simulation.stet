@@ -57,6 +57,9 @@ fn run_radio(shelter: Shelter, shelter_count: Size, setup: Setup) {
     last air.listen returned some(wakeup) and identical(wakeup.heard, some(reception))
   }
 
+  // An old answer can't pass for an acknowledgment of this bulletin.
+  claim before Radio.new(previous_bulletin: number) { number != setup.bulletin.number }
+
   var radio = Radio.new(shelter, shelter_count, setup.bulletin.number - 1)
   while air.listen(shelter.station, radio.next_turn()) is some(wakeup) {
     if wakeup.heard is some(reception) { radio.hear(reception) }
