@@ -15,9 +15,9 @@
 - The same field, options and seed always give the same report and log.
 - The base learns only from the air. So "last heard" is the latest contact that it heard or was told of, and "never" means that none was reported.
 - A shelter's first answer is the one that's kept. The battery that's shown is from its latest report, rounded down, and is "low" at or below the reserve.
-- A weak radio still sends its own call sign and answer. Once it has reported that it's low, it isn't called again.
+- A weak radio still sends its own call sign and answer, so a worn relay's check-ins can take it below its reserve. Once the base has heard that it's low, it isn't called in any later round.
 - Of two paths, the base prefers the one with stronger batteries, even if it's a little longer.
-- An answer to another bulletin shows only that its sender was heard. Its needs, battery and links are ignored.
+- An answer to another bulletin shows only that its sender was heard. Its needs, battery and links are ignored. So are those of an answer in a name that isn't on the roster.
 - A shelter that hears a relay but can't be heard still gets the bulletin, and is reported as not reached.
 - Listening uses no charge, and the base has no battery to run down.
 - Shelters are listed in the roster's order. Names are compared exactly, and no shelter may be named "base".

@@ -50,16 +50,38 @@ Every answer costs its relays some charge, so the batteries near the base limit 
 | protocol | What goes over the air |
 | field, radio, air, simulation | The simulated world |
 | base, planner, routes | The rounds, and the paths that they use |
-| survey, chart, roll | What the base has learned |
+| survey, chart, gauges, roll | What the base has learned |
 | timetable | Which transmissions may go, and when |
+| reserve | The proof that the base's figures protect a real battery |
 | main, report | The command and its output |
 
 ## What's proved
 
-- The base marks a shelter as reached exactly when it hears an answer in that shelter's name with this bulletin's number. That only the shelter itself makes such an answer, and only after hearing the bulletin, is tested.
-- No shelter is counted twice, however many copies of its answer arrive.
-- A timetable asks a radio to relay only if the base has a figure for its battery, and that figure still covers its reserve after all that it sends in the round. That the figure is never too hopeful, and that the radios are given that timetable and keep to it, is tested.
-- In a timetable, two transmissions share a slot only if neither one's intended listeners are sending, or are known to hear the other. A link that the base hasn't learned can still cause a jam.
-- A shelter's last sighting is the latest one on the base's chart. That the chart's times are true is tested.
+Each proof is about the base or about one radio, whatever the air brings it. That the air joins them faithfully, by delivering frames unchanged and moving time forward, is only tested.
 
-The rest is only tested, including the routes, the report, and that a roll call ends. src/base.tests checks generated fields against what really went over the air. Over clear links, with relays that have ample charge, it expects exactly the shelters that a plain model can reach. Over faint links a shelter can be missed by chance.
+**Who is reached**
+- The base marks a shelter on the roster as reached exactly when it hears an answer in that shelter's name with this bulletin's number. It keeps the first such answer, and counts no shelter twice.
+- A radio answers only in its own name. It acknowledges this bulletin only after hearing a poll that carried it, and then with its own needs. What it relays, it passes on unchanged.
+- The lists of the reached and the missing are together the roster, each shelter once. Printing them is only tested.
+
+**Batteries**
+- The base sends out exactly the turns of its timetable. They ask a radio to relay only if the base's figure for its battery still covers its reserve after all of its turns in the round.
+- That figure is a reading that the base heard, less at least every turn that it has given that radio from then on.
+- Apart from signing on, a radio sends only in a turn that came with a frame that it heard. It passes those turns on unchanged, reports its battery truly, and uses charge only to send.
+- For a radio whose readings are true, and that after the first of them sends only in the base's turns and at most once in a slot, the figure is never too hopeful. If a round asks it to relay, it really has its reserve at the end of that round (src/reserve.stet). That the radios of a whole field meet those conditions is only tested, and so is that the figure isn't needlessly low.
+
+**Sharing the air**
+- Two turns share a slot only if neither one's intended listeners are sending, or are on the base's chart as hearing the other. That the planner names the right listeners is only tested. A link that the base hasn't learned can still cause a jam.
+
+**Last heard**
+- For each link, the chart keeps the latest contact that the base had itself or that an acknowledgment listed, and makes none up. A shelter's last sighting is the latest of those.
+- A radio lists only contacts that it had. That it lists the latest ones is only tested.
+
+**Ending**
+- The base makes a limited number of tries, whatever it hears. The limit depends only on the roster's size and `--tries`, and is far above what a real run takes. That each try ends, in planning and in waiting for its slots, is only tested.
+
+## What's tested
+
+The rest is only tested, including the routes, that a shelter which can be reached is, and the report.
+
+src/base.tests calls the roll of generated fields of up to 120 shelters, and of some in which a full battery is worn down to its reserve. src/audit.tests judges each by what really went over the air: every send, every round's turns against the real batteries, and every line of the printed report. On fields of up to 20 with clear links, and relays that have ample charge, it expects exactly the shelters that a plain model can reach. Over faint links a shelter can be missed by chance. test/large.py runs about 1,000 shelters through the built program.
