@@ -71,6 +71,13 @@ test "the long way round is taken, whenever the short way's relay fails" {
   expect Set.of(observe(ring).reached()).has_all(Set.of([2, 3, 4, 5, 6, 7, 8, 9]))
 }
 
+test "a long way out is taken, though nobody on it can answer until the poll is through" {
+  // Once 6 has failed, the poll has to go by 2, 3, 4 and 5, and all answers come home by 7.
+  var valley = sketch(7, "0=6 6=5 5=4 4=3 0>2 2>3 5>7 7>0 7>1 1>4")
+  shelter_at(edit valley, 6).fails_at = 70
+  expect observe(valley).reached() == [1, 2, 3, 4, 5, 6, 7]
+}
+
 test "a second call is answered by two paths, and counted once" {
   seen = observe(sketch(4, "0=1 0=2 0=3 3>4 4>1 4>2"))
   copies = seen.sent().filter(
