@@ -1,7 +1,7 @@
 // Whole roll calls on generated fields, each of them audited.
 import random
 import ./audit { audit }
-import ./drill { Run, field_of, is_relayed, shelter_at }
+import ./drill { Run, field_of, is_relayed, observe, shelter_at }
 import ./field { Field, Link }
 import ./protocol { Station }
 
@@ -102,6 +102,95 @@ test "a relay that fails costs no shelter that has another way" (seed: Int, coun
   for shelter in reachable(valley, station => station != failing) {
     expect shelter == failing or reached.has(shelter)
   }
+}
+
+// What a relay should really have to spare, before the base is at fault for not using it.
+const ample_spare = 20
+
+// The working shelters that were given up on, although the relays that the base had found could
+// still have taken a poll to them and brought their answers home. Every link has to be clear.
+fn abandoned(field: Field, seen: Run) -> List<Station> {
+  var sends = Map<Station, Int>()
+  for sent in seen.sent() { sends.increment(sent.speaker) }
+
+  working = field.shelters.filter(shelter => shelter.fails_at is none)
+  var relays = Set<Station>.of([0])
+  for shelter in working {
+    spare = shelter.battery.spare() - sends[shelter.station]
+    if seen.base.survey.roll.has_reached(shelter.station) and spare >= ample_spare {
+      _ = relays.add(shelter.station)
+    }
+  }
+
+  polled = spread(relays, field.links.map(link => (link.speaker, link.listener)))
+  heard = spread(relays, field.links.map(link => (link.listener, link.speaker)))
+  working.map(shelter => shelter.station).filter(shelter => {
+    polled.has(shelter) and heard.has(shelter) and not seen.base.survey.roll.has_reached(shelter)
+  })
+}
+
+// Where these steps lead from the base, if only a relay can be stepped from.
+fn spread(relays: Set<Station>, steps: [(Station, Station)]) -> Set<Station> {
+  var found = Set<Station>.of([0]), size = 0
+  while size < found.size {
+    size = found.size
+    for (from, to) in steps {
+      if found.has(from) and relays.has(from) { _ = found.add(to) }
+    }
+  }
+
+  found
+}
+
+// Each shelter hears one of the six before it, and is heard by one, so all can be reached. Most
+// links go one way, and a few more of them join any two stations.
+fn maze(edit rng: random.Rng, shelter_count: Size) -> Field {
+  var links = Set<Link>()
+  for shelter in 1..=shelter_count {
+    nearest = max(shelter - 6, 0)
+    _ = links.add(Link {
+      speaker: rng.between(nearest, shelter - 1),
+      listener: shelter,
+      signal: 100,
+    })
+
+    _ = links.add(Link {
+      speaker: shelter,
+      listener: rng.between(nearest, shelter - 1),
+      signal: 100,
+    })
+  }
+
+  for _ in 0..shelter_count / 4 {
+    (speaker, listener) = (rng.below(shelter_count + 1), rng.below(shelter_count + 1))
+    if speaker != listener { _ = links.add(Link { speaker, listener, signal: 100 }) }
+  }
+
+  field_of(shelter_count, links.keys())
+}
+
+type MazeCount = Int where 5 <= it <= 80
+
+// Each of the first few relays toward the last shelter fails in turn, just before its answer.
+fn expect_ways_round_failures(seed: Int, count: Size) {
+  var rng = random.new(seed)
+  healthy = maze(edit rng, count)
+  seen = observe(healthy, seed)
+  last = seen.base.survey.roll.answers[count - 1].shelter
+  last_round = seen.orders().last() else panic("some round reached it")
+  for relay in seen.base.survey.trails[last][1..].first_items(3) {
+    var valley = copy healthy
+    shelter_at(edit valley, relay).fails_at = last_round[(0, :poll)][0]
+    expect abandoned(valley, observe(valley, seed)) == []
+  }
+}
+
+test "a relay that fails costs no shelter that the base knows another way to" (
+  seed: Int,
+  count: MazeCount,
+) {
+  set_time_limit(120s)
+  expect_ways_round_failures(seed, count)
 }
 
 // Every battery starts full, and every link is faint.
