@@ -2,7 +2,7 @@
 import ./air { Air }
 import ./planner
 import ./protocol { Bulletin, Frame, Slot, Stamp, base_station }
-import ./survey { Progress, Survey, is_possible, most_links }
+import ./survey { Progress, Survey, is_possible, most_clues }
 import ./timetable { Timetable }
 
 pub type Base {
@@ -81,11 +81,11 @@ fn Base.run(edit self, tries: Tries) {
 
 // Numbers the possible values of Progress in their order.
 spec fn rank(progress: Progress, shelter_count: Int) -> Int {
-  progress.0 * (most_links(shelter_count) + 1) + progress.1
+  progress.0 * (most_clues(shelter_count) + 1) + progress.1
 }
 
 spec fn highest_rank(shelter_count: Int) -> Int {
-  (shelter_count + 1) * (most_links(shelter_count) + 1) - 1
+  (shelter_count + 1) * (most_clues(shelter_count) + 1) - 1
 }
 
 // Returns the new progress as soon as a round beats `best`, or none if no kind of round does.

@@ -193,6 +193,14 @@ test "a relay that fails costs no shelter that the base knows another way to" (
   expect_ways_round_failures(seed, count)
 }
 
+test "a failed relay is found among more shelters than can check in" {
+  expect_ways_round_failures(8, 78)
+}
+
+test "a failed relay that's singled out only in the last try is still routed round" {
+  expect_ways_round_failures(6, 44)
+}
+
 // Every battery starts full, and every link is faint.
 fn faint_field(seed: Int, count: Size) -> Field {
   var rng = random.new(seed), valley = scatter(edit rng, count, 7)

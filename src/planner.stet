@@ -36,7 +36,12 @@ pub fn plan(survey: Survey, effort: Effort) -> Timetable {
   book_answers(edit timetable, survey, called, poll_end)
 
   // Check-ins come last, so that they can tell of everything else in the round.
-  book_check_ins(edit timetable, survey, check_ins, timetable.slots.size)
+  answers_end = timetable.slots.size
+  left_out = book_check_ins(edit timetable, survey, check_ins, answers_end)
+
+  // Those behind a failed relay can take up the whole share, so the suspects have their own.
+  suspected = suspects(survey, timetable, check_ins).filter(shelter => left_out.has(shelter))
+  _ = book_check_ins(edit timetable, survey, suspected, answers_end)
   timetable
 }
 
@@ -57,6 +62,19 @@ fn who_calls(survey: Survey, effort: Effort, called: [Station]) -> List<Station>
     :leads => called.flat_map(shelter => survey.chart.listeners(shelter).keys())
     :search | :census => survey.roll.answers.map(answer => answer.shelter) + [base_station]
   }
+}
+
+// The relays on the ways to and from those of the shelters that are in doubt, in the order that
+// they were reached. The first to have failed can be singled out, if those before it check in too.
+fn suspects(survey: Survey, timetable: Timetable, shelters: [Station]) -> List<Station> {
+  doubted = shelters.filter(shelter => {
+    survey.doubts.get(shelter) is some(doubts) and doubts < routes.silent_doubts
+  })
+
+  hops = routes.way_out(survey.chart, timetable, survey.doubts, doubted)
+    + doubted.flat_map(shelter => way_home(survey, timetable, shelter) else [])
+  speakers = Set.of(hops.map(hop => hop.speaker))
+  survey.roll.answers.map(answer => answer.shelter).filter(shelter => speakers.has(shelter))
 }
 
 // How many times each caller sends the poll. If a shelter has missed a call, it probably hears its
@@ -129,19 +147,25 @@ fn book_answers(edit timetable: Timetable, survey: Survey, called: [Station], ea
   }
 }
 
+// Returns the shelters for which the relays' share wasn't enough.
 fn book_check_ins(
   edit timetable: Timetable,
   survey: Survey,
   shelters: [Station],
   earliest: Offset,
-) {
+) -> Set<Station> {
   limits = load_limits(timetable, survey, check_in_percent)
+  var left_out = Set<Station>()
   for shelter in shelters {
     way = way_home(survey, timetable, shelter) else continue
     if is_within(timetable, way, limits) {
       book_way(edit timetable, way, :answer_of(shelter), earliest)
+    } else {
+      _ = left_out.add(shelter)
     }
   }
+
+  left_out
 }
 
 // For each station, its load once it has spent this share of what it can still spare.

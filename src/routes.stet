@@ -10,6 +10,10 @@ pub data Hop { speaker: Station, listener: Station, repeats: Size }
 // How many reasons there are to avoid each relay. It's still used if there's no better way.
 pub type Doubts = Map<Station, Int>
 
+// All who are cut off by a failed relay are doubted along with it, round after round. So once it's
+// singled out, it's given enough doubts to outweigh theirs on even a long way round.
+pub const silent_doubts = 10_000
+
 // A listener may have no way to confirm a hop, so a hop over a faint link is simply repeated.
 const acceptable_loss = 0.02
 const max_repeats = 6

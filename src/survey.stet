@@ -14,6 +14,7 @@ pub type Survey {
   pub readonly doubts: Doubts = Map(),
   calls: Map<Station, Int> = Map(),
   answered: Set<Station> = Set(),  // in this round
+  ever_silent: Set<Station> = Set(),
 }
   // Only the base and the reached shelters are on the chart as listeners.
   claim every listener: Station {
@@ -128,8 +129,28 @@ fn Survey.weigh_doubts(edit self, turns: Turns, start: Slot) {
   }
 
   for station in carriers { @doubts.increment(station) }
+  for station in @gone_silent(turns, start) {
+    @doubts[station] = routes.silent_doubts
+    _ = @ever_silent.add(station)
+  }
 
   @doubts = @doubts.filter((station, _) => not @was_on_air_since(station, start))
+}
+
+// Those whose own answer didn't come, with nobody else to blame: a station that they hear was on
+// the air to give them the poll, and so were all who were to carry the answer.
+fn Survey.gone_silent(self, turns: Turns, start: Slot) -> List<Station> {
+  var unheard = List<Station>(), prompted = Set<Station>(), excused = Set<Station>()
+  for (station, cargo), _ in turns {
+    was_on_air = station == base_station or @was_on_air_since(station, start)
+    match cargo {
+      :poll => if was_on_air { prompted.extend(@chart.listeners(station).keys()) }
+      :answer_of(shelter) if shelter == station => if not was_on_air { unheard.push(shelter) }
+      :answer_of(shelter) => if not was_on_air { _ = excused.add(shelter) }
+    }
+  }
+
+  unheard.filter(shelter => prompted.has(shelter) and not excused.has(shelter))
 }
 
 fn Survey.was_on_air_since(self, station: Station, start: Slot) -> Bool {
@@ -139,17 +160,18 @@ fn Survey.was_on_air_since(self, station: Station, start: Slot) -> Bool {
 
 pub fn Survey.times_called(self, shelter: Station) -> Int { @calls.get(shelter) else 0 }
 
-// How many shelters are reached, and then in how many places the missing ones have been heard.
+// How many shelters are reached, and then how many clues there are: places where the missing ones
+// have been heard, and relays that have been found silent.
 pub type Progress = (Int, Int)
 
-pub spec fn most_links(shelter_count: Int) -> Int { shelter_count * (shelter_count + 1) }
+pub spec fn most_clues(shelter_count: Int) -> Int { shelter_count * (shelter_count + 2) }
 
 pub spec fn is_possible(progress: Progress, shelter_count: Int) -> Bool {
-  0 <= progress.0 <= shelter_count and 0 <= progress.1 <= most_links(shelter_count)
+  0 <= progress.0 <= shelter_count and 0 <= progress.1 <= most_clues(shelter_count)
 }
 
-// This rises when a shelter is reached, or a missing one is heard somewhere new. It can only rise
-// so often, which is why a roll call ends.
+// This rises when a shelter is reached, a missing one is heard somewhere new, or a relay is first
+// found silent. It can only rise so often, which is why a roll call ends.
 pub fn Survey.progress(self) -> Progress {
   claim is_possible(result, @roll.shelter_count)
 
@@ -165,5 +187,9 @@ pub fn Survey.progress(self) -> Progress {
     )
   }
 
-  (@roll.answers.size, missing.sum(shelter => @chart.listeners(shelter).size))
+  places = missing.sum(shelter => @chart.listeners(shelter).size)
+  prove places <= @roll.shelter_count * (@roll.shelter_count + 1)
+
+  silent = @roll.answers.count(answer => @ever_silent.has(answer.shelter))
+  (@roll.answers.size, places + silent)
 }

@@ -42,6 +42,18 @@ test "a lost answer casts doubt on its silent carriers, until they're heard agai
   expect survey.doubts.is_empty()
 }
 
+test "of two relays that miss a check-in, only the one with no excuse is taken to be silent" {
+  var survey = survey_after(2, [answer_from(1, [0, 2]), answer_from(2, [1])])
+  survey.close_round(Map(), 0)
+
+  var turns: Turns = Map.of_pairs([((0, :poll), [20]), ((1, :poll), [21])])
+  turns[(1, :answer_of(1))] = [22]
+  turns[(2, :answer_of(2))] = [23]
+  turns[(1, :answer_of(2))] = [24]
+  survey.close_round(turns, 20)
+  expect survey.doubts == Map.of_pairs([(1, routes.silent_doubts), (2, 1)])
+}
+
 test "a relay's stamp on another's answer refunds the turns that it didn't take" {
   var survey = survey_after(2, [answer_from(1, [0], charge: 500)])
   survey.close_round(Map.of_pairs([((1, :poll), [20, 21, 22, 23])]), 19)
