@@ -97,3 +97,26 @@ test "many deaf shelters don't use up the relay that a live one needs" {
   shelter_at(edit valley, 1).battery.charge = 260
   expect observe(valley).reached() == [1, 2, 23]
 }
+
+test "deaf shelters don't take every call that a weak relay can afford" {
+  // The live shelter hears only 2, so it can answer only when every relay calls out.
+  live = each(3..=13)
+  var valley = sketch(13, "0=1 0=2 2>{live}")
+  for shelter in 3..=13 {
+    valley.links.push(Link { speaker: shelter, listener: 1, signal: 100 })
+  }
+
+  shelter_at(edit valley, 1).battery.charge = 220
+  expect observe(valley).reached() == [1, 2, live]
+}
+
+test "calls in vain don't cost the base a whole chain of relays" {
+  var valley = sketch(80, "0=1 1=2 2=3 3=4 4=80")
+  for deaf in 5..80 {
+    valley.links.push(Link { speaker: deaf, listener: 4, signal: 100 })
+  }
+
+  for relay in 1..=4 { shelter_at(edit valley, relay).battery.charge = 260 }
+
+  expect observe(valley).reached() == [1, 2, 3, 4, 80]
+}
