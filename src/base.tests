@@ -1,7 +1,7 @@
 // Whole roll calls on generated fields, each of them audited.
 import random
 import ./audit { audit }
-import ./drill { Run, field_of, is_relayed, observe, shelter_at }
+import ./drill { Run, field_of, is_relayed, observe, shelter_at, sketch }
 import ./field { Field, Link }
 import ./protocol { Station }
 
@@ -199,6 +199,37 @@ test "a failed relay is found among more shelters than can check in" {
 
 test "a failed relay that's singled out only in the last try is still routed round" {
   expect_ways_round_failures(6, 44)
+}
+
+type ChainLength = Int where 1 <= it <= 5
+type CrowdSize = Int where 1 <= it <= 120
+
+test "a crowd that can't answer costs no shelter that the relays can afford" (
+  seed: Int,
+  length: ChainLength,
+  crowd: CrowdSize,
+) {
+  set_time_limit(120s)
+
+  // A chain of weak relays leads to a crowd, of which a few hear some relay. The last station is a
+  // strong relay, which hears only the base.
+  var rng = random.new(seed)
+  strong = length + crowd + 1
+  chain = List.filled_by(length, near => "{near}={near + 1}")
+  var valley = sketch(strong, "0={strong} {chain.join(" ")}")
+  for relay in 1..=length {
+    shelter_at(edit valley, relay).battery.charge = rng.between(220, 400)
+  }
+
+  for shelter in length + 1..strong {
+    valley.links.push(Link { speaker: shelter, listener: rng.between(1, length), signal: 100 })
+    if rng.chance(0.05) {
+      speaker = if rng.chance(0.5) { strong } else { rng.between(1, length) }
+      valley.links.push(Link { speaker, listener: shelter, signal: 100 })
+    }
+  }
+
+  expect abandoned(valley, audit(valley, seed)) == []
 }
 
 // Every battery starts full, and every link is faint.
