@@ -101,12 +101,29 @@ fn Base.try_for_progress(edit self, best: Progress) -> Progress? {
   for effort in planner.Effort.all {
     invariant @has_counted_all()
 
+    @recount()
     @run_round(planner.plan(@survey, effort))
     progress = @survey.progress()
     if progress > best { return progress }
   }
 
   none
+}
+
+// Wins back the relays that have been written off. One may be needed to get to the next, so this
+// takes up to a round for each.
+fn Base.recount(edit self) {
+  claim if succeeds {
+    @has_counted_all() and @survey.gauges.includes(old @survey.gauges)
+  }
+
+  for _ in 0..@survey.roll.shelter_count {
+    invariant @has_counted_all()
+
+    written_off = @survey.gauges.written_off()
+    @run_round(planner.plan_recount(@survey))
+    if @survey.gauges.written_off() == written_off { return }
+  }
 }
 
 fn Base.run_round(edit self, timetable: Timetable) {

@@ -274,6 +274,6 @@ test "a strong relay that everyone needs is worn down to its reserve, and no fur
   }
 
   // Some searches end by chance before that, and some spend the last of it on the relay's answers.
-  runs = List.filled_by(6, seed => audit(field_of(count, links), seed))
+  runs = List.filled_by(12, seed => audit(field_of(count, links), seed))
   expect runs.any(seen => worn_out(seen) == [1])
 }

@@ -143,3 +143,14 @@ pub fn Gauges.due_to_check_in(self) -> List<Station> {
   strong.keys()
     .sorted_by(shelter => (strong[shelter].at_least().spare() > 0, strong[shelter].reported_at))
 }
+
+// The relays whose figures have come down to their reserves, perhaps by turns that they never took.
+// A check-in that's lost takes a figure lower still, so each is listed only until it has been
+// asked.
+pub fn Gauges.written_off(self) -> List<Station> {
+  @by_shelter
+    .filter(
+      (_, gauge) => gauge.at_most().spare() > 0 and gauge.turns_since == gauge.reported.spare()
+    )
+    .keys()
+}

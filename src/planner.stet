@@ -25,7 +25,7 @@ pub fn plan(survey: Survey, effort: Effort) -> Timetable {
 
   var timetable = Timetable.new(survey.chart, survey.gauges.batteries())
   called = whom_to_call(survey, timetable, effort)
-  check_ins = if effort is :census { survey.gauges.due_to_check_in() } else { List<Station>() }
+  check_ins = if effort is :census { whom_to_check(survey) } else { List<Station>() }
   callers = who_calls(survey, effort, called).filter(station => can_relay(timetable, station))
   book_poll(edit timetable, survey, with_repeats(survey, callers, called), check_ins)
 
@@ -33,7 +33,7 @@ pub fn plan(survey: Survey, effort: Effort) -> Timetable {
   poll_end = timetable.slots.size
   if poll_end == 0 { return timetable }
 
-  book_answers(edit timetable, survey, called, poll_end)
+  book_answers(edit timetable, survey, effort, called, poll_end)
 
   // Check-ins come last, so that they can tell of everything else in the round.
   answers_end = timetable.slots.size
@@ -45,7 +45,24 @@ pub fn plan(survey: Survey, effort: Effort) -> Timetable {
   timetable
 }
 
-// Those who've been called least come first, in case the relays can't afford them all.
+// A round in which only the relays that have been written off speak, to say what they really have.
+pub fn plan_recount(survey: Survey) -> Timetable {
+  claim identical(result.chart, survey.chart)
+    and identical(result.batteries, survey.gauges.batteries())
+
+  var timetable = Timetable.new(survey.chart, survey.gauges.batteries())
+  check_ins = survey.gauges.written_off()
+  book_poll(edit timetable, survey, Map(), check_ins)
+  poll_end = timetable.slots.size
+  if poll_end > 0 {
+    _ = book_check_ins(edit timetable, survey, check_ins, poll_end)
+  }
+
+  timetable
+}
+
+// In case the relays can't afford them all, those who've been heard trying to answer come first,
+// and then those who've been called least.
 fn whom_to_call(survey: Survey, timetable: Timetable, effort: Effort) -> List<Station> {
   called = survey.roll.missing().filter(shelter => match effort {
     :leads => survey.times_called(shelter) < calls_per_lead
@@ -54,7 +71,16 @@ fn whom_to_call(survey: Survey, timetable: Timetable, effort: Effort) -> List<St
     :census => true
   })
 
-  called.sorted_by(shelter => survey.times_called(shelter))
+  called.sorted_by(
+    shelter => (not survey.has_tried_to_answer(shelter), survey.times_called(shelter))
+  )
+}
+
+// Those who hear a missing shelter come first, since they can tell whether it's trying to answer.
+fn whom_to_check(survey: Survey) -> List<Station> {
+  witnesses =
+    Set.of(survey.roll.missing().flat_map(shelter => survey.chart.listeners(shelter).keys()))
+  survey.gauges.due_to_check_in().sorted_by(shelter => not witnesses.has(shelter))
 }
 
 fn who_calls(survey: Survey, effort: Effort, called: [Station]) -> List<Station> {
@@ -124,27 +150,38 @@ fn book_poll(
   }
 }
 
-fn book_answers(edit timetable: Timetable, survey: Survey, called: [Station], earliest: Offset) {
+fn book_answers(
+  edit timetable: Timetable,
+  survey: Survey,
+  effort: Effort,
+  called: [Station],
+  earliest: Offset,
+) {
   limits = load_limits(timetable, survey, retry_percent)
   for shelter in called {
     cargo = Cargo.answer_of(shelter)
-    way = way_home(survey, timetable, shelter) else {
-      // Nobody can carry its answer, but somebody may hear it, and say so when they check in.
-      _ = timetable.book(Send { speaker: shelter, cargo, audience: :anyone }, earliest)
-      continue
-    }
 
-    if survey.times_called(shelter) == 0 {
+    // A first call may use all that the relays can spare, unless they have yet to check in.
+    is_rationed = effort is :census or survey.times_called(shelter) > 0
+    for way in ways_home(survey, timetable, shelter) {
+      if is_rationed and not is_within(timetable, way, limits) { continue }
       book_way(edit timetable, way, cargo, earliest)
-      continue
     }
 
-    // If one way has let a shelter down before, its answer is sent by two.
-    other = routes.other_way_home(survey.chart, timetable, copy survey.doubts, way)
-    for retry in [way, other else []] {
-      if is_within(timetable, retry, limits) { book_way(edit timetable, retry, cargo, earliest) }
+    // If nobody can carry its answer, somebody may still hear it, and say so when they check in.
+    if effort is :census and timetable.load(shelter) == 0 {
+      _ = timetable.book(Send { speaker: shelter, cargo, audience: :anyone }, earliest)
     }
   }
+}
+
+// If one way has let a shelter down before, its answer is sent by two.
+fn ways_home(survey: Survey, timetable: Timetable, shelter: Station) -> List<List<Hop>> {
+  way = way_home(survey, timetable, shelter) else return []
+  if survey.times_called(shelter) == 0 { return [way] }
+
+  other = routes.other_way_home(survey.chart, timetable, copy survey.doubts, way) else return [way]
+  [way, other]
 }
 
 // Returns the shelters for which the relays' share wasn't enough.

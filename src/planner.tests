@@ -16,6 +16,19 @@ test "a faint shelter that missed its first call is called several times over" {
   expect plan(survey, :leads).turns(40)[(1, :poll)].size == 3
 }
 
+test "in a census everyone speaks, and a weak relay is left enough to check in" {
+  survey = survey_after(9, [answer_from(1, [0, 2, 3, 4, 5, 6, 7, 8, 9], charge: 206)])
+  turns = plan(survey, :census).turns(40)
+  for shelter in 1..=9 { expect turns.has((shelter, :answer_of(shelter))) }
+}
+
+test "the one who hears a missing shelter checks in, if only one can" {
+  relay = answer_from(1, [0, 2, 3], charge: 206)
+  survey = survey_after(4, [relay, answer_from(2, [1]), answer_from(3, [1, 4])])
+  turns = plan(survey, :census).turns(40)
+  expect turns.has((3, :answer_of(3))) and not turns.has((2, :answer_of(2)))
+}
+
 type Count = Int where 1 <= it <= 12
 
 // Some of the shelters have answered, with any links, and with batteries that are often marginal.

@@ -120,3 +120,16 @@ test "calls in vain don't cost the base a whole chain of relays" {
 
   expect observe(valley).reached() == [1, 2, 3, 4, 80]
 }
+
+test "a live shelter in a deaf crowd is noticed, though few can check in" {
+  // Relay 1 carries for twenty shelters, and only one of them hears the crowd.
+  witness = each(3, 12, 22)
+  var valley = sketch(100, "0=1 0=2 2>70")
+  for near in 3..=22 { valley.links += sketch(100, "1={near}").links }
+  for far in 23..=100 {
+    valley.links.push(Link { speaker: far, listener: witness, signal: 100 })
+  }
+
+  shelter_at(edit valley, 1).battery.charge = 280
+  expect observe(valley).reached().has(70)
+}

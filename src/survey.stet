@@ -158,6 +158,11 @@ fn Survey.was_on_air_since(self, station: Station, start: Slot) -> Bool {
     or (@gauges.reported_at(station) is some(slot) and slot >= start)
 }
 
+// After signing on, a missing shelter sends only to answer, so it must have heard a poll.
+pub fn Survey.has_tried_to_answer(self, shelter: Station) -> Bool {
+  @chart.was_heard_since(shelter, protocol.first_poll_slot(@roll.shelter_count))
+}
+
 pub fn Survey.times_called(self, shelter: Station) -> Int { @calls.get(shelter) else 0 }
 
 // How many shelters are reached, and then how many clues there are: places where the missing ones
