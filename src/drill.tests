@@ -37,9 +37,9 @@ pub fn shelter_at(field: Field, station: Station) -> edit Shelter { field.shelte
 
 pub data Run { base: Base, log: List<Traffic> }
 
-pub fn observe(field: Field, seed: Int = 1) -> Run {
+pub fn observe(field: Field, seed: Int = 1, tries: base.Tries = base.default_tries) -> Run {
   var log = List<Traffic>()
-  setup = Setup { bulletin: Bulletin { number: 7, text: "Boil water." }, seed }
+  setup = Setup { bulletin: Bulletin { number: 7, text: "Boil water." }, seed, tries }
   outcome = simulation.run(field, setup, traffic => log.push(traffic))
   expect outcome.is_finished
   Run { base: outcome, log }

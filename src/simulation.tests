@@ -55,6 +55,17 @@ test "a weak radio answers once, however long the search for others goes on" {
   expect observe(valley).sent().count(sent => sent.frame.message is :answer(_)) == 1
 }
 
+test "a radio that can no longer be heard isn't asked to check in until it's flat" {
+  // Only 1 hears 2, and it fails. The search for 3 goes on and on.
+  var valley = sketch(3, "0=1 0>2")
+  valley.links.push(Link { speaker: 2, listener: 1, signal: 30 })
+  shelter_at(edit valley, 1).fails_at = 40
+  shelter_at(edit valley, 2).battery.charge = 230
+  seen = observe(valley, tries: 50)
+  expect seen.reached() == [1, 2]
+  expect 230 - seen.sent().count(sent => sent.speaker == 2) >= 175
+}
+
 test "a census finds shelters whose call signs were all lost" {
   var valley = sketch(2, "0=1 1>2")
   valley.links.push(Link { speaker: 2, listener: 1, signal: 20 })
