@@ -1,17 +1,19 @@
 // Judges a whole roll call by what really went over the air and what the batteries really held, and
 // not by what the base believes.
+import ./base
 import ./drill { Run, is_relayed, observe, shelter_at }
 import ./field { Field }
 import ./protocol { Battery, Cargo, Frame, Slot, Stamp, Station }
 import ./report
 
-pub fn audit(field: Field, seed: Int) -> Run {
-  seen = observe(field, seed)
+pub fn audit(field: Field, seed: Int, tries: base.Tries = base.default_tries) -> Run {
+  seen = observe(field, seed, tries)
   expect_only_acknowledgments_count(field, seen)
   expect_radios_obey(field, seen)
   expect_reserves_kept(field, seen)
   expect_orders_affordable(field, seen)
   expect_low_radios_left_alone(seen)
+  expect_no_radio_drained(field, seen)
   expect_true_sightings(seen)
   expect_true_report(field, seen)
   seen
@@ -134,6 +136,27 @@ fn expect_low_radios_left_alone(seen: Run) {
       if stamp.battery is some(Battery { charge, reserve }) and charge - 1 <= reserve {
         _ = low.add(stamp.station)
       }
+    }
+  }
+}
+
+// Once a shelter is reached, it gets no turn in a round that it begins 2% or more below its
+// reserve, whether or not the base has heard so.
+fn expect_no_radio_drained(field: Field, seen: Run) {
+  var sends = Map<Station, Int>(), reached = Set<Station>(), orders: protocol.Turns = Map()
+  for sent in seen.sent() {
+    if sent.speaker == 0 and sent.frame.turns.value != orders {
+      orders = sent.frame.turns.value
+      for (station, _), _ in orders {
+        if not reached.has(station) { continue }
+        battery = shelter_at(field, station).battery
+        expect battery.charge - sends[station] > battery.reserve - 20
+      }
+    }
+
+    sends.increment(sent.speaker)
+    if sent.heard_by.has(0) and sent.frame.message is :answer(answer) and answer.acknowledges == 7 {
+      _ = reached.add(answer.shelter)
     }
   }
 }

@@ -64,7 +64,7 @@ test "over clear two-way links, sharing the air never costs a second call" (
   }
 }
 
-fn audit_rough_field(seed: Int, count: Size) {
+fn audit_rough_field(seed: Int, count: Size, tries: Tries = default_tries) {
   var rng = random.new(seed), valley = scatter(edit rng, count, 7)
   for edit link in valley.links {
     if rng.chance(0.5) { link.signal = rng.between(1, 100) }
@@ -80,7 +80,7 @@ fn audit_rough_field(seed: Int, count: Size) {
     if rng.chance(0.2) { shelter.fails_at = rng.below(200) }
   }
 
-  _ = audit(valley, seed)
+  _ = audit(valley, seed, tries)
 }
 
 test "the rules hold with faint links, marginal batteries, old answers and failing radios" (
@@ -88,6 +88,11 @@ test "the rules hold with faint links, marginal batteries, old answers and faili
   count: ShelterCount,
 ) {
   audit_rough_field(seed, count)
+}
+
+test "the rules hold however long the search goes on" (seed: Int) {
+  set_time_limit(120s)
+  audit_rough_field(seed, each(8, 12, 16, 20), tries: 40)
 }
 
 test "a lead can have a way home when there's no longer a way out to it" {
