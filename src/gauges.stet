@@ -40,6 +40,14 @@ fn Gauge.at_least(self) -> Battery {
 // The report itself cost one send.
 fn Gauge.at_most(self) -> Battery { Battery { ..@reported, charge: @reported.charge - 1 } }
 
+// How far below its reserve a radio's figure may go, before the base stops hoping for a check-in.
+const check_in_overdraft = 2 * protocol.sends_per_percent
+
+// A radio is left in peace once it has said that it's low, or may have sunk too far to be asked.
+fn Gauge.may_check_in(self) -> Bool {
+  @at_most().spare() > 0 and @turns_since < @reported.spare() + check_in_overdraft
+}
+
 pub fn Gauges.new() -> Gauges {
   claim result.readings.is_empty() and result.rounds.is_empty()
 
@@ -137,9 +145,9 @@ pub fn Gauges.batteries(self) -> Map<Station, Battery> {
 pub fn Gauges.reported_battery(self, shelter: Station) -> Battery { @by_shelter[shelter].at_most() }
 
 // The reached shelters, oldest report first, but after any that can't relay again until they
-// report. One that has said its battery is low is left in peace.
+// report.
 pub fn Gauges.due_to_check_in(self) -> List<Station> {
-  strong = @by_shelter.filter((_, gauge) => gauge.at_most().spare() > 0)
+  strong = @by_shelter.filter((_, gauge) => gauge.may_check_in())
   strong.keys()
     .sorted_by(shelter => (strong[shelter].at_least().spare() > 0, strong[shelter].reported_at))
 }
@@ -149,8 +157,6 @@ pub fn Gauges.due_to_check_in(self) -> List<Station> {
 // asked.
 pub fn Gauges.written_off(self) -> List<Station> {
   @by_shelter
-    .filter(
-      (_, gauge) => gauge.at_most().spare() > 0 and gauge.turns_since == gauge.reported.spare()
-    )
+    .filter((_, gauge) => gauge.may_check_in() and gauge.turns_since == gauge.reported.spare())
     .keys()
 }
