@@ -31,6 +31,7 @@ pub fn call_roll(bulletin: Bulletin, shelter_count: Size, tries: Tries) -> Base 
 
   // The base sends only in a round, and learns only what the air has just brought it.
   claim never uses Air.send except [Base.run_round]
+  claim never uses Air.take_wakeup except [Base.listen_until]
   claim before air.listen(station, _) { station == base_station }
   claim before Survey.hear(_, reception) {
     last air.listen returned some(wakeup) and identical(wakeup.heard, some(reception))
@@ -162,6 +163,12 @@ fn Base.run_round(edit self, timetable: Timetable) {
 
 fn Base.listen_until(edit self, slot: Slot) {
   claim identical(@survey.gauges.rounds, old @survey.gauges.rounds)
+
+  // The base overlooks nothing that the air brings it.
+  claim after air.listen(_, _) returned some(wakeup) {
+    wakeup.heard is none
+      or any Survey.hear(_, reception) returned _ { identical(wakeup.heard, some(reception)) }
+  }
 
   while @now < slot {
     wakeup = air.listen(base_station, slot) else fail Interrupted {}

@@ -61,6 +61,11 @@ pub fn Survey.hear(edit self, reception: Reception) {
           and @roll.accepts(answer)))
   }
 
+  // An answer is kept just as it came, and never replaces one that came before.
+  claim identical(@roll.answers, old @roll.answers)
+    or (reception.frame.message is :answer(answer)
+      and identical(@roll.answers, old @roll.answers + [answer.value]))
+
   // Each link on the chart has the later of what it had and what this reception tells of.
   claim every to: Station {
     every from: Station {
