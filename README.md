@@ -41,7 +41,7 @@ A field is a JSON file, or `-` for standard input. It has a `base`, with just `h
 
 ## How it works
 
-The base and each radio run as tasks that share one channel, in slots of time. Two transmissions that reach a station in one slot jam each other. The radios first send their call signs, and the base then polls in rounds. A poll carries the bulletin and a timetable, and an answer carries the shelter's needs, its battery and whom it has heard. When the known leads run out, the base has every relay call out, and it gives up after three such tries in a row find nothing new (`--tries`).
+The base and each radio run as tasks that share one channel, in slots of time. Two transmissions that reach a station in one slot jam each other. The radios first send their call signs, and the base then polls in rounds. A poll carries the bulletin and a timetable, and an answer carries the shelter's needs, its battery and whom it has heard. When the known leads run out, the base has every relay call out, and it gives up after three such tries in a row find nothing new (`--tries`). Each try ends with check-ins, which show who is trying to answer and which relay has failed.
 
 Every answer costs its relays some charge, so the batteries near the base limit how many shelters can be reached. A thousand shelters take a second or two to simulate.
 
@@ -60,7 +60,7 @@ Every answer costs its relays some charge, so the batteries near the base limit 
 Each proof is about the base or about one radio, whatever the air brings it. That the air joins them faithfully, by delivering frames unchanged and moving time forward, is only tested.
 
 **Who is reached**
-- The base marks a shelter on the roster as reached exactly when it hears an answer in that shelter's name with this bulletin's number. It keeps the first such answer, and counts no shelter twice.
+- The base marks a shelter on the roster as reached exactly when it hears an answer in that shelter's name with this bulletin's number. It keeps the first such answer unchanged, and counts no shelter twice.
 - A radio answers only in its own name. It acknowledges this bulletin only after hearing a poll that carried it, and then with its own needs. What it relays, it passes on unchanged.
 - The lists of the reached and the missing are together the roster, each shelter once. Printing them is only tested.
 
@@ -82,6 +82,6 @@ Each proof is about the base or about one radio, whatever the air brings it. Tha
 
 ## What's tested
 
-The rest is only tested, including the routes, that a shelter which can be reached is, and the report.
+The rest is only tested, including the routes, how far check-ins can take a radio below its reserve, and the report. So is reaching every shelter that can be reached, and NOTES.md lists the exceptions to that.
 
-src/base.tests calls the roll of generated fields of up to 120 shelters, and of some in which a full battery is worn down to its reserve. src/audit.tests judges each by what really went over the air: every send, every round's turns against the real batteries, and every line of the printed report. On fields of up to 20 with clear links, and relays that have ample charge, it expects exactly the shelters that a plain model can reach. Over faint links a shelter can be missed by chance. test/large.py runs about 1,000 shelters through the built program.
+src/base.tests calls the roll of generated fields of up to 120 shelters, and of some in which a full battery is worn down to its reserve. src/audit.tests judges each by what really went over the air: every send, every round's turns against the real batteries, and every line of the printed report. On fields of up to 20 with clear links, and relays that have ample charge, it expects exactly the shelters that a plain model can reach. In mazes of one-way links where a relay fails, and behind weak relays that hear a crowd of deaf shelters, it expects the base to give up on no shelter that it could still have served. About one maze in 15,000 needs a fourth try, so a long `stet test --for` may find one. Over faint links a shelter can be missed by chance. test/large.py runs about 1,000 shelters through the built program.
