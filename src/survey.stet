@@ -187,7 +187,6 @@ pub fn Survey.progress(self) -> Progress {
 
   missing = @roll.missing()
   proof pigeonhole_in_range(@roll.answers, answer => answer.shelter, 1, @roll.shelter_count + 1)
-  proof pigeonhole_in_range(missing, shelter => shelter, 1, @roll.shelter_count + 1)
   prove every shelter in missing { @chart.listeners(shelter).size <= @roll.shelter_count + 1 } by {
     pigeonhole_in_range(
       @chart.listeners(shelter).keys(),

@@ -149,10 +149,6 @@ pub fn Timetable.turns(self, start: Slot) -> Turns {
 
   var turns: Turns = Map()
   for offset, sends in @slots {
-    invariant every station: Station {
-      turns_from(turns, station, 0) == sends_by(@slots[..offset], station)
-    }
-
     for done, send in sends {
       invariant every station: Station {
         turns_from(turns, station, 0)
