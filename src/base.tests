@@ -209,15 +209,9 @@ test "a failed relay that's singled out only in the last try is still routed rou
 type ChainLength = Int where 1 <= it <= 5
 type CrowdSize = Int where 1 <= it <= 120
 
-test "a crowd that can't answer costs no shelter that the relays can afford" (
-  seed: Int,
-  length: ChainLength,
-  crowd: CrowdSize,
-) {
-  set_time_limit(120s)
-
-  // A chain of weak relays leads to a crowd, of which a few hear some relay. The last station is a
-  // strong relay, which hears only the base.
+// A chain of weak relays leads to a crowd, of which a few hear some relay. The last station is a
+// strong relay, which hears only the base.
+fn expect_crowd_served(seed: Int, length: Size, crowd: Size) {
   var rng = random.new(seed)
   strong = length + crowd + 1
   chain = List.filled_by(length, near => "{near}={near + 1}")
@@ -236,6 +230,17 @@ test "a crowd that can't answer costs no shelter that the relays can afford" (
 
   expect abandoned(valley, audit(valley, seed)) == []
 }
+
+test "a crowd that can't answer costs no shelter that the relays can afford" (
+  seed: Int,
+  length: ChainLength,
+  crowd: CrowdSize,
+) {
+  set_time_limit(120s)
+  expect_crowd_served(seed, length, crowd)
+}
+
+test "those who hear a crowd take turns to check in" { expect_crowd_served(20, 5, 101) }
 
 // Every battery starts full, and every link is faint.
 fn faint_field(seed: Int, count: Size) -> Field {
