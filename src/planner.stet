@@ -77,10 +77,12 @@ fn whom_to_call(survey: Survey, timetable: Timetable, effort: Effort) -> List<St
 }
 
 // Those who hear a missing shelter come first, since they can tell whether it's trying to answer.
+// Then it's those who've been called least, so that each gets its turn.
 fn whom_to_check(survey: Survey) -> List<Station> {
   witnesses =
     Set.of(survey.roll.missing().flat_map(shelter => survey.chart.listeners(shelter).keys()))
-  survey.gauges.due_to_check_in().sorted_by(shelter => not witnesses.has(shelter))
+  survey.gauges.due_to_check_in()
+    .sorted_by(shelter => (not witnesses.has(shelter), survey.times_called(shelter)))
 }
 
 fn who_calls(survey: Survey, effort: Effort, called: [Station]) -> List<Station> {
