@@ -84,4 +84,4 @@ Each proof is about the base or about one radio, whatever the air brings it. Tha
 
 The rest is only tested, including the routes, how far check-ins can take a radio below its reserve, and the report. So is reaching every shelter that can be reached, and NOTES.md lists the exceptions to that.
 
-src/base.tests calls the roll of generated fields of up to 120 shelters, and of some in which a full battery is worn down to its reserve. src/audit.tests judges each by what really went over the air: every send, every round's turns against the real batteries, and every line of the printed report. On fields of up to 20 with clear links, and relays that have ample charge, it expects exactly the shelters that a plain model can reach. In mazes of one-way links where a relay fails, and behind weak relays that hear a crowd of deaf shelters, it expects the base to give up on no shelter that it could still have served. The exceptions in NOTES.md strike about one maze in 15,000 and one crowd in 3,000, so a long `stet test --for` may find one. Over faint links a shelter can be missed by chance. test/large.py runs about 1,000 shelters through the built program.
+src/base.tests calls the roll of generated fields of up to 120 shelters, and of some in which a full battery is worn down to its reserve. src/audit.tests judges each by what really went over the air: every send, every round's turns against the real batteries, and every line of the printed report. On fields of up to 20 with clear links, and relays that have ample charge, it expects exactly the shelters that a plain model can reach. In mazes of one-way links where a relay fails, and behind weak relays that hear a crowd of deaf shelters, it expects the base to give up on no shelter that it could still have served. The exceptions in NOTES.md are rare there, about one crowd in 3,000 and fewer mazes, so a long `stet test --for` may find one. Over faint links a shelter can be missed by chance. test/large.py runs about 1,000 shelters through the built program.
