@@ -174,3 +174,73 @@ test "a name can't forge a line of the report or the log" with scenarios {
     expect ran.stdout.lines().size == 6 and ran.stderr.lines().size == 12
   })
 }
+
+// The ridge hears the base and eight farms. The school carries its answers, until it fails.
+fn ridge_field(battery: Int) -> Text {
+  farms = List.filled_by(8, index => "farm{index + 1}")
+  `{"base": {"hears": {"school": 100}}, "shelters": [`
+    + `{"name": "school", "needs": "water", "fails_at": 43, "hears": {"base": 100, "ridge": 100}},`
+    + `{"name": "ridge", "needs": "diesel", "battery": `
+    + "{battery}"
+    + `, "hears": {"base": 100`
+    + farms.map(name => ", \"{name}\": 100").join("")
+    + `}}`
+    + farms
+      .map(name => `, {"name": "` + name + `", "needs": "food", "hears": {"ridge": 100}}`)
+      .join("")
+    + `]}`
+}
+
+fn expect_report(options: Str, field: Str, exit_code: u8, stdout: Str) {
+  with_tool(() => {
+    expect run_command("{options} - \"Boil all water.\"", input: field)
+      == CommandResult { exit_code, stdout }
+  })
+}
+
+test "a relay that goes on sending unheard is shown with all that it may have spent"
+    with scenarios {
+  // It really ends with 70.7%.
+  expect_report("", ridge_field(80), 1, """
+    Bulletin 1: Boil all water.
+    Reached 3 of 10 shelters in 12 rounds, by slot 245.
+
+    REACHED  NEEDS   BATTERY  OUT AND BACK
+    school   water   90-99%   base > school > base
+    ridge    diesel  70-79%   base > ridge > school > base
+    farm1    food    98-99%   base > ridge > farm1 > ridge > school > base
+
+    NOT REACHED  LAST HEARD
+    farm2        at ridge in slot 24
+    farm3        at ridge in slot 25
+    farm4        at ridge in slot 26
+    farm5        at ridge in slot 27
+    farm6        at ridge in slot 28
+    farm7        at ridge in slot 29
+    farm8        at ridge in slot 30
+
+    """)
+}
+
+test "a relay that may have sunk to its reserve unheard is shown as maybe low" with scenarios {
+  // It really ends with 19.8%.
+  expect_report("", ridge_field(26), 1, """
+    Bulletin 1: Boil all water.
+    Reached 3 of 10 shelters in 13 rounds, by slot 198.
+
+    REACHED  NEEDS   BATTERY           OUT AND BACK
+    school   water   93-99%            base > school > base
+    ridge    diesel  19-25% maybe low  base > ridge > school > base
+    farm1    food    98-99%            base > ridge > farm1 > ridge > school > base
+
+    NOT REACHED  LAST HEARD
+    farm2        at ridge in slot 24, where the battery may be too low to relay
+    farm3        at ridge in slot 25, where the battery may be too low to relay
+    farm4        at ridge in slot 26, where the battery may be too low to relay
+    farm5        at ridge in slot 27, where the battery may be too low to relay
+    farm6        at ridge in slot 28, where the battery may be too low to relay
+    farm7        at ridge in slot 29, where the battery may be too low to relay
+    farm8        at ridge in slot 30, where the battery may be too low to relay
+
+    """)
+}
