@@ -15,6 +15,7 @@ pub fn audit(field: Field, seed: Int, tries: base.Tries = base.default_tries) ->
   expect_low_radios_left_alone(seen)
   expect_no_radio_drained(field, seen)
   expect_true_sightings(seen)
+  expect_batteries_as_shown(field, seen)
   expect_true_report(field, seen)
   seen
 }
@@ -194,6 +195,30 @@ fn latest_sightings(seen: Run) -> Map<Station, Heard> {
   }
 
   sightings
+}
+
+// What a reached radio really has left is within what's printed for it. It has a warning if it's at
+// or below its reserve, and is called low only then.
+fn expect_batteries_as_shown(field: Field, seen: Run) {
+  var sends = Map<Station, Int>()
+  for sent in seen.sent() { sends.increment(sent.speaker) }
+
+  rows = report.summary(seen.base, field.names).lines().filter(line => line.contains("%"))
+  expect rows.size == seen.reached().size
+  for index, station in seen.reached() {
+    shelter = shelter_at(field, station)
+    left = shelter.battery.charge - sends[station]
+    (percents, some(rest)) = (rows[index].cut_text(shelter.needs).1 else "").cut('%')
+      else panic("a battery follows the needs")
+    figures = percents.trim().split('-').map(figure => figure.to_int() else panic("a percentage"))
+    expect figures[0] <= left / 10 <= figures[figures.size - 1]
+
+    if left <= shelter.battery.reserve {
+      expect rest.starts_with(" low") or rest.starts_with(" maybe low")
+    } else {
+      expect not rest.starts_with(" low")
+    }
+  }
 }
 
 // What each shelter really had left after the last send whose stamp got to the base.
