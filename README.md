@@ -12,7 +12,7 @@ Reached 8 of 11 shelters in 11 rounds, by slot 194.
 REACHED  NEEDS          BATTERY  OUT AND BACK
 school   water for 120  87%      base > school > base
 mill     diesel         71%      base > school > mill > school > base
-farm     tarpaulins     58%      base > school > mill > farm > mill > school > base
+farm     tarpaulins     57-58%   base > school > mill > farm > mill > school > base
 clinic   insulin, ice   82%      base > clinic > base
 chapel   40 blankets    67%      base > clinic > chapel > clinic > base
 harbor   a pump         53%      base > clinic > chapel > harbor > chapel > clinic > base
@@ -26,6 +26,12 @@ island       never
 ```
 
 To watch each transmission, add `--log --pace 100ms`. Ctrl-C reports the answers so far, and `--help` lists the other options. The exit code is 0 if every shelter was reached, 1 if not, 2 for bad input, and 3 if the report couldn't be written.
+
+## Reading the batteries
+
+The base can't know what a radio has spent since it was last heard from, so BATTERY gives a range, as in `70-79%`. The upper figure is what the radio had left once it had sent its latest report. The lower is that, less 0.1% for every later turn that the base gave it, taken or not, and is never below 0. Both are rounded down, and if they're then equal, just one is shown.
+
+A battery is `low` if the upper figure is at or below its reserve, and otherwise `maybe low` if the lower one is. That's decided before rounding, so `19-20% low` and `20% maybe low` can both appear. If a missing shelter was last heard at such a place, its line says that the battery there is, or may be, too low to relay.
 
 ## The field
 

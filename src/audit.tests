@@ -221,22 +221,38 @@ fn expect_batteries_as_shown(field: Field, seen: Run) {
   }
 }
 
-// What each shelter really had left after the last send whose stamp got to the base.
-fn reported_charges(field: Field, seen: Run) -> Map<Station, Int> {
+data Bounds { lower: Int, upper: Int }
+
+// The upper figure is what a shelter really had left after the last send whose stamp got to the
+// base. The lower is that, less every later turn in the base's orders.
+fn battery_bounds(field: Field, seen: Run) -> Map<Station, Bounds> {
   stamps = seen.heard_at_base().flat_map(frame => frame.trail)
   stamped = Set.of(stamps.map(stamp => (stamp.station, stamp.slot)))
   var charges =
     Map<Station, Int>.of(field.shelters, shelter => (shelter.station, shelter.battery.charge))
-  var reported = Map<Station, Int>()
+  var reported = Map<Station, (Slot, Int)>()
   for traffic in seen.log {
     for sent in traffic.transmissions {
       edit charge = charges.get(sent.speaker) else continue
       charge -= 1
-      if stamped.has((sent.speaker, traffic.slot)) { reported[sent.speaker] = charge }
+      if stamped.has((sent.speaker, traffic.slot)) {
+        reported[sent.speaker] = (traffic.slot, charge)
+      }
     }
   }
 
-  reported
+  var turns = Map<Station, List<Slot>>()
+  for orders in seen.orders() {
+    for (station, _), slots in orders.value { turns.get_or_insert(station, []).extend(slots) }
+  }
+
+  var bounds = Map<Station, Bounds>()
+  for station, (reported_at, upper) in reported {
+    later = turns[station].count(slot => slot > reported_at)
+    bounds[station] = Bounds { lower: max(upper - later, 0), upper }
+  }
+
+  bounds
 }
 
 // The stations through which each shelter's first acknowledgment went out and came back.
@@ -254,11 +270,11 @@ fn first_trails(seen: Run) -> Map<Station, List<Station>> {
 // Every line of the printed report is what the log says that it should be, and there are no others.
 fn expect_true_report(field: Field, seen: Run) {
   trails = first_trails(seen)
-  charges = reported_charges(field, seen)
+  bounds = battery_bounds(field, seen)
   sightings = latest_sightings(seen)
-  low = Set.of(charges.keys().filter(shelter => {
-    charges[shelter] <= shelter_at(field, shelter).battery.reserve
-  }))
+  low = bounds.filter((shelter, its) => its.upper <= shelter_at(field, shelter).battery.reserve)
+  maybe_low =
+    bounds.filter((shelter, its) => its.lower <= shelter_at(field, shelter).battery.reserve)
 
   // For each line, the ways that it may read, since a send can be heard in several places at once.
   var reached = List<List<Text>>(), missing = List<List<Text>>()
@@ -266,12 +282,26 @@ fn expect_true_report(field: Field, seen: Run) {
     station = shelter.station
     name = field.names[station]
     if trails.get(station) is some(trail) {
-      level = "{charges[station] / 10}%{if low.has(station) { " low" } else { "" }}"
+      (lower, upper) = (bounds[station].lower / 10, bounds[station].upper / 10)
+      var level = if lower == upper { "{upper}%" } else { "{lower}-{upper}%" }
+      if low.has(station) {
+        level += " low"
+      } else if maybe_low.has(station) {
+        level += " maybe low"
+      }
+
       way = trail.map(carrier => field.names[carrier]).join(" > ")
       reached.push(["{name} {shelter.needs} {level} {way}"])
     } else if sightings.get(station) is some(last) {
       missing.push(last.listeners.map(listener => {
-        why = if low.has(listener) { ", where the battery is too low to relay" } else { "" }
+        why = if low.has(listener) {
+          ", where the battery is too low to relay"
+        } else if maybe_low.has(listener) {
+          ", where the battery may be too low to relay"
+        } else {
+          ""
+        }
+
         "{name} at {field.names[listener]} in slot {last.slot}{why}"
       }))
     } else {

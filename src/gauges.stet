@@ -1,5 +1,5 @@
 // What the base knows of each reached shelter's battery.
-import ./protocol { Battery, Slot, Station, Turns, turns_among, turns_from }
+import ./protocol { Battery, Charge, Slot, Station, Turns, turns_among, turns_from }
 
 pub type Gauges {
   by_shelter: Map<Station, Gauge> = Map(),
@@ -141,8 +141,24 @@ pub fn Gauges.batteries(self) -> Map<Station, Battery> {
   Map.of_pairs(@by_shelter.map((shelter, gauge) => (shelter, gauge.at_least())))
 }
 
-// What a reached shelter had left once it had sent its latest report.
-pub fn Gauges.reported_battery(self, shelter: Station) -> Battery { @by_shelter[shelter].at_most() }
+// What a reached shelter has left: at most what it had once it had sent its latest report, and at
+// least that less every later turn.
+pub data Level { least: Charge, most: Charge, reserve: Charge }
+
+pub type Warning = low | maybe_low
+
+pub fn Level.warning(self) -> Warning? {
+  if @most <= @reserve { :low } else if @least <= @reserve { :maybe_low } else { none }
+}
+
+pub fn Gauges.level(self, shelter: Station) -> Level {
+  gauge = @by_shelter[shelter]
+  Level {
+    least: gauge.at_least().charge,
+    most: gauge.at_most().charge,
+    reserve: gauge.reported.reserve,
+  }
+}
 
 // The reached shelters, oldest report first, but after any that can't relay again until they
 // report.

@@ -9,9 +9,15 @@ test "a report that comes after its round has closed doesn't refund the turns si
   gauges.count_turns(Map.of_pairs([((1, :poll), [20, 21, 22])]))
   gauges.note(reading(20, 499))
   expect gauges.batteries()[1].charge <= 496
-  expect gauges.reported_battery(1).charge == 498
+  expect gauges.level(1).most == 498
 
   gauges.note(reading(23, 496))
   gauges.count_turns(Map.of_pairs([((1, :answer_of(1)), [23])]))
   expect gauges.batteries()[1].charge == 495
+}
+
+test "a warning begins exactly at the reserve" {
+  expect Level { least: 201, most: 209, reserve: 200 }.warning() is none
+  expect Level { least: 200, most: 201, reserve: 200 }.warning() == :maybe_low
+  expect Level { least: 200, most: 200, reserve: 200 }.warning() == :low
 }

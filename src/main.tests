@@ -244,3 +244,97 @@ test "a relay that may have sunk to its reserve unheard is shown as maybe low" w
 
     """)
 }
+
+test "a battery has two figures only if they differ as whole percents" with scenarios {
+  expect_report("", valley.utf8_lossy(), 1, """
+    Bulletin 1: Boil all water.
+    Reached 8 of 11 shelters in 11 rounds, by slot 194.
+
+    REACHED  NEEDS          BATTERY  OUT AND BACK
+    school   water for 120  87%      base > school > base
+    mill     diesel         71%      base > school > mill > school > base
+    farm     tarpaulins     57-58%   base > school > mill > farm > mill > school > base
+    clinic   insulin, ice   82%      base > clinic > base
+    chapel   40 blankets    67%      base > clinic > chapel > clinic > base
+    harbor   a pump         53%      base > clinic > chapel > harbor > chapel > clinic > base
+    lookout  nothing        43%      base > lookout > chapel > clinic > base
+    library  baby formula   11% low  base > library > base
+
+    NOT REACHED  LAST HEARD
+    quarry       at library in slot 31, where the battery is too low to relay
+    ferry        at harbor in slot 32
+    island       never
+
+    """)
+}
+
+test "batteries that have just been reported have one figure each" with scenarios {
+  field = `{"base": {"hears": {"school": 100}}, "shelters": [`
+    + `{"name": "school", "needs": "water", "battery": 90, "hears": {"base": 100, "mill": 100}},`
+    + `{"name": "mill", "needs": "diesel", "battery": 12, "hears": {"school": 100}}]}`
+  expect_report("", field, 0, """
+    Bulletin 1: Boil all water.
+    Reached 2 of 2 shelters in 2 rounds, by slot 13.
+
+    REACHED  NEEDS   BATTERY  OUT AND BACK
+    school   water   89%      base > school > base
+    mill     diesel  11% low  base > school > mill > school > base
+
+    """)
+}
+
+test "a battery that's known to be low can still have two figures" with scenarios {
+  field = `{"base": {"hears": {"school": 50}}, "shelters": [`
+    + `{"name": "school", "needs": "water", "battery": 21, "hears": {"base": 100, "mill": 100}},`
+    + `{"name": "mill", "needs": "diesel", "battery": 21, "hears": {"school": 50, "farm": 100}},`
+    + `{"name": "farm", "needs": "rope", "hears": {"mill": 100}}]}`
+  expect_report("--seed 7", field, 1, """
+    Bulletin 1: Boil all water.
+    Reached 1 of 3 shelters in 10 rounds, by slot 42.
+
+    REACHED  NEEDS  BATTERY     OUT AND BACK
+    school   water  19-20% low  base > school > base
+
+    NOT REACHED  LAST HEARD
+    mill         at school in slot 8, where the battery is too low to relay
+    farm         never
+
+    """)
+}
+
+test "a battery is compared with its reserve before it's rounded" with scenarios {
+  field = `{"base": {"hears": {"school": 100}}, "shelters": [`
+    + `{"name": "school", "needs": "water", "battery": 21, "hears": {"base": 100, "mill": 100}},`
+    + `{"name": "mill", "needs": "diesel", "battery": 21, "hears": {"school": 100, "farm": 100}},`
+    + `{"name": "farm", "needs": "rope", "hears": {}}]}`
+  expect_report("", field, 1, """
+    Bulletin 1: Boil all water.
+    Reached 2 of 3 shelters in 9 rounds, by slot 40.
+
+    REACHED  NEEDS   BATTERY        OUT AND BACK
+    school   water   20% low        base > school > base
+    mill     diesel  20% maybe low  base > school > mill > school > base
+
+    NOT REACHED  LAST HEARD
+    farm         at mill in slot 9, where the battery may be too low to relay
+
+    """)
+}
+
+test "the lower figure stops at zero, which is at even the least reserve" with scenarios {
+  field = `{"base": {"hears": {"school": 100}}, "shelters": [`
+    + `{"name": "school", "needs": "water", "battery": 2, "reserve": 0, "fails_at": 12,`
+    + ` "hears": {"base": 100, "mill": 100}},`
+    + `{"name": "mill", "needs": "diesel", "hears": {"school": 100}}]}`
+  expect_report("--tries 20", field, 1, """
+    Bulletin 1: Boil all water.
+    Reached 1 of 2 shelters in 45 rounds, by slot 113.
+
+    REACHED  NEEDS  BATTERY         OUT AND BACK
+    school   water  0-1% maybe low  base > school > base
+
+    NOT REACHED  LAST HEARD
+    mill         at school in slot 6, where the battery may be too low to relay
+
+    """)
+}

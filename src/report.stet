@@ -3,7 +3,8 @@ import printf
 import unicode
 import ./air { Traffic, Transmission }
 import ./base { Base }
-import ./protocol { Answer, Battery, Station, base_station }
+import ./gauges { Level }
+import ./protocol { Answer, Station, base_station, sends_per_percent }
 import ./survey { Survey }
 
 pub fn summary(base: Base, names: [Text]) -> Text {
@@ -34,22 +35,30 @@ fn reached_row(survey: Survey, names: [Text], answer: Answer) -> List<Text> {
   [
     names[answer.shelter],
     answer.needs,
-    battery_level(survey.gauges.reported_battery(answer.shelter)),
+    battery_level(survey.gauges.level(answer.shelter)),
     list_names(names, trail, " > "),
   ]
 }
 
-fn battery_level(battery: Battery) -> Text {
-  percent = battery.charge / protocol.sends_per_percent
-  if battery.spare() == 0 { "{percent}% low" } else { "{percent}%" }
+fn battery_level(level: Level) -> Text {
+  (least, most) = (level.least / sends_per_percent, level.most / sends_per_percent)
+  figures = if least == most { "{most}%" } else { "{least}-{most}%" }
+  match level.warning() {
+    some(:low) => "{figures} low"
+    some(:maybe_low) => "{figures} maybe low"
+    none => figures
+  }
 }
 
 fn last_heard(survey: Survey, names: [Text], shelter: Station) -> Text {
   last = survey.chart.last_heard(shelter) else return "never"
   place = "at {names[last.listener]} in slot {last.slot}"
-  is_weak =
-    last.listener != base_station and survey.gauges.reported_battery(last.listener).spare() == 0
-  if is_weak { "{place}, where the battery is too low to relay" } else { place }
+  if last.listener == base_station { return place }
+  match survey.gauges.level(last.listener).warning() {
+    some(:low) => "{place}, where the battery is too low to relay"
+    some(:maybe_low) => "{place}, where the battery may be too low to relay"
+    none => place
+  }
 }
 
 // A line for each transmission. Those that went out at once have the same slot.
