@@ -1,5 +1,5 @@
 // These tests run the real main on a simulated machine.
-import server/scenarios { CommandResult, run_command, start_command, wait }
+import server/scenarios { CommandResult, run_command, start_command, wait, write_file }
 
 const valley: [u8] = embed "../examples/valley.json"
 
@@ -337,4 +337,24 @@ test "the lower figure stops at zero, which is at even the least reserve" with s
     mill         at school in slot 6, where the battery may be too low to relay
 
     """)
+}
+
+test "an interrupted roll call counts the turns of the round that's under way" with scenarios {
+  // By slot 51, the ridge is down to 24.9%, and still has two turns to come.
+  with_tool(() => {
+    write_file("ridge", ridge_field(26))
+    process = start_command("ridge Evacuate --pace 1s")
+    wait(50.5s)
+    process.signal(:int)
+    expect process.wait_for_exit(1s) == 130
+    expect process.stdout().lines()[1..8].join("\n") == """
+      Reached 3 of 10 shelters in 3 rounds, by slot 42.
+      The roll call was interrupted.
+
+      REACHED  NEEDS   BATTERY  OUT AND BACK
+      school   water   98-99%   base > school > base
+      ridge    diesel  24-25%   base > ridge > school > base
+      farm1    food    99%      base > ridge > farm1 > ridge > school > base
+      """
+  })
 }
