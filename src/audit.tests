@@ -1,13 +1,22 @@
 // Judges a whole roll call by what really went over the air and what the batteries really held, and
 // not by what the base believes.
 import ./base
-import ./drill { Run, is_relayed, observe, shelter_at }
+import ./drill { Run, is_relayed, observe, observe_interrupted, shelter_at }
 import ./field { Field }
 import ./protocol { Battery, Cargo, Frame, Slot, Stamp, Station }
 import ./report
 
 pub fn audit(field: Field, seed: Int, tries: base.Tries = base.default_tries) -> Run {
   seen = observe(field, seed, tries)
+  expect_rules_kept(field, seen)
+  seen
+}
+
+pub fn audit_interrupted(field: Field, seed: Int, used_slots: Size) {
+  expect_rules_kept(field, observe_interrupted(field, seed, used_slots))
+}
+
+fn expect_rules_kept(field: Field, seen: Run) {
   expect_only_acknowledgments_count(field, seen)
   expect_radios_obey(field, seen)
   expect_reserves_kept(field, seen)
@@ -17,7 +26,6 @@ pub fn audit(field: Field, seed: Int, tries: base.Tries = base.default_tries) ->
   expect_true_sightings(seen)
   expect_batteries_as_shown(field, seen)
   expect_true_report(field, seen)
-  seen
 }
 
 fn expect_only_acknowledgments_count(field: Field, seen: Run) {
@@ -315,6 +323,7 @@ fn expect_true_report(field: Field, seen: Run) {
     ["Bulletin 7: Boil water."],
     ["Reached {reached.size} of {shelters} in {rounds}, by slot {seen.base.now}."],
   ]
+  if not seen.base.is_finished { expected.push(["The roll call was interrupted."]) }
   if not reached.is_empty() {
     expected += [[""], ["REACHED NEEDS BATTERY OUT AND BACK"]] + reached
   }

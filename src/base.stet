@@ -40,6 +40,9 @@ pub fn call_roll(bulletin: Bulletin, shelter_count: Size, tries: Tries) -> Base 
   // By the time that a round begins, the gauges have counted every turn that has been sent out.
   claim before Base.run_round(caller, _) { caller.has_counted_all() }
 
+  // So they have at the end, even if the roll call is interrupted.
+  claim result.has_counted_all()
+
   var base = Base { bulletin, survey: Survey.new(bulletin.number, shelter_count) }
   base.run(tries) catch Interrupted {} {}
   base

@@ -1,6 +1,6 @@
 // Whole roll calls on generated fields, each of them audited.
 import random
-import ./audit { audit }
+import ./audit { audit, audit_interrupted }
 import ./drill { Run, field_of, is_relayed, observe, shelter_at, sketch }
 import ./field { Field, Link }
 import ./protocol { Station }
@@ -64,7 +64,7 @@ test "over clear two-way links, sharing the air never costs a second call" (
   }
 }
 
-fn audit_rough_field(seed: Int, count: Size, tries: Tries = default_tries) {
+fn rough_field(seed: Int, count: Size) -> Field {
   var rng = random.new(seed), valley = scatter(edit rng, count, 7)
   for edit link in valley.links {
     if rng.chance(0.5) { link.signal = rng.between(1, 100) }
@@ -80,7 +80,11 @@ fn audit_rough_field(seed: Int, count: Size, tries: Tries = default_tries) {
     if rng.chance(0.2) { shelter.fails_at = rng.below(200) }
   }
 
-  _ = audit(valley, seed, tries)
+  valley
+}
+
+fn audit_rough_field(seed: Int, count: Size, tries: Tries = default_tries) {
+  _ = audit(rough_field(seed, count), seed, tries)
 }
 
 test "the rules hold with faint links, marginal batteries, old answers and failing radios" (
@@ -93,6 +97,23 @@ test "the rules hold with faint links, marginal batteries, old answers and faili
 test "the rules hold however long the search goes on" (seed: Int) {
   set_time_limit(120s)
   audit_rough_field(seed, each(8, 12, 16, 20), tries: 40)
+}
+
+test "the rules hold whenever the roll call is interrupted" (seed: Int, count: ShelterCount) {
+  set_time_limit(120s)
+  var rng = random.new(seed)
+  for valley in [rough_field(seed, count + 1), faint_field(seed, count + 1)] {
+    used_slots = observe(valley, seed).log.size
+    if used_slots > 0 { audit_interrupted(valley, seed, rng.between(1, used_slots)) }
+  }
+}
+
+test "a relay that nobody hears is shown truly, in whichever slot the roll call is interrupted" {
+  // Only 1 can carry the answers of 2, and it fails. Meanwhile 2 sinks below its reserve.
+  var valley = sketch(5, "0=1 0>2 2>1 2=3 2=4 2=5")
+  shelter_at(edit valley, 1).fails_at = 28
+  shelter_at(edit valley, 2).battery.charge = 220
+  audit_interrupted(valley, 1, each(1..=observe(valley).log.size))
 }
 
 test "a lead can have a way home when there's no longer a way out to it" {

@@ -1,5 +1,6 @@
 // Ways for a test to build a field, call its roll and see all that went over the air.
-import ./air { Traffic, Transmission }
+import tasks
+import ./air { Air, Traffic, Transmission }
 import ./base { Base }
 import ./field { Field, Link, Shelter }
 import ./protocol { Battery, Bulletin, Frame, Signal, Station, Turns }
@@ -37,11 +38,30 @@ pub fn shelter_at(field: Field, station: Station) -> edit Shelter { field.shelte
 
 pub data Run { base: Base, log: List<Traffic> }
 
+fn bulletin() -> Bulletin { Bulletin { number: 7, text: "Boil water." } }
+
 pub fn observe(field: Field, seed: Int = 1, tries: base.Tries = base.default_tries) -> Run {
   var log = List<Traffic>()
-  setup = Setup { bulletin: Bulletin { number: 7, text: "Boil water." }, seed, tries }
+  setup = Setup { bulletin: bulletin(), seed, tries }
   outcome = simulation.run(field, setup, traffic => log.push(traffic))
   expect outcome.is_finished
+  Run { base: outcome, log }
+}
+
+// Interrupts the roll call once this many slots have been used. What the stations have begun to
+// send by then has cost them its charge, so the log ends with that, heard by nobody.
+pub fn observe_interrupted(field: Field, seed: Int, used_slots: Size) -> Run {
+  var log = List<Traffic>()
+  earlier_sends = Air.send.calls.size
+  setup = Setup { bulletin: bulletin(), seed, pace: 1s }
+  outcome = tasks.limit_waits(1s * used_slots - 500ms, () => {
+    simulation.run(field, setup, traffic => log.push(traffic))
+  })
+
+  delivered = log.sum(traffic => traffic.transmissions.size)
+  transmissions = Air.send.calls[earlier_sends + delivered..]
+    .map(call => Transmission { speaker: call.args.station, frame: Frozen.of(call.args.frame) })
+  log.push(Traffic { slot: log[used_slots - 1].slot + 1, transmissions })
   Run { base: outcome, log }
 }
 
