@@ -12,7 +12,7 @@
 3. A radio below its battery reserve is never asked to relay for others, and relaying never takes it there.
 4. Two radios are told to send at the same time only if, by all that the base has learned, neither drowns out the other.
 5. The roll call ends, and lists every shelter once: with its answer, with the last place that it was heard, or as never heard.
-6. What a reached radio really has left at the end, rounded down, is never outside what the report shows for it.
+6. What a reached radio really has left at the end, rounded down, is never outside what the report shows for it, even if the roll call is interrupted.
 7. A reached radio that ends at or below its reserve is always marked "low" or "maybe low", and one that's marked "low" really is.
 
 ## Other rules

@@ -29,7 +29,7 @@ To watch each transmission, add `--log --pace 100ms`. Ctrl-C reports the answers
 
 ## Reading the batteries
 
-The base can't know what a radio has spent since it was last heard from, so BATTERY gives a range, as in `70-79%`. The upper figure is what the radio had left once it had sent its latest report. The lower is that, less 0.1% for every later turn that the base gave it, taken or not, and is never below 0. Both are rounded down, and if they're then equal, just one is shown.
+The base can't know what a radio has spent since it was last heard from, so BATTERY gives a range, as in `70-79%`. The upper figure is what the radio had left once it had sent its latest report. The lower is that, less 0.1% for every later turn that the base gave it, taken or not, and is never below 0. After Ctrl-C, that includes every turn of the round that was under way. Both are rounded down, and if they're then equal, just one is shown.
 
 A battery is `low` if the upper figure is at or below its reserve, and otherwise `maybe low` if the lower one is. That's decided before rounding, so `19-20% low` and `20% maybe low` can both appear. If a missing shelter was last heard at such a place, its line says that the battery there is, or may be, too low to relay.
 

@@ -1,7 +1,7 @@
 // The base station, which calls the roll. The air is its only way to learn about the field.
 import ./air { Air }
 import ./planner
-import ./protocol { Bulletin, Frame, Slot, Stamp, base_station }
+import ./protocol { Bulletin, Frame, Slot, Stamp, Turns, base_station }
 import ./survey { Progress, Survey, is_possible, most_clues }
 import ./timetable { Timetable }
 
@@ -40,7 +40,7 @@ pub fn call_roll(bulletin: Bulletin, shelter_count: Size, tries: Tries) -> Base 
   // By the time that a round begins, the gauges have counted every turn that has been sent out.
   claim before Base.run_round(caller, _) { caller.has_counted_all() }
 
-  // So they have at the end, even if the roll call is interrupted.
+  // The same holds at the end, even if the roll call is interrupted.
   claim result.has_counted_all()
 
   var base = Base { bulletin, survey: Survey.new(bulletin.number, shelter_count) }
@@ -98,9 +98,7 @@ fn Base.try_for_progress(edit self, best: Progress) -> Progress? {
     better > best and is_possible(better, @survey.roll.shelter_count)
   }
 
-  claim if succeeds {
-    @has_counted_all() and @survey.gauges.includes(old @survey.gauges)
-  }
+  claim @has_counted_all() and @survey.gauges.includes(old @survey.gauges)
 
   for effort in planner.Effort.all {
     invariant @has_counted_all()
@@ -117,9 +115,7 @@ fn Base.try_for_progress(edit self, best: Progress) -> Progress? {
 // Wins back the relays that have been written off. One may be needed to get to the next, so this
 // takes up to a round for each.
 fn Base.recount(edit self) {
-  claim if succeeds {
-    @has_counted_all() and @survey.gauges.includes(old @survey.gauges)
-  }
+  claim @has_counted_all() and @survey.gauges.includes(old @survey.gauges)
 
   for _ in 0..@survey.roll.shelter_count {
     invariant @has_counted_all()
@@ -143,15 +139,23 @@ fn Base.run_round(edit self, timetable: Timetable) {
       and protocol.spares_reserves(frame.turns, (old @survey).gauges.batteries())
   }
 
-  claim if succeeds {
-    @has_counted_all() and @survey.gauges.includes(old @survey.gauges)
-  }
+  claim @has_counted_all() and @survey.gauges.includes(old @survey.gauges)
 
   if timetable.slots.is_empty() { return }
 
   @rounds += 1
   start = @now
   turns = Frozen.of(timetable.turns(start))
+  @poll_and_listen(turns, start + timetable.slots.size) catch interrupted {
+    // The radios already have their turns, so those count even though the round is cut short.
+    @survey.close_round(turns, start)
+    fail interrupted
+  }
+
+  @survey.close_round(turns, start)
+}
+
+fn Base.poll_and_listen(edit self, turns: Frozen<Turns>, end: Slot) {
   for slot in turns[(base_station, :poll)] {
     invariant every Air.send(_, frame) returned _ { identical(frame.turns.value, turns.value) }
 
@@ -160,8 +164,7 @@ fn Base.run_round(edit self, timetable: Timetable) {
     Air.send(base_station, Frame { message: :poll(Frozen.of(@bulletin)), trail: [stamp], turns })
   }
 
-  @listen_until(start + timetable.slots.size)
-  @survey.close_round(turns, start)
+  @listen_until(end)
 }
 
 fn Base.listen_until(edit self, slot: Slot) {

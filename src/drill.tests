@@ -59,8 +59,11 @@ pub fn observe_interrupted(field: Field, seed: Int, used_slots: Size) -> Run {
   })
 
   delivered = log.sum(traffic => traffic.transmissions.size)
-  transmissions = Air.send.calls[earlier_sends + delivered..]
-    .map(call => Transmission { speaker: call.args.station, frame: Frozen.of(call.args.frame) })
+  transmissions = Air.send.calls[earlier_sends + delivered..].map(call => Transmission {
+    speaker: call.args.station,
+    frame: Frozen.of(call.args.frame),
+  })
+
   log.push(Traffic { slot: log[used_slots - 1].slot + 1, transmissions })
   Run { base: outcome, log }
 }
