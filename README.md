@@ -58,7 +58,7 @@ Every answer costs its relays some charge, so the batteries near the base limit 
 | base, planner, routes | The rounds, and the paths that they use |
 | survey, chart, gauges, roll | What the base has learned |
 | timetable | Which transmissions may go, and when |
-| reserve | The proof that the base's figures protect a real battery |
+| reserve | The proofs that the base's figures protect a real battery, and are true of it |
 | main, report | The command and its output |
 
 ## What's proved
@@ -72,9 +72,10 @@ Each proof is about the base or about one radio, whatever the air brings it. Tha
 
 **Batteries**
 - The base sends out exactly the turns of its timetable. They ask a radio to relay only if the base's figure for its battery still covers its reserve after all of its turns in the round.
-- That figure is a reading that the base heard, less at least every turn that it has given that radio from then on.
+- That figure is a reading that the base heard, less at least every turn that it has given that radio from then on. By the end, every turn that was sent out has been counted, even if the roll call was interrupted.
 - Apart from signing on, a radio sends only in a turn that came with a frame that it heard. It passes those turns on unchanged, reports its battery truly, and uses charge only to send.
 - For a radio whose readings are true, and that after the first of them sends only in the base's turns and at most once in a slot, the figure is never too hopeful. If a round asks it to relay, it really has its reserve at the end of that round (src/reserve.stet). That the radios of a whole field meet those conditions is only tested, and so is that the figure isn't needlessly low.
+- If such a radio is reached, and each of its readings came with one of its sends, what it really has left is between the lower and the upper figure. If it's at or below its reserve, it's judged low or maybe low, and it's judged low only then. Rounding and printing those are only tested, and so is that they come from its latest report.
 
 **Sharing the air**
 - Two turns share a slot only if neither one's intended listeners are sending, or are on the base's chart as hearing the other. That the planner names the right listeners is only tested. A link that the base hasn't learned can still cause a jam.
@@ -90,4 +91,4 @@ Each proof is about the base or about one radio, whatever the air brings it. Tha
 
 The rest is only tested, including the routes, how far check-ins can take a radio below its reserve, and the report. So is reaching every shelter that can be reached, and NOTES.md lists the exceptions to that.
 
-src/base.tests calls the roll of generated fields of up to 120 shelters, and of some in which a full battery is worn down to its reserve. src/audit.tests judges each by what really went over the air: every send, every round's turns against the real batteries, and every line of the printed report. On fields of up to 20 with clear links, and relays that have ample charge, it expects exactly the shelters that a plain model can reach. In mazes of one-way links where a relay fails, and behind weak relays that hear a crowd of deaf shelters, it expects the base to give up on no shelter that it could still have served. The exceptions in NOTES.md are rare there, about one crowd in 3,000 and fewer mazes, so a long `stet test --for` may find one. Over faint links a shelter can be missed by chance. test/large.py runs about 1,000 shelters through the built program.
+src/base.tests calls the roll of generated fields of up to 120 shelters, and of some in which a full battery is worn down to its reserve. src/audit.tests judges each by what really went over the air: every send, every round's turns against the real batteries, and every line of the printed report, whose batteries have to cover what the radios really have left. It judges interrupted roll calls in the same way. On fields of up to 20 with clear links, and relays that have ample charge, it expects exactly the shelters that a plain model can reach. In mazes of one-way links where a relay fails, and behind weak relays that hear a crowd of deaf shelters, it expects the base to give up on no shelter that it could still have served. The exceptions in NOTES.md are rare there, about one crowd in 3,000 and fewer mazes, so a long `stet test --for` may find one. Over faint links a shelter can be missed by chance. test/large.py runs about 1,000 shelters through the built program.

@@ -152,6 +152,14 @@ pub fn Level.warning(self) -> Warning? {
 }
 
 pub fn Gauges.level(self, shelter: Station) -> Level {
+  // Both figures come from one of that shelter's readings.
+  claim any reading in @readings {
+    reading.shelter == shelter
+      and result.reserve == reading.battery.reserve
+      and result.most == reading.battery.charge - 1
+      and result.least <= max(reading.battery.charge - turns_in(@rounds, shelter, reading.slot), 0)
+  }
+
   gauge = @by_shelter[shelter]
   Level {
     least: gauge.at_least().charge,

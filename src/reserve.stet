@@ -1,4 +1,5 @@
-// Why the base's figures protect a real battery. There's no code here, only proofs.
+// Why the base's figures protect a real battery, and tell the truth about it. There's no code here,
+// only proofs.
 import ./gauges { Gauges, turns_in }
 import ./protocol {
   Battery, Cargo, Slot, Station, TurnEntry, Turns, base_station, has_turn, turns_from,
@@ -37,6 +38,25 @@ pub proof fn figure_is_never_too_hopeful(gauges: Gauges, life: Life) {
   claim if gauges.batteries().get(life.station) is some(figure) {
     figure.charge <= life.charge_left() and figure.reserve == life.first.reserve
   }
+
+  charge_is_covered(gauges, life, gauges.rounds)
+}
+
+// What a radio really has left is within the level that's reported for it. It has a warning if it's
+// at or below its reserve, and is called low only then.
+pub proof fn level_is_true(gauges: Gauges, life: Life) {
+  require life.is_obedient(gauges, gauges.rounds)
+  require gauges.reported_at(life.station) is not none
+
+  // Each of its readings came with one of its sends.
+  require every reading in gauges.readings {
+    if reading.shelter == life.station { life.sends.has(reading.slot) }
+  }
+
+  spec level = gauges.level(life.station)
+  claim level.least <= life.charge_left() <= level.most
+  claim if life.charge_left() <= life.first.reserve { level.warning() is not none }
+  claim if level.warning() == :low { life.charge_left() <= life.first.reserve }
 
   charge_is_covered(gauges, life, gauges.rounds)
 }
