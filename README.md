@@ -33,6 +33,19 @@ The base can't know what a radio has spent since it was last heard from, so BATT
 
 A battery is `low` if the upper figure is at or below its reserve, and otherwise `maybe low` if the lower one is. That's decided before rounding, so `19-20% low` and `20% maybe low` can both appear. If a missing shelter was last heard at such a place, its line says that the battery there is, or may be, too low to relay.
 
+## Limits, and when to raise `--tries`
+
+The base gives up after three tries in a row find nothing new, so it can miss a shelter that could have answered:
+- **Over faint links,** by bad luck. A lone shelter on a 50% link is missed in about one run of 20, and in one of 250 with `--tries 10`.
+- **Over clear links,** rarely: if several relays have failed or the relays are nearly at their reserves, and very rarely after one failure. More tries mend most such cases, but not all.
+
+Raise `--tries` if a shelter that you expect to be working isn't reached, and its links are faint or relays have failed. It won't help a shelter that's deaf or out of everyone's range, or whose only relay is `low`. Nor will it reach shelters on a purely one-way loop, where none can answer without another's help, since a radio isn't asked to relay until it has reported its battery.
+
+More tries cost time and charge:
+- **Every relay pays for every try.** In the valley above, `--tries 10` reaches nobody new, takes 474 slots and not 194, and uses 8.9% of the mill's battery and not 3.3%. Relaying never takes a radio below its reserve.
+- **A reached radio's own check-ins can take it below its reserve.** They stop once it may be 2% below, and the last can cost 0.6% more. The report then marks it `low` or `maybe low`.
+- **A shelter that hears the base's calls but is never heard has no such limit,** and the report can't show its battery. It spends at least 0.1% in each try that it answers, so `--tries 50` can run one at 5% flat.
+
 ## The field
 
 A field is a JSON file, or `-` for standard input. It has a `base`, with just `hears`, and a list of `shelters`:
@@ -89,6 +102,6 @@ Each proof is about the base or about one radio, whatever the air brings it. Tha
 
 ## What's tested
 
-The rest is only tested, including the routes, how far check-ins can take a radio below its reserve, and the report. So is reaching every shelter that can be reached, and NOTES.md lists the exceptions to that.
+The rest is only tested, including the routes, how far check-ins can take a radio below its reserve, and the report. So is reaching every shelter that can be reached, with the exceptions under Limits above.
 
-src/base.tests calls the roll of generated fields of up to 120 shelters, and of some in which a full battery is worn down to its reserve. src/audit.tests judges each by what really went over the air: every send, every round's turns against the real batteries, and every line of the printed report, whose batteries have to cover what the radios really have left. It judges interrupted roll calls in the same way. On fields of up to 20 with clear links, and relays that have ample charge, it expects exactly the shelters that a plain model can reach. In mazes of one-way links where a relay fails, and behind weak relays that hear a crowd of deaf shelters, it expects the base to give up on no shelter that it could still have served. The exceptions in NOTES.md are rare there, about one crowd in 3,000 and fewer mazes, so a long `stet test --for` may find one. Over faint links a shelter can be missed by chance. test/large.py runs about 1,000 shelters through the built program.
+src/base.tests calls the roll of generated fields of up to 120 shelters, and of some in which a full battery is worn down to its reserve. src/audit.tests judges each by what really went over the air: every send, every round's turns against the real batteries, and every line of the printed report, whose batteries have to cover what the radios really have left. It judges interrupted roll calls in the same way. On fields of up to 20 with clear links, and relays that have ample charge, it expects exactly the shelters that a plain model can reach. In mazes of one-way links where a relay fails, and behind weak relays that hear a crowd of deaf shelters, it expects the base to give up on no shelter that it could still have served. Those exceptions are rare there, about one crowd in 3,000 and fewer mazes, so a long `stet test --for` may find one. Over faint links a shelter can be missed by chance. test/large.py runs about 1,000 shelters through the built program.

@@ -119,9 +119,7 @@ fn expect_orders_affordable(field: Field, seen: Run) {
 
   for orders in seen.orders() {
     start = orders[(0, :poll)][0]
-    var loads = Map<Station, Int>()
-    for (station, _), slots in orders.value { loads.get_or_insert(station, 0) += slots.size }
-
+    loads = loads_in(orders.value)
     for (station, cargo), _ in orders.value {
       if station == 0 or cargo == :answer_of(station) { continue }
       battery = shelter_at(field, station).battery
@@ -129,6 +127,14 @@ fn expect_orders_affordable(field: Field, seen: Run) {
       expect battery.charge - spent - loads[station] >= battery.reserve
     }
   }
+}
+
+// How many turns each station has.
+fn loads_in(orders: protocol.Turns) -> Map<Station, Int> {
+  var loads = Map<Station, Int>()
+  for (station, _), slots in orders { loads.get_or_insert(station, 0) += slots.size }
+
+  loads
 }
 
 // A radio gets no turn in any round that begins after the base has heard that it's low.
@@ -150,16 +156,17 @@ fn expect_low_radios_left_alone(seen: Run) {
 }
 
 // Once a shelter is reached, it gets no turn in a round that it begins 2% or more below its
-// reserve, whether or not the base has heard so.
+// reserve, whether or not the base has heard so. Its last check-in costs at most 0.6% more.
 fn expect_no_radio_drained(field: Field, seen: Run) {
   var sends = Map<Station, Int>(), reached = Set<Station>(), orders: protocol.Turns = Map()
   for sent in seen.sent() {
     if sent.speaker == 0 and sent.frame.turns.value != orders {
       orders = sent.frame.turns.value
-      for (station, _), _ in orders {
+      for station, load in loads_in(orders) {
         if not reached.has(station) { continue }
         battery = shelter_at(field, station).battery
         expect battery.charge - sends[station] > battery.reserve - 20
+        expect battery.charge - sends[station] - load > battery.reserve - 26
       }
     }
 
