@@ -2,12 +2,16 @@
 
 ## Rules that must always hold
 1. A shelter counts as reached only when its own acknowledgment of this bulletin comes back.
-2. An answer that arrives by several paths is counted once.
+2. An answer that arrives by several paths, or in several bundles, is counted once.
 3. A radio below its battery reserve is never asked to relay for others, and relaying never takes it there. So one that's exactly at its reserve isn't asked either, and nor is one that hasn't yet reported its battery. A purely one-way loop stays unreached.
 4. Two radios are told to send at the same time only if, by all that the base has learned, neither drowns out the other.
 5. The roll call ends, and lists every shelter once: with its answer, with the last place that it was heard, or as never heard.
 6. What a reached radio really has left at the end, rounded down, is never outside what the report shows for it, even if the roll call is interrupted.
 7. A reached radio that ends at or below its reserve is always marked "low" or "maybe low", and one that's marked "low" really is.
+8. Bundling never mixes up answers. Each comes out with its own shelter's name, needs, battery and path.
+9. No transmission carries more than `--bundle` answers, or one shelter's twice.
+
+Each of these holds whatever `--bundle` is.
 
 ## Other rules
 - The same field, options and seed always give the same report and log.
@@ -19,6 +23,11 @@
 - Of two paths, the base prefers the one with stronger batteries, even if it's a little longer.
 - A relay that falls silent is avoided wherever there's another way, until it's heard again. Finding one counts as something new, so the tries start over.
 - If the relays can't afford to call every missing shelter, those that have been heard trying to answer come first.
+- A relay waits until a bundle's answers have had their turns to arrive, and each transmission then takes the earliest slot that it can.
+- Where each station has one way home, a relay that's asked to carry K answers in a round is given K/N bundles, rounded up, at `--bundle N`. Elsewhere, answers that are going to the same next station share bundles as far as they can.
+- Check-ins are bundled in the same way, but apart from the round's other answers, and after them.
+- Over a faint link a bundle is repeated as often as a single answer. A shelter that has missed a call may answer by two ways.
+- The base takes every answer in any bundle that it hears, even one that was meant for another station.
 - An answer to another bulletin shows only that its sender was heard. Its needs, battery and links are ignored. So are those of an answer in a name that isn't on the roster.
 - A shelter that hears a relay but can't be heard still gets the bulletin, and is reported as not reached.
 - Listening uses no charge, and the base has no battery to run down.
