@@ -63,7 +63,7 @@ fn expect_radios_obey(field: Field, seen: Run) {
       if traffic.slot < protocol.first_poll_slot(field.shelters.size) {
         expect speaker != 0 and not is_relayed(sent) and frame.turns.is_empty()
       } else {
-        expect orders.get((speaker, cargo_of(frame))) is some(slots) and slots.has(traffic.slot)
+        expect orders[speaker].has(protocol.Turn { slot: traffic.slot, cargo: cargo_of(frame) })
         expect frame.trail.last()
           == Stamp { station: speaker, slot: traffic.slot, battery: batteries.get(speaker) }
         if speaker != 0 {
@@ -103,9 +103,7 @@ fn expect_reserves_kept(field: Field, seen: Run) {
     } else if sent.frame.turns.value != orders {
       // To be named in a round's orders is to be asked, whether or not the turn is ever taken.
       orders = sent.frame.turns.value
-      for (station, cargo), _ in orders {
-        if station != 0 and cargo != :answer_of(station) { expect margins[station] > 0 }
-      }
+      for station in relays_in(orders) { expect margins[station] > 0 }
     }
   }
 }
@@ -118,23 +116,20 @@ fn expect_orders_affordable(field: Field, seen: Run) {
   }
 
   for orders in seen.orders() {
-    start = orders[(0, :poll)][0]
-    loads = loads_in(orders.value)
-    for (station, cargo), _ in orders.value {
-      if station == 0 or cargo == :answer_of(station) { continue }
+    start = orders[0][0].slot
+    for station in relays_in(orders.value) {
       battery = shelter_at(field, station).battery
       spent = sends[station].partition_point(slot => slot < start)
-      expect battery.charge - spent - loads[station] >= battery.reserve
+      expect battery.charge - spent - orders[station].size >= battery.reserve
     }
   }
 }
 
-// How many turns each station has.
-fn loads_in(orders: protocol.Turns) -> Map<Station, Int> {
-  var loads = Map<Station, Int>()
-  for (station, _), slots in orders { loads.get_or_insert(station, 0) += slots.size }
-
-  loads
+// The radios that are asked to send anything but their own answers.
+fn relays_in(orders: protocol.Turns) -> List<Station> {
+  orders
+    .filter((station, own) => station != 0 and own.any(turn => turn.cargo != :answer_of(station)))
+    .keys()
 }
 
 // A radio gets no turn in any round that begins after the base has heard that it's low.
@@ -143,7 +138,7 @@ fn expect_low_radios_left_alone(seen: Run) {
   for sent in seen.sent() {
     if sent.speaker == 0 and sent.frame.turns.value != orders {
       orders = sent.frame.turns.value
-      expect orders.all((turn, _) => not low.has(turn.0))
+      expect orders.all((station, _) => not low.has(station))
     }
 
     if not sent.heard_by.has(0) { continue }
@@ -162,11 +157,11 @@ fn expect_no_radio_drained(field: Field, seen: Run) {
   for sent in seen.sent() {
     if sent.speaker == 0 and sent.frame.turns.value != orders {
       orders = sent.frame.turns.value
-      for station, load in loads_in(orders) {
+      for station, own in orders {
         if not reached.has(station) { continue }
         battery = shelter_at(field, station).battery
         expect battery.charge - sends[station] > battery.reserve - 20
-        expect battery.charge - sends[station] - load > battery.reserve - 26
+        expect battery.charge - sends[station] - own.size > battery.reserve - 26
       }
     }
 
@@ -256,14 +251,14 @@ fn battery_bounds(field: Field, seen: Run) -> Map<Station, Bounds> {
     }
   }
 
-  var turns = Map<Station, List<Slot>>()
+  var turns = Map<Station, List<protocol.Turn>>()
   for orders in seen.orders() {
-    for (station, _), slots in orders.value { turns.get_or_insert(station, []).extend(slots) }
+    for station, own in orders.value { turns.get_or_insert(station, []).extend(own) }
   }
 
   var bounds = Map<Station, Bounds>()
   for station, (reported_at, upper) in reported {
-    later = turns[station].count(slot => slot > reported_at)
+    later = turns[station].count(turn => turn.slot > reported_at)
     bounds[station] = Bounds { lower: max(upper - later, 0), upper }
   }
 

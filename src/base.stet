@@ -156,11 +156,11 @@ fn Base.run_round(edit self, timetable: Timetable) {
 }
 
 fn Base.poll_and_listen(edit self, turns: Frozen<Turns>, end: Slot) {
-  for slot in turns[(base_station, :poll)] {
+  for turn in turns[base_station] {
     invariant every Air.send(_, frame) returned _ { identical(frame.turns.value, turns.value) }
 
-    @listen_until(slot)
-    stamp = Stamp { station: base_station, slot }
+    @listen_until(turn.slot)
+    stamp = Stamp { station: base_station, slot: turn.slot }
     Air.send(base_station, Frame { message: :poll(Frozen.of(@bulletin)), trail: [stamp], turns })
   }
 

@@ -206,7 +206,7 @@ fn expect_ways_round_failures(seed: Int, count: Size) {
   last_round = seen.orders().last() else panic("some round reached it")
   for relay in seen.base.survey.trails[last][1..].first_items(3) {
     var valley = copy healthy
-    shelter_at(edit valley, relay).fails_at = last_round[(0, :poll)][0]
+    shelter_at(edit valley, relay).fails_at = last_round[0][0].slot
     expect abandoned(valley, observe(valley, seed)) == []
   }
 }

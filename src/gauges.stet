@@ -1,5 +1,5 @@
 // What the base knows of each reached shelter's battery.
-import ./protocol { Battery, Charge, Slot, Station, Turns, turns_among, turns_from }
+import ./protocol { Battery, Charge, Slot, Station, Turns, turns_from }
 
 pub type Gauges {
   by_shelter: Map<Station, Gauge> = Map(),
@@ -22,8 +22,8 @@ pub spec fn turns_in(rounds: [Turns], station: Station, first: Slot) -> Int {
 }
 
 spec fn ends_before(turns: Turns, end: Slot) -> Bool {
-  every _, slots in turns {
-    every slot in slots { slot < end }
+  every _, own in turns {
+    every turn in own { turn.slot < end }
   }
 }
 
@@ -97,15 +97,17 @@ fn charge_for(edit gauges: Map<Station, Gauge>, turns: Turns) {
       and gauge.is_after(was, turns_from(turns, shelter, was.reported_at))
   }
 
-  entries = turns.entry_list()
-  for done, entry in entries {
+  for station, own in turns {
     invariant every shelter, gauge in gauges {
       (old gauges).get(shelter) is some(was)
-        and gauge.is_after(was, turns_among(entries[..done], shelter, was.reported_at))
+        and gauge.is_after(
+          was,
+          if _rest.has(shelter) { 0 } else { turns_from(turns, shelter, was.reported_at) },
+        )
     }
 
-    edit gauge = gauges.get(entry.key.0) else continue
-    gauge.turns_since += entry.value.count(slot => slot >= gauge.reported_at)
+    edit gauge = gauges.get(station) else continue
+    gauge.turns_since += own.count(turn => turn.slot >= gauge.reported_at)
   }
 }
 
@@ -119,8 +121,8 @@ fn end_of(turns: Turns) -> Slot {
   claim ends_before(turns, result)
 
   var end: Slot = 0
-  for _, slots in turns {
-    if slots.max() is some(last) { end = max(end, last + 1) }
+  for _, own in turns {
+    for turn in own { end = max(end, turn.slot + 1) }
   }
 
   end

@@ -1,3 +1,5 @@
+import ./hearsay { orders }
+
 fn reading(slot: Slot, charge: protocol.Charge) -> Reading {
   Reading { shelter: 1, slot, battery: Battery { charge, reserve: 200 } }
 }
@@ -6,13 +8,13 @@ test "a report that comes after its round has closed doesn't refund the turns si
   var gauges = Gauges.new()
   is_first_report = each(false, true)
   if not is_first_report { gauges.note(reading(10, 500)) }
-  gauges.count_turns(Map.of_pairs([((1, :poll), [20, 21, 22])]))
+  gauges.count_turns(orders([(1, :poll, [20, 21, 22])]))
   gauges.note(reading(20, 499))
   expect gauges.batteries()[1].charge <= 496
   expect gauges.level(1).most == 498
 
   gauges.note(reading(23, 496))
-  gauges.count_turns(Map.of_pairs([((1, :answer_of(1)), [23])]))
+  gauges.count_turns(orders([(1, :answer_of(1), [23])]))
   expect gauges.batteries()[1].charge == 495
 }
 

@@ -1,5 +1,7 @@
 // Ways for a test to tell the base things, with no radios.
-import ./protocol { Answer, Battery, Charge, Contact, Frame, Reception, Signal, Station }
+import ./protocol {
+  Answer, Battery, Cargo, Charge, Contact, Frame, Reception, Signal, Slot, Station, Turn, Turns,
+}
 import ./survey { Survey }
 
 pub const bulletin_number = 7
@@ -35,4 +37,18 @@ pub fn survey_after(shelter_count: Size, answers: [Answer]) -> Survey {
   for answer in answers { survey.hear(arrival(answer)) }
 
   survey
+}
+
+// Orders in which each of these stations is to send a cargo in some slots.
+pub fn orders(entries: List<(Station, Cargo, List<Slot>)>) -> Turns {
+  var turns: Turns = Map()
+  for (station, cargo, slots) in entries {
+    for slot in slots { turns.get_or_insert(station, []).push(Turn { slot, cargo }) }
+  }
+
+  turns
+}
+
+pub fn slots_for(turns: Turns, station: Station, cargo: Cargo) -> List<Slot> {
+  protocol.turns_of(turns, station).filter(turn => turn.cargo == cargo).map(turn => turn.slot)
 }

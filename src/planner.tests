@@ -1,5 +1,5 @@
 import random
-import ./hearsay { answer_from, survey_after }
+import ./hearsay { answer_from, slots_for, survey_after }
 
 test "no answer is booked if the poll can't get out" {
   // Shelter 1 hears 3 and is heard by the base, but hears the base only through 2, which is low.
@@ -10,23 +10,27 @@ test "no answer is booked if the poll can't get out" {
 test "a faint shelter that missed its first call is called several times over" {
   var survey = survey_after(2, [answer_from(1, [0, 2], signal: 75)])
   first = plan(survey, :leads).turns(20)
-  expect first[(1, :poll)].size == 1
+  expect slots_for(first, 1, :poll).size == 1
 
   survey.close_round(first, 20)
-  expect plan(survey, :leads).turns(40)[(1, :poll)].size == 3
+  expect slots_for(plan(survey, :leads).turns(40), 1, :poll).size == 3
+}
+
+fn is_called(turns: protocol.Turns, shelter: Station) -> Bool {
+  not slots_for(turns, shelter, :answer_of(shelter)).is_empty()
 }
 
 test "in a census everyone speaks, and a weak relay is left enough to check in" {
   survey = survey_after(9, [answer_from(1, [0, 2, 3, 4, 5, 6, 7, 8, 9], charge: 206)])
   turns = plan(survey, :census).turns(40)
-  for shelter in 1..=9 { expect turns.has((shelter, :answer_of(shelter))) }
+  for shelter in 1..=9 { expect is_called(turns, shelter) }
 }
 
 test "the one who hears a missing shelter checks in, if only one can" {
   relay = answer_from(1, [0, 2, 3], charge: 206)
   survey = survey_after(4, [relay, answer_from(2, [1]), answer_from(3, [1, 4])])
   turns = plan(survey, :census).turns(40)
-  expect turns.has((3, :answer_of(3))) and not turns.has((2, :answer_of(2)))
+  expect is_called(turns, 3) and not is_called(turns, 2)
 }
 
 type Count = Int where 1 <= it <= 12

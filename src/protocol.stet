@@ -51,24 +51,26 @@ pub type Message = call_sign | poll(Frozen<Bulletin>) | answer(Frozen<Answer>)
 // What a station can be asked to send.
 pub type Cargo = poll | answer_of(Station)
 
-// The base's orders: the slots in which a station is to send a cargo, if it has it by then. They
-// travel with the answers too, so that a relay that missed the poll can still do its part.
-pub type Turns = Map<(Station, Cargo), List<Slot>>
-pub type TurnEntry = MapEntry<(Station, Cargo), List<Slot>>
+// A slot in which a station is to send a cargo, if it has it by then.
+pub data Turn { slot: Slot, cargo: Cargo }
+
+// The base's orders. They travel with the answers too, so that a relay that missed the poll can
+// still do its part.
+pub type Turns = Map<Station, List<Turn>>
+
+const no_turns = List<Turn>()
+
+pub fn turns_of(turns: Turns, station: Station) -> read List<Turn> {
+  turns.get(station) else no_turns
+}
 
 pub spec fn has_turn(turns: Turns, station: Station, cargo: Cargo, slot: Slot) -> Bool {
-  turns.get((station, cargo)) is some(slots) and slots.has(slot)
+  turns_of(turns, station).has(Turn { slot, cargo })
 }
 
 // How many turns the station has in the slot `first` or later.
 pub spec fn turns_from(turns: Turns, station: Station, first: Slot) -> Int {
-  turns_among(turns.entry_list(), station, first)
-}
-
-pub spec fn turns_among(entries: [TurnEntry], station: Station, first: Slot) -> Int {
-  entries.sum(entry => {
-    if entry.key.0 == station { entry.value.count(slot => slot >= first) } else { 0 }
-  })
+  turns_of(turns, station).count(turn => turn.slot >= first)
 }
 
 // Each radio that's asked to relay would still have its reserve after all of its turns.

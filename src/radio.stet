@@ -116,9 +116,10 @@ fn Radio.take_turns(edit self, reception: Reception, cargo: Cargo, duty: Duty) {
     }
   }
 
-  slots = reception.frame.turns.get((@shelter.station, cargo)) else return
-  for slot in slots {
-    if slot > reception.contact.slot and not @duties.has(slot) { _ = @duties.put(slot, duty) }
+  for turn in protocol.turns_of(reception.frame.turns, @shelter.station) {
+    if turn.cargo == cargo and turn.slot > reception.contact.slot and not @duties.has(turn.slot) {
+      _ = @duties.put(turn.slot, duty)
+    }
   }
 }
 

@@ -1,13 +1,14 @@
+import ./hearsay { orders }
 import ./protocol { Bulletin, Stamp }
 
 const mill = Shelter { station: 2, needs: "fuel", battery: Battery { charge: 50, reserve: 10 } }
 
 // What the radio hears from station 1 in slot 20.
-fn reception(message: Message, turns: List<((Station, Cargo), List<Slot>)>) -> Reception {
+fn reception(message: Message, turns: List<(Station, Cargo, List<Slot>)>) -> Reception {
   frame = Frame {
     message,
     trail: [Stamp { station: 1, slot: 20 }],
-    turns: Frozen.of(Map.of_pairs(turns)),
+    turns: Frozen.of(orders(turns)),
   }
 
   Reception { speaker: 1, contact: Contact { slot: 20, signal: 90 }, frame: Frozen.of(frame) }
@@ -28,7 +29,7 @@ fn Radio.take_all_turns(edit self) -> Map<Slot, Frame> {
 
 test "a radio that isn't called only signs on" {
   var radio = Radio.new(mill, 3, 6)
-  radio.hear(reception(poll(), [((3, :poll), [21]), ((3, :answer_of(3)), [22])]))
+  radio.hear(reception(poll(), [(3, :poll, [21]), (3, :answer_of(3), [22])]))
   sent = radio.take_all_turns()
   expect sent.keys() == [2, 5, 8]
   expect sent.all((_, frame) => frame.message is :call_sign)
@@ -36,7 +37,7 @@ test "a radio that isn't called only signs on" {
 
 test "an answer has the bulletin's number, the needs, the battery and who was heard" {
   var radio = Radio.new(mill, 3, 6)
-  radio.hear(reception(poll(), [((2, :answer_of(2)), [25])]))
+  radio.hear(reception(poll(), [(2, :answer_of(2), [25])]))
   sent = radio.take_all_turns()
   expect sent[25].trail == [
     Stamp { station: 1, slot: 20 },
@@ -56,7 +57,7 @@ test "an answer has the bulletin's number, the needs, the battery and who was he
 test "a relay takes each turn that's still to come, once" {
   var radio = Radio.new(mill, 3, 6)
   for _ in 0..2 {
-    radio.hear(reception(poll(), [((2, :poll), [19, 20, 21, 23])]))
+    radio.hear(reception(poll(), [(2, :poll, [19, 20, 21, 23])]))
   }
 
   expect radio.take_all_turns().keys() == [2, 5, 8, 21, 23]

@@ -1,9 +1,7 @@
 // Why the base's figures protect a real battery, and tell the truth about it. There's no code here,
 // only proofs.
 import ./gauges { Gauges, turns_in }
-import ./protocol {
-  Battery, Cargo, Slot, Station, TurnEntry, Turns, base_station, has_turn, turns_from,
-}
+import ./protocol { Battery, Cargo, Slot, Station, Turns, base_station, has_turn, turns_from }
 
 // What a radio really did: how its battery began, and the slots in which it has sent since.
 pub spec data Life { station: Station, first: Battery, sends: List<Slot> }
@@ -113,18 +111,5 @@ spec fn slots_in(rounds: [Turns], station: Station, first: Slot) -> [Slot] {
 
   turns = rounds.last() else return []
   slots_in(rounds[..rounds.size - 1], station, first)
-    + slots_among(turns.entry_list(), station, first)
-}
-
-spec fn slots_among(entries: [TurnEntry], station: Station, first: Slot) -> [Slot] {
-  claim result.size == protocol.turns_among(entries, station, first)
-  claim every entry in entries {
-    every slot in entry.value {
-      if slot >= first and entry.key.0 == station { result.has(slot) }
-    }
-  }
-
-  entry = entries.last() else return []
-  earlier = slots_among(entries[..entries.size - 1], station, first)
-  if entry.key.0 == station { earlier + entry.value.filter(slot => slot >= first) } else { earlier }
+    + protocol.turns_of(turns, station).filter(turn => turn.slot >= first).map(turn => turn.slot)
 }

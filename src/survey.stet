@@ -116,8 +116,8 @@ pub fn Survey.close_round(edit self, turns: Turns, start: Slot) {
   claim @gauges.readings == old @gauges.readings
   claim identical(@roll, old @roll) and identical(@chart, old @chart)
 
-  for (station, cargo), _ in turns {
-    if cargo == :answer_of(station) { @calls.increment(station) }
+  for station, own in turns {
+    if own.any(turn => turn.cargo == :answer_of(station)) { @calls.increment(station) }
   }
 
   @gauges.count_turns(turns)
@@ -128,12 +128,12 @@ pub fn Survey.close_round(edit self, turns: Turns, start: Slot) {
 // When an answer doesn't come, the base can't tell who dropped it. So it doubts all who were to
 // carry it, apart from those that are known to have been on the air in this round.
 fn Survey.weigh_doubts(edit self, turns: Turns, start: Slot) {
-  var carriers = Set<Station>()
-  for (station, cargo), _ in turns {
-    if cargo is :answer_of(shelter) and not @answered.has(shelter) { _ = carriers.add(station) }
+  for station, own in turns {
+    if own.any(turn => turn.cargo is :answer_of(shelter) and not @answered.has(shelter)) {
+      @doubts.increment(station)
+    }
   }
 
-  for station in carriers { @doubts.increment(station) }
   for station in @gone_silent(turns, start) {
     @doubts[station] = routes.silent_doubts
     _ = @ever_silent.add(station)
@@ -145,17 +145,19 @@ fn Survey.weigh_doubts(edit self, turns: Turns, start: Slot) {
 // Those whose own answer didn't come, with nobody else to blame: a station that they hear was on
 // the air to give them the poll, and so were all who were to carry the answer.
 fn Survey.gone_silent(self, turns: Turns, start: Slot) -> List<Station> {
-  var unheard = List<Station>(), prompted = Set<Station>(), excused = Set<Station>()
-  for (station, cargo), _ in turns {
+  var unheard = Set<Station>(), prompted = Set<Station>(), excused = Set<Station>()
+  for station, own in turns {
     was_on_air = station == base_station or @was_on_air_since(station, start)
-    match cargo {
-      :poll => if was_on_air { prompted.extend(@chart.listeners(station).keys()) }
-      :answer_of(shelter) if shelter == station => if not was_on_air { unheard.push(shelter) }
-      :answer_of(shelter) => if not was_on_air { _ = excused.add(shelter) }
+    for turn in own {
+      match turn.cargo {
+        :poll => if was_on_air { prompted.extend(@chart.listeners(station).keys()) }
+        :answer_of(shelter) if shelter == station => if not was_on_air { _ = unheard.add(shelter) }
+        :answer_of(shelter) => if not was_on_air { _ = excused.add(shelter) }
+      }
     }
   }
 
-  unheard.filter(shelter => prompted.has(shelter) and not excused.has(shelter))
+  unheard.keys().filter(shelter => prompted.has(shelter) and not excused.has(shelter))
 }
 
 fn Survey.was_on_air_since(self, station: Station, start: Slot) -> Bool {

@@ -1,4 +1,4 @@
-import ./hearsay { answer_from, arrival, survey_after }
+import ./hearsay { answer_from, arrival, orders, survey_after }
 
 test "an answer reaches its own shelter, and only charts its relay and those that it heard" {
   survey = survey_after(3, [answer_from(2, [3])])
@@ -17,22 +17,22 @@ test "nothing in an answer to another bulletin is trusted" {
 test "a battery is charged for every turn since its latest report" {
   first = answer_from(1, [0], charge: 500)
   var survey = survey_after(1, [first])
-  survey.close_round(Map.of_pairs([((1, :poll), [9]), ((1, :answer_of(1)), [10, 11])]), 8)
+  survey.close_round(orders([(1, :poll, [9]), (1, :answer_of(1), [10, 11])]), 8)
   expect survey.gauges.batteries()[1].charge == 498
 
   survey.hear(arrival(first))
-  survey.close_round(Map.of_pairs([((1, :poll), [20, 21, 22])]), 19)
+  survey.close_round(orders([(1, :poll, [20, 21, 22])]), 19)
   expect survey.gauges.batteries()[1].charge == 495
 
   survey.hear(arrival(Answer { ..answer_from(1, [0], charge: 498), sent_at: 30 }))
-  survey.close_round(Map.of_pairs([((1, :answer_of(1)), [30])]), 29)
+  survey.close_round(orders([(1, :answer_of(1), [30])]), 29)
   expect survey.gauges.batteries()[1].charge == 497
 }
 
 test "a lost answer casts doubt on its silent carriers, until they're heard again" {
   var survey =
     survey_after(3, [answer_from(1, [0]), Answer { ..answer_from(2, [1, 3]), sent_at: 6 }])
-  survey.close_round(Map.of_pairs([((2, :answer_of(3)), [9]), ((1, :answer_of(3)), [10])]), 8)
+  survey.close_round(orders([(2, :answer_of(3), [9]), (1, :answer_of(3), [10])]), 8)
   expect survey.doubts.keys() == [2]
 
   var later = Answer { ..answer_from(1, [0]), sent_at: 30 }
@@ -46,23 +46,26 @@ test "of two relays that miss a check-in, only the one with no excuse is taken t
   var survey = survey_after(2, [answer_from(1, [0, 2]), answer_from(2, [1])])
   survey.close_round(Map(), 0)
 
-  var turns: Turns = Map.of_pairs([((0, :poll), [20]), ((1, :poll), [21])])
-  turns[(1, :answer_of(1))] = [22]
-  turns[(2, :answer_of(2))] = [23]
-  turns[(1, :answer_of(2))] = [24]
+  turns = orders([
+    (0, :poll, [20]),
+    (1, :poll, [21]),
+    (1, :answer_of(1), [22]),
+    (2, :answer_of(2), [23]),
+    (1, :answer_of(2), [24]),
+  ])
   survey.close_round(turns, 20)
   expect survey.doubts == Map.of_pairs([(1, routes.silent_doubts), (2, 1)])
 }
 
 test "a relay's stamp on another's answer refunds the turns that it didn't take" {
   var survey = survey_after(2, [answer_from(1, [0], charge: 500)])
-  survey.close_round(Map.of_pairs([((1, :poll), [20, 21, 22, 23])]), 19)
+  survey.close_round(orders([(1, :poll, [20, 21, 22, 23])]), 19)
   expect survey.gauges.batteries()[1].charge == 496
 
   var relayed = arrival(answer_from(2, [1]))
   stamp = Stamp { station: 1, slot: 30, battery: protocol.Battery { charge: 499, reserve: 200 } }
   relayed.frame.edit_value(frame => frame.trail.push(stamp))
   survey.hear(relayed)
-  survey.close_round(Map.of_pairs([((1, :answer_of(2)), [30])]), 29)
+  survey.close_round(orders([(1, :answer_of(2), [30])]), 29)
   expect survey.gauges.batteries()[1].charge == 498
 }

@@ -1,7 +1,7 @@
 // The transmissions of one round. The planner proposes them, and this module decides whether and
 // when each may go, so the rules about batteries and interference don't depend on the planner.
 import ./chart { Chart }
-import ./protocol { Battery, Cargo, Slot, Station, Turns, base_station, has_turn, turns_from }
+import ./protocol { Battery, Cargo, Slot, Station, Turn, Turns, base_station, has_turn, turns_from }
 
 pub data Send { speaker: Station, cargo: Cargo, audience: Audience }
 
@@ -192,5 +192,5 @@ fn add_turn(edit turns: Turns, send: Send, at: Slot) {
       == turns_from(old turns, station, 0) + Int(station == send.speaker)
   }
 
-  turns.get_or_insert((send.speaker, send.cargo), []).push(at)
+  turns.get_or_insert(send.speaker, []).push(Turn { slot: at, cargo: send.cargo })
 }

@@ -1,3 +1,4 @@
+import ./hearsay { orders }
 import ./protocol { Contact }
 
 // Stations 0 to 5 stand in a line, and each hears its neighbors. Station 5 hasn't answered.
@@ -46,5 +47,5 @@ test "a relay is booked down to its reserve and no further" {
   expect timetable.book(hop(1, 2), 0) == 0
   expect timetable.book(hop(1, 2), 0) == 1
   expect timetable.book(hop(1, 0, each(Cargo.poll, Cargo.answer_of(1))), 0) is none
-  expect timetable.turns(40).into_list() == [((1, :poll), [40, 41])]
+  expect timetable.turns(40) == orders([(1, :poll, [40, 41])])
 }
