@@ -70,7 +70,7 @@ Every answer costs its relays some charge, so the batteries near the base limit 
 | field, radio, air, simulation | The simulated world |
 | base, planner, routes | The rounds, and the paths that they use |
 | survey, chart, gauges, roll | What the base has learned |
-| timetable | Which transmissions may go, and when |
+| budget, timetable | Which transmissions may go, and when |
 | reserve | The proofs that the base's figures protect a real battery, and are true of it |
 | main, report | The command and its output |
 

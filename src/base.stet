@@ -128,7 +128,7 @@ fn Base.recount(edit self) {
 
 fn Base.run_round(edit self, timetable: Timetable) {
   proved require identical(timetable.chart, @survey.chart)
-  proved require identical(timetable.batteries, @survey.gauges.batteries())
+  proved require identical(timetable.budget.batteries, @survey.gauges.batteries())
 
   // What goes out is the bulletin, with just the timetable's turns, which the relays can afford.
   claim before Air.send(station, frame) {

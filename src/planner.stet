@@ -1,4 +1,5 @@
 // Plans a round: one poll spreads out through the relays, and then the answers travel home.
+import ./budget { Budget }
 import ./protocol { Cargo, Station, base_station }
 import ./routes { Hop }
 import ./survey { Survey }
@@ -21,12 +22,13 @@ const check_in_percent = 5
 pub fn plan(survey: Survey, effort: Effort) -> Timetable {
   // The timetable's rules are kept by all that the base knows, and not by some other figures.
   claim identical(result.chart, survey.chart)
-    and identical(result.batteries, survey.gauges.batteries())
+    and identical(result.budget.batteries, survey.gauges.batteries())
 
   var timetable = Timetable.new(survey.chart, survey.gauges.batteries())
-  called = whom_to_call(survey, timetable, effort)
+  called = whom_to_call(survey, timetable.budget, effort)
   check_ins = if effort is :census { whom_to_check(survey) } else { List<Station>() }
-  callers = who_calls(survey, effort, called).filter(station => can_relay(timetable, station))
+  callers =
+    who_calls(survey, effort, called).filter(station => can_relay(timetable.budget, station))
   book_poll(edit timetable, survey, with_repeats(survey, callers, called), check_ins)
 
   // There's no poll if there are no leads, or the relays toward them have all run low.
@@ -40,7 +42,7 @@ pub fn plan(survey: Survey, effort: Effort) -> Timetable {
   left_out = book_check_ins(edit timetable, survey, check_ins, answers_end)
 
   // Those behind a failed relay can take up the whole share, so the suspects have their own.
-  suspected = suspects(survey, timetable, check_ins).filter(shelter => left_out.has(shelter))
+  suspected = suspects(survey, timetable.budget, check_ins).filter(shelter => left_out.has(shelter))
   _ = book_check_ins(edit timetable, survey, suspected, answers_end)
   timetable
 }
@@ -48,7 +50,7 @@ pub fn plan(survey: Survey, effort: Effort) -> Timetable {
 // A round in which only the relays that have been written off speak, to say what they really have.
 pub fn plan_recount(survey: Survey) -> Timetable {
   claim identical(result.chart, survey.chart)
-    and identical(result.batteries, survey.gauges.batteries())
+    and identical(result.budget.batteries, survey.gauges.batteries())
 
   var timetable = Timetable.new(survey.chart, survey.gauges.batteries())
   check_ins = survey.gauges.written_off()
@@ -63,11 +65,11 @@ pub fn plan_recount(survey: Survey) -> Timetable {
 
 // In case the relays can't afford them all, those who've been heard trying to answer come first,
 // and then those who've been called least.
-fn whom_to_call(survey: Survey, timetable: Timetable, effort: Effort) -> List<Station> {
+fn whom_to_call(survey: Survey, budget: Budget, effort: Effort) -> List<Station> {
   called = survey.roll.missing().filter(shelter => match effort {
     :leads => survey.times_called(shelter) < calls_per_lead
-      and way_home(survey, timetable, shelter) is not none
-    :search => way_home(survey, timetable, shelter) is not none
+      and way_home(survey, budget, shelter) is not none
+    :search => way_home(survey, budget, shelter) is not none
     :census => true
   })
 
@@ -94,13 +96,13 @@ fn who_calls(survey: Survey, effort: Effort, called: [Station]) -> List<Station>
 
 // The relays on the ways to and from those of the shelters that are in doubt, in the order that
 // they were reached. The first to have failed can be singled out, if those before it check in too.
-fn suspects(survey: Survey, timetable: Timetable, shelters: [Station]) -> List<Station> {
+fn suspects(survey: Survey, budget: Budget, shelters: [Station]) -> List<Station> {
   doubted = shelters.filter(shelter => {
     survey.doubts.get(shelter) is some(doubts) and doubts < routes.silent_doubts
   })
 
-  hops = routes.way_out(survey.chart, timetable, survey.doubts, doubted)
-    + doubted.flat_map(shelter => way_home(survey, timetable, shelter) else [])
+  hops = routes.way_out(survey.chart, budget, survey.doubts, doubted)
+    + doubted.flat_map(shelter => way_home(survey, budget, shelter) else [])
   speakers = Set.of(hops.map(hop => hop.speaker))
   survey.roll.answers.map(answer => answer.shelter).filter(shelter => speakers.has(shelter))
 }
@@ -120,12 +122,12 @@ fn with_repeats(survey: Survey, callers: [Station], called: [Station]) -> Map<St
   repeats
 }
 
-fn way_home(survey: Survey, timetable: Timetable, shelter: Station) -> List<Hop>? {
-  routes.way_home(survey.chart, timetable, survey.doubts, shelter)
+fn way_home(survey: Survey, budget: Budget, shelter: Station) -> List<Hop>? {
+  routes.way_home(survey.chart, budget, survey.doubts, shelter)
 }
 
-fn can_relay(timetable: Timetable, station: Station) -> Bool {
-  station == base_station or timetable.spare(station) > 0
+fn can_relay(budget: Budget, station: Station) -> Bool {
+  station == base_station or budget.spare(station) > 0
 }
 
 // The callers send the poll to anyone in range. Other relays only pass it on down the tree.
@@ -135,7 +137,7 @@ fn book_poll(
   callers: Map<Station, Size>,
   check_ins: [Station],
 ) {
-  hops = routes.way_out(survey.chart, timetable, survey.doubts, callers.keys() + check_ins)
+  hops = routes.way_out(survey.chart, timetable.budget, survey.doubts, callers.keys() + check_ins)
   var holders = Deque<(Station, Offset)>()
   holders.push_back((base_station, 0))
   while holders.pop_front() is some((speaker, ready)) {
@@ -159,30 +161,30 @@ fn book_answers(
   called: [Station],
   earliest: Offset,
 ) {
-  limits = load_limits(timetable, survey, retry_percent)
+  limits = load_limits(timetable.budget, survey, retry_percent)
   for shelter in called {
     cargo = Cargo.answer_of(shelter)
 
     // A first call may use all that the relays can spare, unless they have yet to check in.
     is_rationed = effort is :census or survey.times_called(shelter) > 0
-    for way in ways_home(survey, timetable, shelter) {
-      if is_rationed and not is_within(timetable, way, limits) { continue }
+    for way in ways_home(survey, timetable.budget, shelter) {
+      if is_rationed and not is_within(timetable.budget, way, limits) { continue }
       book_way(edit timetable, way, cargo, earliest)
     }
 
     // If nobody can carry its answer, somebody may still hear it, and say so when they check in.
-    if effort is :census and timetable.load(shelter) == 0 {
+    if effort is :census and timetable.budget.load(shelter) == 0 {
       _ = timetable.book(Send { speaker: shelter, cargo, audience: :anyone }, earliest)
     }
   }
 }
 
 // If one way has let a shelter down before, its answer is sent by two.
-fn ways_home(survey: Survey, timetable: Timetable, shelter: Station) -> List<List<Hop>> {
-  way = way_home(survey, timetable, shelter) else return []
+fn ways_home(survey: Survey, budget: Budget, shelter: Station) -> List<List<Hop>> {
+  way = way_home(survey, budget, shelter) else return []
   if survey.times_called(shelter) == 0 { return [way] }
 
-  other = routes.other_way_home(survey.chart, timetable, copy survey.doubts, way) else return [way]
+  other = routes.other_way_home(survey.chart, budget, copy survey.doubts, way) else return [way]
   [way, other]
 }
 
@@ -193,11 +195,11 @@ fn book_check_ins(
   shelters: [Station],
   earliest: Offset,
 ) -> Set<Station> {
-  limits = load_limits(timetable, survey, check_in_percent)
+  limits = load_limits(timetable.budget, survey, check_in_percent)
   var left_out = Set<Station>()
   for shelter in shelters {
-    way = way_home(survey, timetable, shelter) else continue
-    if is_within(timetable, way, limits) {
+    way = way_home(survey, timetable.budget, shelter) else continue
+    if is_within(timetable.budget, way, limits) {
       book_way(edit timetable, way, :answer_of(shelter), earliest)
     } else {
       _ = left_out.add(shelter)
@@ -208,16 +210,16 @@ fn book_check_ins(
 }
 
 // For each station, its load once it has spent this share of what it can still spare.
-fn load_limits(timetable: Timetable, survey: Survey, percent: Int) -> List<Int> {
+fn load_limits(budget: Budget, survey: Survey, percent: Int) -> List<Int> {
   List.filled_by(
     survey.roll.shelter_count + 1,
-    station => timetable.load(station) + timetable.spare(station) * percent / 100,
+    station => budget.load(station) + budget.spare(station) * percent / 100,
   )
 }
 
 // A way may take a relay past its limit, so that even the smallest share carries one answer.
-fn is_within(timetable: Timetable, way: [Hop], limits: [Int]) -> Bool {
-  way.all(hop => timetable.load(hop.listener) <= limits[hop.listener])
+fn is_within(budget: Budget, way: [Hop], limits: [Int]) -> Bool {
+  way.all(hop => budget.load(hop.listener) <= limits[hop.listener])
 }
 
 fn book_way(edit timetable: Timetable, way: [Hop], cargo: Cargo, earliest: Offset) {

@@ -1,9 +1,9 @@
 // Relay paths over the links that the base knows of. The way out and the way home are found
 // separately, since a link may work in one direction only.
 import graph
+import ./budget { Budget }
 import ./chart { Chart }
 import ./protocol { Signal, Station, base_station }
-import ./timetable { Timetable }
 
 pub data Hop { speaker: Station, listener: Station, repeats: Size }
 
@@ -36,13 +36,8 @@ pub fn repeats_for(signal: Signal) -> Size { min(sends_for(signal), max_repeats)
 
 // The hops that take a poll to each of the targets that can be reached. They form a tree, and each
 // comes after the hop that feeds it.
-pub fn way_out(
-  chart: Chart,
-  timetable: Timetable,
-  doubts: Doubts,
-  targets: [Station],
-) -> List<Hop> {
-  paths = cheapest_paths(chart, timetable, doubts, base_station, none)
+pub fn way_out(chart: Chart, budget: Budget, doubts: Doubts, targets: [Station]) -> List<Hop> {
+  paths = cheapest_paths(chart, budget, doubts, base_station, none)
   var hops = Set<Hop>()
   for target in targets {
     if paths.path(target) is some(path) { hops.extend(hops_along(chart, path)) }
@@ -51,32 +46,27 @@ pub fn way_out(
   hops.keys()
 }
 
-pub fn way_home(
-  chart: Chart,
-  timetable: Timetable,
-  doubts: Doubts,
-  shelter: Station,
-) -> List<Hop>? {
-  paths = cheapest_paths(chart, timetable, doubts, shelter, base_station)
+pub fn way_home(chart: Chart, budget: Budget, doubts: Doubts, shelter: Station) -> List<Hop>? {
+  paths = cheapest_paths(chart, budget, doubts, shelter, base_station)
   hops_along(chart, try paths.path(base_station))
 }
 
 // A way home that leaves out some of the relays of `first`, if there's one that's worth its cost.
 pub fn other_way_home(
   chart: Chart,
-  timetable: Timetable,
+  budget: Budget,
   take doubts: Doubts,
   first: [Hop],
 ) -> List<Hop>? {
   for hop in first[1..] { doubts.increment(hop.speaker) }
 
-  other = try way_home(chart, timetable, doubts, first[0].speaker)
+  other = try way_home(chart, budget, doubts, first[0].speaker)
   if other == first { none } else { other }
 }
 
 fn cheapest_paths(
   chart: Chart,
-  timetable: Timetable,
+  budget: Budget,
   doubts: Doubts,
   start: Station,
   goal: Station?,
@@ -88,7 +78,7 @@ fn cheapest_paths(
   while search.next() is some((speaker, _)) and goal != speaker {
     var price = airtime_price
     if speaker != start {
-      price += battery_price(timetable.spare(speaker)) else continue
+      price += battery_price(budget.spare(speaker)) else continue
       price += doubt_price * (doubts.get(speaker) else 0)
     }
 

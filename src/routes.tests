@@ -11,11 +11,11 @@ fn chart_of(links: [(Station, Station, Signal)]) -> Chart {
 }
 
 // The charges are those of stations 1, 2 and so on.
-fn timetable_of(chart: Chart, charges: [Charge]) -> Timetable {
+fn budget_of(charges: [Charge]) -> Budget {
   var batteries = Map<Station, Battery>()
   for index, charge in charges { batteries[index + 1] = Battery { charge, reserve: 200 } }
 
-  Timetable.new(chart, batteries)
+  Budget.new(batteries)
 }
 
 fn describe(hops: List<Hop>?) -> Text {
@@ -24,12 +24,12 @@ fn describe(hops: List<Hop>?) -> Text {
 }
 
 fn home_from_3(chart: Chart, charges: [Charge]) -> Text {
-  describe(way_home(chart, timetable_of(chart, charges), Map(), 3))
+  describe(way_home(chart, budget_of(charges), Map(), 3))
 }
 
 test "the way home needn't be the way out" {
   chart = chart_of([(0, 1, 100), (1, 3, 100), (3, 2, 100), (2, 0, 100)])
-  expect describe(way_out(chart, timetable_of(chart, [900, 900]), Map(), [3])) == "0>1 1>3"
+  expect describe(way_out(chart, budget_of([900, 900]), Map(), [3])) == "0>1 1>3"
   expect home_from_3(chart, [900, 900]) == "3>2 2>0"
 }
 
@@ -53,13 +53,12 @@ test "a faint link is avoided, or else repeated" {
 
 test "the way out shares its hops, and leaves out whom it can't reach" {
   chart = chart_of([(0, 1, 100), (1, 2, 100), (1, 3, 100), (3, 4, 100)])
-  expect describe(way_out(chart, timetable_of(chart, [900, 900, 100]), Map(), [4, 3, 2]))
-    == "0>1 1>3 1>2"
+  expect describe(way_out(chart, budget_of([900, 900, 100]), Map(), [4, 3, 2])) == "0>1 1>3 1>2"
 }
 
 test "a doubted relay is a last resort" {
   chart = chart_of([(3, 1, 100), (1, 0, 100), (3, 4, 100), (4, 2, 100), (2, 0, 100)])
   doubts: Doubts = Map.of_pairs([(1, 1)])
-  expect describe(way_home(chart, timetable_of(chart, [900; 4]), doubts, 3)) == "3>4 4>2 2>0"
-  expect describe(way_home(chart, timetable_of(chart, [900]), doubts, 3)) == "3>1 1>0"
+  expect describe(way_home(chart, budget_of([900; 4]), doubts, 3)) == "3>4 4>2 2>0"
+  expect describe(way_home(chart, budget_of([900]), doubts, 3)) == "3>1 1>0"
 }

@@ -1,5 +1,6 @@
 // The transmissions of one round. The planner proposes them, and this module decides whether and
 // when each may go, so the rules about batteries and interference don't depend on the planner.
+import ./budget { Budget, is_relayed }
 import ./chart { Chart }
 import ./protocol { Battery, Cargo, Slot, Station, Turn, Turns, base_station, has_turn, turns_from }
 
@@ -14,16 +15,14 @@ pub type Offset = Size
 
 pub type Timetable {
   pub readonly chart: Chart,
-  pub readonly batteries: Map<Station, Battery>,  // the least that each has at the start, if known
+  pub readonly budget: Budget,
   pub readonly slots: List<List<Send>> = [],
-  loads: Map<Station, Int> = Map(),
-  relays: Set<Station> = Set(),
 }
   // A radio that relays still has its reserve after all that it sends in the round.
   claim every sends in @slots {
     every send in sends {
       if send.speaker != base_station and send.cargo != :answer_of(send.speaker) {
-        @batteries.get(send.speaker) is some(battery)
+        @budget.batteries.get(send.speaker) is some(battery)
           and battery.charge - sends_by(@slots, send.speaker) >= battery.reserve
       }
     }
@@ -34,12 +33,11 @@ pub type Timetable {
       every j in 0..sends.size { i == j or leaves_clear(@chart, sends[i].speaker, sends[j]) }
     }
   }
-  // `loads` and `relays` only sum up what's in `slots`.
-  claim not @relays.has(base_station)
-  claim every station: Station { (@loads.get(station) else 0) == sends_by(@slots, station) }
+  // The budget sums up what's in `slots`.
+  claim every station: Station { @budget.load(station) == sends_by(@slots, station) }
   claim every sends in @slots {
     every send in sends {
-      if send.is_relayed() { @relays.has(send.speaker) }
+      if is_relayed(send.speaker, send.cargo) { @budget.relays.has(send.speaker) }
     }
   }
 
@@ -62,22 +60,9 @@ spec fn leaves_clear(chart: Chart, other: Station, send: Send) -> Bool {
 }
 
 pub fn Timetable.new(take chart: Chart, take batteries: Map<Station, Battery>) -> Timetable {
-  claim identical(result.chart, old chart) and identical(result.batteries, old batteries)
+  claim identical(result.chart, old chart) and identical(result.budget.batteries, old batteries)
 
-  Timetable { chart, batteries }
-}
-
-// How many times the station sends in this round.
-pub fn Timetable.load(self, station: Station) -> Int { @loads.get(station) else 0 }
-
-// How many more times the station could be asked to relay in this round.
-pub fn Timetable.spare(self, station: Station) -> Int {
-  claim if @batteries.get(station) is some(known) {
-    result == max(known.charge - known.reserve - sends_by(@slots, station), 0)
-  }
-
-  battery = @batteries.get(station) else return 0
-  max(battery.spare() - @load(station), 0)
+  Timetable { chart, budget: Budget.new(batteries) }
 }
 
 // Books the first slot from `earliest` on in which the send fits. Returns none if it would ask a
@@ -87,17 +72,13 @@ pub fn Timetable.book(edit self, send: Send, earliest: Offset) -> Offset? {
   claim if result is some(offset) { offset >= earliest and @slots[offset].has(send) }
 
   // The base is never refused, and nor is a radio with charge to spare.
-  claim if send.speaker == base_station or (old self).spare(send.speaker) > 0 { result is not none }
-
-  // A relay's own answer counts too, since it may go out before what the radio relays.
-  is_relay = send.is_relayed() or @relays.has(send.speaker)
-  if is_relay and @spare(send.speaker) == 0 { return none }
+  claim if send.speaker == base_station or (old @budget).spare(send.speaker) > 0 {
+    result is not none
+  }
 
   offset = @first_fit(send, earliest)
-  load = @load(send.speaker)
+  if not @budget.spend(send.speaker, send.cargo) { return none }
   place(edit @slots, offset, send)
-  @loads[send.speaker] = load + 1
-  if is_relay { _ = @relays.add(send.speaker) }
   offset
 }
 
@@ -119,8 +100,6 @@ fn place(edit slots: List<List<Send>>, offset: Offset, send: Send) {
 
   if offset == slots.size { slots.push([send]) } else { slots[offset].push(send) }
 }
-
-fn Send.is_relayed(self) -> Bool { @speaker != base_station and @cargo != :answer_of(@speaker) }
 
 fn interfere(chart: Chart, a: Send, b: Send) -> Bool {
   a.speaker == b.speaker or drowns_out(chart, a.speaker, b) or drowns_out(chart, b.speaker, a)
@@ -145,7 +124,7 @@ pub fn Timetable.turns(self, start: Slot) -> Turns {
   }
 
   claim every station: Station { turns_from(result, station, 0) == sends_by(@slots, station) }
-  claim protocol.spares_reserves(result, @batteries)
+  claim protocol.spares_reserves(result, @budget.batteries)
 
   var turns: Turns = Map()
   for offset, sends in @slots {

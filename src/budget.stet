@@ -1,0 +1,60 @@
+// What each radio can still afford to send in one round.
+import ./protocol { Battery, Cargo, Station, base_station }
+
+pub type Budget {
+  pub readonly batteries: Map<Station, Battery>,  // the least that each has at the start, if known
+  loads: Map<Station, Int> = Map(),
+  pub readonly relays: Set<Station> = Set(),
+}
+  // A radio that relays still has its reserve after its whole load.
+  claim every station in @relays {
+    @batteries.get(station) is some(battery) and battery.charge - @load(station) >= battery.reserve
+  }
+  claim not @relays.has(base_station)
+  claim every _, load in @loads { load >= 0 }
+
+pub fn Budget.new(take batteries: Map<Station, Battery>) -> Budget {
+  claim identical(result.batteries, old batteries) and result.relays.is_empty()
+  claim every station: Station { result.load(station) == 0 }
+
+  Budget { batteries }
+}
+
+// How many times the station sends in this round.
+pub fn Budget.load(self, station: Station) -> Int { @loads.get(station) else 0 }
+
+// How many more times the station could be asked to relay in this round.
+pub fn Budget.spare(self, station: Station) -> Int {
+  claim if @batteries.get(station) is some(known) {
+    result == max(known.charge - known.reserve - @load(station), 0)
+  }
+
+  battery = @batteries.get(station) else return 0
+  max(battery.spare() - @load(station), 0)
+}
+
+// Adds one send to the speaker's load. Returns false if it's a relay that can't afford it.
+pub fn Budget.spend(edit self, speaker: Station, cargo: Cargo) -> Bool {
+  claim identical(@batteries, old @batteries)
+  claim every station: Station {
+    @load(station) == (old self).load(station) + Int(result and station == speaker)
+  }
+
+  claim every station in old @relays { @relays.has(station) }
+  claim if result and is_relayed(speaker, cargo) { @relays.has(speaker) }
+
+  // The base is never refused, and nor is a radio with charge to spare.
+  claim if speaker == base_station or (old self).spare(speaker) > 0 { result }
+
+  // A relay's own answer counts too, since it may go out before what the radio relays.
+  is_relay = is_relayed(speaker, cargo) or @relays.has(speaker)
+  if is_relay and @spare(speaker) == 0 { return false }
+
+  @loads.increment(speaker)
+  if is_relay { _ = @relays.add(speaker) }
+  true
+}
+
+pub fn is_relayed(speaker: Station, cargo: Cargo) -> Bool {
+  speaker != base_station and cargo != :answer_of(speaker)
+}
