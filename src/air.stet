@@ -12,7 +12,7 @@ pub type Channel {
   links_from: List<List<Link>>,
   rng: random.Rng,
   now: Slot = 0,
-  on_air: SortedMap<Station, Frozen<Frame>> = SortedMap(),
+  on_air: SortedMap<Station, List<Frozen<Frame>>> = SortedMap(),
   alarms: SortedMap<Slot, Set<Station>> = SortedMap(),
   wakeups: Map<Station, Wakeup> = Map(),
   awake: Set<Station>,
@@ -20,15 +20,20 @@ pub type Channel {
   all_listening: tasks.Notify,
 }
 
-// A station that wakes may send in the slot `now`. What it heard is from the slot before.
-pub data Wakeup { now: Slot, heard: Reception? = none }
+// A station that wakes may send in the slot `now`. What it heard is from the slot before: each
+// frame of one transmission.
+pub data Wakeup { now: Slot, heard: List<Reception> = [] }
+
+pub spec fn Wakeup.brings(self, reception: Reception) -> Bool {
+  any heard in @heard { identical(heard, reception) }
+}
 
 // What happened in one slot, which only the simulation can see in full.
 pub data Traffic { slot: Slot, transmissions: List<Transmission> }
 
 pub data Transmission {
   speaker: Station,
-  frame: Frozen<Frame>,
+  frames: List<Frozen<Frame>>,  // only a bundle has more than one
   heard_by: List<Station> = [],
   jammed_at: List<Station> = [],
 }
@@ -66,8 +71,8 @@ pub fn Channel.new(station_count: Size, links: [Link], seed: Int) -> Channel {
   }
 }
 
-pub fn Channel.send(edit self, station: Station, take frame: Frame) {
-  _ = @on_air.put(station, Frozen.of(frame))
+pub fn Channel.send(edit self, station: Station, take frames: List<Frozen<Frame>>) {
+  _ = @on_air.put(station, frames)
 }
 
 fn Channel.begin_listening(edit self, station: Station, until: Slot?) -> tasks.Notify {
@@ -103,12 +108,13 @@ fn Channel.end_slot(edit self) -> Traffic? {
   Traffic { slot, transmissions }
 }
 
-// A station hears a frame if that's the only one to get through to it, and it isn't sending itself.
+// A station hears all of a transmission if that's the only one to get through to it, and it isn't
+// sending itself. Otherwise it hears none of it.
 fn Channel.deliver(edit self, slot: Slot) -> List<Transmission> {
   on_air = replace(edit @on_air, SortedMap())
   var transmissions = Map<Station, Transmission>(), arrivals = Map<Station, List<Link>>()
-  for (speaker, frame) in on_air.pairs() {
-    transmissions[speaker] = Transmission { speaker, frame }
+  for (speaker, frames) in on_air.pairs() {
+    transmissions[speaker] = Transmission { speaker, frames }
     for link in @links_from[speaker] {
       if @rng.below(100) < link.signal { arrivals.get_or_insert(link.listener, []).push(link) }
     }
@@ -120,7 +126,7 @@ fn Channel.deliver(edit self, slot: Slot) -> List<Transmission> {
       edit sent = transmissions[link.speaker]
       sent.heard_by.push(listener)
       contact = Contact { slot, signal: link.signal }
-      heard = Reception { speaker: link.speaker, contact, frame: sent.frame }
+      heard = sent.frames.map(frame => Reception { speaker: link.speaker, contact, frame })
       @wakeups[listener] = Wakeup { now: slot + 1, heard }
     } else {
       for link in links { transmissions[link.speaker].jammed_at.push(listener) }

@@ -1,13 +1,14 @@
 // A slot, and who was heard in it.
 type Heard = List<(Slot, Station)>
 
-// Sends in each of `slots`, and listens for the rest of the time.
-fn run_station(station: Station, slots: [Slot]) -> Heard {
+// Sends this many frames in each of `slots`, and listens for the rest of the time.
+fn run_station(station: Station, slots: [Slot], frames: Size) -> Heard {
   var heard: Heard = [], sent = 0
   while listen(station, slots.get(sent)) is some(wakeup) {
-    if wakeup.heard is some(reception) { heard.push((reception.contact.slot, reception.speaker)) }
+    for reception in wakeup.heard { heard.push((reception.contact.slot, reception.speaker)) }
     if slots.get(sent) == wakeup.now {
-      Air.send(station, Frame { message: :call_sign, trail: [], turns: Frozen.of(Map()) })
+      frame = Frame { message: :call_sign, trail: [], turns: Frozen.of(Map()) }
+      Air.send(station, List.filled(frames, Frozen.of(frame)))
       sent += 1
     }
   }
@@ -15,11 +16,16 @@ fn run_station(station: Station, slots: [Slot]) -> Heard {
   heard
 }
 
-fn run_stations(links: [Link], slots: [List<Slot>], seed: Int = 1) -> List<Heard> {
+fn run_stations(
+  links: [Link],
+  slots: [List<Slot>],
+  seed: Int = 1,
+  frames: Size = 1,
+) -> List<Heard> {
   with Air = Channel.new(slots.size, links, seed) {
     tasks.race(
       () => run_clock(0s, _ => {}),
-      () => tasks.map_index(slots.size, station => run_station(station, slots[station])),
+      () => tasks.map_index(slots.size, station => run_station(station, slots[station], frames)),
     ).1
   }
 }
@@ -47,4 +53,11 @@ test "a faint link loses its share, and the seed decides which" {
   expect 250 <= heard[1].size <= 350
   expect heard == run_stations(links, slots)
   expect heard != run_stations(links, slots, seed: 2)
+}
+
+test "a listener gets all of a bundle or none, as often as it would get one frame" {
+  links = [Link { speaker: 0, listener: 2, signal: 50 }, link(1, 2)]
+  slots: List<List<Slot>> = [List.filled_by(100, index => index + 1), [10, 20, 30, 40], []]
+  singles = run_stations(links, slots)[2]
+  expect run_stations(links, slots, frames: 3)[2] == singles.flat_map(one => List.filled(3, one))
 }

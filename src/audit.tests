@@ -1,7 +1,7 @@
 // Judges a whole roll call by what really went over the air and what the batteries really held, and
 // not by what the base believes.
 import ./base
-import ./drill { Run, is_relayed, observe, observe_interrupted, shelter_at }
+import ./drill { Run, answers_in, is_relayed, observe, observe_interrupted, shelter_at }
 import ./field { Field }
 import ./protocol { Battery, Cargo, Frame, Slot, Stamp, Station }
 import ./report
@@ -31,8 +31,8 @@ fn expect_rules_kept(field: Field, seen: Run) {
 fn expect_only_acknowledgments_count(field: Field, seen: Run) {
   var has_bulletin = Set<Station>(), acknowledged = Set<Station>(), came_back = Set<Station>()
   for sent in seen.sent() {
-    if sent.frame.message is :poll(_) { has_bulletin.extend(sent.heard_by) }
-    if sent.frame.message is :answer(answer) and answer.acknowledges == 7 {
+    if sent.frames[0].message is :poll(_) { has_bulletin.extend(sent.heard_by) }
+    for answer in answers_in(sent).filter(answer => answer.acknowledges == 7) {
       if sent.speaker == answer.shelter { _ = acknowledged.add(sent.speaker) }
       expect has_bulletin.has(answer.shelter) and acknowledged.has(answer.shelter)
       if sent.heard_by.has(0) { _ = came_back.add(answer.shelter) }
@@ -52,27 +52,29 @@ fn expect_radios_obey(field: Field, seen: Run) {
   var orders: protocol.Turns = Map(), overheard = Map<Station, List<Frozen<Frame>>>()
   for traffic in seen.log {
     for sent in traffic.transmissions {
-      (speaker, frame) = (sent.speaker, sent.frame)
-      if speaker == 0 and frame.turns.value != orders {
-        orders = frame.turns.value
+      speaker = sent.speaker
+      if speaker == 0 and sent.frames[0].turns.value != orders {
+        orders = sent.frames[0].turns.value
         overheard.clear()
       }
 
-      for listener in sent.heard_by { overheard.get_or_insert(listener, []).push(frame) }
+      for listener in sent.heard_by { overheard.get_or_insert(listener, []).extend(sent.frames) }
 
-      if traffic.slot < protocol.first_poll_slot(field.shelters.size) {
-        expect speaker != 0 and not is_relayed(sent) and frame.turns.is_empty()
-      } else {
-        expect orders[speaker].has(protocol.Turn { slot: traffic.slot, cargo: cargo_of(frame) })
-        expect frame.trail.last()
-          == Stamp { station: speaker, slot: traffic.slot, battery: batteries.get(speaker) }
-        if speaker != 0 {
-          expect overheard[speaker].any(earlier => follows(frame, speaker, earlier))
+      for frame in sent.frames {
+        if traffic.slot < protocol.first_poll_slot(field.shelters.size) {
+          expect speaker != 0 and not is_relayed(sent) and frame.turns.is_empty()
+        } else {
+          expect orders[speaker].has(protocol.Turn { slot: traffic.slot, cargo: cargo_of(frame) })
+          expect frame.trail.last()
+            == Stamp { station: speaker, slot: traffic.slot, battery: batteries.get(speaker) }
+          if speaker != 0 {
+            expect overheard[speaker].any(earlier => follows(frame, speaker, earlier))
+          }
         }
-      }
 
-      if frame.message is :answer(answer) and answer.shelter == speaker {
-        expect answer.sent_at == traffic.slot and answer.battery == batteries[speaker]
+        if frame.message is :answer(answer) and answer.shelter == speaker {
+          expect answer.sent_at == traffic.slot and answer.battery == batteries[speaker]
+        }
       }
 
       if speaker != 0 { batteries[speaker].charge -= 1 }
@@ -100,9 +102,9 @@ fn expect_reserves_kept(field: Field, seen: Run) {
     if sent.speaker != 0 {
       margins[sent.speaker] -= 1
       if is_relayed(sent) { expect margins[sent.speaker] >= 0 }
-    } else if sent.frame.turns.value != orders {
+    } else if sent.frames[0].turns.value != orders {
       // To be named in a round's orders is to be asked, whether or not the turn is ever taken.
-      orders = sent.frame.turns.value
+      orders = sent.frames[0].turns.value
       for station in relays_in(orders) { expect margins[station] > 0 }
     }
   }
@@ -136,13 +138,13 @@ fn relays_in(orders: protocol.Turns) -> List<Station> {
 fn expect_low_radios_left_alone(seen: Run) {
   var low = Set<Station>(), orders: protocol.Turns = Map()
   for sent in seen.sent() {
-    if sent.speaker == 0 and sent.frame.turns.value != orders {
-      orders = sent.frame.turns.value
+    if sent.speaker == 0 and sent.frames[0].turns.value != orders {
+      orders = sent.frames[0].turns.value
       expect orders.all((station, _) => not low.has(station))
     }
 
     if not sent.heard_by.has(0) { continue }
-    for stamp in sent.frame.trail {
+    for stamp in sent.frames.flat_map(frame => frame.trail) {
       if stamp.battery is some(Battery { charge, reserve }) and charge - 1 <= reserve {
         _ = low.add(stamp.station)
       }
@@ -155,8 +157,8 @@ fn expect_low_radios_left_alone(seen: Run) {
 fn expect_no_radio_drained(field: Field, seen: Run) {
   var sends = Map<Station, Int>(), reached = Set<Station>(), orders: protocol.Turns = Map()
   for sent in seen.sent() {
-    if sent.speaker == 0 and sent.frame.turns.value != orders {
-      orders = sent.frame.turns.value
+    if sent.speaker == 0 and sent.frames[0].turns.value != orders {
+      orders = sent.frames[0].turns.value
       for station, own in orders {
         if not reached.has(station) { continue }
         battery = shelter_at(field, station).battery
@@ -166,8 +168,8 @@ fn expect_no_radio_drained(field: Field, seen: Run) {
     }
 
     sends.increment(sent.speaker)
-    if sent.heard_by.has(0) and sent.frame.message is :answer(answer) and answer.acknowledges == 7 {
-      _ = reached.add(answer.shelter)
+    for answer in answers_in(sent) {
+      if sent.heard_by.has(0) and answer.acknowledges == 7 { _ = reached.add(answer.shelter) }
     }
   }
 }

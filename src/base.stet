@@ -34,7 +34,7 @@ pub fn call_roll(bulletin: Bulletin, shelter_count: Size, tries: Tries) -> Base 
   claim never uses Air.take_wakeup except [Base.listen_until]
   claim before air.listen(station, _) { station == base_station }
   claim before Survey.hear(_, reception) {
-    last air.listen returned some(wakeup) and identical(wakeup.heard, some(reception))
+    last air.listen returned some(wakeup) and wakeup.brings(reception)
   }
 
   // By the time that a round begins, the gauges have counted every turn that has been sent out.
@@ -49,7 +49,9 @@ pub fn call_roll(bulletin: Bulletin, shelter_count: Size, tries: Tries) -> Base 
 }
 
 spec fn Base.has_counted_all(self) -> Bool {
-  every Air.send(_, frame) returned _ { @survey.gauges.has_counted(frame.turns) }
+  every Air.send(_, frames) returned _ {
+    frames is [frame] and @survey.gauges.has_counted(frame.turns)
+  }
 }
 
 fn Base.run(edit self, tries: Tries) {
@@ -131,8 +133,9 @@ fn Base.run_round(edit self, timetable: Timetable) {
   proved require identical(timetable.budget.batteries, @survey.gauges.batteries())
 
   // What goes out is the bulletin, with just the timetable's turns, which the relays can afford.
-  claim before Air.send(station, frame) {
+  claim before Air.send(station, frames) {
     station == base_station
+      and frames is [frame]
       and frame.message is :poll(bulletin)
       and bulletin.value == old @bulletin
       and identical(frame.turns.value, timetable.turns(old @now))
@@ -157,11 +160,14 @@ fn Base.run_round(edit self, timetable: Timetable) {
 
 fn Base.poll_and_listen(edit self, turns: Frozen<Turns>, end: Slot) {
   for turn in turns[base_station] {
-    invariant every Air.send(_, frame) returned _ { identical(frame.turns.value, turns.value) }
+    invariant every Air.send(_, frames) returned _ {
+      frames is [frame] and identical(frame.turns.value, turns.value)
+    }
 
     @listen_until(turn.slot)
     stamp = Stamp { station: base_station, slot: turn.slot }
-    Air.send(base_station, Frame { message: :poll(Frozen.of(@bulletin)), trail: [stamp], turns })
+    poll = Frame { message: :poll(Frozen.of(@bulletin)), trail: [stamp], turns }
+    Air.send(base_station, [Frozen.of(poll)])
   }
 
   @listen_until(end)
@@ -172,13 +178,14 @@ fn Base.listen_until(edit self, slot: Slot) {
 
   // The base overlooks nothing that the air brings it.
   claim after air.listen(_, _) returned some(wakeup) {
-    wakeup.heard is none
-      or any Survey.hear(_, reception) returned _ { identical(wakeup.heard, some(reception)) }
+    every heard in wakeup.heard {
+      any Survey.hear(_, reception) returned _ { identical(heard, reception) }
+    }
   }
 
   while @now < slot {
     wakeup = air.listen(base_station, slot) else fail Interrupted {}
     @now = wakeup.now
-    if wakeup.heard is some(reception) { @survey.hear(reception) }
+    for reception in wakeup.heard { @survey.hear(reception) }
   }
 }

@@ -3,7 +3,7 @@ import tasks
 import ./air { Air, Traffic, Transmission }
 import ./base { Base }
 import ./field { Field, Link, Shelter }
-import ./protocol { Battery, Bulletin, Frame, Signal, Station, Turns }
+import ./protocol { Answer, Battery, Bulletin, Frame, Signal, Station, Turns }
 import ./simulation { Setup }
 
 // Builds a field from words such as "0=1", for two stations that hear each other, and "1>2", where
@@ -61,7 +61,7 @@ pub fn observe_interrupted(field: Field, seed: Int, used_slots: Size) -> Run {
   delivered = log.sum(traffic => traffic.transmissions.size)
   transmissions = Air.send.calls[earlier_sends + delivered..].map(call => Transmission {
     speaker: call.args.station,
-    frame: Frozen.of(call.args.frame),
+    frames: call.args.frames,
   })
 
   log.push(Traffic { slot: log[used_slots - 1].slot + 1, transmissions })
@@ -75,20 +75,24 @@ pub fn Run.reached(self) -> List<Station> {
 pub fn Run.sent(self) -> List<Transmission> { @log.flat_map(traffic => traffic.transmissions) }
 
 pub fn Run.heard_at_base(self) -> List<Frozen<Frame>> {
-  @sent().filter(sent => sent.heard_by.has(0)).map(sent => sent.frame)
+  @sent().filter(sent => sent.heard_by.has(0)).flat_map(sent => sent.frames)
 }
 
 // The turns that the base gave out in each round.
 pub fn Run.orders(self) -> List<Frozen<Turns>> {
-  var orders = @sent().filter(sent => sent.speaker == 0).map(sent => sent.frame.turns)
+  var orders = @sent().filter(sent => sent.speaker == 0).map(sent => sent.frames[0].turns)
   orders.dedup()
   orders
 }
 
 pub fn is_relayed(sent: Transmission) -> Bool {
-  match sent.frame.message {
+  match sent.frames[0].message {
     :call_sign => false
     :poll(_) => sent.speaker != 0
     :answer(answer) => answer.shelter != sent.speaker
   }
+}
+
+pub fn answers_in(sent: Transmission) -> List<Frozen<Answer>> {
+  sent.frames.filter_map(frame => if frame.message is :answer(answer) { answer } else { none })
 }

@@ -81,12 +81,19 @@ pub fn log_lines(traffic: Traffic, names: [Text]) -> List<Text> {
 }
 
 fn action(sent: Transmission, names: [Text]) -> Text {
-  match sent.frame.message {
+  match sent.frames[0].message {
     :call_sign => "signs on"
     :poll(bulletin) if sent.speaker == base_station => "sends bulletin {bulletin.number}"
     :poll(bulletin) => "relays bulletin {bulletin.number}"
     :answer(answer) if answer.shelter == sent.speaker => "answers bulletin {answer.acknowledges}"
-    :answer(answer) => "relays the answer of {names[answer.shelter]}"
+    :answer(_) => {
+      shelters = sent.frames.filter_map(frame => {
+        if frame.message is :answer(answer) { answer.shelter } else { none }
+      })
+
+      noun = if shelters.size == 1 { "answer" } else { "answers" }
+      "relays the {noun} of {list_names(names, shelters.sorted(), ", ")}"
+    }
   }
 }
 

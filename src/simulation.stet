@@ -42,8 +42,10 @@ fn run_base(setup: Setup, shelter_count: Size) -> Base {
 
 fn run_radio(shelter: Shelter, shelter_count: Size, setup: Setup) {
   // A radio's task sends just what the radio has said, under its own name, and at once.
-  claim before Air.send(station, frame) {
-    station == shelter.station and last Radio.speak returned some(said) and identical(said, frame)
+  claim before Air.send(station, frames) {
+    station == shelter.station
+      and last Radio.speak returned some(said)
+      and identical([Frozen.of(said)], frames)
   }
 
   claim before Air.send { Air.send.calls.size < Radio.speak.calls.size }
@@ -54,7 +56,7 @@ fn run_radio(shelter: Shelter, shelter_count: Size, setup: Setup) {
   // The radio is told of nothing but what the air brought it.
   claim before air.listen(station, _) { station == shelter.station }
   claim before Radio.hear(_, reception) {
-    last air.listen returned some(wakeup) and identical(wakeup.heard, some(reception))
+    last air.listen returned some(wakeup) and wakeup.brings(reception)
   }
 
   // An old answer can't pass for an acknowledgment of this bulletin.
@@ -62,7 +64,7 @@ fn run_radio(shelter: Shelter, shelter_count: Size, setup: Setup) {
 
   var radio = Radio.new(shelter, shelter_count, setup.bulletin.number - 1)
   while air.listen(shelter.station, radio.next_turn()) is some(wakeup) {
-    if wakeup.heard is some(reception) { radio.hear(reception) }
-    if radio.speak(wakeup.now) is some(frame) { Air.send(shelter.station, frame) }
+    for reception in wakeup.heard { radio.hear(reception) }
+    if radio.speak(wakeup.now) is some(frame) { Air.send(shelter.station, [Frozen.of(frame)]) }
   }
 }

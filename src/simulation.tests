@@ -33,7 +33,7 @@ test "a shelter is found though it hears only a relay that can't hear it" {
 
 test "a shelter that can't be heard gets the bulletin, but isn't reached" {
   seen = observe(sketch(2, "0=1 1>2"))
-  expect seen.sent().any(sent => sent.frame.message is :poll(_) and sent.heard_by.has(2))
+  expect seen.sent().any(sent => sent.frames[0].message is :poll(_) and sent.heard_by.has(2))
   expect seen.reached() == [1] and seen.base.survey.chart.last_heard(2) is none
 }
 
@@ -52,7 +52,7 @@ test "nobody on a one-way loop is asked to relay, since no battery there is know
 test "a weak radio answers once, however long the search for others goes on" {
   var valley = sketch(2, "0=1")
   shelter_at(edit valley, 1).battery.charge = 100
-  expect observe(valley).sent().count(sent => sent.frame.message is :answer(_)) == 1
+  expect observe(valley).sent().count(sent => sent.frames[0].message is :answer(_)) == 1
 }
 
 test "a radio that can no longer be heard isn't asked to check in until it's flat" {
@@ -71,7 +71,8 @@ test "a census finds shelters whose call signs were all lost" {
   valley.links.push(Link { speaker: 2, listener: 1, signal: 20 })
   runs = List.filled_by(40, seed => observe(valley, seed))
   unheard = runs.filter(
-    seen => not seen.sent().any(sent => sent.frame.message is :call_sign and sent.heard_by.has(1))
+    seen => not seen.sent()
+      .any(sent => sent.frames[0].message is :call_sign and sent.heard_by.has(1))
   )
   expect unheard.any(seen => seen.reached() == [1, 2])
 }
@@ -91,10 +92,9 @@ test "a long way out is taken, though nobody on it can answer until the poll is 
 
 test "a second call is answered by two paths, and counted once" {
   seen = observe(sketch(4, "0=1 0=2 0=3 3>4 4>1 4>2"))
-  copies = seen.sent().filter(
-    sent => sent.frame.message is :answer(answer) and answer.shelter == 4 and sent.heard_by.has(0)
-  )
-  expect copies.map(sent => sent.frame.trail.map(stamp => stamp.station)).sorted()
+  copies =
+    seen.heard_at_base().filter(frame => frame.message is :answer(answer) and answer.shelter == 4)
+  expect copies.map(frame => frame.trail.map(stamp => stamp.station)).sorted()
     == [[0, 3, 4, 1], [0, 3, 4, 2]]
   expect seen.reached() == [1, 2, 3, 4]
 }
