@@ -3,7 +3,7 @@
 import ./base
 import ./drill { Run, answers_in, is_relayed, observe, observe_interrupted, shelter_at }
 import ./field { Field }
-import ./protocol { Battery, Cargo, Frame, Slot, Stamp, Station }
+import ./protocol { Battery, Frame, Slot, Stamp, Station }
 import ./report
 
 pub fn audit(field: Field, seed: Int, tries: base.Tries = base.default_tries) -> Run {
@@ -64,7 +64,9 @@ fn expect_radios_obey(field: Field, seen: Run) {
         if traffic.slot < protocol.first_poll_slot(field.shelters.size) {
           expect speaker != 0 and not is_relayed(sent) and frame.turns.is_empty()
         } else {
-          expect orders[speaker].has(protocol.Turn { slot: traffic.slot, cargo: cargo_of(frame) })
+          expect orders[speaker].any(
+            turn => turn.slot == traffic.slot and fits(frame, speaker, turn)
+          )
           expect frame.trail.last()
             == Stamp { station: speaker, slot: traffic.slot, battery: batteries.get(speaker) }
           if speaker != 0 {
@@ -82,13 +84,18 @@ fn expect_radios_obey(field: Field, seen: Run) {
   }
 }
 
-fn cargo_of(frame: Frame) -> Cargo {
-  if frame.message is :answer(answer) { :answer_of(answer.shelter) } else { :poll }
+fn fits(frame: Frame, speaker: Station, turn: protocol.Turn) -> Bool {
+  :answer(answer) = frame.message else return turn.cargo is :poll
+  if answer.shelter == speaker { return turn.cargo is :own_answer }
+  turn.cargo is :bundle(shelters) and shelters.has(answer.shelter)
 }
 
 fn follows(frame: Frame, speaker: Station, earlier: Frame) -> Bool {
   if frame.trail[..frame.trail.size - 1] != earlier.trail { return false }
-  if cargo_of(frame) == :answer_of(speaker) { return earlier.message is :poll(_) }
+  if frame.message is :answer(answer) and answer.shelter == speaker {
+    return earlier.message is :poll(_)
+  }
+
   frame.message == earlier.message
 }
 
@@ -130,7 +137,7 @@ fn expect_orders_affordable(field: Field, seen: Run) {
 // The radios that are asked to send anything but their own answers.
 fn relays_in(orders: protocol.Turns) -> List<Station> {
   orders
-    .filter((station, own) => station != 0 and own.any(turn => turn.cargo != :answer_of(station)))
+    .filter((station, own) => station != 0 and own.any(turn => turn.cargo != :own_answer))
     .keys()
 }
 

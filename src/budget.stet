@@ -56,5 +56,5 @@ pub fn Budget.spend(edit self, speaker: Station, cargo: Cargo) -> Bool {
 }
 
 pub fn is_relayed(speaker: Station, cargo: Cargo) -> Bool {
-  speaker != base_station and cargo != :answer_of(speaker)
+  speaker != base_station and cargo != :own_answer
 }

@@ -4,7 +4,7 @@ fn budget_with(charge: protocol.Charge) -> Budget {
 
 test "a radio's own answers come out of what it can spare for relaying" {
   var budget = budget_with(202)
-  for _ in 0..3 { expect budget.spend(1, :answer_of(1)) }
+  for _ in 0..3 { expect budget.spend(1, :own_answer) }
 
   expect not budget.spend(1, :poll)
   expect budget.load(1) == 3 and budget.spare(1) == 0
@@ -12,7 +12,7 @@ test "a radio's own answers come out of what it can spare for relaying" {
 
 test "once a radio relays, even its own answers stop at its reserve" {
   var budget = budget_with(202)
-  expect budget.spend(1, :poll) and budget.spend(1, :answer_of(1))
-  expect not budget.spend(1, :answer_of(1))
+  expect budget.spend(1, :poll) and budget.spend(1, :own_answer)
+  expect not budget.spend(1, :own_answer)
   expect budget.load(1) == 2
 }

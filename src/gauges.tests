@@ -14,7 +14,7 @@ test "a report that comes after its round has closed doesn't refund the turns si
   expect gauges.level(1).most == 498
 
   gauges.note(reading(23, 496))
-  gauges.count_turns(orders([(1, :answer_of(1), [23])]))
+  gauges.count_turns(orders([(1, :own_answer, [23])]))
   expect gauges.batteries()[1].charge == 495
 }
 

@@ -163,18 +163,16 @@ fn book_answers(
 ) {
   limits = load_limits(timetable.budget, survey, retry_percent)
   for shelter in called {
-    cargo = Cargo.answer_of(shelter)
-
     // A first call may use all that the relays can spare, unless they have yet to check in.
     is_rationed = effort is :census or survey.times_called(shelter) > 0
     for way in ways_home(survey, timetable.budget, shelter) {
       if is_rationed and not is_within(timetable.budget, way, limits) { continue }
-      book_way(edit timetable, way, cargo, earliest)
+      book_way(edit timetable, way, shelter, earliest)
     }
 
     // If nobody can carry its answer, somebody may still hear it, and say so when they check in.
     if effort is :census and timetable.budget.load(shelter) == 0 {
-      _ = timetable.book(Send { speaker: shelter, cargo, audience: :anyone }, earliest)
+      _ = timetable.book(Send { speaker: shelter, cargo: :own_answer, audience: :anyone }, earliest)
     }
   }
 }
@@ -200,7 +198,7 @@ fn book_check_ins(
   for shelter in shelters {
     way = way_home(survey, timetable.budget, shelter) else continue
     if is_within(timetable.budget, way, limits) {
-      book_way(edit timetable, way, :answer_of(shelter), earliest)
+      book_way(edit timetable, way, shelter, earliest)
     } else {
       _ = left_out.add(shelter)
     }
@@ -222,9 +220,10 @@ fn is_within(budget: Budget, way: [Hop], limits: [Int]) -> Bool {
   way.all(hop => budget.load(hop.listener) <= limits[hop.listener])
 }
 
-fn book_way(edit timetable: Timetable, way: [Hop], cargo: Cargo, earliest: Offset) {
+fn book_way(edit timetable: Timetable, way: [Hop], shelter: Station, earliest: Offset) {
   var ready = earliest
   for hop in way {
+    cargo: Cargo = if hop.speaker == shelter { :own_answer } else { :bundle([shelter]) }
     send = Send { speaker: hop.speaker, cargo, audience: :only([hop.listener]) }
     ready = book_repeats(edit timetable, send, hop.repeats, ready)
   }

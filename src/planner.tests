@@ -17,7 +17,7 @@ test "a faint shelter that missed its first call is called several times over" {
 }
 
 fn is_called(turns: protocol.Turns, shelter: Station) -> Bool {
-  not slots_for(turns, shelter, :answer_of(shelter)).is_empty()
+  not slots_for(turns, shelter, :own_answer).is_empty()
 }
 
 test "in a census everyone speaks, and a weak relay is left enough to check in" {
@@ -55,6 +55,14 @@ fn is_meant_for(send: Send, listener: Station) -> Bool {
   listeners.has(listener)
 }
 
+fn answers_in(send: Send) -> List<Station> {
+  match send.cargo {
+    :poll => []
+    :own_answer => [send.speaker]
+    :bundle(shelters) => shelters
+  }
+}
+
 // A timetable only keeps the air clear for the listeners that the planner names.
 test "each send names the listeners that depend on it" (seed: Int, count: Count) {
   var survey = any_survey(seed, count)
@@ -71,8 +79,9 @@ test "each send names the listeners that depend on it" (seed: Int, count: Count)
         :only(listeners) = send.audience else continue
         expect not listeners.is_empty()
         expect listeners.all(listener => survey.chart.hears(listener, send.speaker))
-        if send.cargo is :answer_of(_) and listeners != [base_station] {
-          expect later.any(other => other.cargo == send.cargo and listeners == [other.speaker])
+        for shelter in answers_in(send) {
+          expect listeners == [base_station]
+            or later.any(other => answers_in(other).has(shelter) and listeners == [other.speaker])
         }
       }
     }

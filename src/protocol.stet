@@ -48,10 +48,11 @@ pub data Stamp { station: Station, slot: Slot, battery: Battery? = none }
 
 pub type Message = call_sign | poll(Frozen<Bulletin>) | answer(Frozen<Answer>)
 
-// What a station can be asked to send.
-pub type Cargo = poll | answer_of(Station)
+// What a station can be asked to send. A bundle is the answers of one or more other shelters. Each
+// is a frame of its own, with its own trail, and they all go in one transmission.
+pub type Cargo = poll | own_answer | bundle(List<Station>)
 
-// A slot in which a station is to send a cargo, if it has it by then.
+// A slot in which a station is to send a cargo, or as much of it as it has by then.
 pub data Turn { slot: Slot, cargo: Cargo }
 
 // The base's orders. They travel with the answers too, so that a relay that missed the poll can
@@ -79,7 +80,7 @@ pub spec fn spares_reserves(turns: Turns, batteries: Map<Station, Battery>) -> B
     every cargo: Cargo {
       every slot: Slot {
         if station != base_station
-            and cargo != :answer_of(station)
+            and cargo != :own_answer
             and has_turn(turns, station, cargo, slot) {
           batteries.get(station) is some(battery)
             and battery.charge - turns_from(turns, station, 0) >= battery.reserve

@@ -2,7 +2,7 @@
 import sorted { SortedMap }
 import ./field { Shelter }
 import ./protocol {
-  Answer, Battery, Cargo, Contact, Frame, Message, Reception, Slot, Station, has_turn,
+  Answer, Battery, Cargo, Contact, Frame, Message, Reception, Slot, Station, has_turn, turns_of,
 }
 
 pub type Radio {
@@ -23,10 +23,10 @@ pub type Radio {
   claim @duties.is_valid()
   // Apart from signing on, each duty is a turn that came with a frame that the radio heard.
   claim every entry in @duties.entries() {
-    if entry.value is :sign_on {
-      @sign_on_slots.has(entry.key)
-    } else {
-      any reception in @received {
+    match entry.value {
+      :sign_on => @sign_on_slots.has(entry.key)
+      :bundle(bundle) => is_loaded_from(@received, @shelter.station, entry.key, bundle)
+      else => any reception in @received {
         gives_duty(reception.frame, @shelter.station, entry.key, entry.value)
       }
     }
@@ -38,22 +38,49 @@ pub type Radio {
     }
   }
 
-type Duty = sign_on | acknowledge(bulletin: Int, poll: Frozen<Frame>) | relay(Frozen<Frame>)
+type Duty =
+  | sign_on
+  | acknowledge(bulletin: Int, poll: Frozen<Frame>)
+  | relay_poll(Frozen<Frame>)
+  | bundle(Bundle)
+
+// Whose answers a turn is for, and those that have arrived. It's a duty once the first one has.
+data Bundle { shelters: List<Station>, arrived: Map<Station, Frozen<Frame>> = Map() }
 
 spec fn gives_duty(frame: Frame, station: Station, slot: Slot, duty: Duty) -> Bool {
   match duty {
-    :sign_on => false
+    :sign_on | :bundle(_) => false
     :acknowledge(number, poll) =>
       identical(poll.value, frame) and may_answer(frame, station, slot, number)
-    :relay(earlier) => identical(earlier.value, frame) and may_relay(frame, station, slot)
+    :relay_poll(poll) => identical(poll.value, frame) and may_relay(frame, station, slot)
   }
+}
+
+// Each answer in the bundle is its shelter's, just as it was heard, and came with this very turn.
+spec fn is_loaded_from(
+  received: [Reception],
+  station: Station,
+  slot: Slot,
+  bundle: Bundle,
+) -> Bool {
+  not bundle.arrived.is_empty() and every shelter, frame in bundle.arrived {
+    shelter != station
+      and bundle.shelters.has(shelter)
+      and answer_by(frame) == shelter
+      and has_turn(frame.turns, station, :bundle(bundle.shelters), slot)
+      and any reception in received { identical(reception.frame, frame) }
+  }
+}
+
+spec fn answer_by(frame: Frame) -> Station? {
+  if frame.message is :answer(answer) { answer.shelter } else { none }
 }
 
 // The frame is a poll with this bulletin, and calls on the station to answer in this slot.
 spec fn may_answer(frame: Frame, station: Station, slot: Slot, number: Int) -> Bool {
   frame.message is :poll(bulletin)
     and bulletin.number == number
-    and has_turn(frame.turns, station, :answer_of(station), slot)
+    and has_turn(frame.turns, station, :own_answer, slot)
 }
 
 // The frame is a poll or another's answer, and asks the station to pass it on in this slot.
@@ -61,8 +88,9 @@ spec fn may_relay(frame: Frame, station: Station, slot: Slot) -> Bool {
   match frame.message {
     :call_sign => false
     :poll(_) => has_turn(frame.turns, station, :poll, slot)
-    :answer(answer) =>
-      answer.shelter != station and has_turn(frame.turns, station, :answer_of(answer.shelter), slot)
+    :answer(answer) => answer.shelter != station and any turn in turns_of(frame.turns, station) {
+      turn.slot == slot and turn.cargo is :bundle(shelters) and shelters.has(answer.shelter)
+    }
   }
 }
 
@@ -98,11 +126,11 @@ pub fn Radio.hear(edit self, reception: Reception) {
   match frame.message {
     :call_sign => {}
     :poll(bulletin) => {
-      @take_turns(reception, :poll, :relay(frame))
-      @take_turns(reception, :answer_of(@shelter.station), :acknowledge(bulletin.number, frame))
+      @take_turns(reception, :poll, :relay_poll(frame))
+      @take_turns(reception, :own_answer, :acknowledge(bulletin.number, frame))
     }
     :answer(answer) => if answer.shelter != @shelter.station {
-      @take_turns(reception, :answer_of(answer.shelter), :relay(frame))
+      @load_bundles(reception, answer.shelter)
     }
   }
 }
@@ -116,36 +144,65 @@ fn Radio.take_turns(edit self, reception: Reception, cargo: Cargo, duty: Duty) {
     }
   }
 
-  for turn in protocol.turns_of(reception.frame.turns, @shelter.station) {
+  for turn in turns_of(reception.frame.turns, @shelter.station) {
     if turn.cargo == cargo and turn.slot > reception.contact.slot and not @duties.has(turn.slot) {
       _ = @duties.put(turn.slot, duty)
     }
   }
 }
 
-// Returns what the radio sends in this slot, if anything. It doesn't look at its reserve, since
-// keeping to that is the base's job.
-pub fn Radio.speak(edit self, now: Slot) -> Frame? {
+// Puts the shelter's answer in each bundle that's still to go and is to carry it. Here too, it's
+// the first copy that's kept.
+fn Radio.load_bundles(edit self, reception: Reception, shelter: Station) {
+  proved require any earlier in @received { identical(earlier, reception) }
+  proved require shelter != @shelter.station and answer_by(reception.frame) == shelter
+
+  for turn in turns_of(reception.frame.turns, @shelter.station) {
+    :bundle(shelters) = turn.cargo else continue
+    if turn.slot <= reception.contact.slot or not shelters.has(shelter) { continue }
+
+    edit duty = @duties.get_or_insert(turn.slot, :bundle(Bundle { shelters }))
+    if edit duty is :bundle(bundle) and bundle.shelters == shelters {
+      _ = bundle.arrived.get_or_insert(shelter, reception.frame)
+    }
+  }
+}
+
+// Returns the frames that the radio sends in this slot, if any. It doesn't look at its reserve,
+// since keeping to that is the base's job.
+pub fn Radio.speak(edit self, now: Slot) -> List<Frozen<Frame>> {
   // It sends only to sign on, or in a turn that it was given with a frame that it heard.
-  claim if result is some(frame) {
+  claim every frame in result {
     (old self).is_sign_on(frame, now)
       or any reception in @received { (old self).follows_on(frame, now, reception.frame) }
   }
 
-  // A send costs one unit of charge, and nothing else does.
-  claim @battery.charge == old @battery.charge - Int(result is not none)
+  // Only other shelters' answers go together, each once, and no more than the turn was for.
+  claim if result.size > 1 {
+    every frame in result {
+      answer_by(frame) is some(shelter) and shelter != @shelter.station
+    }
+  }
+
+  claim result.all_distinct(frame => answer_by(frame))
+  claim result.size <= 1 or any turn in turns_of(result[0].turns, @shelter.station) {
+    turn.slot == now and turn.cargo is :bundle(shelters) and result.size <= shelters.size
+  }
+
+  // A send costs one unit of charge, however much it carries, and nothing else does.
+  claim @battery.charge == old @battery.charge - Int(not result.is_empty())
   claim @battery.reserve == old @battery.reserve
 
   // A radio that works never misses a turn that it has taken on.
-  claim (result is not none) == ((old @duties).has(now) and not (old self).is_dead(now))
+  claim (not result.is_empty()) == ((old @duties).has(now) and not (old self).is_dead(now))
   claim identical(@received, old @received)
 
-  duty = try @duties.remove(now)
-  if @is_dead(now) { return none }
+  duty = @duties.remove(now) else return []
+  if @is_dead(now) { return [] }
 
-  frame = @frame_for(duty, now)
+  frames = @frames_for(duty, now)
   @battery.charge -= 1
-  frame
+  frames
 }
 
 // A call sign, or an answer to the previous bulletin, which gives nobody a turn.
@@ -185,17 +242,18 @@ fn Radio.is_dead(self, now: Slot) -> Bool {
   @battery.charge == 0 or (@shelter.fails_at is some(slot) and slot <= now)
 }
 
-fn Radio.frame_for(self, duty: Duty, now: Slot) -> Frame {
+fn Radio.frames_for(self, duty: Duty, now: Slot) -> List<Frozen<Frame>> {
   match duty {
-    :sign_on => Frame { message: @greeting(now), trail: [], turns: Frozen.of(Map()) }
-    :acknowledge(bulletin, poll) => @follow(poll, @answer(bulletin, @shelter.needs, now), now)
-    :relay(frame) => @follow(frame, frame.message, now)
+    :sign_on => [Frozen.of(Frame { message: @greeting(now), trail: [], turns: Frozen.of(Map()) })]
+    :acknowledge(bulletin, poll) => [@follow(poll, @answer(bulletin, @shelter.needs, now), now)]
+    :relay_poll(poll) => [@follow(poll, poll.message, now)]
+    :bundle(bundle) => bundle.arrived.values().map(frame => @follow(frame, frame.message, now))
   }
 }
 
-fn Radio.follow(self, earlier: Frame, message: Message, now: Slot) -> Frame {
+fn Radio.follow(self, earlier: Frame, message: Message, now: Slot) -> Frozen<Frame> {
   stamp = protocol.Stamp { station: @shelter.station, slot: now, battery: @battery }
-  Frame { message, trail: earlier.trail + [stamp], turns: earlier.turns }
+  Frozen.of(Frame { message, trail: earlier.trail + [stamp], turns: earlier.turns })
 }
 
 fn Radio.greeting(self, now: Slot) -> Message {

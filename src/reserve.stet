@@ -71,7 +71,7 @@ pub proof fn relay_keeps_its_reserve(
   require protocol.spares_reserves(turns, gauges.batteries())
   require life.is_obedient(gauges, gauges.rounds + [turns])
   require has_turn(turns, life.station, cargo, slot)
-  require life.station != base_station and cargo != :answer_of(life.station)
+  require life.station != base_station and cargo != :own_answer
   claim life.charge_left() >= life.first.reserve
 
   charge_is_covered(gauges, life, gauges.rounds + [turns])

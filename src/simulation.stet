@@ -43,9 +43,7 @@ fn run_base(setup: Setup, shelter_count: Size) -> Base {
 fn run_radio(shelter: Shelter, shelter_count: Size, setup: Setup) {
   // A radio's task sends just what the radio has said, under its own name, and at once.
   claim before Air.send(station, frames) {
-    station == shelter.station
-      and last Radio.speak returned some(said)
-      and identical([Frozen.of(said)], frames)
+    station == shelter.station and last Radio.speak returned said and identical(said, frames)
   }
 
   claim before Air.send { Air.send.calls.size < Radio.speak.calls.size }
@@ -65,6 +63,7 @@ fn run_radio(shelter: Shelter, shelter_count: Size, setup: Setup) {
   var radio = Radio.new(shelter, shelter_count, setup.bulletin.number - 1)
   while air.listen(shelter.station, radio.next_turn()) is some(wakeup) {
     for reception in wakeup.heard { radio.hear(reception) }
-    if radio.speak(wakeup.now) is some(frame) { Air.send(shelter.station, [Frozen.of(frame)]) }
+    frames = radio.speak(wakeup.now)
+    if not frames.is_empty() { Air.send(shelter.station, frames) }
   }
 }

@@ -2,7 +2,9 @@
 // the rest from what it hears.
 import ./chart { Chart, later }
 import ./gauges { Gauges, Reading }
-import ./protocol { Answer, Contact, Frame, Reception, Slot, Stamp, Station, Turns, base_station }
+import ./protocol {
+  Answer, Cargo, Contact, Frame, Reception, Slot, Stamp, Station, Turns, base_station,
+}
 import ./roll { Roll }
 import ./routes { Doubts }
 
@@ -117,7 +119,7 @@ pub fn Survey.close_round(edit self, turns: Turns, start: Slot) {
   claim identical(@roll, old @roll) and identical(@chart, old @chart)
 
   for station, own in turns {
-    if own.any(turn => turn.cargo == :answer_of(station)) { @calls.increment(station) }
+    if own.any(turn => turn.cargo is :own_answer) { @calls.increment(station) }
   }
 
   @gauges.count_turns(turns)
@@ -129,9 +131,7 @@ pub fn Survey.close_round(edit self, turns: Turns, start: Slot) {
 // carry it, apart from those that are known to have been on the air in this round.
 fn Survey.weigh_doubts(edit self, turns: Turns, start: Slot) {
   for station, own in turns {
-    if own.any(turn => turn.cargo is :answer_of(shelter) and not @answered.has(shelter)) {
-      @doubts.increment(station)
-    }
+    if own.any(turn => @lacks_answer(station, turn.cargo)) { @doubts.increment(station) }
   }
 
   for station in @gone_silent(turns, start) {
@@ -140,6 +140,14 @@ fn Survey.weigh_doubts(edit self, turns: Turns, start: Slot) {
   }
 
   @doubts = @doubts.filter((station, _) => not @was_on_air_since(station, start))
+}
+
+fn Survey.lacks_answer(self, speaker: Station, cargo: Cargo) -> Bool {
+  match cargo {
+    :poll => false
+    :own_answer => not @answered.has(speaker)
+    :bundle(shelters) => shelters.any(shelter => not @answered.has(shelter))
+  }
 }
 
 // Those whose own answer didn't come, with nobody else to blame: a station that they hear was on
@@ -151,8 +159,8 @@ fn Survey.gone_silent(self, turns: Turns, start: Slot) -> List<Station> {
     for turn in own {
       match turn.cargo {
         :poll => if was_on_air { prompted.extend(@chart.listeners(station).keys()) }
-        :answer_of(shelter) if shelter == station => if not was_on_air { _ = unheard.add(shelter) }
-        :answer_of(shelter) => if not was_on_air { _ = excused.add(shelter) }
+        :own_answer => if not was_on_air { _ = unheard.add(station) }
+        :bundle(shelters) => if not was_on_air { excused.extend(shelters) }
       }
     }
   }

@@ -17,7 +17,7 @@ test "nothing in an answer to another bulletin is trusted" {
 test "a battery is charged for every turn since its latest report" {
   first = answer_from(1, [0], charge: 500)
   var survey = survey_after(1, [first])
-  survey.close_round(orders([(1, :poll, [9]), (1, :answer_of(1), [10, 11])]), 8)
+  survey.close_round(orders([(1, :poll, [9]), (1, :own_answer, [10, 11])]), 8)
   expect survey.gauges.batteries()[1].charge == 498
 
   survey.hear(arrival(first))
@@ -25,14 +25,14 @@ test "a battery is charged for every turn since its latest report" {
   expect survey.gauges.batteries()[1].charge == 495
 
   survey.hear(arrival(Answer { ..answer_from(1, [0], charge: 498), sent_at: 30 }))
-  survey.close_round(orders([(1, :answer_of(1), [30])]), 29)
+  survey.close_round(orders([(1, :own_answer, [30])]), 29)
   expect survey.gauges.batteries()[1].charge == 497
 }
 
 test "a lost answer casts doubt on its silent carriers, until they're heard again" {
   var survey =
     survey_after(3, [answer_from(1, [0]), Answer { ..answer_from(2, [1, 3]), sent_at: 6 }])
-  survey.close_round(orders([(2, :answer_of(3), [9]), (1, :answer_of(3), [10])]), 8)
+  survey.close_round(orders([(2, :bundle([3]), [9]), (1, :bundle([3]), [10])]), 8)
   expect survey.doubts.keys() == [2]
 
   var later = Answer { ..answer_from(1, [0]), sent_at: 30 }
@@ -49,9 +49,9 @@ test "of two relays that miss a check-in, only the one with no excuse is taken t
   turns = orders([
     (0, :poll, [20]),
     (1, :poll, [21]),
-    (1, :answer_of(1), [22]),
-    (2, :answer_of(2), [23]),
-    (1, :answer_of(2), [24]),
+    (1, :own_answer, [22]),
+    (2, :own_answer, [23]),
+    (1, :bundle([2]), [24]),
   ])
   survey.close_round(turns, 20)
   expect survey.doubts == Map.of_pairs([(1, routes.silent_doubts), (2, 1)])
@@ -66,6 +66,28 @@ test "a relay's stamp on another's answer refunds the turns that it didn't take"
   stamp = Stamp { station: 1, slot: 30, battery: protocol.Battery { charge: 499, reserve: 200 } }
   relayed.frame.edit_value(frame => frame.trail.push(stamp))
   survey.hear(relayed)
-  survey.close_round(orders([(1, :answer_of(2), [30])]), 29)
+  survey.close_round(orders([(1, :bundle([2]), [30])]), 29)
   expect survey.gauges.batteries()[1].charge == 498
+}
+
+test "a bundle counts as one turn, and its carrier is doubted if any of its answers is lost" {
+  var survey = survey_after(4, [answer_from(1, [0]), answer_from(2, [1], charge: 500)])
+  survey.hear(arrival(answer_from(3, [2])))
+  survey.close_round(orders([(2, :bundle([3, 4]), [20])]), 19)
+  expect survey.gauges.batteries()[2].charge == 499 and survey.doubts.keys() == [2]
+}
+
+test "a silent relay excuses everyone in its bundle" {
+  var survey =
+    survey_after(3, [answer_from(1, [0, 2, 3]), answer_from(2, [0]), answer_from(3, [0])])
+  survey.close_round(Map(), 0)
+
+  turns = orders([
+    (0, :poll, [20]),
+    (2, :own_answer, [21]),
+    (3, :own_answer, [22]),
+    (1, :bundle([2, 3]), [23]),
+  ])
+  survey.close_round(turns, 20)
+  expect survey.doubts == Map.of_pairs([(1, 1), (2, 1), (3, 1)])
 }

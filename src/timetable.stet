@@ -21,7 +21,7 @@ pub type Timetable {
   // A radio that relays still has its reserve after all that it sends in the round.
   claim every sends in @slots {
     every send in sends {
-      if send.speaker != base_station and send.cargo != :answer_of(send.speaker) {
+      if send.speaker != base_station and send.cargo != :own_answer {
         @budget.batteries.get(send.speaker) is some(battery)
           and battery.charge - sends_by(@slots, send.speaker) >= battery.reserve
       }

@@ -33,8 +33,8 @@ test "hops that would interfere take turns, whichever is booked first" {
 
 test "a radio at or below its reserve may answer, but not relay" {
   var timetable = line_with_charge(each(1, 199, 200))
-  expect timetable.book(hop(1, 0, each(Cargo.poll, Cargo.answer_of(2))), 0) is none
-  expect timetable.book(hop(1, 0, :answer_of(1)), 0) == 0
+  expect timetable.book(hop(1, 0, each(Cargo.poll, Cargo.bundle([2]))), 0) is none
+  expect timetable.book(hop(1, 0, :own_answer), 0) == 0
 }
 
 test "a radio whose battery is unknown doesn't relay" {
@@ -46,6 +46,6 @@ test "a relay is booked down to its reserve and no further" {
   var timetable = line_with_charge(202)
   expect timetable.book(hop(1, 2), 0) == 0
   expect timetable.book(hop(1, 2), 0) == 1
-  expect timetable.book(hop(1, 0, each(Cargo.poll, Cargo.answer_of(1))), 0) is none
+  expect timetable.book(hop(1, 0, each(Cargo.poll, Cargo.own_answer)), 0) is none
   expect timetable.turns(40) == orders([(1, :poll, [40, 41])])
 }
