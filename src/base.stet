@@ -1,12 +1,13 @@
 // The base station, which calls the roll. The air is its only way to learn about the field.
 import ./air { Air }
 import ./planner
-import ./protocol { Bulletin, Frame, Slot, Stamp, Turns, base_station }
+import ./protocol { Bulletin, BundleSize, Frame, Slot, Stamp, Turns, base_station }
 import ./survey { Progress, Survey, is_possible, most_clues }
 import ./timetable { Timetable }
 
 pub type Base {
   pub readonly bulletin: Bulletin,
+  pub readonly bundle_size: BundleSize,
   pub readonly survey: Survey,
   pub readonly now: Slot = 0,
   pub readonly rounds: Size = 0,
@@ -26,7 +27,12 @@ type Interrupted {}
 
 // If the task is canceled, this returns a Base that isn't finished, with what it has learned so
 // far.
-pub fn call_roll(bulletin: Bulletin, shelter_count: Size, tries: Tries) -> Base {
+pub fn call_roll(
+  bulletin: Bulletin,
+  shelter_count: Size,
+  tries: Tries,
+  bundle_size: BundleSize,
+) -> Base {
   claim result.bulletin == bulletin and result.survey.roll.shelter_count == shelter_count
 
   // The base sends only in a round, and learns only what the air has just brought it.
@@ -43,7 +49,7 @@ pub fn call_roll(bulletin: Bulletin, shelter_count: Size, tries: Tries) -> Base 
   // The same holds at the end, even if the roll call is interrupted.
   claim result.has_counted_all()
 
-  var base = Base { bulletin, survey: Survey.new(bulletin.number, shelter_count) }
+  var base = Base { bulletin, bundle_size, survey: Survey.new(bulletin.number, shelter_count) }
   base.run(tries) catch Interrupted {} {}
   base
 }
@@ -106,7 +112,7 @@ fn Base.try_for_progress(edit self, best: Progress) -> Progress? {
     invariant @has_counted_all()
 
     @recount()
-    @run_round(planner.plan(@survey, effort))
+    @run_round(planner.plan(@survey, effort, @bundle_size))
     progress = @survey.progress()
     if progress > best { return progress }
   }
@@ -123,7 +129,7 @@ fn Base.recount(edit self) {
     invariant @has_counted_all()
 
     written_off = @survey.gauges.written_off()
-    @run_round(planner.plan_recount(@survey))
+    @run_round(planner.plan_recount(@survey, @bundle_size))
     if @survey.gauges.written_off() == written_off { return }
   }
 }

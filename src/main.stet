@@ -5,7 +5,7 @@ import sockets
 import system
 import ./base { Base, Tries, default_tries }
 import ./field { Field }
-import ./protocol { Bulletin }
+import ./protocol { Bulletin, BundleSize }
 import ./report
 import ./simulation { Setup }
 
@@ -15,6 +15,7 @@ data Options {
   bulletin: BulletinText,        // what to tell the shelters
   number: BulletinNumber = 1,    // the bulletin's number, which each answer has to quote
   tries: Tries = default_tries,  // give up after this many searches in a row find nothing new
+  bundle: BundleSize = 1,        // the most answers that a relay may send in one transmission
   seed: Int = 1,                 // decides which transmissions a faint link loses
   log: Bool,                     // print every transmission on standard error
   pace: Pace = 0s,               // the real time that a slot takes, as in 100ms
@@ -41,7 +42,14 @@ fn give_up(exit: Exit, message: Str) -> u8 {
 
 fn call_roll(radios: Field, options: Options) -> Base {
   bulletin = Bulletin { number: options.number, text: options.bulletin }
-  setup = Setup { bulletin, tries: options.tries, seed: options.seed, pace: options.pace }
+  setup = Setup {
+    bulletin,
+    tries: options.tries,
+    bundle_size: options.bundle,
+    seed: options.seed,
+    pace: options.pace,
+  }
+
   simulation.run(radios, setup, traffic => {
     if options.log {
       io.print_error(report.log_lines(traffic, radios.names).join("\n"))

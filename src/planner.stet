@@ -1,6 +1,7 @@
 // Plans a round: one poll spreads out through the relays, and then the answers travel home.
 import ./budget { Budget }
-import ./protocol { Cargo, Station, base_station }
+import ./packing { Packing }
+import ./protocol { BundleSize, Station, base_station }
 import ./routes { Hop }
 import ./survey { Survey }
 import ./timetable { Audience, Offset, Send, Timetable }
@@ -19,12 +20,12 @@ const calls_per_lead = 2
 const retry_percent = 25
 const check_in_percent = 5
 
-pub fn plan(survey: Survey, effort: Effort) -> Timetable {
+pub fn plan(survey: Survey, effort: Effort, bundle_size: BundleSize) -> Timetable {
   // The timetable's rules are kept by all that the base knows, and not by some other figures.
   claim identical(result.chart, survey.chart)
     and identical(result.budget.batteries, survey.gauges.batteries())
 
-  var timetable = Timetable.new(survey.chart, survey.gauges.batteries())
+  var timetable = Timetable.new(survey.chart, survey.gauges.batteries(), bundle_size)
   called = whom_to_call(survey, timetable.budget, effort)
   check_ins = if effort is :census { whom_to_check(survey) } else { List<Station>() }
   callers =
@@ -35,29 +36,36 @@ pub fn plan(survey: Survey, effort: Effort) -> Timetable {
   poll_end = timetable.slots.size
   if poll_end == 0 { return timetable }
 
-  book_answers(edit timetable, survey, effort, called, poll_end)
+  var answers = Packing.new(timetable)
+  pack_answers(edit answers, survey, effort, called)
+  answers.book(edit timetable, poll_end)
+
+  var checks = Packing.new(timetable)
+  left_out = pack_check_ins(edit checks, survey, check_ins)
+
+  // Those behind a failed relay can take up the whole share, so the suspects have their own.
+  suspected = suspects(survey, checks.budget, check_ins).filter(shelter => left_out.has(shelter))
+  _ = pack_check_ins(edit checks, survey, suspected)
 
   // Check-ins come last, so that they can tell of everything else in the round.
   answers_end = timetable.slots.size
-  left_out = book_check_ins(edit timetable, survey, check_ins, answers_end)
-
-  // Those behind a failed relay can take up the whole share, so the suspects have their own.
-  suspected = suspects(survey, timetable.budget, check_ins).filter(shelter => left_out.has(shelter))
-  _ = book_check_ins(edit timetable, survey, suspected, answers_end)
+  checks.book(edit timetable, answers_end)
   timetable
 }
 
 // A round in which only the relays that have been written off speak, to say what they really have.
-pub fn plan_recount(survey: Survey) -> Timetable {
+pub fn plan_recount(survey: Survey, bundle_size: BundleSize) -> Timetable {
   claim identical(result.chart, survey.chart)
     and identical(result.budget.batteries, survey.gauges.batteries())
 
-  var timetable = Timetable.new(survey.chart, survey.gauges.batteries())
+  var timetable = Timetable.new(survey.chart, survey.gauges.batteries(), bundle_size)
   check_ins = survey.gauges.written_off()
   book_poll(edit timetable, survey, Map(), check_ins)
   poll_end = timetable.slots.size
   if poll_end > 0 {
-    _ = book_check_ins(edit timetable, survey, check_ins, poll_end)
+    var checks = Packing.new(timetable)
+    _ = pack_check_ins(edit checks, survey, check_ins)
+    checks.book(edit timetable, poll_end)
   }
 
   timetable
@@ -149,31 +157,23 @@ fn book_poll(
     var repeats: Size = callers.get(speaker) else 0
     for hop in onward { repeats = max(repeats, hop.repeats) }
 
-    done = book_repeats(edit timetable, Send { speaker, cargo: :poll, audience }, repeats, ready)
+    done = timetable.book_repeats(Send { speaker, cargo: :poll, audience }, repeats, ready)
     for listener in listeners { holders.push_back((listener, done)) }
   }
 }
 
-fn book_answers(
-  edit timetable: Timetable,
-  survey: Survey,
-  effort: Effort,
-  called: [Station],
-  earliest: Offset,
-) {
-  limits = load_limits(timetable.budget, survey, retry_percent)
+fn pack_answers(edit packing: Packing, survey: Survey, effort: Effort, called: [Station]) {
+  limits = load_limits(packing.budget, survey, retry_percent)
   for shelter in called {
     // A first call may use all that the relays can spare, unless they have yet to check in.
     is_rationed = effort is :census or survey.times_called(shelter) > 0
-    for way in ways_home(survey, timetable.budget, shelter) {
-      if is_rationed and not is_within(timetable.budget, way, limits) { continue }
-      book_way(edit timetable, way, shelter, earliest)
+    for way in ways_home(survey, packing.budget, shelter) {
+      if is_rationed and not is_within(packing.budget, way, limits) { continue }
+      packing.add(way)
     }
 
     // If nobody can carry its answer, somebody may still hear it, and say so when they check in.
-    if effort is :census and timetable.budget.load(shelter) == 0 {
-      _ = timetable.book(Send { speaker: shelter, cargo: :own_answer, audience: :anyone }, earliest)
-    }
+    if effort is :census and packing.budget.load(shelter) == 0 { packing.add_without_way(shelter) }
   }
 }
 
@@ -187,18 +187,13 @@ fn ways_home(survey: Survey, budget: Budget, shelter: Station) -> List<List<Hop>
 }
 
 // Returns the shelters for which the relays' share wasn't enough.
-fn book_check_ins(
-  edit timetable: Timetable,
-  survey: Survey,
-  shelters: [Station],
-  earliest: Offset,
-) -> Set<Station> {
-  limits = load_limits(timetable.budget, survey, check_in_percent)
+fn pack_check_ins(edit packing: Packing, survey: Survey, shelters: [Station]) -> Set<Station> {
+  limits = load_limits(packing.budget, survey, check_in_percent)
   var left_out = Set<Station>()
   for shelter in shelters {
-    way = way_home(survey, timetable.budget, shelter) else continue
-    if is_within(timetable.budget, way, limits) {
-      book_way(edit timetable, way, shelter, earliest)
+    way = way_home(survey, packing.budget, shelter) else continue
+    if is_within(packing.budget, way, limits) {
+      packing.add(way)
     } else {
       _ = left_out.add(shelter)
     }
@@ -218,24 +213,4 @@ fn load_limits(budget: Budget, survey: Survey, percent: Int) -> List<Int> {
 // A way may take a relay past its limit, so that even the smallest share carries one answer.
 fn is_within(budget: Budget, way: [Hop], limits: [Int]) -> Bool {
   way.all(hop => budget.load(hop.listener) <= limits[hop.listener])
-}
-
-fn book_way(edit timetable: Timetable, way: [Hop], shelter: Station, earliest: Offset) {
-  var ready = earliest
-  for hop in way {
-    cargo: Cargo = if hop.speaker == shelter { :own_answer } else { :bundle([shelter]) }
-    send = Send { speaker: hop.speaker, cargo, audience: :only([hop.listener]) }
-    ready = book_repeats(edit timetable, send, hop.repeats, ready)
-  }
-}
-
-// Books as many of the repeats as the speaker can afford, and returns the slot after the last.
-fn book_repeats(edit timetable: Timetable, send: Send, repeats: Size, earliest: Offset) -> Offset {
-  var ready = earliest
-  for _ in 0..repeats {
-    booked = timetable.book(send, ready) else break
-    ready = booked + 1
-  }
-
-  ready
 }

@@ -4,16 +4,16 @@ import ./hearsay { answer_from, slots_for, survey_after }
 test "no answer is booked if the poll can't get out" {
   // Shelter 1 hears 3 and is heard by the base, but hears the base only through 2, which is low.
   survey = survey_after(3, [answer_from(1, [2, 3]), answer_from(2, [0], charge: 200)])
-  expect plan(survey, :leads).slots.is_empty()
+  expect plan(survey, :leads, 1).slots.is_empty()
 }
 
 test "a faint shelter that missed its first call is called several times over" {
   var survey = survey_after(2, [answer_from(1, [0, 2], signal: 75)])
-  first = plan(survey, :leads).turns(20)
+  first = plan(survey, :leads, 1).turns(20)
   expect slots_for(first, 1, :poll).size == 1
 
   survey.close_round(first, 20)
-  expect slots_for(plan(survey, :leads).turns(40), 1, :poll).size == 3
+  expect slots_for(plan(survey, :leads, 1).turns(40), 1, :poll).size == 3
 }
 
 fn is_called(turns: protocol.Turns, shelter: Station) -> Bool {
@@ -22,14 +22,14 @@ fn is_called(turns: protocol.Turns, shelter: Station) -> Bool {
 
 test "in a census everyone speaks, and a weak relay is left enough to check in" {
   survey = survey_after(9, [answer_from(1, [0, 2, 3, 4, 5, 6, 7, 8, 9], charge: 206)])
-  turns = plan(survey, :census).turns(40)
+  turns = plan(survey, :census, 1).turns(40)
   for shelter in 1..=9 { expect is_called(turns, shelter) }
 }
 
 test "the one who hears a missing shelter checks in, if only one can" {
   relay = answer_from(1, [0, 2, 3], charge: 206)
   survey = survey_after(4, [relay, answer_from(2, [1]), answer_from(3, [1, 4])])
-  turns = plan(survey, :census).turns(40)
+  turns = plan(survey, :census, 1).turns(40)
   expect is_called(turns, 3) and not is_called(turns, 2)
 }
 
@@ -65,9 +65,10 @@ fn answers_in(send: Send) -> List<Station> {
 
 // A timetable only keeps the air clear for the listeners that the planner names.
 test "each send names the listeners that depend on it" (seed: Int, count: Count) {
+  bundle_size = each(1, 2, 8)
   var survey = any_survey(seed, count)
   for effort in Effort.all {
-    timetable = plan(survey, effort)
+    timetable = plan(survey, effort, bundle_size)
     for offset, sends in timetable.slots {
       earlier = timetable.slots[..offset].flat_map(slot => slot)
       later = timetable.slots[offset + 1..].flat_map(slot => slot)

@@ -52,6 +52,9 @@ pub type Message = call_sign | poll(Frozen<Bulletin>) | answer(Frozen<Answer>)
 // is a frame of its own, with its own trail, and they all go in one transmission.
 pub type Cargo = poll | own_answer | bundle(List<Station>)
 
+// The most answers that one transmission may carry.
+pub type BundleSize = Int where it >= 1
+
 // A slot in which a station is to send a cargo, or as much of it as it has by then.
 pub data Turn { slot: Slot, cargo: Cargo }
 

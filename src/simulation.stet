@@ -3,12 +3,13 @@ import tasks
 import ./air { Air, Channel, Traffic }
 import ./base { Base }
 import ./field { Field, Shelter }
-import ./protocol { Bulletin }
+import ./protocol { Bulletin, BundleSize }
 import ./radio { Radio }
 
 pub data Setup {
   bulletin: Bulletin,
   tries: base.Tries = base.default_tries,
+  bundle_size: BundleSize = 1,
   seed: Int = 1,
   pace: Duration = 0s,
 }
@@ -32,7 +33,7 @@ fn run_stations(field: Field, setup: Setup) -> Base {
 }
 
 fn run_base(setup: Setup, shelter_count: Size) -> Base {
-  outcome = base.call_roll(setup.bulletin, shelter_count, setup.tries)
+  outcome = base.call_roll(setup.bulletin, shelter_count, setup.tries, setup.bundle_size)
 
   // The clock can't stop until every station is listening.
   while air.listen(protocol.base_station, none) is not none {}

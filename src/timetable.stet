@@ -2,7 +2,9 @@
 // when each may go, so the rules about batteries and interference don't depend on the planner.
 import ./budget { Budget, is_relayed }
 import ./chart { Chart }
-import ./protocol { Battery, Cargo, Slot, Station, Turn, Turns, base_station, has_turn, turns_from }
+import ./protocol {
+  Battery, BundleSize, Cargo, Slot, Station, Turn, Turns, base_station, has_turn, turns_from,
+}
 
 pub data Send { speaker: Station, cargo: Cargo, audience: Audience }
 
@@ -16,6 +18,7 @@ pub type Offset = Size
 pub type Timetable {
   pub readonly chart: Chart,
   pub readonly budget: Budget,
+  pub readonly bundle_size: BundleSize,
   pub readonly slots: List<List<Send>> = [],
 }
   // A radio that relays still has its reserve after all that it sends in the round.
@@ -59,10 +62,14 @@ spec fn leaves_clear(chart: Chart, other: Station, send: Send) -> Bool {
     and every listener in listeners { listener != other and not chart.hears(listener, other) }
 }
 
-pub fn Timetable.new(take chart: Chart, take batteries: Map<Station, Battery>) -> Timetable {
+pub fn Timetable.new(
+  take chart: Chart,
+  take batteries: Map<Station, Battery>,
+  bundle_size: BundleSize,
+) -> Timetable {
   claim identical(result.chart, old chart) and identical(result.budget.batteries, old batteries)
 
-  Timetable { chart, budget: Budget.new(batteries) }
+  Timetable { chart, budget: Budget.new(batteries), bundle_size }
 }
 
 // Books the first slot from `earliest` on in which the send fits. Returns none if it would ask a
@@ -80,6 +87,17 @@ pub fn Timetable.book(edit self, send: Send, earliest: Offset) -> Offset? {
   if not @budget.spend(send.speaker, send.cargo) { return none }
   place(edit @slots, offset, send)
   offset
+}
+
+// Books as many of the repeats as the speaker can afford, and returns the slot after the last.
+pub fn Timetable.book_repeats(edit self, send: Send, repeats: Size, earliest: Offset) -> Offset {
+  var ready = earliest
+  for _ in 0..repeats {
+    booked = @book(send, ready) else break
+    ready = booked + 1
+  }
+
+  ready
 }
 
 fn Timetable.first_fit(self, send: Send, earliest: Offset) -> Offset {

@@ -10,7 +10,7 @@ fn line_with_charge(charge: protocol.Charge) -> Timetable {
     if station < 5 { batteries[station] = Battery { charge, reserve: 200 } }
   }
 
-  Timetable.new(chart, batteries)
+  Timetable.new(chart, batteries, bundle_size: 2)
 }
 
 fn hop(speaker: Station, listener: Station, cargo: Cargo = :poll) -> Send {
