@@ -429,6 +429,27 @@ test "bundles are repacked at each relay" with scenarios {
     """)
 }
 
+test "a relay with 0.5% to spare carries ten answers in bundles of two" with scenarios {
+  expect_report("--bundle 2", school_field(10, battery: 21), 0, """
+    Bulletin 1: Boil all water.
+    Reached 11 of 11 shelters in 2 rounds, by slot 53.
+
+    REACHED  NEEDS     BATTERY  OUT AND BACK
+    school   water     20% low  base > school > base
+    farm1    2 tents   99%      base > school > farm1 > school > base
+    farm2    3 tents   99%      base > school > farm2 > school > base
+    farm3    4 tents   99%      base > school > farm3 > school > base
+    farm4    5 tents   99%      base > school > farm4 > school > base
+    farm5    6 tents   99%      base > school > farm5 > school > base
+    farm6    7 tents   99%      base > school > farm6 > school > base
+    farm7    8 tents   99%      base > school > farm7 > school > base
+    farm8    9 tents   99%      base > school > farm8 > school > base
+    farm9    10 tents  99%      base > school > farm9 > school > base
+    farm10   11 tents  99%      base > school > farm10 > school > base
+
+    """)
+}
+
 test "a lost answer doesn't hold up the rest of its bundle" with scenarios {
   field = school_field(4).replace(`"3 tents"`, `"3 tents", "fails_at": 16`)
   expect_report("--bundle 4 --tries 1", field, 1, """

@@ -9,7 +9,7 @@ pub type Packing {
   pub readonly budget: Budget,  // what will be left once it has all been booked
   bundle_size: BundleSize,
   legs: List<Leg> = [],
-  with_room: Map<Hop, List<LegId>> = Map(),
+  with_room: Map<(Station, Station), List<LegId>> = Map(),  // by speaker and listener
 }
 
 // One hop of an answer or a bundle, and the bundles that have to wait for it at the next station.
@@ -18,6 +18,16 @@ type LegId = Size
 
 pub fn Packing.new(timetable: Timetable) -> Packing {
   Packing { budget: timetable.budget, bundle_size: timetable.bundle_size }
+}
+
+pub fn Packing.has_seat(self, speaker: Station, listener: Station) -> Bool {
+  @with_room.get((speaker, listener)) is some(open) and not open.is_empty()
+}
+
+// The relays that would have to be given another bundle, to carry an answer along this way.
+pub fn Packing.paying_relays(self, way: [Hop]) -> List<Station> {
+  seats = @find_seats(way)
+  way[1..].filter(hop => not seats.has(hop)).map(hop => hop.speaker)
 }
 
 // Sends a shelter's answer along its way. It goes alone at first, and then in bundles.
@@ -44,7 +54,7 @@ fn Packing.find_seats(self, way: [Hop]) -> Map<Hop, LegId> {
   shelter = way[0].speaker
   var seats = Map<Hop, LegId>(), later = Set<LegId>()
   for hop in reverse way[1..] {
-    open = @with_room.get(hop) else continue
+    open = @with_room.get((hop.speaker, hop.listener)) else continue
     seat = open.first_where(leg => not later.has(leg) and not @carries(leg, shelter)) else continue
     seats[hop] = seat
     @add_with_onward(seat, edit later)
@@ -66,14 +76,18 @@ fn Packing.add_with_onward(self, first: LegId, edit found: Set<LegId>) {
 
 fn Packing.open_bundle(edit self, hop: Hop) -> LegId {
   leg = @add_hop(hop, :bundle([]))
-  if @legs[leg].repeats > 0 { @with_room.get_or_insert(hop, []).push(leg) }
+  if @legs[leg].repeats > 0 {
+    @with_room.get_or_insert((hop.speaker, hop.listener), []).push(leg)
+  }
+
   leg
 }
 
 fn Packing.take_seat(edit self, leg: LegId, hop: Hop, shelter: Station) {
   if edit @legs[leg].send.cargo is :bundle(shelters) {
     shelters.push(shelter)
-    if shelters.size == @bundle_size and edit @with_room.get(hop) is some(open) {
+    if shelters.size == @bundle_size
+        and edit @with_room.get((hop.speaker, hop.listener)) is some(open) {
       open.retain(other => other != leg)
     }
   }

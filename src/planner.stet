@@ -26,7 +26,7 @@ pub fn plan(survey: Survey, effort: Effort, bundle_size: BundleSize) -> Timetabl
     and identical(result.budget.batteries, survey.gauges.batteries())
 
   var timetable = Timetable.new(survey.chart, survey.gauges.batteries(), bundle_size)
-  called = whom_to_call(survey, timetable.budget, effort)
+  called = whom_to_call(survey, Packing.new(timetable), effort)
   check_ins = if effort is :census { whom_to_check(survey) } else { List<Station>() }
   callers =
     who_calls(survey, effort, called).filter(station => can_relay(timetable.budget, station))
@@ -44,7 +44,7 @@ pub fn plan(survey: Survey, effort: Effort, bundle_size: BundleSize) -> Timetabl
   left_out = pack_check_ins(edit checks, survey, check_ins)
 
   // Those behind a failed relay can take up the whole share, so the suspects have their own.
-  suspected = suspects(survey, checks.budget, check_ins).filter(shelter => left_out.has(shelter))
+  suspected = suspects(survey, checks, check_ins).filter(shelter => left_out.has(shelter))
   _ = pack_check_ins(edit checks, survey, suspected)
 
   // Check-ins come last, so that they can tell of everything else in the round.
@@ -73,11 +73,11 @@ pub fn plan_recount(survey: Survey, bundle_size: BundleSize) -> Timetable {
 
 // In case the relays can't afford them all, those who've been heard trying to answer come first,
 // and then those who've been called least.
-fn whom_to_call(survey: Survey, budget: Budget, effort: Effort) -> List<Station> {
+fn whom_to_call(survey: Survey, packing: Packing, effort: Effort) -> List<Station> {
   called = survey.roll.missing().filter(shelter => match effort {
     :leads => survey.times_called(shelter) < calls_per_lead
-      and way_home(survey, budget, shelter) is not none
-    :search => way_home(survey, budget, shelter) is not none
+      and way_home(survey, packing, shelter) is not none
+    :search => way_home(survey, packing, shelter) is not none
     :census => true
   })
 
@@ -104,13 +104,13 @@ fn who_calls(survey: Survey, effort: Effort, called: [Station]) -> List<Station>
 
 // The relays on the ways to and from those of the shelters that are in doubt, in the order that
 // they were reached. The first to have failed can be singled out, if those before it check in too.
-fn suspects(survey: Survey, budget: Budget, shelters: [Station]) -> List<Station> {
+fn suspects(survey: Survey, packing: Packing, shelters: [Station]) -> List<Station> {
   doubted = shelters.filter(shelter => {
     survey.doubts.get(shelter) is some(doubts) and doubts < routes.silent_doubts
   })
 
-  hops = routes.way_out(survey.chart, budget, survey.doubts, doubted)
-    + doubted.flat_map(shelter => way_home(survey, budget, shelter) else [])
+  hops = routes.way_out(survey.chart, packing.budget, survey.doubts, doubted)
+    + doubted.flat_map(shelter => way_home(survey, packing, shelter) else [])
   speakers = Set.of(hops.map(hop => hop.speaker))
   survey.roll.answers.map(answer => answer.shelter).filter(shelter => speakers.has(shelter))
 }
@@ -130,8 +130,14 @@ fn with_repeats(survey: Survey, callers: [Station], called: [Station]) -> Map<St
   repeats
 }
 
-fn way_home(survey: Survey, budget: Budget, shelter: Station) -> List<Hop>? {
-  routes.way_home(survey.chart, budget, survey.doubts, shelter)
+fn way_home(survey: Survey, packing: Packing, shelter: Station) -> List<Hop>? {
+  routes.way_home(
+    survey.chart,
+    packing.budget,
+    survey.doubts,
+    shelter,
+    (from, to) => packing.has_seat(from, to),
+  )
 }
 
 fn can_relay(budget: Budget, station: Station) -> Bool {
@@ -167,8 +173,8 @@ fn pack_answers(edit packing: Packing, survey: Survey, effort: Effort, called: [
   for shelter in called {
     // A first call may use all that the relays can spare, unless they have yet to check in.
     is_rationed = effort is :census or survey.times_called(shelter) > 0
-    for way in ways_home(survey, packing.budget, shelter) {
-      if is_rationed and not is_within(packing.budget, way, limits) { continue }
+    for way in ways_home(survey, packing, shelter) {
+      if is_rationed and not is_within(packing, way, limits) { continue }
       packing.add(way)
     }
 
@@ -178,12 +184,18 @@ fn pack_answers(edit packing: Packing, survey: Survey, effort: Effort, called: [
 }
 
 // If one way has let a shelter down before, its answer is sent by two.
-fn ways_home(survey: Survey, budget: Budget, shelter: Station) -> List<List<Hop>> {
-  way = way_home(survey, budget, shelter) else return []
+fn ways_home(survey: Survey, packing: Packing, shelter: Station) -> List<List<Hop>> {
+  way = way_home(survey, packing, shelter) else return []
   if survey.times_called(shelter) == 0 { return [way] }
 
-  other = routes.other_way_home(survey.chart, budget, copy survey.doubts, way) else return [way]
-  [way, other]
+  other = routes.other_way_home(
+    survey.chart,
+    packing.budget,
+    copy survey.doubts,
+    way,
+    (from, to) => packing.has_seat(from, to),
+  )
+  if other is some(second) { [way, second] } else { [way] }
 }
 
 // Returns the shelters for which the relays' share wasn't enough.
@@ -191,12 +203,8 @@ fn pack_check_ins(edit packing: Packing, survey: Survey, shelters: [Station]) ->
   limits = load_limits(packing.budget, survey, check_in_percent)
   var left_out = Set<Station>()
   for shelter in shelters {
-    way = way_home(survey, packing.budget, shelter) else continue
-    if is_within(packing.budget, way, limits) {
-      packing.add(way)
-    } else {
-      _ = left_out.add(shelter)
-    }
+    way = way_home(survey, packing, shelter) else continue
+    if is_within(packing, way, limits) { packing.add(way) } else { _ = left_out.add(shelter) }
   }
 
   left_out
@@ -210,7 +218,7 @@ fn load_limits(budget: Budget, survey: Survey, percent: Int) -> List<Int> {
   )
 }
 
-// A way may take a relay past its limit, so that even the smallest share carries one answer.
-fn is_within(budget: Budget, way: [Hop], limits: [Int]) -> Bool {
-  way.all(hop => budget.load(hop.listener) <= limits[hop.listener])
+// A way may take a relay past its limit, so that even the smallest share pays for one bundle.
+fn is_within(packing: Packing, way: [Hop], limits: [Int]) -> Bool {
+  packing.paying_relays(way).all(relay => packing.budget.load(relay) <= limits[relay])
 }

@@ -33,6 +33,14 @@ test "the one who hears a missing shelter checks in, if only one can" {
   expect is_called(turns, 3) and not is_called(turns, 2)
 }
 
+test "a relay's share is counted in bundles, and check-ins are bundled apart and last" {
+  // Relay 1's share for check-ins pays for its own and one bundle, which has no room for 5.
+  relay = answer_from(1, [0, 2, 3, 4, 5, 6, 7, 8, 9], charge: 225)
+  survey = survey_after(9, [relay] + [2, 3, 4, 5].map(shelter => answer_from(shelter, [1])))
+  expect plan(survey, :census, 3).turns(40)[1].map(turn => turn.cargo)
+    == [:poll, :bundle([6, 7, 8]), :bundle([9]), :own_answer, :bundle([2, 3, 4])]
+}
+
 type Count = Int where 1 <= it <= 12
 
 // Some of the shelters have answered, with any links, and with batteries that are often marginal.

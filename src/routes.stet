@@ -37,7 +37,7 @@ pub fn repeats_for(signal: Signal) -> Size { min(sends_for(signal), max_repeats)
 // The hops that take a poll to each of the targets that can be reached. They form a tree, and each
 // comes after the hop that feeds it.
 pub fn way_out(chart: Chart, budget: Budget, doubts: Doubts, targets: [Station]) -> List<Hop> {
-  paths = cheapest_paths(chart, budget, doubts, base_station, none)
+  paths = cheapest_paths(chart, budget, doubts, base_station, none, (_, _) => false)
   var hops = Set<Hop>()
   for target in targets {
     if paths.path(target) is some(path) { hops.extend(hops_along(chart, path)) }
@@ -46,8 +46,16 @@ pub fn way_out(chart: Chart, budget: Budget, doubts: Doubts, targets: [Station])
   hops.keys()
 }
 
-pub fn way_home(chart: Chart, budget: Budget, doubts: Doubts, shelter: Station) -> List<Hop>? {
-  paths = cheapest_paths(chart, budget, doubts, shelter, base_station)
+// A relay with nothing left to spare can still take an answer to a station for which it has a seat
+// free, in a bundle that's already paid for.
+pub fn way_home(
+  chart: Chart,
+  budget: Budget,
+  doubts: Doubts,
+  shelter: Station,
+  has_seat: fn(Station, Station) -> Bool,
+) -> List<Hop>? {
+  paths = cheapest_paths(chart, budget, doubts, shelter, base_station, has_seat)
   hops_along(chart, try paths.path(base_station))
 }
 
@@ -57,10 +65,11 @@ pub fn other_way_home(
   budget: Budget,
   take doubts: Doubts,
   first: [Hop],
+  has_seat: fn(Station, Station) -> Bool,
 ) -> List<Hop>? {
   for hop in first[1..] { doubts.increment(hop.speaker) }
 
-  other = try way_home(chart, budget, doubts, first[0].speaker)
+  other = try way_home(chart, budget, doubts, first[0].speaker, has_seat)
   if other == first { none } else { other }
 }
 
@@ -70,19 +79,22 @@ fn cheapest_paths(
   doubts: Doubts,
   start: Station,
   goal: Station?,
+  has_seat: fn(Station, Station) -> Bool,
 ) -> graph.ShortestPaths {
   var search = graph.Search.new(1 << 30)  // This is only an upper bound, and takes no memory.
 
   // allow(slow-guard): the list has one item.
   search.start([graph.Step { to: start, cost: 0 }])
   while search.next() is some((speaker, _)) and goal != speaker {
-    var price = airtime_price
+    var price = airtime_price, is_spent = false
     if speaker != start {
-      price += battery_price(budget.spare(speaker)) else continue
-      price += doubt_price * (doubts.get(speaker) else 0)
+      spare = budget.spare(speaker)
+      is_spent = spare == 0
+      price += battery_price(spare) + doubt_price * (doubts.get(speaker) else 0)
     }
 
     for listener, contact in chart.listeners(speaker) {
+      if is_spent and not has_seat(speaker, listener) { continue }
       _ = search.relax(graph.Step { to: listener, cost: u32(price * sends_for(contact.signal)) })
     }
   }
@@ -94,9 +106,9 @@ const airtime_price = 10
 const doubt_price = 10 * airtime_price
 
 // A send costs double from a radio with 20% to spare, and ever more as it nears its reserve.
-fn battery_price(spare: Int) -> Int? {
-  if spare == 0 { return none }
-  airtime_price * 20 * protocol.sends_per_percent / spare
+// A seat in its last bundle costs as much as that bundle did.
+fn battery_price(spare: Int) -> Int {
+  airtime_price * 20 * protocol.sends_per_percent / max(spare, 1)
 }
 
 fn hops_along(chart: Chart, path: graph.ShortestPath) -> List<Hop> {

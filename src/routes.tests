@@ -23,8 +23,10 @@ fn describe(hops: List<Hop>?) -> Text {
   found.map(hop => "{hop.speaker}{">".repeat(hop.repeats)}{hop.listener}").join(" ")
 }
 
+fn no_seat(_speaker: Station, _listener: Station) -> Bool { false }
+
 fn home_from_3(chart: Chart, charges: [Charge]) -> Text {
-  describe(way_home(chart, budget_of(charges), Map(), 3))
+  describe(way_home(chart, budget_of(charges), Map(), 3, no_seat))
 }
 
 test "the way home needn't be the way out" {
@@ -59,6 +61,14 @@ test "the way out shares its hops, and leaves out whom it can't reach" {
 test "a doubted relay is a last resort" {
   chart = chart_of([(3, 1, 100), (1, 0, 100), (3, 4, 100), (4, 2, 100), (2, 0, 100)])
   doubts: Doubts = Map.of_pairs([(1, 1)])
-  expect describe(way_home(chart, budget_of([900; 4]), doubts, 3)) == "3>4 4>2 2>0"
-  expect describe(way_home(chart, budget_of([900]), doubts, 3)) == "3>1 1>0"
+  expect describe(way_home(chart, budget_of([900; 4]), doubts, 3, no_seat)) == "3>4 4>2 2>0"
+  expect describe(way_home(chart, budget_of([900]), doubts, 3, no_seat)) == "3>1 1>0"
+}
+
+test "a relay with nothing to spare takes an answer only where it has a seat, as a last resort" {
+  chart = chart_of([(3, 1, 100), (1, 0, 100), (1, 2, 100), (2, 0, 100), (3, 4, 100), (4, 0, 100)])
+  (spent, fresh) = (budget_of([200, 900, 900, 200]), budget_of([200, 900, 900, 900]))
+  expect describe(way_home(chart, spent, Map(), 3, (from, to) => (from, to) == (1, 2)))
+    == "3>1 1>2 2>0"
+  expect describe(way_home(chart, fresh, Map(), 3, (from, _) => from == 1)) == "3>4 4>0"
 }
