@@ -3,22 +3,29 @@
 import ./base
 import ./drill { Run, answers_in, is_relayed, observe, observe_interrupted, shelter_at }
 import ./field { Field }
-import ./protocol { Battery, Frame, Slot, Stamp, Station }
+import ./protocol { Battery, BundleSize, Frame, Slot, Stamp, Station }
 import ./report
 
-pub fn audit(field: Field, seed: Int, tries: base.Tries = base.default_tries) -> Run {
-  seen = observe(field, seed, tries)
-  expect_rules_kept(field, seen)
+pub fn audit(
+  field: Field,
+  seed: Int,
+  bundle_size: BundleSize,
+  tries: base.Tries = base.default_tries,
+) -> Run {
+  seen = observe(field, seed, tries, bundle_size)
+  expect_rules_kept(field, seen, bundle_size)
   seen
 }
 
-pub fn audit_interrupted(field: Field, seed: Int, used_slots: Size) {
-  expect_rules_kept(field, observe_interrupted(field, seed, used_slots))
+pub fn audit_interrupted(field: Field, seed: Int, bundle_size: BundleSize, used_slots: Size) {
+  expect_rules_kept(field, observe_interrupted(field, seed, used_slots, bundle_size), bundle_size)
 }
 
-fn expect_rules_kept(field: Field, seen: Run) {
+fn expect_rules_kept(field: Field, seen: Run, bundle_size: BundleSize) {
   expect_only_acknowledgments_count(field, seen)
   expect_radios_obey(field, seen)
+  expect_bundles_fit(seen, bundle_size)
+  expect_bundles_go_with_what_arrived(field, seen)
   expect_reserves_kept(field, seen)
   expect_orders_affordable(field, seen)
   expect_low_radios_left_alone(seen)
@@ -97,6 +104,52 @@ fn follows(frame: Frame, speaker: Station, earlier: Frame) -> Bool {
   }
 
   frame.message == earlier.message
+}
+
+// Only other shelters' answers go together, each once, and no more of them than were allowed.
+fn expect_bundles_fit(seen: Run, bundle_size: BundleSize) {
+  for sent in seen.sent() {
+    expect 1 <= sent.frames.size <= bundle_size
+    if sent.frames.size > 1 {
+      shelters = Set.of(answers_in(sent).map(answer => answer.shelter))
+      expect shelters.size == sent.frames.size and not shelters.has(sent.speaker)
+    }
+  }
+}
+
+// In a bundle's turn, a relay that still works sends all of its answers that it has heard so far.
+fn expect_bundles_go_with_what_arrived(field: Field, seen: Run) {
+  var heard = Map<(Station, Station), List<Slot>>(), carried = Map<(Station, Slot), Set<Station>>()
+  for traffic in seen.log {
+    for sent in traffic.transmissions {
+      shelters = answers_in(sent).map(answer => answer.shelter)
+      carried[(sent.speaker, traffic.slot)] = Set.of(shelters)
+      for listener in sent.heard_by {
+        for shelter in shelters {
+          heard.get_or_insert((listener, shelter), []).push(traffic.slot)
+        }
+      }
+    }
+  }
+
+  for orders in seen.orders() {
+    start = orders[0][0].slot
+    for relay, own in orders.value {
+      for turn in own {
+        :bundle(shelters) = turn.cargo else continue
+        if turn.slot >= seen.base.now { continue }
+
+        has_failed = shelter_at(field, relay).fails_at is some(slot) and slot <= turn.slot
+        arrived = shelters.filter(shelter => {
+          heard.get((relay, shelter)) is some(slots)
+            and slots.any(slot => start <= slot < turn.slot)
+        })
+
+        expected = if has_failed or arrived.is_empty() { none } else { some(Set.of(arrived)) }
+        expect carried.get((relay, turn.slot)) == expected
+      }
+    }
+  }
 }
 
 fn expect_reserves_kept(field: Field, seen: Run) {

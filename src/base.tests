@@ -3,9 +3,12 @@ import random
 import ./audit { audit, audit_interrupted }
 import ./drill { Run, field_of, is_relayed, observe, shelter_at, sketch }
 import ./field { Field, Link }
-import ./protocol { Station }
+import ./protocol { BundleSize, Station }
 
 type ShelterCount = Int where 0 <= it <= 20
+
+// A generated field is tried without bundles, and with bundles of this size.
+type Bundled = Int where 2 <= it <= 12
 
 // Scatters the stations over a square. Ranges that differ make links that go one way.
 fn scatter(edit rng: random.Rng, shelter_count: Size, range_spread: Int) -> Field {
@@ -42,23 +45,27 @@ fn reachable(field: Field, is_fit: fn(Station) -> Bool) -> List<Station> {
 test "over clear links, exactly the shelters that can be reached are" (
   seed: Int,
   count: ShelterCount,
+  bundled: Bundled,
 ) {
+  bundle_size = each(1, bundled)
   var rng = random.new(seed), valley = scatter(edit rng, count, 7)
   for edit shelter in valley.shelters {
     if rng.chance(0.2) { shelter.battery.charge = 150 }
   }
 
-  expect audit(valley, seed).reached()
+  expect audit(valley, seed, bundle_size).reached()
     == reachable(valley, station => shelter_at(valley, station).battery.charge > 200)
 }
 
 test "over clear two-way links, sharing the air never costs a second call" (
   seed: Int,
   count: ShelterCount,
+  bundled: Bundled,
 ) {
+  bundle_size = each(1, bundled)
   var rng = random.new(seed)
   valley = scatter(edit rng, count, 0)
-  seen = audit(valley, seed)
+  seen = audit(valley, seed, bundle_size)
   if reachable(valley, _ => true).size == count {
     expect valley.shelters.all(shelter => seen.base.survey.times_called(shelter.station) == 1)
   }
@@ -83,28 +90,43 @@ fn rough_field(seed: Int, count: Size) -> Field {
   valley
 }
 
-fn audit_rough_field(seed: Int, count: Size, tries: Tries = default_tries) {
-  _ = audit(rough_field(seed, count), seed, tries)
+fn audit_rough_field(
+  seed: Int,
+  count: Size,
+  bundle_size: BundleSize,
+  tries: Tries = default_tries,
+) {
+  _ = audit(rough_field(seed, count), seed, bundle_size, tries)
 }
 
 test "the rules hold with faint links, marginal batteries, old answers and failing radios" (
   seed: Int,
   count: ShelterCount,
+  bundled: Bundled,
 ) {
-  audit_rough_field(seed, count)
+  bundle_size = each(1, bundled)
+  audit_rough_field(seed, count, bundle_size)
 }
 
-test "the rules hold however long the search goes on" (seed: Int) {
+test "the rules hold however long the search goes on" (seed: Int, bundled: Bundled) {
   set_time_limit(120s)
-  audit_rough_field(seed, each(8, 12, 16, 20), tries: 40)
+  bundle_size = each(1, bundled)
+  audit_rough_field(seed, each(8, 12, 16, 20), bundle_size, tries: 40)
 }
 
-test "the rules hold whenever the roll call is interrupted" (seed: Int, count: ShelterCount) {
+test "the rules hold whenever the roll call is interrupted" (
+  seed: Int,
+  count: ShelterCount,
+  bundled: Bundled,
+) {
   set_time_limit(120s)
+  bundle_size = each(1, bundled)
   var rng = random.new(seed)
   for valley in [rough_field(seed, count + 1), faint_field(seed, count + 1)] {
-    used_slots = observe(valley, seed).log.size
-    if used_slots > 0 { audit_interrupted(valley, seed, rng.between(1, used_slots)) }
+    used_slots = observe(valley, seed, bundle_size: bundle_size).log.size
+    if used_slots > 0 {
+      audit_interrupted(valley, seed, bundle_size, rng.between(1, used_slots))
+    }
   }
 }
 
@@ -113,18 +135,25 @@ test "a relay that nobody hears is shown truly, in whichever slot the roll call 
   var valley = sketch(5, "0=1 0>2 2>1 2=3 2=4 2=5")
   shelter_at(edit valley, 1).fails_at = 28
   shelter_at(edit valley, 2).battery.charge = 220
-  audit_interrupted(valley, 1, each(1..=observe(valley).log.size))
+  bundle_size = each(1, 2)
+  used_slots = observe(valley, bundle_size: bundle_size).log.size
+  audit_interrupted(valley, 1, bundle_size, each(1..=used_slots))
 }
 
 test "a lead can have a way home when there's no longer a way out to it" {
-  audit_rough_field(7, 12)
+  audit_rough_field(7, 12, each(1, 4))
 }
 
-test "a relay that fails costs no shelter that has another way" (seed: Int, count: ShelterCount) {
+test "a relay that fails costs no shelter that has another way" (
+  seed: Int,
+  count: ShelterCount,
+  bundled: Bundled,
+) {
+  bundle_size = each(1, bundled)
   var rng = random.new(seed), valley = scatter(edit rng, count + 1, 7)
   failing = rng.between(1, count + 1)
   shelter_at(edit valley, failing).fails_at = rng.below(8 * (count + 1))
-  reached = audit(valley, seed).reached()
+  reached = audit(valley, seed, bundle_size).reached()
   for shelter in reachable(valley, station => station != failing) {
     expect shelter == failing or reached.has(shelter)
   }
@@ -198,33 +227,35 @@ fn maze(edit rng: random.Rng, shelter_count: Size) -> Field {
 type MazeCount = Int where 5 <= it <= 80
 
 // Each of the first few relays toward the last shelter fails in turn, just before its answer.
-fn expect_ways_round_failures(seed: Int, count: Size) {
+fn expect_ways_round_failures(seed: Int, count: Size, bundle_size: BundleSize) {
   var rng = random.new(seed)
   healthy = maze(edit rng, count)
-  seen = observe(healthy, seed)
+  seen = observe(healthy, seed, bundle_size: bundle_size)
   last = seen.base.survey.roll.answers[count - 1].shelter
   last_round = seen.orders().last() else panic("some round reached it")
   for relay in seen.base.survey.trails[last][1..].first_items(3) {
     var valley = copy healthy
     shelter_at(edit valley, relay).fails_at = last_round[0][0].slot
-    expect abandoned(valley, observe(valley, seed)) == []
+    expect abandoned(valley, observe(valley, seed, bundle_size: bundle_size)) == []
   }
 }
 
 test "a relay that fails costs no shelter that the base knows another way to" (
   seed: Int,
   count: MazeCount,
+  bundled: Bundled,
 ) {
   set_time_limit(120s)
-  expect_ways_round_failures(seed, count)
+  bundle_size = each(1, bundled)
+  expect_ways_round_failures(seed, count, bundle_size)
 }
 
 test "a failed relay is found among more shelters than can check in" {
-  expect_ways_round_failures(8, 78)
+  expect_ways_round_failures(8, 78, each(1, 4))
 }
 
 test "a failed relay that's singled out only in the last try is still routed round" {
-  expect_ways_round_failures(6, 44)
+  expect_ways_round_failures(6, 44, each(1, 4))
 }
 
 type ChainLength = Int where 1 <= it <= 5
@@ -232,7 +263,7 @@ type CrowdSize = Int where 1 <= it <= 120
 
 // A chain of weak relays leads to a crowd, of which a few hear some relay. The last station is a
 // strong relay, which hears only the base.
-fn expect_crowd_served(seed: Int, length: Size, crowd: Size) {
+fn expect_crowd_served(seed: Int, length: Size, crowd: Size, bundle_size: BundleSize) {
   var rng = random.new(seed)
   strong = length + crowd + 1
   chain = List.filled_by(length, near => "{near}={near + 1}")
@@ -249,19 +280,21 @@ fn expect_crowd_served(seed: Int, length: Size, crowd: Size) {
     }
   }
 
-  expect abandoned(valley, audit(valley, seed)) == []
+  expect abandoned(valley, audit(valley, seed, bundle_size)) == []
 }
 
 test "a crowd that can't answer costs no shelter that the relays can afford" (
   seed: Int,
   length: ChainLength,
   crowd: CrowdSize,
+  bundled: Bundled,
 ) {
   set_time_limit(120s)
-  expect_crowd_served(seed, length, crowd)
+  bundle_size = each(1, bundled)
+  expect_crowd_served(seed, length, crowd, bundle_size)
 }
 
-test "those who hear a crowd take turns to check in" { expect_crowd_served(20, 5, 101) }
+test "those who hear a crowd take turns to check in" { expect_crowd_served(20, 5, 101, each(1, 4)) }
 
 // Every battery starts full, and every link is faint.
 fn faint_field(seed: Int, count: Size) -> Field {
@@ -284,14 +317,19 @@ fn worn_out(seen: Run) -> List<Station> {
 
 type LargeCount = Int where 21 <= it <= 120
 
-test "the rules hold on larger fields with faint links" (seed: Int, count: LargeCount) {
+test "the rules hold on larger fields with faint links" (
+  seed: Int,
+  count: LargeCount,
+  bundled: Bundled,
+) {
   set_time_limit(120s)
-  _ = audit(faint_field(seed, count), seed)
+  bundle_size = each(1, bundled)
+  _ = audit(faint_field(seed, count), seed, bundle_size)
 }
 
 test "a strong relay in a large field is worn down to its reserve, and no further" {
   seed = each(12, 41)
-  expect not worn_out(audit(faint_field(seed, 120), seed)).is_empty()
+  expect not worn_out(audit(faint_field(seed, 120), seed, 1)).is_empty()
 }
 
 test "a strong relay that everyone needs is worn down to its reserve, and no further" {
@@ -305,6 +343,64 @@ test "a strong relay that everyone needs is worn down to its reserve, and no fur
   }
 
   // Some searches end by chance before that, and some spend the last of it on the relay's answers.
-  runs = List.filled_by(12, seed => audit(field_of(count, links), seed))
+  runs = List.filled_by(12, seed => audit(field_of(count, links), seed, 1))
   expect runs.any(seen => worn_out(seen) == [1])
+}
+
+test "bundles wear a weak relay down to its reserve, and no further" {
+  // Once it has passed the poll on, relay 1 has five sends to spare for 60 answers.
+  bundle_size = each(1, 2, 3, 11)
+  spokes = List.filled_by(60, index => "1={index + 2}")
+  var valley = sketch(61, "0=1 {spokes.join(" ")}")
+  shelter_at(edit valley, 1).battery.charge = 210
+  seen = audit(valley, 1, bundle_size)
+  expect seen.reached().size == 1 + 5 * bundle_size
+  expect seen.sent().count(sent => sent.speaker == 1) == 10
+}
+
+// Each shelter and one before it hear each other. A few shelters are deaf, so that the search goes
+// on, and the others check in.
+fn tree(edit rng: random.Rng, shelter_count: Size) -> Field {
+  var links = List<Link>()
+  for shelter in 1..=shelter_count {
+    parent = rng.between(shelter / 4, shelter - 1)
+    links.push(Link { speaker: shelter, listener: parent, signal: 100 })
+    if shelter < 10 or rng.chance(0.9) {
+      links.push(Link { speaker: parent, listener: shelter, signal: 100 })
+    }
+  }
+
+  field_of(shelter_count, links)
+}
+
+test "with one way home, K answers take K/N bundles, and then K check-ins do too" (
+  seed: Int,
+  count: MazeCount,
+  bundled: Bundled,
+) {
+  set_time_limit(120s)
+  var rng = random.new(seed)
+  valley = tree(edit rng, count)
+  seen = audit(valley, seed, bundled)
+  expect seen.reached() == reachable(valley, _ => true)
+
+  for orders in seen.orders() {
+    start = orders[0][0].slot
+    reached = seen.base.survey.roll.answers
+      .filter(answer => answer.sent_at < start)
+      .map(answer => answer.shelter)
+    for _, own in orders.value {
+      bundles =
+        own.filter_map(turn => if turn.cargo is :bundle(shelters) { shelters } else { none })
+      first_check_in = bundles.find_where(bundle => reached.has(bundle[0])) else bundles.size
+      for (part, are_check_ins) in [
+        (bundles[..first_check_in], false),
+        (bundles[first_check_in..], true),
+      ] {
+        shelters = Set.of(part.flat_map(bundle => bundle))
+        expect shelters.all(shelter => reached.has(shelter) == are_check_ins)
+        expect part.size == shelters.size.ceil_div(bundled)
+      }
+    }
+  }
 }

@@ -3,7 +3,7 @@ import tasks
 import ./air { Air, Traffic, Transmission }
 import ./base { Base }
 import ./field { Field, Link, Shelter }
-import ./protocol { Answer, Battery, Bulletin, Frame, Signal, Station, Turns }
+import ./protocol { Answer, Battery, Bulletin, BundleSize, Frame, Signal, Station, Turns }
 import ./simulation { Setup }
 
 // Builds a field from words such as "0=1", for two stations that hear each other, and "1>2", where
@@ -40,9 +40,14 @@ pub data Run { base: Base, log: List<Traffic> }
 
 fn bulletin() -> Bulletin { Bulletin { number: 7, text: "Boil water." } }
 
-pub fn observe(field: Field, seed: Int = 1, tries: base.Tries = base.default_tries) -> Run {
+pub fn observe(
+  field: Field,
+  seed: Int = 1,
+  tries: base.Tries = base.default_tries,
+  bundle_size: BundleSize = 1,
+) -> Run {
   var log = List<Traffic>()
-  setup = Setup { bulletin: bulletin(), seed, tries }
+  setup = Setup { bulletin: bulletin(), seed, tries, bundle_size }
   outcome = simulation.run(field, setup, traffic => log.push(traffic))
   expect outcome.is_finished
   Run { base: outcome, log }
@@ -50,10 +55,15 @@ pub fn observe(field: Field, seed: Int = 1, tries: base.Tries = base.default_tri
 
 // Interrupts the roll call once this many slots have been used. What the stations have begun to
 // send by then has cost them its charge, so the log ends with that, heard by nobody.
-pub fn observe_interrupted(field: Field, seed: Int, used_slots: Size) -> Run {
+pub fn observe_interrupted(
+  field: Field,
+  seed: Int,
+  used_slots: Size,
+  bundle_size: BundleSize,
+) -> Run {
   var log = List<Traffic>()
   earlier_sends = Air.send.calls.size
-  setup = Setup { bulletin: bulletin(), seed, pace: 1s }
+  setup = Setup { bulletin: bulletin(), seed, bundle_size, pace: 1s }
   outcome = tasks.limit_waits(1s * used_slots - 500ms, () => {
     simulation.run(field, setup, traffic => log.push(traffic))
   })
