@@ -12,13 +12,19 @@ pub type Channel {
   links_from: List<List<Link>>,
   rng: random.Rng,
   now: Slot = 0,
-  on_air: SortedMap<Station, List<Frozen<Frame>>> = SortedMap(),
+  on_air: SortedMap<Station, Frames> = SortedMap(),
   alarms: SortedMap<Slot, Set<Station>> = SortedMap(),
-  wakeups: Map<Station, Wakeup> = Map(),
+  wakeups: Map<Station, Due> = Map(),
   awake: Set<Station>,
   bells: List<tasks.Notify>,
   all_listening: tasks.Notify,
 }
+
+// All who hear a transmission share its frames until they wake, since a large bundle that's heard
+// by a crowd would otherwise take their product in memory.
+type Frames = Frozen<List<Frozen<Frame>>>
+data Delivery { speaker: Station, contact: Contact, frames: Frames }
+data Due { now: Slot, delivery: Delivery? = none }
 
 // A station that wakes may send in the slot `now`. What it heard is from the slot before: each
 // frame of one transmission.
@@ -72,7 +78,7 @@ pub fn Channel.new(station_count: Size, links: [Link], seed: Int) -> Channel {
 }
 
 pub fn Channel.send(edit self, station: Station, take frames: List<Frozen<Frame>>) {
-  _ = @on_air.put(station, frames)
+  _ = @on_air.put(station, Frozen.of(frames))
 }
 
 fn Channel.begin_listening(edit self, station: Station, until: Slot?) -> tasks.Notify {
@@ -86,7 +92,11 @@ fn Channel.begin_listening(edit self, station: Station, until: Slot?) -> tasks.N
   @bells[station]
 }
 
-fn Channel.take_wakeup(edit self, station: Station) -> Wakeup? { @wakeups.swap_remove(station) }
+fn Channel.take_wakeup(edit self, station: Station) -> Wakeup? {
+  Due { now, delivery } = try @wakeups.swap_remove(station)
+  some(Delivery { speaker, contact, frames }) = delivery else return Wakeup { now }
+  Wakeup { now, heard: frames.map(frame => Reception { speaker, contact, frame }) }
+}
 
 fn Channel.clock_bell(self) -> tasks.Notify { @all_listening }
 
@@ -99,7 +109,7 @@ fn Channel.end_slot(edit self) -> Traffic? {
   @now = if @on_air.is_empty() { try @alarms.first()?.key } else { slot + 1 }
   transmissions = @deliver(slot)
   if @alarms.remove(@now) is some(due) {
-    for station in due { _ = @wakeups.get_or_insert(station, Wakeup { now: @now }) }
+    for station in due { _ = @wakeups.get_or_insert(station, Due { now: @now }) }
   }
 
   @awake = Set.of(@wakeups.keys())
@@ -114,7 +124,7 @@ fn Channel.deliver(edit self, slot: Slot) -> List<Transmission> {
   on_air = replace(edit @on_air, SortedMap())
   var transmissions = Map<Station, Transmission>(), arrivals = Map<Station, List<Link>>()
   for (speaker, frames) in on_air.pairs() {
-    transmissions[speaker] = Transmission { speaker, frames }
+    transmissions[speaker] = Transmission { speaker, frames: frames.value }
     for link in @links_from[speaker] {
       if @rng.below(100) < link.signal { arrivals.get_or_insert(link.listener, []).push(link) }
     }
@@ -123,11 +133,11 @@ fn Channel.deliver(edit self, slot: Slot) -> List<Transmission> {
   for listener, links in arrivals {
     if on_air.has(listener) { continue }
     if links is [link] {
-      edit sent = transmissions[link.speaker]
-      sent.heard_by.push(listener)
+      transmissions[link.speaker].heard_by.push(listener)
       contact = Contact { slot, signal: link.signal }
-      heard = sent.frames.map(frame => Reception { speaker: link.speaker, contact, frame })
-      @wakeups[listener] = Wakeup { now: slot + 1, heard }
+      frames = on_air.get(link.speaker) else panic("what arrives was sent")
+      delivery = Delivery { speaker: link.speaker, contact, frames }
+      @wakeups[listener] = Due { now: slot + 1, delivery }
     } else {
       for link in links { transmissions[link.speaker].jammed_at.push(listener) }
     }
