@@ -16,7 +16,9 @@ pub type Base {
   // The roll counts answers to the bulletin that the base sends.
   claim @survey.roll.bulletin == @bulletin.number
   claim every method {
-    @bulletin == old @bulletin and @survey.roll.shelter_count == old @survey.roll.shelter_count
+    @bulletin == old @bulletin
+      and @bundle_size == old @bundle_size
+      and @survey.roll.shelter_count == old @survey.roll.shelter_count
   }
 
 // How many times in a row the base tries every kind of round in vain, before it gives up.
@@ -34,6 +36,7 @@ pub fn call_roll(
   bundle_size: BundleSize,
 ) -> Base {
   claim result.bulletin == bulletin and result.survey.roll.shelter_count == shelter_count
+  claim result.bundle_size == bundle_size
 
   // The base sends only in a round, and learns only what the air has just brought it.
   claim never uses Air.send except [Base.run_round]
@@ -137,6 +140,7 @@ fn Base.recount(edit self) {
 fn Base.run_round(edit self, timetable: Timetable) {
   proved require identical(timetable.chart, @survey.chart)
   proved require identical(timetable.budget.batteries, @survey.gauges.batteries())
+  proved require timetable.bundle_size == @bundle_size
 
   // What goes out is the bulletin, with just the timetable's turns, which the relays can afford.
   claim before Air.send(station, frames) {
@@ -146,6 +150,7 @@ fn Base.run_round(edit self, timetable: Timetable) {
       and bulletin.value == old @bulletin
       and identical(frame.turns.value, timetable.turns(old @now))
       and protocol.spares_reserves(frame.turns, (old @survey).gauges.batteries())
+      and protocol.limits_bundles(frame.turns, old @bundle_size)
   }
 
   claim @has_counted_all() and @survey.gauges.includes(old @survey.gauges)
@@ -192,6 +197,20 @@ fn Base.listen_until(edit self, slot: Slot) {
   while @now < slot {
     wakeup = air.listen(base_station, slot) else fail Interrupted {}
     @now = wakeup.now
-    for reception in wakeup.heard { @survey.hear(reception) }
+    @hear_all(wakeup.heard)
+  }
+}
+
+fn Base.hear_all(edit self, receptions: [protocol.Reception]) {
+  claim every heard in receptions {
+    any Survey.hear(_, reception) returned _ { identical(heard, reception) }
+  }
+
+  for done, reception in receptions {
+    invariant every heard in receptions[..done] {
+      any Survey.hear(_, told) returned _ { identical(heard, told) }
+    }
+
+    @survey.hear(reception)
   }
 }

@@ -50,7 +50,7 @@ pub fn Budget.spend(edit self, speaker: Station, cargo: Cargo) -> Bool {
   is_relay = is_relayed(speaker, cargo) or @relays.has(speaker)
   if is_relay and @spare(speaker) == 0 { return false }
 
-  @loads.increment(speaker)
+  @loads[speaker] = @load(speaker) + 1
   if is_relay { _ = @relays.add(speaker) }
   true
 }

@@ -24,6 +24,7 @@ pub fn plan(survey: Survey, effort: Effort, bundle_size: BundleSize) -> Timetabl
   // The timetable's rules are kept by all that the base knows, and not by some other figures.
   claim identical(result.chart, survey.chart)
     and identical(result.budget.batteries, survey.gauges.batteries())
+    and result.bundle_size == bundle_size
 
   var timetable = Timetable.new(survey.chart, survey.gauges.batteries(), bundle_size)
   called = whom_to_call(survey, Packing.new(timetable), effort)
@@ -57,6 +58,7 @@ pub fn plan(survey: Survey, effort: Effort, bundle_size: BundleSize) -> Timetabl
 pub fn plan_recount(survey: Survey, bundle_size: BundleSize) -> Timetable {
   claim identical(result.chart, survey.chart)
     and identical(result.budget.batteries, survey.gauges.batteries())
+    and result.bundle_size == bundle_size
 
   var timetable = Timetable.new(survey.chart, survey.gauges.batteries(), bundle_size)
   check_ins = survey.gauges.written_off()

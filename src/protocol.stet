@@ -55,6 +55,13 @@ pub type Cargo = poll | own_answer | bundle(List<Station>)
 // The most answers that one transmission may carry.
 pub type BundleSize = Int where it >= 1
 
+pub fn Cargo.fits(self, bundle_size: BundleSize) -> Bool {
+  claim if self is :bundle(shelters) { result == (shelters.size <= bundle_size) } else { result }
+
+  :bundle(shelters) = self else return true
+  shelters.size <= bundle_size
+}
+
 // A slot in which a station is to send a cargo, or as much of it as it has by then.
 pub data Turn { slot: Slot, cargo: Cargo }
 
@@ -75,6 +82,17 @@ pub spec fn has_turn(turns: Turns, station: Station, cargo: Cargo, slot: Slot) -
 // How many turns the station has in the slot `first` or later.
 pub spec fn turns_from(turns: Turns, station: Station, first: Slot) -> Int {
   turns_of(turns, station).count(turn => turn.slot >= first)
+}
+
+// No turn is for more than this many answers.
+pub spec fn limits_bundles(turns: Turns, bundle_size: BundleSize) -> Bool {
+  every station: Station {
+    every cargo: Cargo {
+      every slot: Slot {
+        if has_turn(turns, station, cargo, slot) { cargo.fits(bundle_size) }
+      }
+    }
+  }
 }
 
 // Each radio that's asked to relay would still have its reserve after all of its turns.

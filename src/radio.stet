@@ -161,10 +161,12 @@ fn Radio.load_bundles(edit self, reception: Reception, shelter: Station) {
     :bundle(shelters) = turn.cargo else continue
     if turn.slot <= reception.contact.slot or not shelters.has(shelter) { continue }
 
-    edit duty = @duties.get_or_insert(turn.slot, :bundle(Bundle { shelters }))
+    var duty = @duties.remove(turn.slot) else :bundle(Bundle { shelters })
     if edit duty is :bundle(bundle) and bundle.shelters == shelters {
       _ = bundle.arrived.get_or_insert(shelter, reception.frame)
     }
+
+    _ = @duties.put(turn.slot, duty)
   }
 }
 
@@ -177,7 +179,7 @@ pub fn Radio.speak(edit self, now: Slot) -> List<Frozen<Frame>> {
       or any reception in @received { (old self).follows_on(frame, now, reception.frame) }
   }
 
-  // Only other shelters' answers go together, each once, and no more than the turn was for.
+  // Only other shelters' answers go together, each once, and no more than the base's turns allow.
   claim if result.size > 1 {
     every frame in result {
       answer_by(frame) is some(shelter) and shelter != @shelter.station
@@ -185,8 +187,10 @@ pub fn Radio.speak(edit self, now: Slot) -> List<Frozen<Frame>> {
   }
 
   claim result.all_distinct(frame => answer_by(frame))
-  claim result.size <= 1 or any turn in turns_of(result[0].turns, @shelter.station) {
-    turn.slot == now and turn.cargo is :bundle(shelters) and result.size <= shelters.size
+  claim every bundle_size: protocol.BundleSize {
+    if result.size > 0 and protocol.limits_bundles(result[0].turns, bundle_size) {
+      result.size <= bundle_size
+    }
   }
 
   // A send costs one unit of charge, however much it carries, and nothing else does.
@@ -201,6 +205,16 @@ pub fn Radio.speak(edit self, now: Slot) -> List<Frozen<Frame>> {
   if @is_dead(now) { return [] }
 
   frames = @frames_for(duty, now)
+  prove if duty is :bundle(bundle) { frames.size <= bundle.shelters.size } by {
+    if duty is :bundle(loaded) {
+      pigeonhole(loaded.arrived.keys(), shelter => shelter, loaded.shelters)
+    }
+  }
+
+  prove if duty is :bundle(bundle) {
+    has_turn(frames[0].turns, @shelter.station, :bundle(bundle.shelters), now)
+  }
+
   @battery.charge -= 1
   frames
 }

@@ -68,6 +68,15 @@ pub fn Survey.hear(edit self, reception: Reception) {
     or (reception.frame.message is :answer(answer)
       and identical(@roll.answers, old @roll.answers + [answer.value]))
 
+  // A shelter's path is the trail of the frame that its counted answer came in, and never changes.
+  claim every shelter: Station {
+    if @roll.has_reached(shelter) and not (old @roll).has_reached(shelter) {
+      @trails.get(shelter) == reception.frame.trail.map(stamp => stamp.station)
+    } else {
+      @trails.get(shelter) == (old @trails).get(shelter)
+    }
+  }
+
   // Each link on the chart has the later of what it had and what this reception tells of.
   claim every to: Station {
     every from: Station {

@@ -36,6 +36,11 @@ pub type Timetable {
       every j in 0..sends.size { i == j or leaves_clear(@chart, sends[i].speaker, sends[j]) }
     }
   }
+  // No bundle is larger than was asked for.
+  claim every method { @bundle_size == old @bundle_size }
+  claim every sends in @slots {
+    every send in sends { send.cargo.fits(@bundle_size) }
+  }
   // The budget sums up what's in `slots`.
   claim every station: Station { @budget.load(station) == sends_by(@slots, station) }
   claim every sends in @slots {
@@ -68,6 +73,7 @@ pub fn Timetable.new(
   bundle_size: BundleSize,
 ) -> Timetable {
   claim identical(result.chart, old chart) and identical(result.budget.batteries, old batteries)
+  claim result.bundle_size == bundle_size
 
   Timetable { chart, budget: Budget.new(batteries), bundle_size }
 }
@@ -75,7 +81,7 @@ pub fn Timetable.new(
 // Books the first slot from `earliest` on in which the send fits. Returns none if it would ask a
 // radio to relay that can't afford to.
 pub fn Timetable.book(edit self, send: Send, earliest: Offset) -> Offset? {
-  require earliest <= @slots.size
+  require earliest <= @slots.size and send.cargo.fits(@bundle_size)
   claim if result is some(offset) { offset >= earliest and @slots[offset].has(send) }
 
   // The base is never refused, and nor is a radio with charge to spare.
@@ -143,6 +149,7 @@ pub fn Timetable.turns(self, start: Slot) -> Turns {
 
   claim every station: Station { turns_from(result, station, 0) == sends_by(@slots, station) }
   claim protocol.spares_reserves(result, @budget.batteries)
+  claim protocol.limits_bundles(result, @bundle_size)
 
   var turns: Turns = Map()
   for offset, sends in @slots {

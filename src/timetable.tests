@@ -49,3 +49,10 @@ test "a relay is booked down to its reserve and no further" {
   expect timetable.book(hop(1, 0, each(Cargo.poll, Cargo.own_answer)), 0) is none
   expect timetable.turns(40) == orders([(1, :poll, [40, 41])])
 }
+
+test "a bundle costs one send, and is one turn" {
+  var timetable = line_with_charge(201)
+  expect timetable.book(hop(1, 0, :bundle([2, 3])), 0) == 0
+  expect timetable.book(hop(1, 0, :bundle([4])), 0) is none
+  expect timetable.turns(40) == orders([(1, :bundle([2, 3]), [40])])
+}
