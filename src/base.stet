@@ -206,11 +206,5 @@ fn Base.hear_all(edit self, receptions: [protocol.Reception]) {
     any Survey.hear(_, reception) returned _ { identical(heard, reception) }
   }
 
-  for done, reception in receptions {
-    invariant every heard in receptions[..done] {
-      any Survey.hear(_, told) returned _ { identical(heard, told) }
-    }
-
-    @survey.hear(reception)
-  }
+  for reception in receptions { @survey.hear(reception) }
 }

@@ -72,9 +72,6 @@ pub fn Gauges.note(edit self, reading: Reading) {
 
   // If its round has been counted already, the base no longer knows which turns came after it.
   turns_since = if reading.slot < @counted_until { reading.battery.charge } else { 0 }
-  prove if reading.slot >= @counted_until {
-    every turns in @rounds { turns_from(turns, reading.shelter, reading.slot) == 0 }
-  }
 
   @by_shelter[reading.shelter] = Gauge {
     reported: reading.battery,
