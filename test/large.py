@@ -26,13 +26,24 @@ shelters = [
     for place in sorted(places - {(0, 0)})
 ]
 field = json.dumps({"base": {"hears": hears((0, 0))}, "shelters": shelters})
-command = [os.environ["PROGRAM"], "-", "Boil all water.", "--log"]
-run = subprocess.run(command, input=field, capture_output=True, text=True, check=True, timeout=60)
-
-reached = [line.split()[0] for line in run.stdout.splitlines()[4:]]
-assert reached == [shelter["name"] for shelter in shelters], "each shelter is listed once"
-
-relayed = [line.split() for line in run.stderr.splitlines() if " relays " in line]
 weak = {name(place) for place in places if is_weak(place)}
-assert not weak & {words[2] for words in relayed}, "a weak radio relayed"
+
+
+def relayed_lines(*options):
+    command = [os.environ["PROGRAM"], "-", "Boil all water.", "--log", *options]
+    run = subprocess.run(command, input=field, capture_output=True, text=True, check=True, timeout=60)
+
+    reached = [line.split()[0] for line in run.stdout.splitlines()[4:]]
+    assert reached == [shelter["name"] for shelter in shelters], "each shelter is listed once"
+
+    relayed = [line.split() for line in run.stderr.splitlines() if " relays " in line]
+    assert not weak & {words[2] for words in relayed}, "a weak radio relayed"
+    return relayed
+
+
+relayed = relayed_lines()
 assert len(relayed) > 3 * len({words[1] for words in relayed}), "too few relays worked at once"
+
+bundled = relayed_lines("--bundle", "8")
+assert max(words.index("heard") - words.index("of") - 1 for words in bundled if "of" in words) == 8
+assert len(bundled) < len(relayed), "bundles saved no sends"
