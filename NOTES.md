@@ -24,9 +24,10 @@ Each of these holds whatever `--bundle` is.
 - A relay that falls silent is avoided wherever there's another way, until it's heard again. Finding one counts as something new, so the tries start over.
 - If the relays can't afford to call every missing shelter, those that have been heard trying to answer come first.
 - A relay waits until a bundle's answers have had their turns to arrive, and each transmission then takes the earliest slot that it can.
-- Where each station has one way home, a relay that's asked to carry K answers in a round is given K/N bundles, rounded up, at `--bundle N`. Elsewhere, answers that are going to the same next station share bundles as far as they can.
+- Where each station has one way home, a relay that's asked to carry K answers in a round is given K/N bundles, rounded up, at `--bundle N`. Elsewhere, answers that are going to the same next station share bundles as far as they can: an answer doesn't join a bundle if two bundles would then each wait for the other.
 - Check-ins are bundled in the same way, but apart from the round's other answers, and after them.
-- Over a faint link a bundle is repeated as often as a single answer. A shelter that has missed a call may answer by two ways.
+- Over a faint link a bundle is repeated as often as a single answer. A shelter that has missed a call may answer by two ways, and where those share a hop, its two copies go in different bundles.
+- A relay that has been given all the bundles that it can afford still fills their free places. That includes its shares for retries and check-ins, so more shelters may check in when bundles are larger.
 - The base takes every answer in any bundle that it hears, even one that was meant for another station.
 - An answer to another bulletin shows only that its sender was heard. Its needs, battery and links are ignored. So are those of an answer in a name that isn't on the roster.
 - A shelter that hears a relay but can't be heard still gets the bulletin, and is reported as not reached.

@@ -27,6 +27,26 @@ island       never
 
 To watch each transmission, add `--log --pace 100ms`. Ctrl-C reports the answers so far, and `--help` lists the other options. The exit code is 0 if every shelter was reached, 1 if not, 2 for bad input, and 3 if the report couldn't be written.
 
+## Saving charge with `--bundle`
+
+By default, every answer costs each of its relays a transmission. With `--bundle N`, a relay may send up to N other shelters' answers in one, which fills one slot, uses 0.1% and counts as one turn. So a relay with 0.5% to spare can carry ten answers at `--bundle 2`. N is at least 1, which is the default.
+
+A radio's own answer still goes alone, and each relay repacks what it carries. A bundle goes in its turn with whatever has arrived, and isn't sent if that's nothing. A listener gets all of it or none. The report keeps its form, with each shelter's own path, and the log has one line for a bundle, with its names in the roster's order:
+
+    slot 107: clinic relays the answers of chapel, harbor, lookout; heard by base, chapel
+
+These are the means over 40 fields of 120 shelters, as test/savings.py measures them. On its stormy fields, half of the links are faint, some go one way, batteries start at 30 to 100%, and one radio in 20 fails.
+
+| | `--bundle 1` | `--bundle 2` | `--bundle 8` |
+|-|-:|-:|-:|
+| Clear: the busiest radio spends | 10.3% | 7.2% | 3.4% |
+| Clear: shelters reached | 119.2 | 119.2 | 119.2 |
+| Stormy: the busiest radio spends | 22.3% | 19.0% | 12.6% |
+| Stormy: shelters reached | 111.8 | 112.3 | 112.5 |
+| Stormy: reached by a fifth bulletin on the same batteries | 61.0 | 77.3 | 98.4 |
+
+Bundles save less where nearly every link is faint. The relays can then afford more retries and check-ins, so the search may go on longer, and the other radios can spend more than they would have.
+
 ## Reading the batteries
 
 The base can't know what a radio has spent since it was last heard from, so BATTERY gives a range, as in `70-79%`. The upper figure is what the radio had left once it had sent its latest report. The lower is that, less 0.1% for every later turn that the base gave it, taken or not, and is never below 0. After Ctrl-C, that includes every turn of the round that was under way. Both are rounded down, and if they're then equal, just one is shown.
@@ -62,13 +82,13 @@ A field is a JSON file, or `-` for standard input. It has a `base`, with just `h
 
 The base and each radio run as tasks that share one channel, in slots of time. Two transmissions that reach a station in one slot jam each other. The radios first send their call signs, and the base then polls in rounds. A poll carries the bulletin and a timetable, and an answer carries the shelter's needs, its battery and whom it has heard. When the known leads run out, the base has every relay call out, and it gives up after three such tries in a row find nothing new (`--tries`). Each try ends with check-ins, which show who is trying to answer and which relay has failed.
 
-Every answer costs its relays some charge, so the batteries near the base limit how many shelters can be reached. A thousand shelters take a second or two to simulate.
+Every answer or bundle costs its relays some charge, so the batteries near the base limit how many shelters can be reached. A thousand shelters take a second or two to simulate.
 
 | In src/ | What it has |
 |-|-|
 | protocol | What goes over the air |
 | field, radio, air, simulation | The simulated world |
-| base, planner, routes | The rounds, and the paths that they use |
+| base, planner, routes, packing | The rounds, and the paths and bundles that they use |
 | survey, chart, gauges, roll | What the base has learned |
 | budget, timetable | Which transmissions may go, and when |
 | reserve | The proofs that the base's figures protect a real battery, and are true of it |
@@ -76,12 +96,17 @@ Every answer costs its relays some charge, so the batteries near the base limit 
 
 ## What's proved
 
-Each proof is about the base or about one radio, whatever the air brings it. That the air joins them faithfully, by delivering frames unchanged and moving time forward, is only tested.
+Each proof is about the base or about one radio, whatever the air brings it and whatever `--bundle` is. That the air joins them faithfully, by delivering each transmission whole and unchanged and moving time forward, is only tested.
 
 **Who is reached**
 - The base marks a shelter on the roster as reached exactly when it hears an answer in that shelter's name with this bulletin's number. It keeps the first such answer unchanged, and counts no shelter twice.
 - A radio answers only in its own name. It acknowledges this bulletin only after hearing a poll that carried it, and then with its own needs. What it relays, it passes on unchanged.
 - The lists of the reached and the missing are together the roster, each shelter once. Printing them is only tested.
+
+**Bundles**
+- Each answer that a radio relays is one that it heard, unchanged, with that answer's own trail and a true stamp added. The base takes every answer in a bundle that it hears. It keeps as a shelter's path the trail that came with its counted answer.
+- Only other shelters' answers go together, and none of them twice. A bundle costs one send's charge.
+- A radio sends no more answers at once than the turns that came with them allow, and the base sends out no turn for more than its bundle size. That limit is checked each time that a send is booked, and that the planner always meets it is only tested. So are how well answers are packed, and that a bundle takes all that has arrived.
 
 **Batteries**
 - The base sends out exactly the turns of its timetable. They ask a radio to relay only if the base's figure for its battery still covers its reserve after all of its turns in the round.
@@ -104,4 +129,4 @@ Each proof is about the base or about one radio, whatever the air brings it. Tha
 
 The rest is only tested, including the routes, how far check-ins can take a radio below its reserve, and the report. So is reaching every shelter that can be reached, with the exceptions under Limits above.
 
-src/base.tests calls the roll of generated fields of up to 120 shelters, and of some in which a full battery is worn down to its reserve. src/audit.tests judges each by what really went over the air: every send, every round's turns against the real batteries, and every line of the printed report, whose batteries have to cover what the radios really have left. It judges interrupted roll calls in the same way. On fields of up to 20 with clear links, and relays that have ample charge, it expects exactly the shelters that a plain model can reach. In mazes of one-way links where a relay fails, and behind weak relays that hear a crowd of deaf shelters, it expects the base to give up on no shelter that it could still have served. Those exceptions are rare there, about one crowd in 3,000 and fewer mazes, so a long `stet test --for` may find one. Over faint links a shelter can be missed by chance. test/large.py runs about 1,000 shelters through the built program.
+src/base.tests calls the roll of generated fields of up to 120 shelters, and of some in which a full battery is worn down to its reserve. src/audit.tests judges each by what really went over the air: every send, every round's turns against the real batteries, and every line of the printed report, whose batteries have to cover what the radios really have left. It judges interrupted roll calls in the same way. The generated fields are tried without bundles and with bundles of 2 to 12, and where each station has one way home, K answers have to take K/N bundles, rounded up. On fields of up to 20 with clear links, and relays that have ample charge, it expects exactly the shelters that a plain model can reach. In mazes of one-way links where a relay fails, and behind weak relays that hear a crowd of deaf shelters, it expects the base to give up on no shelter that it could still have served. Those exceptions are rare there, about one crowd in 3,000 and fewer mazes, so a long `stet test --for` may find one. Over faint links a shelter can be missed by chance. test/large.py runs about 1,000 shelters through the built program, and test/savings.py checks that bundles pay.
