@@ -72,6 +72,8 @@ pub type Turns = Map<Station, List<Turn>>
 const no_turns = List<Turn>()
 
 pub fn turns_of(turns: Turns, station: Station) -> read List<Turn> {
+  claim if turns.get(station) is some(own) { result == own } else { result.is_empty() }
+
   turns.get(station) else no_turns
 }
 
