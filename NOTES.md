@@ -10,14 +10,17 @@
 7. A reached radio that ends at or below its reserve is always marked "low" or "maybe low", and one that's marked "low" really is.
 8. Bundling never mixes up answers. Each comes out with its own shelter's name, needs, battery and path.
 9. No transmission carries more than `--bundle` answers, or one shelter's twice.
+10. With `--keep P`, relaying never takes a radio below P%, even if the roll call is interrupted.
 
-Each of these holds whatever `--bundle` is.
+Each of these holds whatever `--bundle` and `--keep` are.
 
 ## Other rules
 - The same field, options and seed always give the same report and log.
 - The base learns only from the air. So "last heard" is the latest contact that it heard or was told of, and "never" means that none was reported.
 - A shelter's first answer is the one that's kept.
-- A weak radio still sends its own call sign and answer, and those may take it below its reserve. Once the base has heard that a reached radio is low, or it may be 2% below its reserve, it isn't called in any later round. Its last check-in can cost 0.6% more.
+- A radio's floor is its reserve or `--keep`, whichever is higher, so `--keep` never lets a relay go below its reserve (rule 3). The base counts what a radio can spare from its floor, for paths, retries and check-ins alike.
+- "Low" and "maybe low" go by a radio's own reserve, and not by its floor. A missing shelter's line says that a battery "is being saved" only if it has neither mark, and its lower figure, before rounding, is at or below `--keep`.
+- A weak radio still sends its own call sign and answer, and those may take it below its floor. Once the base has heard that a reached radio is at or below its floor, or it may be 2% below, it isn't called in any later round. Its last check-in can cost 0.6% more.
 - A shelter whose answer never gets to the base may go on trying to answer, without that limit, since its battery is unknown.
 - The base makes three tries by default. The rare misses that remain, which README.md lists, are accepted.
 - Of two paths, the base prefers the one with stronger batteries, even if it's a little longer.
