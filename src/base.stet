@@ -1,7 +1,7 @@
 // The base station, which calls the roll. The air is its only way to learn about the field.
 import ./air { Air }
 import ./planner
-import ./protocol { Bulletin, BundleSize, Frame, Slot, Stamp, Turns, base_station }
+import ./protocol { Bulletin, BundleSize, Charge, Frame, Slot, Stamp, Turns, base_station }
 import ./survey { Progress, Survey, is_possible, most_clues }
 import ./timetable { Timetable }
 
@@ -34,6 +34,7 @@ pub fn call_roll(
   shelter_count: Size,
   tries: Tries,
   bundle_size: BundleSize,
+  keep: Charge,
 ) -> Base {
   claim result.bulletin == bulletin and result.survey.roll.shelter_count == shelter_count
   claim result.bundle_size == bundle_size
@@ -52,7 +53,12 @@ pub fn call_roll(
   // The same holds at the end, even if the roll call is interrupted.
   claim result.has_counted_all()
 
-  var base = Base { bulletin, bundle_size, survey: Survey.new(bulletin.number, shelter_count) }
+  var base = Base {
+    bulletin,
+    bundle_size,
+    survey: Survey.new(bulletin.number, shelter_count, keep),
+  }
+
   base.run(tries) catch Interrupted {} {}
   base
 }

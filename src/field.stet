@@ -1,6 +1,6 @@
 // The simulated field, as its file describes it. The base station is never shown this.
 import json { Json }
-import ./protocol { Battery, Signal, Slot, Station, sends_per_percent }
+import ./protocol { Battery, Percent, Signal, Slot, Station, sends_per_percent }
 
 pub data Field {
   names: List<Text>,  // by station, so the first is the base's
@@ -35,7 +35,6 @@ pub Mistake is Shown {
 }
 
 type Name = Text where not it.is_blank(), "can't be blank"
-type Percent = Int where 0 <= it <= 100
 
 data FieldFile is Json { base: BaseEntry, shelters: List<ShelterEntry> }
 data BaseEntry { hears: Map<Text, Signal> }

@@ -2,6 +2,7 @@
 import ./protocol { Battery, Charge, Slot, Station, Turns, turns_from }
 
 pub type Gauges {
+  pub readonly keep: Charge,  // what the crew wants left in every relay
   by_shelter: Map<Station, Gauge> = Map(),
   counted_until: Slot = 0,
   pub readonly readings: ProofOnly<List<Reading>> = proof_only([]),  // all that it has been told
@@ -31,27 +32,35 @@ spec fn ends_before(turns: Turns, end: Slot) -> Bool {
 pub data Reading { shelter: Station, slot: Slot, battery: Battery }
 
 // The base can't tell which of its turns a radio took, so it counts them all until the next report.
-data Gauge { reported: Battery, reported_at: Slot, turns_since: Size = 0 }
+data Gauge {
+  reported: Battery,
+  reported_at: Slot,
+  floor: Charge,  // the reserve that the base plans with, which `keep` can raise but never lower
+  turns_since: Size = 0,
+}
 
 fn Gauge.at_least(self) -> Battery {
-  Battery { ..@reported, charge: max(@reported.charge - @turns_since, 0) }
+  Battery { charge: max(@reported.charge - @turns_since, 0), reserve: @floor }
 }
 
 // The report itself cost one send.
-fn Gauge.at_most(self) -> Battery { Battery { ..@reported, charge: @reported.charge - 1 } }
+fn Gauge.at_most(self) -> Battery { Battery { charge: @reported.charge - 1, reserve: @floor } }
 
-// How far below its reserve a radio's figure may go, before the base stops hoping for a check-in.
+fn Gauge.reported_spare(self) -> Charge { Battery { ..@reported, reserve: @floor }.spare() }
+
+// How far below its floor a radio's figure may go, before the base stops hoping for a check-in.
 const check_in_overdraft = 2 * protocol.sends_per_percent
 
-// A radio is left in peace once it has said that it's low, or may have sunk too far to be asked.
+// A radio is left in peace once it has said that it's down to its floor, or may have sunk too far
+// to be asked.
 fn Gauge.may_check_in(self) -> Bool {
-  @at_most().spare() > 0 and @turns_since < @reported.spare() + check_in_overdraft
+  @at_most().spare() > 0 and @turns_since < @reported_spare() + check_in_overdraft
 }
 
-pub fn Gauges.new() -> Gauges {
+pub fn Gauges.new(keep: Charge) -> Gauges {
   claim result.readings.is_empty() and result.rounds.is_empty()
 
-  Gauges {}
+  Gauges { keep }
 }
 
 pub spec fn Gauges.has_counted(self, turns: Turns) -> Bool {
@@ -76,6 +85,7 @@ pub fn Gauges.note(edit self, reading: Reading) {
   @by_shelter[reading.shelter] = Gauge {
     reported: reading.battery,
     reported_at: reading.slot,
+    floor: max(reading.battery.reserve, @keep),
     turns_since,
   }
 }
@@ -125,13 +135,13 @@ fn end_of(turns: Turns) -> Slot {
   end
 }
 
-// The least that each reached shelter's battery can have left.
+// The least that each reached shelter's battery can have left, with its floor as its reserve.
 pub fn Gauges.batteries(self) -> Map<Station, Battery> {
   // Each figure is one of that shelter's readings, less at least every turn since.
   claim every shelter, figure in result {
     any reading in @readings {
       reading.shelter == shelter
-        and figure.reserve == reading.battery.reserve
+        and figure.reserve == max(reading.battery.reserve, @keep)
         and figure.charge
           <= max(reading.battery.charge - turns_in(@rounds, shelter, reading.slot), 0)
     }
@@ -141,7 +151,7 @@ pub fn Gauges.batteries(self) -> Map<Station, Battery> {
 }
 
 // What a reached shelter has left: at most what it had once it had sent its latest report, and at
-// least that less every later turn.
+// least that less every later turn. The reserve is the radio's own, whatever its floor is.
 pub data Level { least: Charge, most: Charge, reserve: Charge }
 
 pub type Warning = low | maybe_low
@@ -175,11 +185,11 @@ pub fn Gauges.due_to_check_in(self) -> List<Station> {
     .sorted_by(shelter => (strong[shelter].at_least().spare() > 0, strong[shelter].reported_at))
 }
 
-// The relays whose figures have come down to their reserves, perhaps by turns that they never took.
+// The relays whose figures have come down to their floors, perhaps by turns that they never took.
 // A check-in that's lost takes a figure lower still, so each is listed only until it has been
 // asked.
 pub fn Gauges.written_off(self) -> List<Station> {
   @by_shelter
-    .filter((_, gauge) => gauge.may_check_in() and gauge.turns_since == gauge.reported.spare())
+    .filter((_, gauge) => gauge.may_check_in() and gauge.turns_since == gauge.reported_spare())
     .keys()
 }

@@ -33,7 +33,7 @@ pub fn arrival(answer: Answer) -> Reception {
 }
 
 pub fn survey_after(shelter_count: Size, answers: [Answer]) -> Survey {
-  var survey = Survey.new(bulletin_number, shelter_count)
+  var survey = Survey.new(bulletin_number, shelter_count, keep: 0)
   for answer in answers { survey.hear(arrival(answer)) }
 
   survey

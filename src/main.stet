@@ -5,7 +5,7 @@ import sockets
 import system
 import ./base { Base, Tries, default_tries }
 import ./field { Field }
-import ./protocol { Bulletin, BundleSize }
+import ./protocol { Bulletin, BundleSize, Percent, sends_per_percent }
 import ./report
 import ./simulation { Setup }
 
@@ -16,13 +16,14 @@ data Options {
   number: BulletinNumber = 1,    // the bulletin's number, which each answer has to quote
   tries: Tries = default_tries,  // give up after this many searches in a row find nothing new
   bundle: BundleSize = 1,        // the most answers that a relay may send in one transmission
+  keep: Percent = 0,             // the percentage of charge to leave in every relay
   seed: Int = 1,                 // decides which transmissions a faint link loses
   log: Bool,                     // print every transmission on standard error
   pace: Pace = 0s,               // the real time that a slot takes, as in 100ms
 }
 
 Options is cli.Cli {
-  field as "FIELD", bulletin as "BULLETIN", pace as "--pace DURATION"
+  field as "FIELD", bulletin as "BULLETIN", keep as "--keep P", pace as "--pace DURATION"
 }
 
 type BulletinText = Text where not it.is_blank(), "can't be blank"
@@ -46,6 +47,7 @@ fn call_roll(radios: Field, options: Options) -> Base {
     bulletin,
     tries: options.tries,
     bundle_size: options.bundle,
+    keep: options.keep * sends_per_percent,
     seed: options.seed,
     pace: options.pace,
   }

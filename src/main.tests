@@ -549,3 +549,81 @@ test "a bundle size has no upper limit" with scenarios {
     expect ran.stdout.contains("Reached 7 of 7 shelters in 2 rounds, by slot 33.")
   })
 }
+
+// The school is the only way to and from one farm.
+fn farm_field(battery: Int) -> Text {
+  `{"base": {"hears": {"school": 100}}, "shelters": [`
+    + `{"name": "school", "needs": "water", "battery": `
+    + "{battery}"
+    + `, "hears": {"base": 100, "farm": 100}},`
+    + `{"name": "farm", "needs": "tents", "battery": 80, "hears": {"school": 100}}]}`
+}
+
+test "a radio with more than --keep still relays" with scenarios {
+  expect_report("--keep 50", farm_field(70), 0, """
+    Bulletin 1: Boil all water.
+    Reached 2 of 2 shelters in 2 rounds, by slot 13.
+
+    REACHED  NEEDS  BATTERY  OUT AND BACK
+    school   water  69%      base > school > base
+    farm     tents  79%      base > school > farm > school > base
+
+    """)
+}
+
+test "a radio with less than --keep is routed round, and isn't marked low" with scenarios {
+  field = `{"base": {"hears": {"school": 100, "clinic": 100}}, "shelters": [`
+    + `{"name": "school", "needs": "water", "battery": 48, "hears": {"base": 100, "farm": 100}},`
+    + `{"name": "clinic", "needs": "ice", "battery": 60, "hears": {"base": 100, "chapel": 100}},`
+    + `{"name": "chapel", "needs": "blankets", "battery": 60,`
+    + ` "hears": {"clinic": 100, "farm": 100}},`
+    + `{"name": "farm", "needs": "tents", "battery": 80, "hears": {"school": 100, "chapel": 100}}]}`
+  expect_report("--keep 50", field, 0, """
+    Bulletin 1: Boil all water.
+    Reached 4 of 4 shelters in 3 rounds, by slot 26.
+
+    REACHED  NEEDS     BATTERY  OUT AND BACK
+    school   water     47%      base > school > base
+    clinic   ice       59%      base > clinic > base
+    chapel   blankets  59%      base > clinic > chapel > clinic > base
+    farm     tents     79%      base > clinic > chapel > farm > chapel > clinic > base
+
+    """)
+}
+
+test "bundles carry more answers on the charge above --keep" with scenarios {
+  expect_report("--keep 50 --bundle 4", school_field(8, battery: 51), 0, """
+    Bulletin 1: Boil all water.
+    Reached 9 of 9 shelters in 2 rounds, by slot 42.
+
+    REACHED  NEEDS    BATTERY  OUT AND BACK
+    school   water    50%      base > school > base
+    farm1    2 tents  99%      base > school > farm1 > school > base
+    farm2    3 tents  99%      base > school > farm2 > school > base
+    farm3    4 tents  99%      base > school > farm3 > school > base
+    farm4    5 tents  99%      base > school > farm4 > school > base
+    farm5    6 tents  99%      base > school > farm5 > school > base
+    farm6    7 tents  99%      base > school > farm6 > school > base
+    farm7    8 tents  99%      base > school > farm7 > school > base
+    farm8    9 tents  99%      base > school > farm8 > school > base
+
+    """)
+}
+
+test "a --keep that's no higher than the reserves changes nothing" with scenarios {
+  // The school has more answers to carry than its reserve allows.
+  field = school_field(10, battery: 21)
+  keep = each(0, 10, 20)
+  with_tool(() => {
+    expect run_command("--keep {keep} --log - Evacuate", input: field)
+      == run_command("--log - Evacuate", input: field)
+  })
+}
+
+test "--keep has to be a whole percentage" with scenarios {
+  keep = each("101", "half", "-1", "50.5", "50%", `""`)
+  with_tool(() => {
+    ran = run_command("--keep {keep} - Evacuate", input: farm_field(70))
+    expect ran.exit_code == 2 and ran.stdout == "" and ran.stderr.contains("--keep")
+  })
+}

@@ -13,6 +13,7 @@ pub type Signal = Int where 1 <= it <= 100
 // A charge is counted in transmissions, each of which uses a tenth of a percent of a battery.
 pub const sends_per_percent = 10
 pub type Charge = Int where 0 <= it <= 100 * sends_per_percent
+pub type Percent = Int where 0 <= it <= 100
 
 pub data Battery { charge: Charge, reserve: Charge }
 

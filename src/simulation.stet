@@ -3,13 +3,14 @@ import tasks
 import ./air { Air, Channel, Traffic }
 import ./base { Base }
 import ./field { Field, Shelter }
-import ./protocol { Bulletin, BundleSize }
+import ./protocol { Bulletin, BundleSize, Charge }
 import ./radio { Radio }
 
 pub data Setup {
   bulletin: Bulletin,
   tries: base.Tries = base.default_tries,
   bundle_size: BundleSize = 1,
+  keep: Charge = 0,
   seed: Int = 1,
   pace: Duration = 0s,
 }
@@ -33,7 +34,8 @@ fn run_stations(field: Field, setup: Setup) -> Base {
 }
 
 fn run_base(setup: Setup, shelter_count: Size) -> Base {
-  outcome = base.call_roll(setup.bulletin, shelter_count, setup.tries, setup.bundle_size)
+  outcome =
+    base.call_roll(setup.bulletin, shelter_count, setup.tries, setup.bundle_size, setup.keep)
 
   // The clock can't stop until every station is listening.
   while air.listen(protocol.base_station, none) is not none {}

@@ -3,7 +3,7 @@
 import ./chart { Chart, later }
 import ./gauges { Gauges, Reading }
 import ./protocol {
-  Answer, Cargo, Contact, Frame, Reception, Slot, Stamp, Station, Turns, base_station,
+  Answer, Cargo, Charge, Contact, Frame, Reception, Slot, Stamp, Station, Turns, base_station,
 }
 import ./roll { Roll }
 import ./routes { Doubts }
@@ -27,10 +27,10 @@ pub type Survey {
     }
   }
 
-pub fn Survey.new(bulletin: Int, shelter_count: Size) -> Survey {
+pub fn Survey.new(bulletin: Int, shelter_count: Size, keep: Charge) -> Survey {
   claim result.gauges.readings.is_empty() and result.gauges.rounds.is_empty()
 
-  Survey { roll: Roll.new(bulletin, shelter_count), chart: Chart.new(), gauges: Gauges.new() }
+  Survey { roll: Roll.new(bulletin, shelter_count), chart: Chart.new(), gauges: Gauges.new(keep) }
 }
 
 // The contact on this link that the base has just had itself, or that an acknowledgment lists.
