@@ -627,3 +627,72 @@ test "--keep has to be a whole percentage" with scenarios {
     expect ran.exit_code == 2 and ran.stdout == "" and ran.stderr.contains("--keep")
   })
 }
+
+test "the report tells a battery that's being saved from one that's low" with scenarios {
+  field = `{"base": {"hears": {"school": 100, "library": 100}}, "shelters": [`
+    + `{"name": "school", "needs": "water", "battery": 45, "hears": {"base": 100, "farm": 100}},`
+    + `{"name": "farm", "needs": "tents", "battery": 80, "hears": {"school": 100}},`
+    + `{"name": "library", "needs": "formula", "battery": 12,`
+    + ` "hears": {"base": 100, "quarry": 100}},`
+    + `{"name": "quarry", "needs": "a stretcher", "battery": 80, "hears": {"library": 100}}]}`
+  expect_report("--keep 50", field, 1, """
+    Bulletin 1: Boil all water.
+    Reached 2 of 4 shelters in 7 rounds, by slot 28.
+
+    REACHED  NEEDS    BATTERY  OUT AND BACK
+    school   water    44%      base > school > base
+    library  formula  11% low  base > library > base
+
+    NOT REACHED  LAST HEARD
+    farm         at school in slot 10, where the battery is being saved
+    quarry       at library in slot 12, where the battery is too low to relay
+
+    """)
+}
+
+test "a relay is used down to exactly --keep, and is then being saved" with scenarios {
+  expect_report("--keep 50", school_field(8, battery: 51), 1, """
+    Bulletin 1: Boil all water.
+    Reached 6 of 9 shelters in 8 rounds, by slot 57.
+
+    REACHED  NEEDS    BATTERY  OUT AND BACK
+    school   water    50%      base > school > base
+    farm1    2 tents  99%      base > school > farm1 > school > base
+    farm2    3 tents  99%      base > school > farm2 > school > base
+    farm3    4 tents  99%      base > school > farm3 > school > base
+    farm4    5 tents  99%      base > school > farm4 > school > base
+    farm5    6 tents  99%      base > school > farm5 > school > base
+
+    NOT REACHED  LAST HEARD
+    farm6        at school in slot 25, where the battery is being saved
+    farm7        at school in slot 26, where the battery is being saved
+    farm8        at school in slot 27, where the battery is being saved
+
+    """)
+}
+
+test "at --keep 100, nobody relays" with scenarios {
+  expect_report("--keep 100", farm_field(100), 1, """
+    Bulletin 1: Boil all water.
+    Reached 1 of 2 shelters in 7 rounds, by slot 18.
+
+    REACHED  NEEDS  BATTERY  OUT AND BACK
+    school   water  99%      base > school > base
+
+    NOT REACHED  LAST HEARD
+    farm         at school in slot 6, where the battery is being saved
+
+    """)
+}
+
+test "it's the lower figure, before rounding, that shows a battery is being saved" with scenarios {
+  // The ridge was last heard with over 75%. The harbor ends with a little over 53%.
+  with_tool(() => {
+    ridge = run_command("--keep 75 - Evacuate", input: ridge_field(80)).stdout
+    expect ridge.contains("74-79%  ")
+    expect ridge.ends_with("at ridge in slot 30, where the battery is being saved\n")
+
+    harbor = run_command("--keep 53 valley Evacuate").stdout
+    expect harbor.contains("a pump         53%  ") and harbor.contains("at harbor in slot 32\n")
+  })
+}

@@ -54,9 +54,11 @@ fn last_heard(survey: Survey, names: [Text], shelter: Station) -> Text {
   last = survey.chart.last_heard(shelter) else return "never"
   place = "at {names[last.listener]} in slot {last.slot}"
   if last.listener == base_station { return place }
-  match survey.gauges.level(last.listener).warning() {
+  level = survey.gauges.level(last.listener)
+  match level.warning() {
     some(:low) => "{place}, where the battery is too low to relay"
     some(:maybe_low) => "{place}, where the battery may be too low to relay"
+    none if level.least <= survey.gauges.keep => "{place}, where the battery is being saved"
     none => place
   }
 }
