@@ -1,9 +1,11 @@
 // Judges a whole roll call by what really went over the air and what the batteries really held, and
 // not by what the base believes.
 import ./base
-import ./drill { Run, answers_in, is_relayed, observe, observe_interrupted, shelter_at }
+import ./drill {
+  Run, answers_in, is_relayed, observe, observe_interrupted, shelter_at, with_reserves_raised,
+}
 import ./field { Field }
-import ./protocol { Battery, BundleSize, Frame, Slot, Stamp, Station }
+import ./protocol { Battery, BundleSize, Charge, Frame, Slot, Stamp, Station }
 import ./report
 
 pub fn audit(
@@ -11,28 +13,37 @@ pub fn audit(
   seed: Int,
   bundle_size: BundleSize,
   tries: base.Tries = base.default_tries,
+  keep: Charge = 0,
 ) -> Run {
-  seen = observe(field, seed, tries, bundle_size)
-  expect_rules_kept(field, seen, bundle_size)
+  seen = observe(field, seed, tries, bundle_size, keep)
+  expect_rules_kept(field, seen, bundle_size, keep)
   seen
 }
 
-pub fn audit_interrupted(field: Field, seed: Int, bundle_size: BundleSize, used_slots: Size) {
-  expect_rules_kept(field, observe_interrupted(field, seed, used_slots, bundle_size), bundle_size)
+pub fn audit_interrupted(
+  field: Field,
+  seed: Int,
+  bundle_size: BundleSize,
+  used_slots: Size,
+  keep: Charge = 0,
+) {
+  seen = observe_interrupted(field, seed, used_slots, bundle_size, keep)
+  expect_rules_kept(field, seen, bundle_size, keep)
 }
 
-fn expect_rules_kept(field: Field, seen: Run, bundle_size: BundleSize) {
+fn expect_rules_kept(field: Field, seen: Run, bundle_size: BundleSize, keep: Charge) {
+  raised = with_reserves_raised(field, keep)
   expect_only_acknowledgments_count(field, seen)
   expect_radios_obey(field, seen)
   expect_bundles_fit(seen, bundle_size)
   expect_bundles_go_with_what_arrived(field, seen)
-  expect_reserves_kept(field, seen)
-  expect_orders_affordable(field, seen)
-  expect_low_radios_left_alone(seen)
-  expect_no_radio_drained(field, seen)
+  expect_reserves_kept(raised, seen)
+  expect_orders_affordable(raised, seen)
+  expect_low_radios_left_alone(seen, keep)
+  expect_no_radio_drained(raised, seen)
   expect_true_sightings(seen)
   expect_batteries_as_shown(field, seen)
-  expect_true_report(field, seen)
+  expect_true_report(field, seen, keep)
 }
 
 fn expect_only_acknowledgments_count(field: Field, seen: Run) {
@@ -194,8 +205,9 @@ fn relays_in(orders: protocol.Turns) -> List<Station> {
     .keys()
 }
 
-// A radio gets no turn in any round that begins after the base has heard that it's low.
-fn expect_low_radios_left_alone(seen: Run) {
+// A radio gets no turn in any round that begins after the base has heard that it's low, or has no
+// more than is to be kept.
+fn expect_low_radios_left_alone(seen: Run, keep: Charge) {
   var low = Set<Station>(), orders: protocol.Turns = Map()
   for sent in seen.sent() {
     if sent.speaker == 0 and sent.frames[0].turns.value != orders {
@@ -205,7 +217,7 @@ fn expect_low_radios_left_alone(seen: Run) {
 
     if not sent.heard_by.has(0) { continue }
     for stamp in sent.frames.flat_map(frame => frame.trail) {
-      if stamp.battery is some(Battery { charge, reserve }) and charge - 1 <= reserve {
+      if stamp.battery is some(Battery { charge, reserve }) and charge - 1 <= max(reserve, keep) {
         _ = low.add(stamp.station)
       }
     }
@@ -340,7 +352,7 @@ fn first_trails(seen: Run) -> Map<Station, List<Station>> {
 }
 
 // Every line of the printed report is what the log says that it should be, and there are no others.
-fn expect_true_report(field: Field, seen: Run) {
+fn expect_true_report(field: Field, seen: Run, keep: Charge) {
   trails = first_trails(seen)
   bounds = battery_bounds(field, seen)
   sightings = latest_sightings(seen)
@@ -370,6 +382,8 @@ fn expect_true_report(field: Field, seen: Run) {
           ", where the battery is too low to relay"
         } else if maybe_low.has(listener) {
           ", where the battery may be too low to relay"
+        } else if listener != 0 and bounds[listener].lower <= keep {
+          ", where the battery is being saved"
         } else {
           ""
         }

@@ -1,9 +1,10 @@
 // Whole roll calls on generated fields, each of them audited.
 import random
 import ./audit { audit, audit_interrupted }
-import ./drill { Run, field_of, is_relayed, observe, shelter_at, sketch }
+import ./drill { Run, field_of, is_relayed, observe, shelter_at, sketch, with_reserves_raised }
 import ./field { Field, Link }
-import ./protocol { BundleSize, Station }
+import ./protocol { BundleSize, Percent, Station }
+import ./report
 
 type ShelterCount = Int where 0 <= it <= 20
 
@@ -403,4 +404,61 @@ test "with one way home, K answers take K/N bundles, and then K check-ins do too
       }
     }
   }
+}
+
+// Many batteries are near what's to be kept, and some reserves are too, on either side of it.
+fn field_near(keep: Charge, seed: Int, count: Size) -> Field {
+  var rng = random.new(seed), valley = rough_field(seed, count)
+  for edit shelter in valley.shelters {
+    most = if rng.chance(0.6) { min(keep + 40, 1000) } else { 1000 }
+    shelter.battery.charge = rng.between(max(keep - 5, 0), most)
+    if rng.chance(0.3) {
+      shelter.battery.reserve = rng.between(max(keep - 20, 0), min(keep + 20, 1000))
+    }
+  }
+
+  valley
+}
+
+test "the rules hold when charge is kept back, even if the roll call is interrupted" (
+  seed: Int,
+  count: ShelterCount,
+  bundled: Bundled,
+  percent: Percent,
+) {
+  set_time_limit(120s)
+  (bundle_size, keep) = (each(1, bundled), 10 * percent)
+  var rng = random.new(seed)
+  valley = field_near(keep, seed, count)
+  used_slots = audit(valley, seed, bundle_size, keep: keep).log.size
+  if used_slots > 0 {
+    audit_interrupted(valley, seed, bundle_size, rng.between(1, used_slots), keep)
+  }
+}
+
+test "keeping charge back sends just what raising every reserve would" (
+  seed: Int,
+  count: ShelterCount,
+  bundled: Bundled,
+  percent: Percent,
+) {
+  set_time_limit(120s)
+  (bundle_size, tries, keep) = (each(1, bundled), each(3, 20), 10 * percent)
+  valley = field_near(keep, seed, count)
+  kept = audit(valley, seed, bundle_size, tries, keep)
+  edited = observe(with_reserves_raised(valley, keep), seed, tries, bundle_size)
+  expect kept.orders() == edited.orders()
+  expect kept.log.map(traffic => report.log_lines(traffic, valley.names))
+    == edited.log.map(traffic => report.log_lines(traffic, valley.names))
+}
+
+test "a relay is worn down to what's kept and no further, in whichever slot it's interrupted" {
+  // Once it has passed the poll on, relay 1 has two sends above 50% for seven answers.
+  var valley = sketch(8, "0=1 1=2 1=3 1=4 1=5 1=6 1=7 1=8")
+  shelter_at(edit valley, 1).battery.charge = 507
+  bundle_size = each(1, 3)
+  seen = audit(valley, 1, bundle_size, keep: 500)
+  expect seen.reached().size == 1 + 2 * bundle_size
+  expect seen.sent().count(sent => sent.speaker == 1) == 7
+  audit_interrupted(valley, 1, bundle_size, each(1..=seen.log.size), keep: 500)
 }

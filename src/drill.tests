@@ -3,7 +3,7 @@ import tasks
 import ./air { Air, Traffic, Transmission }
 import ./base { Base }
 import ./field { Field, Link, Shelter }
-import ./protocol { Answer, Battery, Bulletin, BundleSize, Frame, Signal, Station, Turns }
+import ./protocol { Answer, Battery, Bulletin, BundleSize, Charge, Frame, Signal, Station, Turns }
 import ./simulation { Setup }
 
 // Builds a field from words such as "0=1", for two stations that hear each other, and "1>2", where
@@ -36,6 +36,15 @@ pub fn field_of(shelter_count: Size, take links: List<Link>) -> Field {
 
 pub fn shelter_at(field: Field, station: Station) -> edit Shelter { field.shelters[station - 1] }
 
+// The field as a crew would have to edit it, to keep this much back without the option.
+pub fn with_reserves_raised(take field: Field, keep: Charge) -> Field {
+  for edit shelter in field.shelters {
+    if shelter.battery.reserve < keep { shelter.battery.reserve = keep }
+  }
+
+  field
+}
+
 pub data Run { base: Base, log: List<Traffic> }
 
 fn bulletin() -> Bulletin { Bulletin { number: 7, text: "Boil water." } }
@@ -45,9 +54,10 @@ pub fn observe(
   seed: Int = 1,
   tries: base.Tries = base.default_tries,
   bundle_size: BundleSize = 1,
+  keep: Charge = 0,
 ) -> Run {
   var log = List<Traffic>()
-  setup = Setup { bulletin: bulletin(), seed, tries, bundle_size }
+  setup = Setup { bulletin: bulletin(), seed, tries, bundle_size, keep }
   outcome = simulation.run(field, setup, traffic => log.push(traffic))
   expect outcome.is_finished
   Run { base: outcome, log }
@@ -60,10 +70,11 @@ pub fn observe_interrupted(
   seed: Int,
   used_slots: Size,
   bundle_size: BundleSize,
+  keep: Charge,
 ) -> Run {
   var log = List<Traffic>()
   earlier_sends = Air.send.calls.size
-  setup = Setup { bulletin: bulletin(), seed, bundle_size, pace: 1s }
+  setup = Setup { bulletin: bulletin(), seed, bundle_size, keep, pace: 1s }
   outcome = tasks.limit_waits(1s * used_slots - 500ms, () => {
     simulation.run(field, setup, traffic => log.push(traffic))
   })
