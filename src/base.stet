@@ -18,6 +18,7 @@ pub type Base {
   claim every method {
     @bulletin == old @bulletin
       and @bundle_size == old @bundle_size
+      and @survey.gauges.keep == old @survey.gauges.keep
       and @survey.roll.shelter_count == old @survey.roll.shelter_count
   }
 
@@ -38,6 +39,10 @@ pub fn call_roll(
 ) -> Base {
   claim result.bulletin == bulletin and result.survey.roll.shelter_count == shelter_count
   claim result.bundle_size == bundle_size
+
+  // Every round keeps back what was asked for, and the report is given the same figure.
+  claim before Base.run_round(caller, _) { caller.survey.gauges.keep == keep }
+  claim result.survey.gauges.keep == keep
 
   // The base sends only in a round, and learns only what the air has just brought it.
   claim never uses Air.send except [Base.run_round]

@@ -17,6 +17,9 @@ pub type Gauges {
     gauge.turns_since >= min(turns_in(@rounds, shelter, gauge.reported_at), gauge.reported.charge)
   }
   claim every turns in @rounds { ends_before(turns, @counted_until) }
+  // The same charge is kept back in every radio, for the whole roll call.
+  claim every _, gauge in @by_shelter { gauge.floor == max(gauge.reported.reserve, @keep) }
+  claim every method { @keep == old @keep }
 
 pub spec fn turns_in(rounds: [Turns], station: Station, first: Slot) -> Int {
   rounds.sum(turns => turns_from(turns, station, first))
@@ -58,7 +61,7 @@ fn Gauge.may_check_in(self) -> Bool {
 }
 
 pub fn Gauges.new(keep: Charge) -> Gauges {
-  claim result.readings.is_empty() and result.rounds.is_empty()
+  claim result.readings.is_empty() and result.rounds.is_empty() and result.keep == keep
 
   Gauges { keep }
 }

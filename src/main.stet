@@ -42,6 +42,9 @@ fn give_up(exit: Exit, message: Str) -> u8 {
 }
 
 fn call_roll(radios: Field, options: Options) -> Base {
+  // The base is told to keep the crew's percentage of a full battery's 1,000 sends.
+  claim before base.call_roll(keep: kept) { kept * 100 == options.keep * 1000 }
+
   bulletin = Bulletin { number: options.number, text: options.bulletin }
   setup = Setup {
     bulletin,

@@ -34,7 +34,7 @@ spec fn are_given(rounds: [Turns], station: Station, sends: [Slot], first: Slot)
 pub proof fn figure_is_never_too_hopeful(gauges: Gauges, life: Life) {
   require life.is_obedient(gauges, gauges.rounds)
   claim if gauges.batteries().get(life.station) is some(figure) {
-    figure.charge <= life.charge_left() and figure.reserve == life.first.reserve
+    figure.charge <= life.charge_left() and figure.reserve == max(life.first.reserve, gauges.keep)
   }
 
   charge_is_covered(gauges, life, gauges.rounds)
@@ -73,6 +73,9 @@ pub proof fn relay_keeps_its_reserve(
   require has_turn(turns, life.station, cargo, slot)
   require life.station != base_station and cargo != :own_answer
   claim life.charge_left() >= life.first.reserve
+
+  // It also has all that the crew asked to keep.
+  claim life.charge_left() >= gauges.keep
 
   charge_is_covered(gauges, life, gauges.rounds + [turns])
   prove every first: Slot {
