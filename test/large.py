@@ -47,3 +47,7 @@ assert len(relayed) > 3 * len({words[1] for words in relayed}), "too few relays 
 bundled = relayed_lines("--bundle", "8")
 assert max(words.index("heard") - words.index("of") - 1 for words in bundled if "of" in words) == 8
 assert len(bundled) < len(relayed), "bundles saved no sends"
+
+# With no reserves, only --keep holds the weak radios back.
+field = json.dumps({"base": {"hears": hears((0, 0))}, "shelters": [{**each, "reserve": 0} for each in shelters]})
+assert relayed_lines("--keep", "20", "--bundle", "8") == bundled, "--keep 20 differs from reserves of 20%"

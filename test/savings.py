@@ -1,5 +1,5 @@
 #!/usr/bin/env python3
-"""Checks that bundles pay on fields of 120 shelters, and prints the figures that README.md gives."""
+"""Checks that --bundle and --keep pay on fields of 120 shelters, and prints README.md's figures."""
 import collections
 import concurrent.futures
 import json
@@ -34,13 +34,15 @@ def scatter(seed, is_stormy):
     return {"base": {"hears": hears("base")}, "shelters": shelters}
 
 
-def call_roll(field, bundle):
-    """Returns how many shelters were reached, and the percentage that each radio really spent."""
-    command = [os.environ["PROGRAM"], "-", "Boil all water.", "--log", "--bundle", str(bundle)]
+def call_roll(field, bundle, *options):
+    """Runs the field's batteries down. Returns how many were reached, and the percentage that each spent."""
+    command = [os.environ["PROGRAM"], "-", "Boil all water.", "--log", "--bundle", str(bundle), *options]
     run = subprocess.run(command, input=json.dumps(field), capture_output=True, text=True, timeout=60)
     assert run.returncode in (0, 1), run.stderr
     sends = collections.Counter(line.split()[2] for line in run.stderr.splitlines())
     spent = {shelter["name"]: sends[shelter["name"]] / 10 for shelter in field["shelters"]}
+    for shelter in field["shelters"]:
+        shelter["battery"] = round(shelter["battery"] - spent[shelter["name"]])
     return int(run.stdout.splitlines()[1].split()[1]), spent
 
 
@@ -48,8 +50,6 @@ def last_of(bulletins, field, bundle):
     """Sends some bulletins on the same batteries. Returns the last one's greatest cost and its reach."""
     for _ in range(bulletins):
         count, spent = call_roll(field, bundle)
-        for shelter in field["shelters"]:
-            shelter["battery"] = round(shelter["battery"] - spent[shelter["name"]])
     return max(spent.values()), count
 
 
@@ -62,6 +62,19 @@ def measure(is_stormy, bundle, bulletins=1):
     return busiest, reached
 
 
+def urgent_reach(keep):
+    """How many a seventh bulletin reaches in a storm, if the six before it keep this much back."""
+
+    def reaches(seed):
+        field = scatter(seed, True)
+        return [call_roll(field, 8, "--keep", str(percent))[0] for percent in [keep] * 6 + [0]]
+
+    with concurrent.futures.ThreadPoolExecutor(4) as pool:
+        means = [statistics.mean(counts) for counts in zip(*pool.map(reaches, range(FIELDS)))]
+    print(f"stormy, --keep {keep} until the last: reached", ", ".join(f"{mean:.1f}" for mean in means))
+    return means[-1]
+
+
 clear = {bundle: measure(False, bundle) for bundle in (1, 2, 8)}
 assert clear[8][0] <= clear[1][0] / 2, "on clear fields, the busiest relay spends at most half"
 assert clear[8][1] == clear[1][1], "on clear fields, just as many are reached"
@@ -72,3 +85,8 @@ assert stormy[8][1] >= stormy[1][1] - 1, "on stormy fields, about as many are re
 
 fifth = {bundle: measure(True, bundle, bulletins=5) for bundle in (1, 2, 8)}
 assert fifth[8][1] > fifth[1][1], "the fifth bulletin reaches more"
+
+urgent = {keep: urgent_reach(keep) for keep in (0, 30, 50)}
+for keep in (30, 50):
+    assert urgent[keep] > urgent[0], "the urgent bulletin reaches more"
+    assert urgent[keep] >= stormy[8][1] - 1, "the urgent bulletin reaches about as many as a first one"
