@@ -47,6 +47,24 @@ These are the means over 40 fields of 120 shelters, as test/savings.py measures 
 
 Bundles save less where nearly every link is faint. The relays can then afford more retries and check-ins, so the search may go on longer, and the other radios can spend more than they would have.
 
+## Keeping charge back with `--keep`
+
+Routine bulletins wear the relays down. Send them with `--keep P`, and relaying takes no radio below P%. Then leave the option off for an urgent bulletin, which can use what was kept. P is a whole percentage from 0 to 100. A radio's reserve still holds if it's higher than P, so the default of 0 changes nothing.
+
+The base counts what each radio has to spare from P%, in choosing its paths, retries and check-ins. A radio at or below P% still gets the bulletin and answers, and is then left in peace. Its own call signs, answers and check-ins can take a radio below P%, just as they can below its reserve (see Limits).
+
+BATTERY still goes by each radio's own reserve, so one at 45% isn't marked `low` at `--keep 50`. If a missing shelter was last heard at a place whose battery has no mark, but whose lower figure is P% or less before rounding, its line says so. A lower `--keep` may reach it.
+
+    farm         at school in slot 10, where the battery is being saved
+
+The routine bulletins pay for this, by reaching fewer. These are the mean numbers reached on the stormy fields above, at `--bundle 8` and on the same batteries:
+
+| The first six bulletins have | no `--keep` | `--keep 30` | `--keep 50` |
+|-|-:|-:|-:|
+| The first reaches | 112.5 | 112.3 | 95.1 |
+| The sixth reaches | 83.4 | 53.7 | 17.6 |
+| A seventh, with no `--keep`, reaches | 67.0 | 112.4 | 112.4 |
+
 ## Reading the batteries
 
 The base can't know what a radio has spent since it was last heard from, so BATTERY gives a range, as in `70-79%`. The upper figure is what the radio had left once it had sent its latest report. The lower is that, less 0.1% for every later turn that the base gave it, taken or not, and is never below 0. After Ctrl-C, that includes every turn of the round that was under way. Both are rounded down, and if they're then equal, just one is shown.
@@ -59,11 +77,11 @@ The base gives up after three tries in a row find nothing new, so it can miss a 
 - **Over faint links,** by bad luck. A lone shelter on a 50% link is missed in about one run of 20, and in one of 250 with `--tries 10`.
 - **Over clear links,** rarely: if several relays have failed or the relays are nearly at their reserves, and very rarely after one failure. More tries mend most such cases, but not all.
 
-Raise `--tries` if a shelter that you expect to be working isn't reached, and its links are faint or relays have failed. It won't help a shelter that's deaf or out of everyone's range, or whose only relay is `low`. Nor will it reach shelters on a purely one-way loop, where none can answer without another's help, since a radio isn't asked to relay until it has reported its battery.
+Raise `--tries` if a shelter that you expect to be working isn't reached, and its links are faint or relays have failed. It won't help a shelter that's deaf or out of everyone's range, or whose only relay is `low` or down to `--keep`. Nor will it reach shelters on a purely one-way loop, where none can answer without another's help, since a radio isn't asked to relay until it has reported its battery.
 
 More tries cost time and charge:
 - **Every relay pays for every try.** In the valley above, `--tries 10` reaches nobody new, takes 474 slots and not 194, and uses 8.9% of the mill's battery and not 3.3%. Relaying never takes a radio below its reserve.
-- **A reached radio's own check-ins can take it below its reserve.** They stop once it may be 2% below, and the last can cost 0.6% more. The report then marks it `low` or `maybe low`.
+- **A reached radio's own check-ins can take it below its reserve.** They stop once it may be 2% below, and the last can cost 0.6% more. The report then marks it `low` or `maybe low`. If `--keep` is higher than the reserve, the 2% is counted from that, but the marks aren't.
 - **A shelter that hears the base's calls but is never heard has no such limit,** and the report can't show its battery. It spends at least 0.1% in each try that it answers, so `--tries 50` can run one at 5% flat.
 
 ## The field
@@ -96,7 +114,7 @@ Every answer or bundle costs its relays some charge, so the batteries near the b
 
 ## What's proved
 
-Each proof is about the base or about one radio, whatever the air brings it and whatever `--bundle` is. That the air joins them faithfully, by delivering each transmission whole and unchanged and moving time forward, is only tested.
+Each proof is about the base or about one radio, whatever the air brings it and whatever `--bundle` and `--keep` are. That the air joins them faithfully, by delivering each transmission whole and unchanged and moving time forward, is only tested.
 
 **Who is reached**
 - The base marks a shelter on the roster as reached exactly when it hears an answer in that shelter's name with this bulletin's number. It keeps the first such answer unchanged, and counts no shelter twice.
@@ -109,10 +127,10 @@ Each proof is about the base or about one radio, whatever the air brings it and 
 - A radio sends no more answers at once than the turns that came with them allow, and the base sends out no turn for more than its bundle size. That limit is checked each time that a send is booked, and that the planner always meets it is only tested. So are how well answers are packed, and that a bundle takes all that has arrived.
 
 **Batteries**
-- The base sends out exactly the turns of its timetable. They ask a radio to relay only if the base's figure for its battery still covers its reserve after all of its turns in the round.
+- The base sends out exactly the turns of its timetable. They ask a radio to relay only if the base's figure for its battery still covers both its reserve and `--keep` after all of its turns in the round.
 - That figure is a reading that the base heard, less at least every turn that it has given that radio from then on. By the end, every turn that was sent out has been counted, even if the roll call was interrupted.
 - Apart from signing on, a radio sends only in a turn that came with a frame that it heard. It passes those turns on unchanged, reports its battery truly, and uses charge only to send.
-- For a radio whose readings are true, and that after the first of them sends only in the base's turns and at most once in a slot, the figure is never too hopeful. If a round asks it to relay, it really has its reserve at the end of that round (src/reserve.stet). That the radios of a whole field meet those conditions is only tested, and so is that the figure isn't needlessly low.
+- For a radio whose readings are true, and that after the first of them sends only in the base's turns and at most once in a slot, the figure is never too hopeful. If a round asks it to relay, it really has its reserve, and no less than `--keep`, at the end of that round (src/reserve.stet). That the radios of a whole field meet those conditions is only tested, and so is that the figure isn't needlessly low.
 - If such a radio is reached, and each of its readings came with one of its sends, what it really has left is between the lower and the upper figure. If it's at or below its reserve, it's judged low or maybe low, and it's judged low only then. Rounding and printing those are only tested, and so is that they come from its latest report.
 
 **Sharing the air**
@@ -127,6 +145,6 @@ Each proof is about the base or about one radio, whatever the air brings it and 
 
 ## What's tested
 
-The rest is only tested, including the routes, how far check-ins can take a radio below its reserve, and the report. So is reaching every shelter that can be reached, with the exceptions under Limits above.
+The rest is only tested, including the routes, how far check-ins can take a radio below its reserve or `--keep`, and the report. So is reaching every shelter that can be reached, with the exceptions under Limits above.
 
-src/base.tests calls the roll of generated fields of up to 120 shelters, and of some in which a full battery is worn down to its reserve. src/audit.tests judges each by what really went over the air: every send, every round's turns against the real batteries, and every line of the printed report, whose batteries have to cover what the radios really have left. It judges interrupted roll calls in the same way. The generated fields are tried without bundles and with bundles of 2 to 12, and where each station has one way home, K answers have to take K/N bundles, rounded up. On fields of up to 20 with clear links, and relays that have ample charge, it expects exactly the shelters that a plain model can reach. In mazes of one-way links where a relay fails, and behind weak relays that hear a crowd of deaf shelters, it expects the base to give up on no shelter that it could still have served. Those exceptions are rare there, about one crowd in 3,000 and fewer mazes, so a long `stet test --for` may find one. Over faint links a shelter can be missed by chance. test/large.py runs about 1,000 shelters through the built program, and test/savings.py checks that bundles pay.
+src/base.tests calls the roll of generated fields of up to 120 shelters, and of some in which a full battery is worn down to its reserve. src/audit.tests judges each by what really went over the air: every send, every round's turns against the real batteries, and every line of the printed report, whose batteries have to cover what the radios really have left. It judges interrupted roll calls in the same way. The generated fields are tried without bundles and with bundles of 2 to 12, and where each station has one way home, K answers have to take K/N bundles, rounded up. Some are tried with `--keep`, with batteries and reserves on either side of it, and have to give the same log as if every lower reserve had been raised to it. On fields of up to 20 with clear links, and relays that have ample charge, it expects exactly the shelters that a plain model can reach. In mazes of one-way links where a relay fails, and behind weak relays that hear a crowd of deaf shelters, it expects the base to give up on no shelter that it could still have served. Those exceptions are rare there, about one crowd in 3,000 and fewer mazes, so a long `stet test --for` may find one. Over faint links a shelter can be missed by chance. test/large.py runs about 1,000 shelters through the built program, and test/savings.py checks that bundles and `--keep` pay.
