@@ -114,34 +114,39 @@ Every answer or bundle costs its relays some charge, so the batteries near the b
 
 ## What's proved
 
-Each proof is about the base or about one radio, whatever the air brings it and whatever `--bundle` and `--keep` are. That the air joins them faithfully, by delivering each transmission whole and unchanged and moving time forward, is only tested.
+Each proof is about the base or about one radio, whatever it hears and whatever `--bundle` and `--keep` are. What joins them is only tested: reading the field and the options, printing the report, and that the simulated air delivers each transmission whole and unchanged and moves time forward. Below, a *turn* is a slot in which the base has told a radio to send.
 
 **Who is reached**
-- The base marks a shelter on the roster as reached exactly when it hears an answer in that shelter's name with this bulletin's number. It keeps the first such answer unchanged, and counts no shelter twice.
-- A radio answers only in its own name. It acknowledges this bulletin only after hearing a poll that carried it, and then with its own needs. What it relays, it passes on unchanged.
-- The lists of the reached and the missing are together the roster, each shelter once. Printing them is only tested.
+- A shelter on the roster is reached exactly when the base hears an answer in its name with this bulletin's number. The first such answer is kept unchanged, and no shelter is counted twice.
+- A radio answers only in its own name. It acknowledges this bulletin only after hearing it, and then with its own needs.
+- Every shelter is on just one of the two lists, reached or not reached, and is there once.
 
-**Bundles**
-- Each answer that a radio relays is one that it heard, unchanged, with that answer's own trail and a true stamp added. The base takes every answer in a bundle that it hears. It keeps as a shelter's path the trail that came with its counted answer.
-- Only other shelters' answers go together, and none of them twice. A bundle costs one send's charge.
-- A radio sends no more answers at once than the turns that came with them allow, and the base sends out no turn for more than its bundle size. That limit is checked each time that a send is booked, and that the planner always meets it is only tested. So are how well answers are packed, and that a bundle takes all that has arrived.
+**Relays and bundles**
+- A relay passes on only what it heard. It changes nothing, apart from adding itself to the path.
+- The base takes every answer in a bundle that it hears. A shelter's path is the one that came with its counted answer.
+- A bundle has only other shelters' answers, none of them twice, and costs the same as any other transmission.
+- The base gives no turn for more answers than `--bundle`, and a radio keeps to the limit of the turns that it's given. The base's part is checked each time that it plans a transmission, and that the check never stops the program is only tested. So are how well answers are packed, and that a bundle takes all that has arrived.
 
 **Batteries**
-- The base sends out exactly the turns of its timetable. They ask a radio to relay only if the base's figure for its battery still covers both its reserve and `--keep` after all of its turns in the round.
-- That figure is a reading that the base heard, less at least every turn that it has given that radio from then on. By the end, every turn that was sent out has been counted, even if the roll call was interrupted.
-- Apart from signing on, a radio sends only in a turn that came with a frame that it heard. It passes those turns on unchanged, reports its battery truly, and uses charge only to send.
-- For a radio whose readings are true, and that after the first of them sends only in the base's turns and at most once in a slot, the figure is never too hopeful. If a round asks it to relay, it really has its reserve, and no less than `--keep`, at the end of that round (src/reserve.stet). That the radios of a whole field meet those conditions is only tested, and so is that the figure isn't needlessly low.
-- If such a radio is reached, and each of its readings came with one of its sends, what it really has left is between the lower and the upper figure. If it's at or below its reserve, it's judged low or maybe low, and it's judged low only then. Rounding and printing those are only tested, and so is that they come from its latest report.
+- The base's estimate of a battery is a level that the radio reported, less at least 0.1% for every turn from then on. By the end, every turn has been counted, even if the roll call was interrupted.
+- A round asks a radio to relay only if that estimate still covers both its reserve and `--keep` after all of its turns in the round.
+- A radio reports its battery truly, and uses charge only to send. Apart from signing on, it sends only in turns that it has heard of, and it passes the turns on unchanged.
+
+The next two rules are about the real battery (src/reserve.stet). They assume that each level the base has for a radio is true and came with one of its transmissions, and that after the first, the radio sends only in the base's turns, once in a slot at most. That this holds across a whole field is only tested.
+- The estimate is never too high. So a radio that's asked to relay ends that round with at least its reserve, and at least `--keep`. Its own check-ins in later rounds can still take it lower (see Limits).
+- What a reached radio really has left is within its BATTERY range, before rounding. If it's at or below its reserve, it's judged `low` or `maybe low`, and it's judged `low` only then.
+
+That the estimate and the range come from the latest report, and aren't needlessly low, is only tested.
 
 **Sharing the air**
-- Two turns share a slot only if neither one's intended listeners are sending, or are on the base's chart as hearing the other. That the planner names the right listeners is only tested. A link that the base hasn't learned can still cause a jam.
+- Two radios are given the same slot only if, as far as the base knows, nobody who is meant to hear one of them can hear the other, or is sending. Choosing who is meant to hear is only tested. A link that the base hasn't learned can still cause a jam.
 
 **Last heard**
-- For each link, the chart keeps the latest contact that the base had itself or that an acknowledgment listed, and makes none up. A shelter's last sighting is the latest of those.
-- A radio lists only contacts that it had. That it lists the latest ones is only tested.
+- A shelter's "last heard" is the latest time that the base heard it, or that an answer to this bulletin told of hearing it.
+- A radio tells only of what it really heard. That it tells of the latest time is only tested.
 
 **Ending**
-- The base makes a limited number of tries, whatever it hears. The limit depends only on the roster's size and `--tries`, and is far above what a real run takes. That each try ends, in planning and in waiting for its slots, is only tested.
+- The base makes a limited number of tries, whatever it hears. But the limit is about `--tries` times the cube of the number of shelters, so it promises nothing useful about time or charge. That each try ends is only tested.
 
 ## What's tested
 
