@@ -50,7 +50,7 @@ A small field shows it too, if the crew raises `--tries` for faint links, as REA
 
 **What it did:** nothing for 5 s. It then printed "stopped: the grace period after a signal ran out" on standard error, and ended with no report at all.
 
-It depends on the moment, and on the machine's speed. The report was lost at 15, 20, 30 and 40 s, and printed at 10, 50 and 60 s. At `--bundle 8` it was lost at 10 and 11 s. SIGTERM did the same on random stormy fields of 10,000 and, with the machine busy, of 5,000. On one of 3,000, the report came within 1.2 s each time.
+It depends on the moment, and on the machine's speed. The report was lost at 15, 20, 30 and 40 s, and printed at 10, 50 and 60 s. At `--bundle 8` it was lost at 10 and 11 s. SIGTERM did the same on a random stormy field of 10,000. On one of 3,000, the report came within about a second each time.
 
 ### For the owner to decide
 
