@@ -60,3 +60,77 @@ These are as README.md, NOTES.md or the ticket say, but could hurt a crew.
 - **Check-ins can take a radio below `--keep`.** One at 32%, on a 30% link to the base and with two other shelters out of range, ends at 28.2% with `--keep 30 --tries 10 --seed 17`.
 - **A one-way loop stays unreached, even on full batteries.** If a hears the base, b hears a, and the base hears b, neither is reached. SPEC.md expects one-way links.
 - **A faint link can be missed by chance.** A lone shelter on a 50% link was missed with 5.9% of 3,000 seeds, and with 0.6% at `--tries 10`, which is close to README.md's figures.
+
+## 2027-01-09, second review, of 5281796
+
+Two more bugs. The code is the same as above, so that review's findings still stand. It mostly asked whether reports are true. This one asks whether the base reaches all that it could, and at what cost.
+
+**Tried**
+- About 120,000 random fields of 3 to 80 shelters, most with a clear way to every shelter, plus extra clear or faint links and weak, deaf or failing radios. A separate model said who could still have been served over clear links. Five fields had a miss, all with faint links added, which led to bug 3.
+- About 1,100 scattered fields of up to 400 shelters, most with links that fade with distance. No shelter with a clear way was missed.
+- On 13,267 fields with clear links and no failures, every shelter in range of a relay that the base could still use got the bulletin.
+- Roads, crowded towns, and a base that all can hear, each of 1,000 shelters, timed at several `--bundle` sizes, some with deaf or failing radios. That led to bug 4.
+- 1,500 fields, changing one thing at a time. The number of processors, `--pace`, the order of keys, `--number` and old answers made no difference to the outcome, and more `--tries` never lost a shelter.
+- A field with a byte-order mark, in UTF-16, given twice, behind a link or a pipe, and replaced during a run. Fractional batteries, look-alike names, and bulletins that start with a dash. `nohup`, stopping and resuming, and a full or closed log. All were handled or plainly refused.
+
+### Bug 3: a faint shortcut loses shelters that have a clear way home
+
+This road.py puts shelters along a road. Each hears its neighbors at 100%, batteries are full, and no radio fails. The base also hears the distant ones faintly.
+
+```python
+import json, sys
+n, signal = int(sys.argv[1]), int(sys.argv[2])
+names = ["base"] + [f"s{i}" for i in range(1, n + 1)]
+shelters = [{"name": names[i], "needs": "water", "hears": {b: 100 for b in names[i - 1:i + 2:2]}}
+            for i in range(1, n + 1)]
+faint = {name: signal for name in names[2:] if signal}
+print(json.dumps({"base": {"hears": {"s1": 100, **faint}}, "shelters": shelters}))
+```
+
+**Input:** `python3 road.py 60 12 | tmp/main - x --bundle 8 --log`. With no options, `python3 road.py 80 8 | tmp/main - x`.
+
+**Right answer:** all 60, and all 80, as with the faint links taken away (`road.py 60 0`, `road.py 80 0`). README.md allows a miss of a shelter that could have answered over clear links only if a relay has failed or the relays are nearly at their reserves.
+
+**What it did:** it reached 25 of 60, and 45 of 80. In the first, every relay has 93% or more left, and the report has:
+
+    s26          at s25 in slot 2248
+    s27          never
+
+The log shows s26 answering 36 times, in six calls. Its neighbor s25, at 98%, hears all 36, and the base knows of that link, as the report's line shows. But s25 is never asked to carry the answer, which is left to the 12% link every time. The base then gives up on s26 and the 34 behind it.
+
+README.md also allows bad luck over faint links, but nothing here needed a faint link. It does depend on the seed: of seeds 1 to 200, the first input loses shelters with 13 and the second with 47. Worn batteries or `--keep` bring it to shorter roads: `road.py 30 12` with `--keep 70 --seed 56` reaches 18 of 30. `--tries 10` mended both inputs, with all 200 seeds.
+
+### Bug 4: in a crowded town, some failed radios cost two minutes and half of the relays' remaining charge
+
+In this town.py all shelters hear each other, and three of them hear and are heard by the base. Every link is clear and every battery full. Some of the other radios fail.
+
+```python
+import json, random, sys
+n, share = int(sys.argv[1]), float(sys.argv[2])
+rng = random.Random(2)
+names = [f"s{i}" for i in range(n)]
+shelters = [{"name": a, "needs": "water", "hears": {b: 100 for b in names if b != a}} for a in names]
+for shelter in shelters[:3]:
+    shelter["hears"]["base"] = 100
+for shelter in shelters[3:]:
+    if rng.random() < share:
+        shelter["fails_at"] = rng.randrange(n, 9 * n)
+print(json.dumps({"base": {"hears": {a: 100 for a in names[:3]}}, "shelters": shelters}))
+```
+
+**Input:** `python3 town.py 1000 0.1 > town.json`, and then `tmp/main town.json x`.
+
+**Right answer:** 958 reached, in seconds. README.md says that "a thousand shelters take a second or two", and with no failures (`town.py 1000 0`) this field takes 1.5 s. The 42 who are missing failed before they could answer, and no radio that carries an answer ever fails, so there's nobody to find or route round.
+
+**What it did:** it had all 958 answers after round 2, and went on to round 105, which took 124 s. It reached nobody more. The charges are counted from the log.
+
+| | Slot | Left in s0, s1 and s2, the only ways to the base | Mean spent by all |
+|-|-:|-|-:|
+| Last new answer | 5,002 | 62%, 69%, 71% | 0.5% |
+| It gave up | 122,177 | 28%, 27%, 28% | 9.9% |
+
+NOTES.md lets the tries start over when a relay is found silent, so the long search may be meant. I count it as a bug for its time and its cost to the next bulletin. Unlike bug 1, it needs no faint links and no bundles. With one radio in 20 failing it takes about 50 s. `--bundle 8` takes about 20 s, and `--tries 1` stops after 7 rounds with the same count. Scattered fields of 1,000 with as many failures take about 2 s, but there too the busiest relay spent 54 to 64%, against 32 to 43% with none.
+
+### For the owner to decide
+- **The roster's order can hide that `--keep` cost a shelter.** A farm hears and is heard by a school at 45% and a mill at 15%, which both have clear links to the base. At `--keep 50`, both last heard it in slot 9. With the school listed first, the line is "at school in slot 9, where the battery is being saved". With the mill first, it's "at mill in slot 9, where the battery is too low to relay", though leaving off `--keep` reaches the farm. The ticket doesn't say which place wins a tie. Should it be the one that the crew can do something about?
+- **Near their floors, one extra faint link can cost shelters half of the time.** Ten shelters on a clear road, each at 53%, are all reached at `--keep 50`. Add a two-way 30% link between the sixth and the base, and 97 of 200 seeds lose some. README.md allows misses when relays are nearly at their reserves, but calls them rare.
