@@ -164,7 +164,7 @@ test "a relay that fails costs no shelter that has another way" (
 const ample_spare = 20
 
 // The working shelters that were given up on, although the relays that the base had found could
-// still have taken a poll to them and brought their answers home. Every link has to be clear.
+// still have taken a poll to them and brought their answers home, over clear links alone.
 fn abandoned(field: Field, seen: Run) -> List<Station> {
   var sends = Map<Station, Int>()
   for sent in seen.sent() { sends.increment(sent.speaker) }
@@ -178,8 +178,9 @@ fn abandoned(field: Field, seen: Run) -> List<Station> {
     }
   }
 
-  polled = spread(relays, field.links.map(link => (link.speaker, link.listener)))
-  heard = spread(relays, field.links.map(link => (link.listener, link.speaker)))
+  clear = field.links.filter(link => link.signal == 100)
+  polled = spread(relays, clear.map(link => (link.speaker, link.listener)))
+  heard = spread(relays, clear.map(link => (link.listener, link.speaker)))
   working.map(shelter => shelter.station).filter(shelter => {
     polled.has(shelter) and heard.has(shelter) and not seen.base.survey.roll.has_reached(shelter)
   })
@@ -257,6 +258,60 @@ test "a failed relay is found among more shelters than can check in" {
 
 test "a failed relay that's singled out only in the last try is still routed round" {
   expect_ways_round_failures(6, 44, each(1, 4))
+}
+
+fn road(length: Size) -> Field {
+  sketch(length, List.filled_by(length, near => "{near}={near + 1}").join(" "))
+}
+
+// Gives the shelters faint links to the base or a station near it, from there, or both.
+fn with_shortcuts(edit rng: random.Rng, take valley: Field) -> Field {
+  var pairs = Set.of(valley.links.map(link => (link.speaker, link.listener)))
+  (ways, nearest, strongest) = (rng.below(3), rng.below(2) * 4, rng.between(6, 16))
+  for far in 5..=valley.shelters.size {
+    near = rng.between(0, nearest)
+    for way, (speaker, listener) in [(far, near), (near, far)] {
+      if way != ways and pairs.add((speaker, listener)) {
+        valley.links.push(Link { speaker, listener, signal: rng.between(4, strongest) })
+      }
+    }
+  }
+
+  valley
+}
+
+type RoadLength = Int where 40 <= it <= 70
+
+test "faint shortcuts cost no shelter that has a clear way out and home" (
+  seed: Int,
+  length: RoadLength,
+  bundled: Bundled,
+) {
+  set_time_limit(120s)
+  (bundle_size, tries) = each((1, 1), (bundled, default_tries))
+  var rng = random.new(seed)
+  clear = if each(true, false) { road(length) } else { maze(edit rng, length) }
+  var valley = with_shortcuts(edit rng, clear)
+
+  // The less that the relays have to spare, the better a shortcut looks.
+  charge = rng.between(350, 1000)
+  for edit shelter in valley.shelters { shelter.battery.charge = charge }
+
+  expect abandoned(valley, observe(valley, seed, tries, bundle_size)) == []
+}
+
+test "very faint shortcuts cost no shelter whose road has a few good links that aren't clear" {
+  var valley = road(40)
+  for edit link in valley.links {
+    if link.speaker % 10 == 5 { link.signal = 90 }
+  }
+
+  for far in 2..=40 {
+    shelter_at(edit valley, far).battery.charge = 400
+    valley.links.push(Link { speaker: far, listener: 0, signal: 8 })
+  }
+
+  expect observe(valley, seed: each(1..=20)).reached().size == 40
 }
 
 type ChainLength = Int where 1 <= it <= 5
