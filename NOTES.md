@@ -24,6 +24,7 @@ Each of these holds whatever `--bundle` and `--keep` are.
 - A shelter whose answer never gets to the base may go on trying to answer, without that limit, since its battery is unknown.
 - The base makes three tries by default. The rare misses that remain, which README.md lists, are accepted.
 - Of two paths, the base prefers the one with stronger batteries, even if it's a little longer.
+- A first call takes the cheapest way, even over a faint link. Every later call also takes a clear way out and home, if the base knows of one, however long it is. Failing that, it takes one with no link under 48%, which is the faintest that repeats make up for. Check-ins prefer those ways too.
 - A relay that falls silent is avoided wherever there's another way, until it's heard again. Finding one counts as something new, so the tries start over.
 - If the relays can't afford to call every missing shelter, those that have been heard trying to answer come first.
 - A relay waits until a bundle's answers have had their turns to arrive, and each transmission then takes the earliest slot that it can.

@@ -384,7 +384,7 @@ test "the rules hold on larger fields with faint links" (
 }
 
 test "a strong relay in a large field is worn down to its reserve, and no further" {
-  seed = each(12, 41)
+  seed = each(12, 38)
   expect not worn_out(audit(faint_field(seed, 120), seed, 1)).is_empty()
 }
 

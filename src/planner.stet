@@ -31,7 +31,8 @@ pub fn plan(survey: Survey, effort: Effort, bundle_size: BundleSize) -> Timetabl
   check_ins = if effort is :census { whom_to_check(survey) } else { List<Station>() }
   callers =
     who_calls(survey, effort, called).filter(station => can_relay(timetable.budget, station))
-  book_poll(edit timetable, survey, with_repeats(survey, callers, called), check_ins)
+  is_retry = effort is not :leads or called.any(shelter => survey.times_called(shelter) > 0)
+  book_poll(edit timetable, survey, with_repeats(survey, callers, called), check_ins, is_retry)
 
   // There's no poll if there are no leads, or the relays toward them have all run low.
   poll_end = timetable.slots.size
@@ -62,7 +63,7 @@ pub fn plan_recount(survey: Survey, bundle_size: BundleSize) -> Timetable {
 
   var timetable = Timetable.new(survey.chart, survey.gauges.batteries(), bundle_size)
   check_ins = survey.gauges.written_off()
-  book_poll(edit timetable, survey, Map(), check_ins)
+  book_poll(edit timetable, survey, Map(), check_ins, is_retry: true)
   poll_end = timetable.slots.size
   if poll_end > 0 {
     var checks = Packing.new(timetable)
@@ -108,11 +109,11 @@ fn who_calls(survey: Survey, effort: Effort, called: [Station]) -> List<Station>
 // they were reached. The first to have failed can be singled out, if those before it check in too.
 fn suspects(survey: Survey, packing: Packing, shelters: [Station]) -> List<Station> {
   doubted = shelters.filter(shelter => {
-    survey.doubts.get(shelter) is some(doubts) and doubts < routes.silent_doubts
+    survey.doubts.has(shelter) and not routes.is_silent(survey.doubts, shelter)
   })
 
-  hops = routes.way_out(survey.chart, packing.budget, survey.doubts, doubted)
-    + doubted.flat_map(shelter => way_home(survey, packing, shelter) else [])
+  hops = ways_out(survey, packing.budget, doubted, is_retry: true).flat_map(tree => tree)
+    + doubted.flat_map(shelter => check_in_way(survey, packing, shelter) else [])
   speakers = Set.of(hops.map(hop => hop.speaker))
   survey.roll.answers.map(answer => answer.shelter).filter(shelter => speakers.has(shelter))
 }
@@ -142,20 +143,46 @@ fn way_home(survey: Survey, packing: Packing, shelter: Station) -> List<Hop>? {
   )
 }
 
+fn surer_way_home(survey: Survey, packing: Packing, first: [Hop]) -> List<Hop>? {
+  routes.surer_way_home(
+    survey.chart,
+    packing.budget,
+    survey.doubts,
+    first,
+    (from, to) => packing.has_seat(from, to),
+  )
+}
+
 fn can_relay(budget: Budget, station: Station) -> Bool {
   station == base_station or budget.spare(station) > 0
 }
 
-// The callers send the poll to anyone in range. Other relays only pass it on down the tree.
+// The cheapest tree comes last. A faint link in it may have lost the last poll, so a retry first
+// goes by any surer ways.
+fn ways_out(survey: Survey, budget: Budget, targets: [Station], is_retry: Bool) -> List<List<Hop>> {
+  cheapest = routes.way_out(survey.chart, budget, survey.doubts, targets)
+  if not is_retry { return [cheapest] }
+  routes.surer_ways_out(survey.chart, budget, survey.doubts, targets, cheapest) + [cheapest]
+}
+
+// The callers call out in the last tree, once the poll has had every chance to reach them.
 fn book_poll(
   edit timetable: Timetable,
   survey: Survey,
   callers: Map<Station, Size>,
   check_ins: [Station],
+  is_retry: Bool,
 ) {
-  hops = routes.way_out(survey.chart, timetable.budget, survey.doubts, callers.keys() + check_ins)
+  trees = ways_out(survey, timetable.budget, callers.keys() + check_ins, is_retry)
+  for index, tree in trees {
+    book_tree(edit timetable, tree, if index == trees.size - 1 { callers } else { Map() })
+  }
+}
+
+// The callers send the poll to anyone in range. Other relays only pass it on down the tree.
+fn book_tree(edit timetable: Timetable, hops: [Hop], callers: Map<Station, Size>) {
   var holders = Deque<(Station, Offset)>()
-  holders.push_back((base_station, 0))
+  holders.push_back((base_station, timetable.slots.size))
   while holders.pop_front() is some((speaker, ready)) {
     onward = hops.filter(hop => hop.speaker == speaker)
     if onward.is_empty() and not callers.has(speaker) { continue }
@@ -185,10 +212,12 @@ fn pack_answers(edit packing: Packing, survey: Survey, effort: Effort, called: [
   }
 }
 
-// If one way has let a shelter down before, its answer is sent by two.
+// If one way has let a shelter down before, its answer is sent by two. A surer way comes first, in
+// case the relays can't afford both.
 fn ways_home(survey: Survey, packing: Packing, shelter: Station) -> List<List<Hop>> {
   way = way_home(survey, packing, shelter) else return []
   if survey.times_called(shelter) == 0 { return [way] }
+  if surer_way_home(survey, packing, way) is some(surer) { return [surer, way] }
 
   other = routes.other_way_home(
     survey.chart,
@@ -205,11 +234,19 @@ fn pack_check_ins(edit packing: Packing, survey: Survey, shelters: [Station]) ->
   limits = load_limits(packing.budget, survey, check_in_percent)
   var left_out = Set<Station>()
   for shelter in shelters {
-    way = way_home(survey, packing, shelter) else continue
+    way = check_in_way(survey, packing, shelter) else continue
     if is_within(packing, way, limits) { packing.add(way) } else { _ = left_out.add(shelter) }
   }
 
   left_out
+}
+
+// A check-in that's lost on a faint link makes a working relay look silent, so it takes a surer way
+// if it can.
+fn check_in_way(survey: Survey, packing: Packing, shelter: Station) -> List<Hop>? {
+  way = try way_home(survey, packing, shelter)
+  surer = surer_way_home(survey, packing, way) else return way
+  if surer[1..].any(hop => routes.is_silent(survey.doubts, hop.speaker)) { way } else { surer }
 }
 
 // For each station, its load once it has spent this share of what it can still spare.

@@ -14,6 +14,10 @@ pub type Doubts = Map<Station, Int>
 // singled out, it's given enough doubts to outweigh theirs on even a long way round.
 pub const silent_doubts = 10_000
 
+pub fn is_silent(doubts: Doubts, station: Station) -> Bool {
+  doubts.get(station) is some(count) and count >= silent_doubts
+}
+
 // A listener may have no way to confirm a hop, so a hop over a faint link is simply repeated.
 const acceptable_loss = 0.02
 const max_repeats = 6
@@ -34,16 +38,57 @@ fn sends_for(signal: Signal) -> Size { sends_needed[100 - signal] }
 
 pub fn repeats_for(signal: Signal) -> Size { min(sends_for(signal), max_repeats) }
 
+pub const clear: Signal = 100
+
+// The faintest link whose repeats make up for its losses.
+const dependable: Signal = 100 - (sends_needed.count(sends => sends <= max_repeats) - 1)
+
+// A way is as sure as its faintest link. These are the grades of way to look for, best first.
+const grades: List<Signal> = [clear, dependable]
+
 // The hops that take a poll to each of the targets that can be reached. They form a tree, and each
 // comes after the hop that feeds it.
-pub fn way_out(chart: Chart, budget: Budget, doubts: Doubts, targets: [Station]) -> List<Hop> {
-  paths = cheapest_paths(chart, budget, doubts, base_station, none, (_, _) => false)
+pub fn way_out(
+  chart: Chart,
+  budget: Budget,
+  doubts: Doubts,
+  targets: [Station],
+  faintest: Signal = 1,
+) -> List<Hop> {
+  paths = cheapest_paths(chart, budget, doubts, base_station, none, faintest, (_, _) => false)
   var hops = Set<Hop>()
   for target in targets {
     if paths.path(target) is some(path) { hops.extend(hops_along(chart, path)) }
   }
 
   hops.keys()
+}
+
+// A tree for each grade, with the targets for which that's the best grade, and better than `first`.
+pub fn surer_ways_out(
+  chart: Chart,
+  budget: Budget,
+  doubts: Doubts,
+  targets: [Station],
+  first: [Hop],
+) -> List<List<Hop>> {
+  var signals = Map<Station, Signal>.of_pairs([(base_station, clear)])
+  for hop in first {
+    signals[hop.listener] = min(signals[hop.speaker], signal_of(chart, hop))
+  }
+
+  var trees = List<List<Hop>>()
+  for grade in grades {
+    unsure = targets.filter(target => signals.get(target) is some(signal) and signal < grade)
+    if unsure.is_empty() { break }
+
+    tree = way_out(chart, budget, doubts, unsure, grade)
+    for hop in tree { signals[hop.listener] = grade }
+
+    trees.push(tree)
+  }
+
+  trees
 }
 
 // A relay with nothing left to spare can still take an answer to a station for which it has a seat
@@ -54,9 +99,28 @@ pub fn way_home(
   doubts: Doubts,
   shelter: Station,
   has_seat: fn(Station, Station) -> Bool,
+  faintest: Signal = 1,
 ) -> List<Hop>? {
-  paths = cheapest_paths(chart, budget, doubts, shelter, base_station, has_seat)
+  paths = cheapest_paths(chart, budget, doubts, shelter, base_station, faintest, has_seat)
   hops_along(chart, try paths.path(base_station))
+}
+
+// A way home of the best grade, whatever it costs, if that's a better grade than `first` has.
+pub fn surer_way_home(
+  chart: Chart,
+  budget: Budget,
+  doubts: Doubts,
+  first: [Hop],
+  has_seat: fn(Station, Station) -> Bool,
+) -> List<Hop>? {
+  for grade in grades {
+    if first.all(hop => signal_of(chart, hop) >= grade) { break }
+    if way_home(chart, budget, doubts, first[0].speaker, has_seat, grade) is some(way) {
+      return way
+    }
+  }
+
+  none
 }
 
 // A way home that leaves out some of the relays of `first`, if there's one that's worth its cost.
@@ -79,6 +143,7 @@ fn cheapest_paths(
   doubts: Doubts,
   start: Station,
   goal: Station?,
+  faintest: Signal,
   has_seat: fn(Station, Station) -> Bool,
 ) -> graph.ShortestPaths {
   var search = graph.Search.new(1 << 30)  // This is only an upper bound, and takes no memory.
@@ -94,7 +159,7 @@ fn cheapest_paths(
     }
 
     for listener, contact in chart.listeners(speaker) {
-      if is_spent and not has_seat(speaker, listener) { continue }
+      if contact.signal < faintest or (is_spent and not has_seat(speaker, listener)) { continue }
       _ = search.relax(graph.Step { to: listener, cost: u32(price * sends_for(contact.signal)) })
     }
   }
@@ -110,6 +175,8 @@ const doubt_price = 10 * airtime_price
 fn battery_price(spare: Int) -> Int {
   airtime_price * 20 * protocol.sends_per_percent / max(spare, 1)
 }
+
+fn signal_of(chart: Chart, hop: Hop) -> Signal { chart.listeners(hop.speaker)[hop.listener].signal }
 
 fn hops_along(chart: Chart, path: graph.ShortestPath) -> List<Hop> {
   List.filled_by(path.edges.size, index => {

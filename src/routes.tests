@@ -72,3 +72,34 @@ test "a relay with nothing to spare takes an answer only where it has a seat, as
     == "3>1 1>2 2>0"
   expect describe(way_home(chart, fresh, Map(), 3, (from, _) => from == 1)) == "3>4 4>0"
 }
+
+// Station 3 has a long clear way by 4, 2 and 1, a shorter one of 48% by 5, and a shortcut.
+fn chart_with_shortcut(signal: Signal) -> Chart {
+  links: List<(Station, Station, Signal)> = [
+    (3, 4, 100),
+    (4, 2, 100),
+    (2, 1, 100),
+    (1, 0, 100),
+    (3, 5, 48),
+    (5, 0, 100),
+    (3, 0, signal),
+  ]
+  chart_of(links + links.map(((from, to, strength)) => (to, from, strength)))
+}
+
+test "a surer way is clear if it can be, and otherwise has repeats enough for each link" {
+  (signal, first_charge, out, home) = each(
+    (47, 205, "0>1 1>2 2>4 4>3", "3>4 4>2 2>1 1>0"),
+    (99, 205, "0>1 1>2 2>4 4>3", "3>4 4>2 2>1 1>0"),
+    (47, 200, "0>5 5>>>>>>3", "3>>>>>>5 5>0"),
+    (48, 200, "", "no way"),
+    (100, 205, "", "no way"),
+  )
+  (chart, budget) = (chart_with_shortcut(signal), budget_of([first_charge, 900, 900, 900, 900]))
+  trees = surer_ways_out(chart, budget, Map(), [3], way_out(chart, budget, Map(), [3]))
+  expect describe(trees.flat_map(tree => tree)) == out
+
+  first = way_home(chart, budget, Map(), 3, no_seat) else panic("there's a shortcut")
+  expect first.size == 1
+  expect describe(surer_way_home(chart, budget, Map(), first, no_seat)) == home
+}
