@@ -79,6 +79,11 @@ fn Base.run(edit self, tries: Tries) {
   claim Base.try_for_progress.calls.size
     <= tries * (highest_rank(old @survey.roll.shelter_count) + 1)
 
+  // Whatever falls silent, it never makes more than `tries` + 3 tries in a row without progress.
+  claim every first in 0..Base.try_for_progress.calls.size - (tries + 3) {
+    any index in first..first + tries + 3 { Base.try_for_progress.calls[index].result is not none }
+  }
+
   // And it finishes only when all are reached, or when it has just tried in vain.
   claim if succeeds {
     @is_finished and (@survey.roll.missing().is_empty() or last Base.try_for_progress returned none)
@@ -117,7 +122,9 @@ spec fn highest_rank(shelter_count: Int) -> Int {
 // Returns the new progress as soon as a round beats `best`, or none if no kind of round does.
 fn Base.try_for_progress(edit self, best: Progress) -> Progress? {
   claim if succeeds and result is some(better) {
-    better > best and is_possible(better, @survey.roll.shelter_count)
+    better == @survey.progress()
+      and better > best
+      and is_possible(better, @survey.roll.shelter_count)
   }
 
   claim @has_counted_all() and @survey.gauges.includes(old @survey.gauges)

@@ -1,7 +1,9 @@
 // Whole roll calls on generated fields, each of them audited.
 import random
 import ./audit { audit, audit_interrupted }
-import ./drill { Run, field_of, is_relayed, observe, shelter_at, sketch, with_reserves_raised }
+import ./drill {
+  Run, answers_in, field_of, is_relayed, observe, shelter_at, sketch, with_reserves_raised,
+}
 import ./field { Field, Link }
 import ./protocol { BundleSize, Percent, Station }
 import ./report
@@ -358,6 +360,63 @@ fn faint_field(seed: Int, count: Size) -> Field {
   for edit link in valley.links { link.signal = rng.between(1, 100) }
 
   valley
+}
+
+// Adds a shelter that nobody hears. Only a census calls it, which is once at the end of each try.
+fn with_island(take valley: Field) -> Field {
+  island = valley.shelters.size + 1
+  var wider = field_of(island, take valley.links)
+  for index, shelter in valley.shelters { wider.shelters[index] = shelter }
+
+  wider
+}
+
+// Judges from the air alone that the base made at least `tries` tries in vain, and at most three
+// more. A try is in vain if it reaches nobody new, and hears of no missing shelter at a new place.
+fn expect_search_limited(valley: Field, seed: Int, tries: Tries, bundle_size: BundleSize) {
+  island = valley.shelters.size + 1
+  var reached = Set<Station>(), places = Set<(Station, Station)>()
+  var orders: protocol.Turns = Map(), vain_tries = 0
+  for sent in observe(with_island(valley), seed, tries, bundle_size).sent() {
+    if sent.speaker == 0 and sent.frames[0].turns.value != orders {
+      expect vain_tries < tries + 3
+      orders = sent.frames[0].turns.value
+      if orders.has(island) { vain_tries += 1 }
+    }
+
+    if not sent.heard_by.has(0) { continue }
+    var sightings: List<(Station, Station)> = [(sent.speaker, 0)]
+    for answer in answers_in(sent).filter(answer => answer.acknowledges == 7) {
+      if reached.add(answer.shelter) { vain_tries = 0 }
+      sightings += answer.heard.keys().map(speaker => (speaker, answer.shelter))
+    }
+
+    for (speaker, listener) in sightings {
+      is_missing = speaker != 0 and not reached.has(speaker)
+      if is_missing and places.add((speaker, listener)) { vain_tries = 0 }
+    }
+  }
+
+  expect vain_tries >= tries
+}
+
+type FewTries = Int where 1 <= it <= 5
+type FailingCount = Int where 10 <= it <= 40
+
+test "the search keeps to its limit, however many radios fall silent or seem to" (
+  seed: Int,
+  count: FailingCount,
+  tries: FewTries,
+  bundled: Bundled,
+) {
+  set_time_limit(120s)
+  var rng = random.new(seed), failing = scatter(edit rng, count, 7)
+  for edit shelter in failing.shelters {
+    if rng.chance(0.6) { shelter.fails_at = rng.below(60 * count) }
+  }
+
+  valley = each(failing, faint_field(seed, count), rough_field(seed, count))
+  expect_search_limited(valley, seed, tries, each(1, bundled))
 }
 
 // The relays that have used all 800 sends that a full battery can spare.

@@ -204,6 +204,10 @@ pub spec fn is_possible(progress: Progress, shelter_count: Int) -> Bool {
 pub fn Survey.progress(self) -> Progress {
   claim is_possible(result, @roll.shelter_count)
 
+  // Nothing else counts as progress.
+  claim result.0 == @roll.answers.size
+  claim result.1 == @roll.missing().sum(shelter => @chart.listeners(shelter).size)
+
   missing = @roll.missing()
   proof pigeonhole_in_range(@roll.answers, answer => answer.shelter, 1, @roll.shelter_count + 1)
   prove every shelter in missing { @chart.listeners(shelter).size <= @roll.shelter_count + 1 } by {
