@@ -11,6 +11,7 @@
 8. Bundling never mixes up answers. Each comes out with its own shelter's name, needs, battery and path.
 9. No transmission carries more than `--bundle` answers, or one shelter's twice.
 10. With `--keep P`, relaying never takes a radio below P%, even if the roll call is interrupted.
+11. The base makes at most `--tries` plus three tries in a row that neither reach a new shelter nor hear of a missing one at a new place, however many radios fall silent.
 
 Each of these holds whatever `--bundle` and `--keep` are.
 
@@ -25,7 +26,7 @@ Each of these holds whatever `--bundle` and `--keep` are.
 - The base makes three tries by default. The rare misses that remain, which README.md lists, are accepted.
 - Of two paths, the base prefers the one with stronger batteries, even if it's a little longer.
 - A first call takes the cheapest way, even over a faint link. Every later call also takes a clear way out and home, if the base knows of one, however long it is. Failing that, it takes one with no link under 48%, which is the faintest that repeats make up for. Check-ins prefer those ways too.
-- A relay that falls silent is avoided wherever there's another way, until it's heard again. Finding one counts as something new, so the tries start over.
+- A relay that falls silent is avoided wherever there's another way, until it's heard again. Finding one starts the count of `--tries` over, but never past the limit of rule 11.
 - If the relays can't afford to call every missing shelter, those that have been heard trying to answer come first.
 - A relay waits until a bundle's answers have had their turns to arrive, and each transmission then takes the earliest slot that it can.
 - Where each station has one way home, a relay that's asked to carry K answers in a round is given K/N bundles, rounded up, at `--bundle N`. Elsewhere, answers that are going to the same next station share bundles as far as they can: an answer doesn't join a bundle if two bundles would then each wait for the other.

@@ -73,7 +73,7 @@ A battery is `low` if the upper figure is at or below its reserve, and otherwise
 
 ## Limits, and when to raise `--tries`
 
-The base gives up after three tries in a row find nothing new, so it can miss a shelter that could have answered:
+The base gives up after three tries in a row find nothing new (`--tries`). It goes on longer to route round relays that have fallen silent, but **it makes at most `--tries` plus three tries in a row** that neither reach a new shelter nor hear of a missing one at a new place. So it can miss a shelter that could have answered:
 - **Over faint links,** by bad luck. A lone shelter on a 50% link is missed in about one run of 20, and in one of 250 with `--tries 10`.
 - **Over clear links,** rarely: if several relays have failed or the relays are nearly at their reserves, and very rarely after one failure. More tries mend most such cases, but not all.
 
@@ -146,7 +146,7 @@ That the estimate and the range come from the latest report, and aren't needless
 - A radio tells only of what it really heard. That it tells of the latest time is only tested.
 
 **Ending**
-- The base makes a limited number of tries, whatever it hears. But the limit is about `--tries` times the cube of the number of shelters, so it promises nothing useful about time or charge. That each try ends is only tested.
+- Whatever it hears, the base makes at most `--tries` plus three tries in a row that add neither to the shelters reached nor to the places where missing ones have been heard. Those can only rise so often, so it makes a limited number of tries in all. That each try ends, and what it costs, are only tested.
 
 ## What's tested
 

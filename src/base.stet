@@ -2,7 +2,7 @@
 import ./air { Air }
 import ./planner
 import ./protocol { Bulletin, BundleSize, Charge, Frame, Slot, Stamp, Turns, base_station }
-import ./survey { Progress, Survey, is_possible, most_clues }
+import ./survey { Progress, Survey, is_possible, most_places }
 import ./timetable { Timetable }
 
 pub type Base {
@@ -25,6 +25,9 @@ pub type Base {
 // How many times in a row the base tries every kind of round in vain, before it gives up.
 pub type Tries = Int where it >= 1
 pub const default_tries = 3
+
+// It may make this many more, to find a way round the relays that have failed.
+const extra_tries = 3
 
 type Interrupted {}
 
@@ -77,12 +80,10 @@ spec fn Base.has_counted_all(self) -> Bool {
 fn Base.run(edit self, tries: Tries) {
   // The base gives up in the end, whatever it hears.
   claim Base.try_for_progress.calls.size
-    <= tries * (highest_rank(old @survey.roll.shelter_count) + 1)
+    <= (tries + 3) * (highest_rank(old @survey.roll.shelter_count) + 1)
 
   // Whatever falls silent, it never makes more than `tries` + 3 tries in a row without progress.
-  claim every first in 0..Base.try_for_progress.calls.size - (tries + 3) {
-    any index in first..first + tries + 3 { Base.try_for_progress.calls[index].result is not none }
-  }
+  claim never_tried_in_vain_more_than(tries + 3)
 
   // And it finishes only when all are reached, or when it has just tried in vain.
   claim if succeeds {
@@ -90,33 +91,58 @@ fn Base.run(edit self, tries: Tries) {
   }
 
   @listen_until(protocol.first_poll_slot(@survey.roll.shelter_count))
-  var best = @survey.progress(), failed_tries = 0
-  while failed_tries < tries and not @survey.roll.missing().is_empty() {
+
+  // Progress starts both counts over, and a relay that's newly found silent starts only the second.
+  var best = @survey.progress(), vain_tries = 0, uneventful_tries = 0
+  while vain_tries - extra_tries < tries
+      and uneventful_tries < tries
+      and not @survey.roll.missing().is_empty() {
     invariant @has_counted_all()
     invariant @survey.roll.shelter_count == old @survey.roll.shelter_count
-    invariant is_possible(best, @survey.roll.shelter_count) and 0 <= failed_tries <= tries
-    invariant failed_tries == 0 or last Base.try_for_progress returned none
+    invariant is_possible(best, @survey.roll.shelter_count)
+    invariant 0 <= uneventful_tries <= vain_tries <= tries + extra_tries
+    invariant vain_tries == 0 or last Base.try_for_progress returned none
+    invariant never_tried_in_vain_more_than(tries + extra_tries)
+    invariant Base.try_for_progress.calls.size == vain_tries
+      or made_progress(Base.try_for_progress.calls.size - vain_tries - 1)
     invariant Base.try_for_progress.calls.size
-      <= tries * rank(best, @survey.roll.shelter_count) + failed_tries
+      <= (tries + extra_tries) * rank(best, @survey.roll.shelter_count) + vain_tries
 
+    silent_count = @survey.silent_count()
     if @try_for_progress(best) is some(better) {
       prove rank(better, @survey.roll.shelter_count) > rank(best, @survey.roll.shelter_count)
-      (best, failed_tries) = (better, 0)
+      (best, vain_tries, uneventful_tries) = (better, 0, 0)
     } else {
-      failed_tries += 1
+      vain_tries += 1
+      uneventful_tries = if @survey.silent_count() > silent_count {
+        0
+      } else {
+        uneventful_tries + 1
+      }
     }
   }
 
   @is_finished = true
 }
 
+// Of any `limit` tries in a row that another follows, at least one made progress.
+spec fn never_tried_in_vain_more_than(limit: Int) -> Bool {
+  every first in 0..Base.try_for_progress.calls.size - limit {
+    any index in first..first + limit { made_progress(index) }
+  }
+}
+
+spec fn made_progress(try_index: Int) -> Bool {
+  Base.try_for_progress.calls.get(try_index)?.result is some(some(_))
+}
+
 // Numbers the possible values of Progress in their order.
 spec fn rank(progress: Progress, shelter_count: Int) -> Int {
-  progress.0 * (most_clues(shelter_count) + 1) + progress.1
+  progress.0 * (most_places(shelter_count) + 1) + progress.1
 }
 
 spec fn highest_rank(shelter_count: Int) -> Int {
-  (shelter_count + 1) * (most_clues(shelter_count) + 1) - 1
+  (shelter_count + 1) * (most_places(shelter_count) + 1) - 1
 }
 
 // Returns the new progress as soon as a round beats `best`, or none if no kind of round does.

@@ -11,15 +11,16 @@ import ./simulation { Setup }
 
 // Delivers a bulletin to a field of simulated radios, and reports each shelter's answer.
 data Options {
-  field: cli.FileOrDash,         // the radios and who hears whom, as JSON
-  bulletin: BulletinText,        // what to tell the shelters
-  number: BulletinNumber = 1,    // the bulletin's number, which each answer has to quote
-  tries: Tries = default_tries,  // give up after this many searches in a row find nothing new
-  bundle: BundleSize = 1,        // the most answers that a relay may send in one transmission
-  keep: Percent = 0,             // the percentage of charge to leave in every relay
-  seed: Int = 1,                 // decides which transmissions a faint link loses
-  log: Bool,                     // print every transmission on standard error
-  pace: Pace = 0s,               // the real time that a slot takes, as in 100ms
+  field: cli.FileOrDash,       // the radios and who hears whom, as JSON
+  bulletin: BulletinText,      // what to tell the shelters
+  number: BulletinNumber = 1,  // the bulletin's number, which each answer has to quote
+  // give up after N tries in a row find nothing new, or N plus three at most
+  tries: Tries = default_tries,
+  bundle: BundleSize = 1,  // the most answers that a relay may send in one transmission
+  keep: Percent = 0,       // the percentage of charge to leave in every relay
+  seed: Int = 1,           // decides which transmissions a faint link loses
+  log: Bool,               // print every transmission on standard error
+  pace: Pace = 0s,         // the real time that a slot takes, as in 100ms
 }
 
 Options is cli.Cli {

@@ -159,6 +159,13 @@ test "a hopeless search takes as many tries as were asked for" with scenarios {
   })
 }
 
+test "the help gives the limit on tries, and --tries has none of its own" with scenarios {
+  with_tool(() => {
+    expect run_command("--help").stdout.contains("N plus three at most")
+    expect run_command("pair Evacuate --tries {Int.max_value()}").exit_code == 0
+  })
+}
+
 test "the seed alone decides what a faint link loses" with scenarios {
   faint = pair.replace("100", "50")
   with_tool(() => {

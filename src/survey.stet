@@ -189,18 +189,22 @@ pub fn Survey.has_tried_to_answer(self, shelter: Station) -> Bool {
 
 pub fn Survey.times_called(self, shelter: Station) -> Int { @calls.get(shelter) else 0 }
 
-// How many shelters are reached, and then how many clues there are: places where the missing ones
-// have been heard, and relays that have been found silent.
-pub type Progress = (Int, Int)
-
-pub spec fn most_clues(shelter_count: Int) -> Int { shelter_count * (shelter_count + 2) }
-
-pub spec fn is_possible(progress: Progress, shelter_count: Int) -> Bool {
-  0 <= progress.0 <= shelter_count and 0 <= progress.1 <= most_clues(shelter_count)
+// How many of the reached radios have ever been found silent.
+pub fn Survey.silent_count(self) -> Int {
+  @roll.answers.count(answer => @ever_silent.has(answer.shelter))
 }
 
-// This rises when a shelter is reached, a missing one is heard somewhere new, or a relay is first
-// found silent. It can only rise so often, which is why a roll call ends.
+// How many shelters are reached, and then at how many places the missing ones have been heard.
+pub type Progress = (Int, Int)
+
+pub spec fn most_places(shelter_count: Int) -> Int { shelter_count * (shelter_count + 1) }
+
+pub spec fn is_possible(progress: Progress, shelter_count: Int) -> Bool {
+  0 <= progress.0 <= shelter_count and 0 <= progress.1 <= most_places(shelter_count)
+}
+
+// This rises when a shelter is reached, or a missing one is heard somewhere new. It can only rise
+// so often, which is why a roll call ends.
 pub fn Survey.progress(self) -> Progress {
   claim is_possible(result, @roll.shelter_count)
 
@@ -222,6 +226,5 @@ pub fn Survey.progress(self) -> Progress {
   places = missing.sum(shelter => @chart.listeners(shelter).size)
   prove places <= @roll.shelter_count * (@roll.shelter_count + 1)
 
-  silent = @roll.answers.count(answer => @ever_silent.has(answer.shelter))
-  (@roll.answers.size, places + silent)
+  (@roll.answers.size, places)
 }
