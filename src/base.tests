@@ -316,6 +316,32 @@ test "very faint shortcuts cost no shelter whose road has a few good links that 
   expect observe(valley, seed: each(1..=20)).reached().size == 40
 }
 
+// A road with a longer way round each of some of its relays. They all fail as the last round would
+// have begun.
+fn road_with_failures(length: Size, failing: [Station], detour: Size, charge: Charge) -> Field {
+  var links = road(length).links, count = length
+  for relay in failing {
+    way = [relay - 1] + List.filled_by(detour, index => count + 1 + index) + [relay + 1]
+    count += detour
+    for at in 1..way.size { links += sketch(count, "{way[at - 1]}={way[at]}").links }
+  }
+
+  var valley = field_of(count, links)
+  for edit shelter in valley.shelters { shelter.battery.charge = charge }
+
+  last_round = observe(valley).orders().last() else panic("some round reached the end")
+  for relay in failing {
+    shelter_at(edit valley, relay).fails_at = last_round[0][0].slot
+  }
+
+  valley
+}
+
+test "a relay that fails far down a road is routed round" {
+  valley = road_with_failures(30, [20], detour: 12, charge: 400)
+  expect abandoned(valley, observe(valley)) == []
+}
+
 type ChainLength = Int where 1 <= it <= 5
 type CrowdSize = Int where 1 <= it <= 120
 
@@ -353,6 +379,17 @@ test "a crowd that can't answer costs no shelter that the relays can afford" (
 }
 
 test "those who hear a crowd take turns to check in" { expect_crowd_served(20, 5, 101, each(1, 4)) }
+
+test "a shelter that's heard trying to answer in the last try is called once more" {
+  // Only the last of the crowd can hear a relay, and it isn't the one that hears the crowd.
+  var valley = sketch(80, "0=1 0=2 2>80")
+  for shelter in 3..=80 {
+    valley.links.push(Link { speaker: shelter, listener: 1, signal: 100 })
+  }
+
+  shelter_at(edit valley, 1).battery.charge = 300
+  expect abandoned(valley, observe(valley, tries: 1)) == []
+}
 
 // Every battery starts full, and every link is faint.
 fn faint_field(seed: Int, count: Size) -> Field {
