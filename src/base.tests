@@ -342,6 +342,21 @@ test "a relay that fails far down a road is routed round" {
   expect abandoned(valley, observe(valley)) == []
 }
 
+test "one or two relays that fail anywhere on a road cost no shelter that has a clear way round" (
+  seed: Int,
+  bundled: Bundled,
+) {
+  set_time_limit(120s)
+  var rng = random.new(seed)
+  failing: List<Station> = [rng.between(14, 26), rng.between(1, 12)]
+  (detour, charge) = (rng.between(1, 16), rng.between(400, 1000))
+  clear = road_with_failures(30, failing.first_items(each(1, 2)), detour, charge)
+  for valley in [clear, with_shortcuts(edit rng, clear)] {
+    expect abandoned(valley, observe(valley, seed, 1)) == []
+    expect abandoned(valley, observe(valley, seed, default_tries, bundled)) == []
+  }
+}
+
 type ChainLength = Int where 1 <= it <= 5
 type CrowdSize = Int where 1 <= it <= 120
 
