@@ -1,5 +1,8 @@
 # Notes
 
+## Open question
+Should rule 11 outrank rule 12 where they clash? The base can't tell which relays work until it has tried them, and a try usually singles out just one of the failed relays on a way. So if several fail together, or in a maze of one-way links, the limit can come before the base has found a way that works. It then stops, since the limit holds "whatever the field and options". A higher `--tries` is the crew's remedy.
+
 ## Rules that must always hold
 1. A shelter counts as reached only when its own acknowledgment of this bulletin comes back.
 2. An answer that arrives by several paths, or in several bundles, is counted once.
@@ -12,6 +15,7 @@
 9. No transmission carries more than `--bundle` answers, or one shelter's twice.
 10. With `--keep P`, relaying never takes a radio below P%, even if the roll call is interrupted.
 11. The base makes at most `--tries` plus three tries in a row that neither reach a new shelter nor hear of a missing one at a new place, however many radios fall silent.
+12. The base never gives up on a shelter without trying a clear way out and home, if it knows of one through working relays with ample charge.
 
 Each of these holds whatever `--bundle` and `--keep` are.
 
@@ -27,6 +31,7 @@ Each of these holds whatever `--bundle` and `--keep` are.
 - Of two paths, the base prefers the one with stronger batteries, even if it's a little longer.
 - A first call takes the cheapest way, even over a faint link. Every later call also takes a clear way out and home, if the base knows of one, however long it is. Failing that, it takes one with no link under 48%, which is the faintest that repeats make up for. Check-ins prefer those ways too.
 - A relay that falls silent is avoided wherever there's another way, until it's heard again. Finding one starts the count of `--tries` over, but never past the limit of rule 11.
+- Within that limit, the base also goes on while a check-in is lost, or a missing shelter is trying to answer, if it knows of a clear way through relays that have 2% to spare and haven't been found silent. To find where a check-in was lost, a relay may put a further quarter of what it can spare into the check-ins of those on that way.
 - If the relays can't afford to call every missing shelter, those that have been heard trying to answer come first.
 - A relay waits until a bundle's answers have had their turns to arrive, and each transmission then takes the earliest slot that it can.
 - Where each station has one way home, a relay that's asked to carry K answers in a round is given K/N bundles, rounded up, at `--bundle N`. Elsewhere, answers that are going to the same next station share bundles as far as they can: an answer doesn't join a bundle if two bundles would then each wait for the other.

@@ -108,6 +108,7 @@ Every answer or bundle costs its relays some charge, so the batteries near the b
 | field, radio, air, simulation | The simulated world |
 | base, planner, routes, packing | The rounds, and the paths and bundles that they use |
 | survey, chart, gauges, roll | What the base has learned |
+| loose_ends | What it has yet to clear up before it gives up |
 | budget, timetable | Which transmissions may go, and when |
 | reserve | The proofs that the base's figures protect a real battery, and are true of it |
 | main, report | The command and its output |

@@ -1,5 +1,6 @@
 // The base station, which calls the roll. The air is its only way to learn about the field.
 import ./air { Air }
+import ./loose_ends
 import ./planner
 import ./protocol { Bulletin, BundleSize, Charge, Frame, Slot, Stamp, Turns, base_station }
 import ./survey { Progress, Survey, is_possible, most_places }
@@ -95,7 +96,7 @@ fn Base.run(edit self, tries: Tries) {
   // Progress starts both counts over, and a relay that's newly found silent starts only the second.
   var best = @survey.progress(), vain_tries = 0, uneventful_tries = 0
   while vain_tries - extra_tries < tries
-      and uneventful_tries < tries
+      and (uneventful_tries < tries or loose_ends.remain(@survey))
       and not @survey.roll.missing().is_empty() {
     invariant @has_counted_all()
     invariant @survey.roll.shelter_count == old @survey.roll.shelter_count

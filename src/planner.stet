@@ -1,5 +1,6 @@
 // Plans a round: one poll spreads out through the relays, and then the answers travel home.
 import ./budget { Budget }
+import ./loose_ends
 import ./packing { Packing }
 import ./protocol { BundleSize, Station, base_station }
 import ./routes { Hop }
@@ -47,7 +48,13 @@ pub fn plan(survey: Survey, effort: Effort, bundle_size: BundleSize) -> Timetabl
 
   // Those behind a failed relay can take up the whole share, so the suspects have their own.
   suspected = suspects(survey, checks, check_ins).filter(shelter => left_out.has(shelter))
-  _ = pack_check_ins(edit checks, survey, suspected)
+  still_left_out = pack_check_ins(edit checks, survey, suspected)
+
+  // That may not reach far enough down a long way to find where a check-in was lost.
+  if not still_left_out.is_empty() {
+    unheard = unheard_suspects(survey, checks).filter(shelter => still_left_out.has(shelter))
+    _ = pack_check_ins(edit checks, survey, unheard, retry_percent)
+  }
 
   // Check-ins come last, so that they can tell of everything else in the round.
   answers_end = timetable.slots.size
@@ -116,6 +123,13 @@ fn suspects(survey: Survey, packing: Packing, shelters: [Station]) -> List<Stati
     + doubted.flat_map(shelter => check_in_way(survey, packing, shelter) else [])
   speakers = Set.of(hops.map(hop => hop.speaker))
   survey.roll.answers.map(answer => answer.shelter).filter(shelter => speakers.has(shelter))
+}
+
+// The suspects for the lost check-ins, apart from those that have been on the air since.
+fn unheard_suspects(survey: Survey, packing: Packing) -> List<Station> {
+  lost = loose_ends.lost_check_ins(survey)
+  since = lost.map(shelter => survey.overdue[shelter]).min() else return []
+  suspects(survey, packing, lost).filter(shelter => not survey.was_on_air_since(shelter, since))
 }
 
 // How many times each caller sends the poll. If a shelter has missed a call, it probably hears its
@@ -230,8 +244,13 @@ fn ways_home(survey: Survey, packing: Packing, shelter: Station) -> List<List<Ho
 }
 
 // Returns the shelters for which the relays' share wasn't enough.
-fn pack_check_ins(edit packing: Packing, survey: Survey, shelters: [Station]) -> Set<Station> {
-  limits = load_limits(packing.budget, survey, check_in_percent)
+fn pack_check_ins(
+  edit packing: Packing,
+  survey: Survey,
+  shelters: [Station],
+  percent: Int = check_in_percent,
+) -> Set<Station> {
+  limits = load_limits(packing.budget, survey, percent)
   var left_out = Set<Station>()
   for shelter in shelters {
     way = check_in_way(survey, packing, shelter) else continue

@@ -14,6 +14,9 @@ pub type Survey {
   pub readonly gauges: Gauges,
   pub readonly trails: Map<Station, List<Station>> = Map(),  // who carried each counted answer
   pub readonly doubts: Doubts = Map(),
+  // The reached radios that haven't been on the air since they missed a check-in, and when the
+  // round began in which they last missed one.
+  pub readonly overdue: Map<Station, Slot> = Map(),
   calls: Map<Station, Int> = Map(),
   answered: Set<Station> = Set(),  // in this round
   ever_silent: Set<Station> = Set(),
@@ -128,11 +131,14 @@ pub fn Survey.close_round(edit self, turns: Turns, start: Slot) {
   claim identical(@roll, old @roll) and identical(@chart, old @chart)
 
   for station, own in turns {
-    if own.any(turn => turn.cargo is :own_answer) { @calls.increment(station) }
+    if not own.any(turn => turn.cargo is :own_answer) { continue }
+    @calls.increment(station)
+    if @gauges.reported_at(station) is not none { @overdue[station] = start }
   }
 
   @gauges.count_turns(turns)
   @weigh_doubts(turns, start)
+  @overdue = @overdue.filter((station, _) => @doubts.has(station))
   @answered = Set()
 }
 
@@ -177,7 +183,7 @@ fn Survey.gone_silent(self, turns: Turns, start: Slot) -> List<Station> {
   unheard.keys().filter(shelter => prompted.has(shelter) and not excused.has(shelter))
 }
 
-fn Survey.was_on_air_since(self, station: Station, start: Slot) -> Bool {
+pub fn Survey.was_on_air_since(self, station: Station, start: Slot) -> Bool {
   @chart.was_heard_since(station, start)
     or (@gauges.reported_at(station) is some(slot) and slot >= start)
 }

@@ -91,3 +91,16 @@ test "a silent relay excuses everyone in its bundle" {
   survey.close_round(turns, 20)
   expect survey.doubts == Map.of_pairs([(1, 1), (2, 1), (3, 1)])
 }
+
+test "a reached radio is overdue from the round in which it misses a check-in, until it's heard" {
+  var survey = survey_after(3, [answer_from(1, [0, 2, 3]), answer_from(2, [1])])
+  survey.close_round(orders([(1, :own_answer, [10]), (2, :own_answer, [10])]), 8)
+  expect survey.overdue.is_empty()
+
+  survey.close_round(orders([(2, :own_answer, [21]), (3, :own_answer, [22])]), 20)
+  expect survey.overdue == Map.of_pairs([(2, 20)])
+
+  survey.hear(arrival(Answer { ..answer_from(2, [1]), sent_at: 31 }))
+  survey.close_round(Map(), 30)
+  expect survey.overdue.is_empty()
+}

@@ -1,0 +1,38 @@
+// What the base has yet to clear up before it gives up: stations that it expects to hear from, and
+// hasn't, though it knows of a clear way through relays that should work.
+import ./budget { Budget }
+import ./protocol { Station, sends_per_percent }
+import ./routes
+import ./survey { Survey }
+
+const ample_spare = 2 * sends_per_percent
+
+// A missing shelter that's trying to answer has been getting the poll, so it only needs a way home.
+pub fn remain(survey: Survey) -> Bool {
+  budget = sound_relays(survey)
+  not lost_check_ins(survey).is_empty()
+    or survey.roll.missing()
+      .any(shelter => survey.has_tried_to_answer(shelter) and can_get_home(survey, budget, shelter))
+}
+
+// The overdue radios that have a clear way out and home. Some relay on it has probably failed, and
+// the base doesn't yet know which.
+pub fn lost_check_ins(survey: Survey) -> List<Station> {
+  budget = sound_relays(survey)
+  hops = routes.way_out(survey.chart, budget, survey.doubts, survey.overdue.keys(), routes.clear)
+  hops
+    .map(hop => hop.listener)
+    .filter(station => survey.overdue.has(station) and can_get_home(survey, budget, station))
+}
+
+fn sound_relays(survey: Survey) -> Budget {
+  Budget.new(survey.gauges.batteries().filter((station, battery) => {
+    battery.spare() >= ample_spare and not routes.is_silent(survey.doubts, station)
+  }))
+}
+
+fn can_get_home(survey: Survey, budget: Budget, station: Station) -> Bool {
+  if routes.is_silent(survey.doubts, station) { return false }
+  routes.way_home(survey.chart, budget, survey.doubts, station, (_, _) => false, routes.clear)
+    is not none
+}
