@@ -8,6 +8,9 @@ import time
 
 import fields
 
+# The program would inherit it, if this script were started with Ctrl-C ignored.
+signal.signal(signal.SIGINT, signal.SIG_DFL)
+
 with open("grid.json", "w") as file:
     file.write(fields.grid(50, 70))
 

@@ -13,3 +13,15 @@ code=0
 "$PROGRAM" missing "Boil all water." 2> error || code=$?
 test "$code" = 2
 grep -q 'no such file or folder' error
+
+# A report that's larger than a pipe waits for its reader, however many signals come meanwhile.
+python3 -c 'import json
+print(json.dumps({"base": {"hears": {}}, "shelters": [{"name": f"{n:0999}", "needs": "", "hears": {}} for n in range(2000)]}))' > deaf.json
+mkfifo pipe
+"$PROGRAM" deaf.json "Boil all water." > pipe &
+exec 3< pipe
+read -r _ <&3
+kill -TERM $!
+sleep 6
+kill -HUP $!
+test "$(grep -c ' never$' <&3)" = 2000
