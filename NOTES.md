@@ -16,12 +16,14 @@ Should rule 11 outrank rule 12 where they clash? The base can't tell which relay
 10. With `--keep P`, relaying never takes a radio below P%, even if the roll call is interrupted.
 11. The base makes at most `--tries` plus three tries in a row that neither reach a new shelter nor hear of a missing one at a new place, however many radios fall silent.
 12. The base never gives up on a shelter without trying a clear way out and home, if it knows of one through working relays with ample charge.
+13. An interrupted roll call always prints its report, with true battery ranges.
 
 Each of these holds whatever `--bundle` and `--keep` are.
 
 ## Other rules
 - The same field, options and seed always give the same report and log.
 - The base learns only from the air. So "last heard" is the latest contact that it heard or was told of, and "never" means that none was reported.
+- SIGINT, SIGTERM and SIGHUP all interrupt a roll call, from the time that the field has been read in. The report waits for a slow reader of it or of the log, and only a second Ctrl-C ends the program sooner.
 - A shelter's first answer is the one that's kept.
 - A radio's floor is its reserve or `--keep`, whichever is higher, so `--keep` never lets a relay go below its reserve (rule 3). The base counts what a radio can spare from its floor, for paths, retries and check-ins alike.
 - "Low" and "maybe low" go by a radio's own reserve, and not by its floor. A missing shelter's line says that a battery "is being saved" only if it has neither mark, and its lower figure, before rounding, is at or below `--keep`.

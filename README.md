@@ -25,7 +25,7 @@ ferry        at harbor in slot 32
 island       never
 ```
 
-To watch each transmission, add `--log --pace 100ms`. Ctrl-C reports the answers so far, and `--help` lists the other options. The exit code is 0 if every shelter was reached, 1 if not, 2 for bad input, and 3 if the report couldn't be written.
+To watch each transmission, add `--log --pace 100ms`. Ctrl-C, SIGTERM or SIGHUP reports the answers so far, within five seconds even on a field of 10,000. `--help` lists the other options. The exit code is 0 if every shelter was reached, 1 if not, 2 for bad input, and 3 if the report couldn't be written.
 
 ## Saving charge with `--bundle`
 

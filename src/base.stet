@@ -1,8 +1,10 @@
 // The base station, which calls the roll. The air is its only way to learn about the field.
+import tasks
 import ./air { Air }
 import ./loose_ends
 import ./planner
 import ./protocol { Bulletin, BundleSize, Charge, Frame, Slot, Stamp, Turns, base_station }
+import ./routes
 import ./survey { Progress, Survey, is_possible, most_places }
 import ./timetable { Timetable }
 
@@ -56,6 +58,10 @@ pub fn call_roll(
     last air.listen returned some(wakeup) and wakeup.brings(reception)
   }
 
+  // It looks for routes only where a cancel can stop it.
+  claim never uses routes.way_out except [Base.plan, Base.has_loose_ends]
+  claim never uses routes.way_home except [Base.plan, Base.has_loose_ends]
+
   // By the time that a round begins, the gauges have counted every turn that has been sent out.
   claim before Base.run_round(caller, _) { caller.has_counted_all() }
 
@@ -96,7 +102,7 @@ fn Base.run(edit self, tries: Tries) {
   // Progress starts both counts over, and a relay that's newly found silent starts only the second.
   var best = @survey.progress(), vain_tries = 0, uneventful_tries = 0
   while vain_tries - extra_tries < tries
-      and (uneventful_tries < tries or loose_ends.remain(@survey))
+      and (uneventful_tries < tries or @has_loose_ends())
       and not @survey.roll.missing().is_empty() {
     invariant @has_counted_all()
     invariant @survey.roll.shelter_count == old @survey.roll.shelter_count
@@ -160,7 +166,7 @@ fn Base.try_for_progress(edit self, best: Progress) -> Progress? {
     invariant @has_counted_all()
 
     @recount()
-    @run_round(planner.plan(@survey, effort, @bundle_size))
+    @run_round(@plan(effort))
     progress = @survey.progress()
     if progress > best { return progress }
   }
@@ -177,9 +183,37 @@ fn Base.recount(edit self) {
     invariant @has_counted_all()
 
     written_off = @survey.gauges.written_off()
-    @run_round(planner.plan_recount(@survey, @bundle_size))
+    @run_round(@plan(none))
     if @survey.gauges.written_off() == written_off { return }
   }
+}
+
+// Plans a round with this effort, or else a recount. On a large field, looking for routes can take
+// many seconds, and a task notices a cancel only while it waits. So that's done in slices.
+fn Base.plan(self, effort: planner.Effort?) -> Timetable {
+  claim if succeeds {
+    identical(result.chart, @survey.chart)
+      and identical(result.budget.batteries, @survey.gauges.batteries())
+      and result.bundle_size == @bundle_size
+  }
+
+  tasks.isolated_yielding(tasks.Limits {}, forever, () => match effort {
+    some(kind) => planner.plan(@survey, kind, @bundle_size)
+    none => planner.plan_recount(@survey, @bundle_size)
+  }) catch stop {
+    fail interruption(stop)
+  }
+}
+
+fn Base.has_loose_ends(self) -> Bool {
+  tasks.isolated_yielding(tasks.Limits {}, forever, () => loose_ends.remain(@survey)) catch stop {
+    fail interruption(stop)
+  }
+}
+
+fn interruption(stop: tasks.StopReport) -> Interrupted {
+  if stop.reason is not (:canceled | :shutdown) { panic("planning was stopped: {stop}") }
+  Interrupted {}
 }
 
 fn Base.run_round(edit self, timetable: Timetable) {

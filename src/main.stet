@@ -3,6 +3,7 @@ import cli
 import io
 import sockets
 import system
+import tasks
 import ./base { Base, Tries, default_tries }
 import ./field { Field }
 import ./protocol { Bulletin, BundleSize, Percent, sends_per_percent }
@@ -63,23 +64,29 @@ fn call_roll(radios: Field, options: Options) -> Base {
   })
 }
 
-fn main() -> u8 {
-  options = cli.read<Options>("rollcall") catch e { return cli.report(e) }
-  radios = field.parse(io.reader_or_stdin(options.field.path()).read_all()) catch e {
-    return give_up(:bad_input, "can't read the field: {e}")
-  }
-
-  // A signal cuts the roll call short, but the answers so far are still reported.
-  (outcome, received) =
-    sockets.until_signal([:int, :term, :hup], 5s, () => call_roll(radios, options))
-  io.write_stdout(report.summary(outcome, radios.names)) catch e {
+fn call_and_report(source: [u8], options: Options) -> u8 {
+  radios = field.parse(source) catch e { return give_up(:bad_input, "can't read the field: {e}") }
+  outcome = call_roll(radios, options)
+  tasks.uncanceled(forever, () => io.write_stdout(report.summary(outcome, radios.names))) catch e {
     return give_up(:output_lost, "the report is incomplete: {e}")
   }
 
-  if received is some(signal) { Signals.exit_with_signal(signal) }
   if outcome.survey.roll.missing().is_empty() {
     Exit.all_reached.code
   } else {
     Exit.some_missing.code
   }
+}
+
+fn main() -> u8 {
+  options = cli.read<Options>("rollcall") catch e { return cli.report(e) }
+  source = io.reader_or_stdin(options.field.path()).read_all() catch e {
+    return give_up(:bad_input, "can't read the field: {e}")
+  }
+
+  // A signal cuts the roll call short, but never the report. Only a second Ctrl-C can do that.
+  (code, received) =
+    sockets.until_signal([:int, :term, :hup], forever, () => call_and_report(source, options))
+  if received is some(signal) and code != Exit.output_lost.code { Signals.exit_with_signal(signal) }
+  code
 }

@@ -1,4 +1,5 @@
 // These tests run the real main on a simulated machine.
+import unix
 import server/scenarios { CommandResult, run_command, start_command, wait, write_file }
 
 const valley: [u8] = embed "../examples/valley.json"
@@ -94,11 +95,12 @@ test "the log has every transmission" with scenarios {
 }
 
 test "an interrupted roll call reports the answers so far" with scenarios {
+  (signal, exit_code) = each((unix.SignalKind.int, 130), (:term, 143), (:hup, 129))
   with_tool(() => {
     process = start_command("pair Evacuate --pace 1s")
     wait(8.5s)
-    process.signal(:int)
-    expect process.wait_for_exit(1s) == 130
+    process.signal(signal)
+    expect process.wait_for_exit(1s) == exit_code
     expect process.stdout() == """
       Bulletin 1: Evacuate
       Reached 1 of 2 shelters in 2 rounds, by slot 9.
