@@ -647,6 +647,7 @@ test "the report tells a battery that's being saved from one that's low" with sc
   expect_report("--keep 50", field, 1, """
     Bulletin 1: Boil all water.
     Reached 2 of 4 shelters in 7 rounds, by slot 28.
+    --keep 50 is saving 1 battery, so a lower --keep may reach more shelters.
 
     REACHED  NEEDS    BATTERY  OUT AND BACK
     school   water    44%      base > school > base
@@ -663,6 +664,7 @@ test "a relay is used down to exactly --keep, and is then being saved" with scen
   expect_report("--keep 50", school_field(8, battery: 51), 1, """
     Bulletin 1: Boil all water.
     Reached 6 of 9 shelters in 8 rounds, by slot 57.
+    --keep 50 is saving 1 battery, so a lower --keep may reach more shelters.
 
     REACHED  NEEDS    BATTERY  OUT AND BACK
     school   water    50%      base > school > base
@@ -684,6 +686,7 @@ test "at --keep 100, nobody relays" with scenarios {
   expect_report("--keep 100", farm_field(100), 1, """
     Bulletin 1: Boil all water.
     Reached 1 of 2 shelters in 7 rounds, by slot 18.
+    --keep 100 is saving 1 battery, so a lower --keep may reach more shelters.
 
     REACHED  NEEDS  BATTERY  OUT AND BACK
     school   water  99%      base > school > base
@@ -703,5 +706,153 @@ test "it's the lower figure, before rounding, that shows a battery is being save
 
     harbor = run_command("--keep 53 valley Evacuate").stdout
     expect harbor.contains("a pump         53%  ") and harbor.contains("at harbor in slot 32\n")
+  })
+}
+
+test "the hint is given though the missing shelter's own line blames a low battery" with scenarios {
+  field = `{"base": {"hears": {"school": 100, "mill": 100}}, "shelters": [`
+    + `{"name": "mill", "needs": "diesel", "battery": 15, "hears": {"base": 100, "farm": 100}},`
+    + `{"name": "school", "needs": "water", "battery": 45, "hears": {"base": 100, "farm": 100}},`
+    + `{"name": "farm", "needs": "tents", "battery": 100, "hears": {"school": 100, "mill": 100}}]}`
+  expect_report("--keep 50", field, 1, """
+    Bulletin 1: Boil all water.
+    Reached 2 of 3 shelters in 7 rounds, by slot 22.
+    --keep 50 is saving 1 battery, so a lower --keep may reach more shelters.
+
+    REACHED  NEEDS   BATTERY  OUT AND BACK
+    mill     diesel  14% low  base > mill > base
+    school   water   44%      base > school > base
+
+    NOT REACHED  LAST HEARD
+    farm         at mill in slot 9, where the battery is too low to relay
+
+    """)
+}
+
+test "the hint counts every battery that's being saved, whomever it hears" with scenarios {
+  field = `{"base": {"hears": {"school": 100, "clinic": 100}}, "shelters": [`
+    + `{"name": "school", "needs": "water", "battery": 45, "hears": {"base": 100, "mill": 100}},`
+    + `{"name": "mill", "needs": "diesel", "battery": 90, "hears": {"school": 100, "farm": 100}},`
+    + `{"name": "farm", "needs": "tents", "battery": 80, "hears": {"mill": 100}},`
+    + `{"name": "clinic", "needs": "ice", "battery": 30, "hears": {"base": 100}}]}`
+  expect_report("--keep 50", field, 1, """
+    Bulletin 1: Boil all water.
+    Reached 2 of 4 shelters in 7 rounds, by slot 28.
+    --keep 50 is saving 2 batteries, so a lower --keep may reach more shelters.
+
+    REACHED  NEEDS  BATTERY  OUT AND BACK
+    school   water  44%      base > school > base
+    clinic   ice    29%      base > clinic > base
+
+    NOT REACHED  LAST HEARD
+    mill         at school in slot 10, where the battery is being saved
+    farm         never
+
+    """)
+}
+
+test "the hint leaves out a battery that's low, by its own reserve" with scenarios {
+  field = `{"base": {"hears": {"school": 100, "clinic": 100, "library": 100}}, "shelters": [`
+    + `{"name": "school", "needs": "water", "battery": 65, "hears": {"base": 100, "farm": 100}},`
+    + `{"name": "farm", "needs": "tents", "battery": 80, "hears": {"school": 100}},`
+    + `{"name": "clinic", "needs": "ice", "battery": 55, "reserve": 60, "hears": {"base": 100}},`
+    + `{"name": "library", "needs": "formula", "battery": 12, "hears": {"base": 100}}]}`
+  expect_report("--keep 70 --bundle 8", field, 1, """
+    Bulletin 1: Boil all water.
+    Reached 3 of 4 shelters in 7 rounds, by slot 26.
+    --keep 70 is saving 1 battery, so a lower --keep may reach more shelters.
+
+    REACHED  NEEDS    BATTERY  OUT AND BACK
+    school   water    64%      base > school > base
+    clinic   ice      54% low  base > clinic > base
+    library  formula  11% low  base > library > base
+
+    NOT REACHED  LAST HEARD
+    farm         at school in slot 10, where the battery is being saved
+
+    """)
+}
+
+test "there's no hint if no battery is being saved" with scenarios {
+  field = `{"base": {"hears": {"school": 100, "library": 100}}, "shelters": [`
+    + `{"name": "school", "needs": "water", "battery": 90, "hears": {"base": 100}},`
+    + `{"name": "library", "needs": "formula", "battery": 12,`
+    + ` "hears": {"base": 100, "quarry": 100}},`
+    + `{"name": "quarry", "needs": "a stretcher", "battery": 80, "hears": {"library": 100}}]}`
+  expect_report("--keep 50", field, 1, """
+    Bulletin 1: Boil all water.
+    Reached 2 of 3 shelters in 7 rounds, by slot 31.
+
+    REACHED  NEEDS    BATTERY  OUT AND BACK
+    school   water    88%      base > school > base
+    library  formula  11% low  base > library > base
+
+    NOT REACHED  LAST HEARD
+    quarry       at library in slot 9, where the battery is too low to relay
+
+    """)
+}
+
+test "there's no hint if nobody is missing" with scenarios {
+  field = `{"base": {"hears": {"school": 100, "clinic": 100}}, "shelters": [`
+    + `{"name": "school", "needs": "water", "battery": 45, "hears": {"base": 100}},`
+    + `{"name": "clinic", "needs": "ice", "battery": 30, "hears": {"base": 100}}]}`
+  expect_report("--keep 50", field, 0, """
+    Bulletin 1: Boil all water.
+    Reached 2 of 2 shelters in 1 round, by slot 10.
+
+    REACHED  NEEDS  BATTERY  OUT AND BACK
+    school   water  44%      base > school > base
+    clinic   ice    29%      base > clinic > base
+
+    """)
+}
+
+test "there's no hint for a battery that's above --keep before rounding" with scenarios {
+  field = `{"base": {"hears": {"school": 100}}, "shelters": [`
+    + `{"name": "school", "needs": "water", "battery": 51, "hears": {"base": 100}},`
+    + `{"name": "island", "needs": "a boat", "battery": 95, "hears": {}}]}`
+  expect_report("--keep 50 --tries 1", field, 1, """
+    Bulletin 1: Boil all water.
+    Reached 1 of 2 shelters in 3 rounds, by slot 15.
+
+    REACHED  NEEDS  BATTERY  OUT AND BACK
+    school   water  50%      base > school > base
+
+    NOT REACHED  LAST HEARD
+    island       never
+
+    """)
+}
+
+test "the hint is given even if a lower --keep wouldn't help" with scenarios {
+  field = `{"base": {"hears": {"school": 100}}, "shelters": [`
+    + `{"name": "school", "needs": "water", "battery": 45, "hears": {"base": 100}},`
+    + `{"name": "island", "needs": "a boat", "battery": 95, "hears": {}}]}`
+  expect_report("--keep 50", field, 1, """
+    Bulletin 1: Boil all water.
+    Reached 1 of 2 shelters in 7 rounds, by slot 18.
+    --keep 50 is saving 1 battery, so a lower --keep may reach more shelters.
+
+    REACHED  NEEDS  BATTERY  OUT AND BACK
+    school   water  44%      base > school > base
+
+    NOT REACHED  LAST HEARD
+    island       never
+
+    """)
+}
+
+test "the hint comes under the line about an interruption" with scenarios {
+  with_tool(() => {
+    process = start_command("valley Evacuate --keep 90 --pace 1s")
+    wait(45s)
+    process.signal(:int)
+    expect process.wait_for_exit(1s) == 130
+    expect process.stdout().lines()[2..5].join("\n") == """
+      The roll call was interrupted.
+      --keep 90 is saving 2 batteries, so a lower --keep may reach more shelters.
+
+      """
   })
 }

@@ -51,3 +51,12 @@ assert len(bundled) < len(relayed), "bundles saved no sends"
 # With no reserves, only --keep holds the weak radios back.
 field = json.dumps({"base": {"hears": hears((0, 0))}, "shelters": [{**each, "reserve": 0} for each in shelters]})
 assert relayed_lines("--keep", "20", "--bundle", "8") == bundled, "--keep 20 differs from reserves of 20%"
+
+# The hint about --keep has commas in its thousands.
+names = [shelter["name"] for shelter in shelters]
+star = [{"name": each, "needs": "water", "hears": {"base": 100}} for each in names]
+island = {"name": "island", "needs": "a boat", "hears": {}}
+field = json.dumps({"base": {"hears": dict.fromkeys(names, 100)}, "shelters": star + [island]})
+command = [os.environ["PROGRAM"], "-", "Boil all water.", "--keep", "100"]
+hint = subprocess.run(command, input=field, capture_output=True, text=True, timeout=60).stdout.splitlines()[2]
+assert hint == "--keep 100 is saving 1,088 batteries, so a lower --keep may reach more shelters.", hint
