@@ -402,6 +402,14 @@ fn expect_true_report(field: Field, seen: Run, keep: Charge) {
     ["Reached {reached.size} of {shelters} in {rounds}, by slot {seen.base.now}."],
   ]
   if not seen.base.is_finished { expected.push(["The roll call was interrupted."]) }
+  saved = bounds.count((shelter, its) => not maybe_low.has(shelter) and its.lower <= keep)
+  if saved > 0 and not missing.is_empty() {
+    batteries = if saved == 1 { "1 battery" } else { "{saved} batteries" }
+    expected.push([
+      "--keep {keep / 10} is saving {batteries}, so a lower --keep may reach more shelters.",
+    ])
+  }
+
   if not reached.is_empty() {
     expected += [[""], ["REACHED NEEDS BATTERY OUT AND BACK"]] + reached
   }
