@@ -57,6 +57,12 @@ BATTERY still goes by each radio's own reserve, so one at 45% isn't marked `low`
 
     farm         at school in slot 10, where the battery is being saved
 
+But a shelter that `--keep` left out may just as well read `never`. So if any shelter is missing, and any reached radio's battery is being saved by that same test, the report counts those batteries at its top:
+
+    --keep 50 is saving 2 batteries, so a lower --keep may reach more shelters.
+
+That's a hint, and it can be wrong either way, since the base can't know whom it would have reached. It appears even if the only missing shelter is out of everyone's range. And it's left out if every battery ends above P%, though `--keep` may still have held back the retries that would have reached someone.
+
 The routine bulletins pay for this, by reaching fewer. These are the mean numbers reached on the stormy fields above, at `--bundle 8` and on the same batteries:
 
 | The first six bulletins have | no `--keep` | `--keep 30` | `--keep 50` |

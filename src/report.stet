@@ -15,6 +15,7 @@ pub fn summary(base: Base, names: [Text]) -> Text {
   text += " of {survey.roll.shelter_count.with_noun("shelter", "shelters")}"
   text += " in {base.rounds.with_noun("round", "rounds")}, by slot {base.now}.\n"
   if not base.is_finished { text += "The roll call was interrupted.\n" }
+  text += keep_hint(survey)
   text += section(
     ["REACHED", "NEEDS", "BATTERY", "OUT AND BACK"],
     answers.map(answer => reached_row(survey, names, answer)),
@@ -22,6 +23,21 @@ pub fn summary(base: Base, names: [Text]) -> Text {
   text += section(["NOT REACHED", "LAST HEARD"], survey.roll.missing()
     .map(shelter => [names[shelter], last_heard(survey, names, shelter)]))
   text
+}
+
+// The base can't know whom it would have reached without --keep, so this is only a hint.
+fn keep_hint(survey: Survey) -> Text {
+  saved = survey.roll.answers.count(answer => is_being_saved(survey, answer.shelter))
+  if saved == 0 or survey.roll.missing().is_empty() { return "" }
+
+  batteries = saved.with_noun("battery", "batteries")
+  percent = survey.gauges.keep / sends_per_percent
+  "--keep {percent} is saving {batteries}, so a lower --keep may reach more shelters.\n"
+}
+
+fn is_being_saved(survey: Survey, shelter: Station) -> Bool {
+  level = survey.gauges.level(shelter)
+  level.warning() is none and level.least <= survey.gauges.keep
 }
 
 fn section(headings: List<Text>, take rows: List<List<Text>>) -> Text {
@@ -54,11 +70,10 @@ fn last_heard(survey: Survey, names: [Text], shelter: Station) -> Text {
   last = survey.chart.last_heard(shelter) else return "never"
   place = "at {names[last.listener]} in slot {last.slot}"
   if last.listener == base_station { return place }
-  level = survey.gauges.level(last.listener)
-  match level.warning() {
+  match survey.gauges.level(last.listener).warning() {
     some(:low) => "{place}, where the battery is too low to relay"
     some(:maybe_low) => "{place}, where the battery may be too low to relay"
-    none if level.least <= survey.gauges.keep => "{place}, where the battery is being saved"
+    none if is_being_saved(survey, last.listener) => "{place}, where the battery is being saved"
     none => place
   }
 }
