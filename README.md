@@ -41,11 +41,11 @@ These are the means over 40 fields of 120 shelters, as test/savings.py measures 
 |-|-:|-:|-:|
 | Clear: the busiest radio spends | 10.3% | 7.2% | 3.4% |
 | Clear: shelters reached | 119.2 | 119.2 | 119.2 |
-| Stormy: the busiest radio spends | 22.3% | 19.0% | 12.6% |
-| Stormy: shelters reached | 111.8 | 112.3 | 112.5 |
-| Stormy: reached by a fifth bulletin on the same batteries | 61.0 | 77.3 | 98.4 |
+| Stormy: the busiest radio spends | 21.3% | 17.4% | 10.7% |
+| Stormy: shelters reached | 111.7 | 112.1 | 112.5 |
+| Stormy: reached by a fifth bulletin on the same batteries | 61.1 | 76.9 | 95.2 |
 
-Bundles save less where nearly every link is faint. The relays can then afford more retries and check-ins, so the search may go on longer, and the other radios can spend more than they would have.
+Bundles save less where nearly every link is faint. The relays can then afford more retries and check-ins, so the other radios can spend more than they would have. On a grid of 1,089 with 70% links and one shelter out of range, the mean battery loses 10% without bundles, and 13% at `--bundle 100`.
 
 ## Keeping charge back with `--keep`
 
@@ -67,9 +67,9 @@ The routine bulletins pay for this, by reaching fewer. These are the mean number
 
 | The first six bulletins have | no `--keep` | `--keep 30` | `--keep 50` |
 |-|-:|-:|-:|
-| The first reaches | 112.5 | 112.3 | 95.1 |
-| The sixth reaches | 83.4 | 53.7 | 17.6 |
-| A seventh, with no `--keep`, reaches | 67.0 | 112.4 | 112.4 |
+| The first reaches | 112.5 | 112.2 | 95.2 |
+| The sixth reaches | 84.3 | 49.7 | 17.4 |
+| A seventh, with no `--keep`, reaches | 66.4 | 112.3 | 112.3 |
 
 ## Reading the batteries
 
@@ -80,8 +80,9 @@ A battery is `low` if the upper figure is at or below its reserve, and otherwise
 ## Limits, and when to raise `--tries`
 
 The base gives up after three tries in a row find nothing new (`--tries`). It goes on longer to route round relays that have fallen silent, but **it makes at most `--tries` plus three tries in a row** that neither reach a new shelter nor hear of a missing one at a new place. So it can miss a shelter that could have answered:
-- **Over faint links,** by bad luck. A lone shelter on a 50% link is missed in about one run of 20, and in one of 250 with `--tries 10`.
-- **Over clear links,** rarely: if several relays have failed or the relays are nearly at their reserves, and very rarely after one failure. More tries mend most such cases, but not all.
+- **Over faint links,** by bad luck, if the base knows of no clear way to it and back. A lone shelter on a 50% link is missed in about one run of 20, and in one of 250 with `--tries 10`.
+- **Over clear links,** rarely, if several relays have failed and the limit comes before the base has found them all. More tries mend most such cases, but not all.
+- **When the relays are within a few percent of their reserves or `--keep`,** since a call that's lost can use up what was needed. On a road of ten with 3% to spare, one faint shortcut loses shelters in about half of the runs.
 
 Raise `--tries` if a shelter that you expect to be working isn't reached, and its links are faint or relays have failed. It won't help a shelter that's deaf or out of everyone's range, or whose only relay is `low` or down to `--keep`. Nor will it reach shelters on a purely one-way loop, where none can answer without another's help, since a radio isn't asked to relay until it has reported its battery.
 
@@ -104,9 +105,9 @@ A field is a JSON file, or `-` for standard input. It has a `base`, with just `h
 
 ## How it works
 
-The base and each radio run as tasks that share one channel, in slots of time. Two transmissions that reach a station in one slot jam each other. The radios first send their call signs, and the base then polls in rounds. A poll carries the bulletin and a timetable, and an answer carries the shelter's needs, its battery and whom it has heard. When the known leads run out, the base has every relay call out, and it gives up after three such tries in a row find nothing new (`--tries`). Each try ends with check-ins, which show who is trying to answer and which relay has failed.
+The base and each radio run as tasks that share one channel, in slots of time. Two transmissions that reach a station in one slot jam each other. The radios first send their call signs, and the base then polls in rounds. A poll carries the bulletin and a timetable, and an answer carries the shelter's needs, its battery and whom it has heard. A first call takes the cheapest way, and a later one also takes a clear way, however long, if one is known. When the known leads run out, the base has every relay call out, and it repeats such tries as Limits above says. Each try ends with check-ins, which show who is trying to answer and which relay has failed.
 
-Every answer or bundle costs its relays some charge, so the batteries near the base limit how many shelters can be reached. A thousand shelters take a second or two to simulate.
+Every answer or bundle costs its relays some charge, so the batteries near the base limit how many shelters can be reached. A thousand shelters take a second or two to simulate, unless they're crowded and some are missing. A town of 1,000 where all hear each other takes about two seconds if all answer, and about 20 seconds if one radio in ten fails, since each try in vain then takes about three seconds. A grid of 10,201 with faint links takes over two minutes.
 
 | In src/ | What it has |
 |-|-|
@@ -157,6 +158,8 @@ That the estimate and the range come from the latest report, and aren't needless
 
 ## What's tested
 
-The rest is only tested, including the routes, how far check-ins can take a radio below its reserve or `--keep`, and the report. So is reaching every shelter that can be reached, with the exceptions under Limits above.
+The rest is only tested, including the routes, how far check-ins can take a radio below its reserve or `--keep`, and the report. So is reaching every shelter that can be reached, with the exceptions under Limits above, and that a signal gets the report out in time.
 
-src/base.tests calls the roll of generated fields of up to 120 shelters, and of some in which a full battery is worn down to its reserve. src/audit.tests judges each by what really went over the air: every send, every round's turns against the real batteries, and every line of the printed report, whose batteries have to cover what the radios really have left. It judges interrupted roll calls in the same way. The generated fields are tried without bundles and with bundles of 2 to 12, and where each station has one way home, K answers have to take K/N bundles, rounded up. Some are tried with `--keep`, with batteries and reserves on either side of it, and have to give the same log as if every lower reserve had been raised to it. On fields of up to 20 with clear links, and relays that have ample charge, it expects exactly the shelters that a plain model can reach. In mazes of one-way links where a relay fails, and behind weak relays that hear a crowd of deaf shelters, it expects the base to give up on no shelter that it could still have served. Those exceptions are rare there, about one crowd in 3,000 and fewer mazes, so a long `stet test --for` may find one. Over faint links a shelter can be missed by chance. test/large.py runs about 1,000 shelters through the built program, and test/savings.py checks that bundles and `--keep` pay.
+src/base.tests calls the roll of generated fields of up to 120 shelters, and of some in which a full battery is worn down to its reserve. src/audit.tests judges each by what really went over the air: every send, every round's turns against the real batteries, and every line of the printed report, whose batteries have to cover what the radios really have left. It judges interrupted roll calls in the same way. The generated fields are tried without bundles and with bundles of 2 to 12, and where each station has one way home, K answers have to take K/N bundles, rounded up. Some are tried with `--keep`, with batteries and reserves on either side of it, and have to give the same log as if every lower reserve had been raised to it. On fields of up to 20 with clear links, and relays that have ample charge, it expects exactly the shelters that a plain model can reach. On roads and in mazes with faint shortcuts or failing relays, and behind weak relays that hear a crowd of deaf shelters, it expects the base to give up on no shelter that it could still have served over clear links. Those exceptions are rare there, but a long `stet test --for` may find one. It also counts the tries in vain from the air, on fields where most radios fail or every link is faint.
+
+The scripts in test/ run the built program. large.py has about 1,000 shelters, road.py has faint shortcuts with 200 seeds, and long_search.py measures what a search in vain costs. interrupt.py sends Ctrl-C while a round of 10,201 shelters is being planned, and savings.py checks that bundles and `--keep` pay. slow/interrupt_anytime.py, which has to be run by hand, sends each signal at moments all through the largest roll calls.
