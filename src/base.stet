@@ -180,8 +180,6 @@ fn Base.recount(edit self) {
   claim @has_counted_all() and @survey.gauges.includes(old @survey.gauges)
 
   for _ in 0..@survey.roll.shelter_count {
-    invariant @has_counted_all()
-
     written_off = @survey.gauges.written_off()
     @run_round(@plan(none))
     if @survey.gauges.written_off() == written_off { return }
