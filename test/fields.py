@@ -1,4 +1,4 @@
-"""The fields of REVIEWS.md, as JSON."""
+"""The fields that the scripts use, as JSON."""
 import json
 import random
 
