@@ -1,6 +1,7 @@
 // These tests run the real main on a simulated machine.
 import unix
 import server/scenarios { CommandResult, run_command, start_command, wait, write_file }
+import ./field_files { field_file, shelter }
 
 const valley: [u8] = embed "../examples/valley.json"
 
@@ -8,7 +9,7 @@ const pair = `{"base": {"hears": {"school": 100}}, "shelters": [`
   + `{"name": "school", "needs": "water", "hears": {"base": 100, "mill": 100}},`
   + `{"name": "mill", "needs": "diesel", "battery": 9, "hears": {"school": 100}}]}`
 
-fn with_tool(scene: fn()) {
+pub fn with_tool(scene: fn()) {
   scenarios.run(
     main,
     autostart: false,
@@ -53,14 +54,21 @@ test "bad input is refused" with scenarios {
       stderr: "rollcall: can't read the field: \"x\": no such file or folder\n",
     }
 
-    expect run_command("- Evacuate", input: pair.replace(`"mill": 100`, `"mil": 100`))
-      == CommandResult {
-        exit_code: 2,
-        stderr: "rollcall: can't read the field: \"school\" hears \"mil\", who isn't listed\n",
-      }
-
     expect run_command("pair").exit_code == 2
     expect run_command("pair Evacuate --number 0").exit_code == 2
+  })
+}
+
+test "a misspelled name is refused" with scenarios {
+  field = field_file(base_hears: "school", [
+    shelter("school", "water", hears: "base mil"),
+    shelter("mill", "diesel", hears: "school"),
+  ])
+  with_tool(() => {
+    expect run_command(`- "Boil all water."`, input: field) == CommandResult {
+      exit_code: 2,
+      stderr: "rollcall: can't read the field: \"school\" hears \"mil\", who isn't listed\n",
+    }
   })
 }
 
@@ -200,7 +208,7 @@ fn ridge_field(battery: Int) -> Text {
     + `]}`
 }
 
-fn expect_report(options: Str, field: Str, exit_code: u8, stdout: Str) {
+pub fn expect_report(options: Str, field: Str, exit_code: u8, stdout: Str) {
   with_tool(() => {
     expect run_command("{options} - \"Boil all water.\"", input: field)
       == CommandResult { exit_code, stdout }

@@ -1,0 +1,50 @@
+// Field files for the tests that run the command, written with a line for each station.
+import json { Json }
+
+// Whatever is none is left out of the file, so the program's own default applies.
+pub data Entry {
+  name: Text,
+  needs: Text,
+  hears: Map<Text, Int>,
+  battery: Int? = none,
+  reserve: Int? = none,
+  fails_at: Int? = none,
+  old_answer: Text? = none,
+}
+
+data BaseEntry { hears: Map<Text, Int> }
+data FieldFile is Json { base: BaseEntry, shelters: List<Entry> }
+
+pub fn field_file(base_hears: Str, shelters: List<Entry>) -> Text {
+  json.encode(FieldFile { base: BaseEntry { hears: signals(base_hears) }, shelters })
+}
+
+pub fn shelter(
+  name: Str,
+  needs: Str,
+  hears: Str,
+  battery: Int? = none,
+  reserve: Int? = none,
+  fails_at: Int? = none,
+  old_answer: Text? = none,
+) -> Entry {
+  Entry { name, needs, hears: signals(hears), battery, reserve, fails_at, old_answer }
+}
+
+// Reads whom a station hears. "base mill:50" is the base over a clear link, and the mill at 50%.
+fn signals(hears: Str) -> Map<Text, Int> {
+  var signals = Map<Text, Int>()
+  for word in hears.words() {
+    (name, percent) = word.cut(':')
+    signals[name] = (percent else "100").to_int() else panic("a percentage")
+  }
+
+  signals
+}
+
+test "a field file has just what was written" {
+  mill = shelter("mill", "diesel", hears: "base farm:50", battery: 9)
+  expect field_file(base_hears: "", [mill])
+    == `{"base":{"hears":{}},"shelters":[`
+      + `{"name":"mill","needs":"diesel","hears":{"base":100,"farm":50},"battery":9}]}`
+}
