@@ -99,8 +99,10 @@ fn Base.run(edit self, tries: Tries) {
 
   @listen_until(protocol.first_poll_slot(@survey.roll.shelter_count))
 
-  // Progress starts both counts over, and a relay that's newly found silent starts only the second.
+  // Progress starts both counts over, and a radio that's newly singled out starts only the second.
   var best = @survey.progress(), vain_tries = 0, uneventful_tries = 0
+
+  // --tries can be the largest Int, so `tries + extra_tries` would overflow.
   while vain_tries - extra_tries < tries
       and (uneventful_tries < tries or @has_loose_ends())
       and not @survey.roll.missing().is_empty() {
@@ -115,13 +117,13 @@ fn Base.run(edit self, tries: Tries) {
     invariant Base.try_for_progress.calls.size
       <= (tries + extra_tries) * rank(best, @survey.roll.shelter_count) + vain_tries
 
-    silent_count = @survey.silent_count()
+    singled_out = @survey.doubts.ever_singled_out()
     if @try_for_progress(best) is some(better) {
       prove rank(better, @survey.roll.shelter_count) > rank(best, @survey.roll.shelter_count)
       (best, vain_tries, uneventful_tries) = (better, 0, 0)
     } else {
       vain_tries += 1
-      uneventful_tries = if @survey.silent_count() > silent_count {
+      uneventful_tries = if @survey.doubts.ever_singled_out() > singled_out {
         0
       } else {
         uneventful_tries + 1

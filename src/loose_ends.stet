@@ -19,20 +19,21 @@ pub fn remain(survey: Survey) -> Bool {
 // the base doesn't yet know which.
 pub fn lost_check_ins(survey: Survey) -> List<Station> {
   budget = sound_relays(survey)
-  hops = routes.way_out(survey.chart, budget, survey.doubts, survey.overdue.keys(), routes.clear)
+  overdue = survey.doubts.overdue()
+  hops = routes.way_out(survey.chart, budget, survey.doubts, overdue.keys(), routes.clear)
   hops
     .map(hop => hop.listener)
-    .filter(station => survey.overdue.has(station) and can_get_home(survey, budget, station))
+    .filter(station => overdue.has(station) and can_get_home(survey, budget, station))
 }
 
 fn sound_relays(survey: Survey) -> Budget {
   Budget.new(survey.gauges.batteries().filter((station, battery) => {
-    battery.spare() >= ample_spare and not routes.is_silent(survey.doubts, station)
+    battery.spare() >= ample_spare and not survey.doubts.is_silent(station)
   }))
 }
 
 fn can_get_home(survey: Survey, budget: Budget, station: Station) -> Bool {
-  if routes.is_silent(survey.doubts, station) { return false }
+  if survey.doubts.is_silent(station) { return false }
   routes.way_home(survey.chart, budget, survey.doubts, station, (_, _) => false, routes.clear)
     is not none
 }

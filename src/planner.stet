@@ -115,9 +115,7 @@ fn who_calls(survey: Survey, effort: Effort, called: [Station]) -> List<Station>
 // The relays on the ways to and from those of the shelters that are in doubt, in the order that
 // they were reached. The first to have failed can be singled out, if those before it check in too.
 fn suspects(survey: Survey, packing: Packing, shelters: [Station]) -> List<Station> {
-  doubted = shelters.filter(shelter => {
-    survey.doubts.has(shelter) and not routes.is_silent(survey.doubts, shelter)
-  })
+  doubted = shelters.filter(shelter => survey.doubts.is_suspected(shelter))
 
   hops = ways_out(survey, packing.budget, doubted, is_retry: true).flat_map(tree => tree)
     + doubted.flat_map(shelter => check_in_way(survey, packing, shelter) else [])
@@ -128,7 +126,8 @@ fn suspects(survey: Survey, packing: Packing, shelters: [Station]) -> List<Stati
 // The suspects for the lost check-ins, apart from those that have been on the air since.
 fn unheard_suspects(survey: Survey, packing: Packing) -> List<Station> {
   lost = loose_ends.lost_check_ins(survey)
-  since = lost.map(shelter => survey.overdue[shelter]).min() else return []
+  overdue = survey.doubts.overdue()
+  since = lost.map(shelter => overdue[shelter]).min() else return []
   suspects(survey, packing, lost).filter(shelter => not survey.was_on_air_since(shelter, since))
 }
 
@@ -236,7 +235,7 @@ fn ways_home(survey: Survey, packing: Packing, shelter: Station) -> List<List<Ho
   other = routes.other_way_home(
     survey.chart,
     packing.budget,
-    copy survey.doubts,
+    survey.doubts,
     way,
     (from, to) => packing.has_seat(from, to),
   )
@@ -265,7 +264,7 @@ fn pack_check_ins(
 fn check_in_way(survey: Survey, packing: Packing, shelter: Station) -> List<Hop>? {
   way = try way_home(survey, packing, shelter)
   surer = surer_way_home(survey, packing, way) else return way
-  if surer[1..].any(hop => routes.is_silent(survey.doubts, hop.speaker)) { way } else { surer }
+  if surer[1..].any(hop => survey.doubts.is_silent(hop.speaker)) { way } else { surer }
 }
 
 // For each station, its load once it has spent this share of what it can still spare.

@@ -3,20 +3,10 @@
 import graph
 import ./budget { Budget }
 import ./chart { Chart }
+import ./doubts { Doubts }
 import ./protocol { Signal, Station, base_station }
 
 pub data Hop { speaker: Station, listener: Station, repeats: Size }
-
-// How many reasons there are to avoid each relay. It's still used if there's no better way.
-pub type Doubts = Map<Station, Int>
-
-// All who are cut off by a failed relay are doubted along with it, round after round. So once it's
-// singled out, it's given enough doubts to outweigh theirs on even a long way round.
-pub const silent_doubts = 10_000
-
-pub fn is_silent(doubts: Doubts, station: Station) -> Bool {
-  doubts.get(station) is some(count) and count >= silent_doubts
-}
 
 // A listener may have no way to confirm a hop, so a hop over a faint link is simply repeated.
 const acceptable_loss = 0.02
@@ -127,13 +117,14 @@ pub fn surer_way_home(
 pub fn other_way_home(
   chart: Chart,
   budget: Budget,
-  take doubts: Doubts,
+  doubts: Doubts,
   first: [Hop],
   has_seat: fn(Station, Station) -> Bool,
 ) -> List<Hop>? {
-  for hop in first[1..] { doubts.increment(hop.speaker) }
-
-  other = try way_home(chart, budget, doubts, first[0].speaker, has_seat)
+  shunned = Set.of(first[1..].map(hop => hop.speaker))
+  paths =
+    cheapest_paths(chart, budget, doubts, first[0].speaker, base_station, 1, has_seat, shunned)
+  other = hops_along(chart, try paths.path(base_station))
   if other == first { none } else { other }
 }
 
@@ -145,6 +136,7 @@ fn cheapest_paths(
   goal: Station?,
   faintest: Signal,
   has_seat: fn(Station, Station) -> Bool,
+  shunned: Set<Station> = Set(),
 ) -> graph.ShortestPaths {
   var search = graph.Search.new(1 << 30)  // This is only an upper bound, and takes no memory.
 
@@ -155,7 +147,8 @@ fn cheapest_paths(
     if speaker != start {
       spare = budget.spare(speaker)
       is_spent = spare == 0
-      price += battery_price(spare) + doubt_price * (doubts.get(speaker) else 0)
+      price += battery_price(spare)
+        + doubt_price * (doubts.weight(speaker) + Int(shunned.has(speaker)))
     }
 
     for listener, contact in chart.listeners(speaker) {

@@ -1,25 +1,21 @@
 // All that the base knows about the field. It starts with just the size of the roster, and learns
 // the rest from what it hears.
 import ./chart { Chart, later }
+import ./doubts { Doubts }
 import ./gauges { Gauges, Reading }
 import ./protocol {
-  Answer, Cargo, Charge, Contact, Frame, Reception, Slot, Stamp, Station, Turns, base_station,
+  Answer, Charge, Contact, Frame, Reception, Slot, Stamp, Station, Turns, base_station,
 }
 import ./roll { Roll }
-import ./routes { Doubts }
 
 pub type Survey {
   pub readonly roll: Roll,
   pub readonly chart: Chart,
   pub readonly gauges: Gauges,
   pub readonly trails: Map<Station, List<Station>> = Map(),  // who carried each counted answer
-  pub readonly doubts: Doubts = Map(),
-  // The reached radios that haven't been on the air since they missed a check-in, and when the
-  // round began in which they last missed one.
-  pub readonly overdue: Map<Station, Slot> = Map(),
+  pub readonly doubts: Doubts = Doubts.new(),
+  pub readonly answered: Set<Station> = Set(),  // in this round
   calls: Map<Station, Int> = Map(),
-  answered: Set<Station> = Set(),  // in this round
-  ever_silent: Set<Station> = Set(),
 }
   // Only the base and the reached shelters are on the chart as listeners.
   claim every listener: Station {
@@ -131,56 +127,12 @@ pub fn Survey.close_round(edit self, turns: Turns, start: Slot) {
   claim identical(@roll, old @roll) and identical(@chart, old @chart)
 
   for station, own in turns {
-    if not own.any(turn => turn.cargo is :own_answer) { continue }
-    @calls.increment(station)
-    if @gauges.reported_at(station) is not none { @overdue[station] = start }
+    if own.any(turn => turn.cargo is :own_answer) { @calls.increment(station) }
   }
 
   @gauges.count_turns(turns)
-  @weigh_doubts(turns, start)
-  @overdue = @overdue.filter((station, _) => @doubts.has(station))
+  @doubts = doubts.after_round(self, turns, start)
   @answered = Set()
-}
-
-// When an answer doesn't come, the base can't tell who dropped it. So it doubts all who were to
-// carry it, apart from those that are known to have been on the air in this round.
-fn Survey.weigh_doubts(edit self, turns: Turns, start: Slot) {
-  for station, own in turns {
-    if own.any(turn => @lacks_answer(station, turn.cargo)) { @doubts.increment(station) }
-  }
-
-  for station in @gone_silent(turns, start) {
-    @doubts[station] = routes.silent_doubts
-    _ = @ever_silent.add(station)
-  }
-
-  @doubts = @doubts.filter((station, _) => not @was_on_air_since(station, start))
-}
-
-fn Survey.lacks_answer(self, speaker: Station, cargo: Cargo) -> Bool {
-  match cargo {
-    :poll => false
-    :own_answer => not @answered.has(speaker)
-    :bundle(shelters) => shelters.any(shelter => not @answered.has(shelter))
-  }
-}
-
-// Those whose own answer didn't come, with nobody else to blame: a station that they hear was on
-// the air to give them the poll, and so were all who were to carry the answer.
-fn Survey.gone_silent(self, turns: Turns, start: Slot) -> List<Station> {
-  var unheard = Set<Station>(), prompted = Set<Station>(), excused = Set<Station>()
-  for station, own in turns {
-    was_on_air = station == base_station or @was_on_air_since(station, start)
-    for turn in own {
-      match turn.cargo {
-        :poll => if was_on_air { prompted.extend(@chart.listeners(station).keys()) }
-        :own_answer => if not was_on_air { _ = unheard.add(station) }
-        :bundle(shelters) => if not was_on_air { excused.extend(shelters) }
-      }
-    }
-  }
-
-  unheard.keys().filter(shelter => prompted.has(shelter) and not excused.has(shelter))
 }
 
 pub fn Survey.was_on_air_since(self, station: Station, start: Slot) -> Bool {
@@ -194,11 +146,6 @@ pub fn Survey.has_tried_to_answer(self, shelter: Station) -> Bool {
 }
 
 pub fn Survey.times_called(self, shelter: Station) -> Int { @calls.get(shelter) else 0 }
-
-// How many of the reached radios have ever been found silent.
-pub fn Survey.silent_count(self) -> Int {
-  @roll.answers.count(answer => @ever_silent.has(answer.shelter))
-}
 
 // How many shelters are reached, and then at how many places the missing ones have been heard.
 pub type Progress = (Int, Int)
