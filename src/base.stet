@@ -59,8 +59,8 @@ pub fn call_roll(
   }
 
   // It looks for routes only where a cancel can stop it.
-  claim never uses routes.way_out except [Base.plan, Base.has_loose_ends]
-  claim never uses routes.way_home except [Base.plan, Base.has_loose_ends]
+  claim never uses routes.Router.way_out except [Base.plan, Base.has_loose_ends]
+  claim never uses routes.Router.way_home except [Base.plan, Base.has_loose_ends]
 
   // By the time that a round begins, the gauges have counted every turn that has been sent out.
   claim before Base.run_round(caller, _) { caller.has_counted_all() }

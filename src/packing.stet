@@ -2,41 +2,41 @@
 // has to wait for, so the charge is set aside first, and the slots are booked at the end.
 import ./budget { Budget }
 import ./protocol { BundleSize, Station }
-import ./routes { Hop }
+import ./routes { Hop, Router }
+import ./seats { LegId, Seats, no_seats }
+import ./survey { Survey }
 import ./timetable { Offset, Send, Timetable }
 
 pub type Packing {
   pub readonly budget: Budget,  // what will be left once it has all been booked
+  seats: Seats = no_seats,
   bundle_size: BundleSize,
   legs: List<Leg> = [],
-  with_room: Map<(Station, Station), List<LegId>> = Map(),  // by speaker and listener
 }
 
 // One hop of an answer or a bundle, and the bundles that have to wait for it at the next station.
 data Leg { send: Send, repeats: Size, onward: List<LegId> = [] }
-type LegId = Size
 
 pub fn Packing.new(timetable: Timetable) -> Packing {
   Packing { budget: timetable.budget, bundle_size: timetable.bundle_size }
 }
 
-pub fn Packing.has_seat(self, speaker: Station, listener: Station) -> Bool {
-  @with_room.get((speaker, listener)) is some(open) and not open.is_empty()
-}
+// Finds ways for the answers that are still to be packed.
+pub fn Packing.router(self, survey: Survey) -> Router { Router(survey, @budget, @seats) }
 
 // The relays that would have to be given another bundle, to carry an answer along this way.
 pub fn Packing.paying_relays(self, way: [Hop]) -> List<Station> {
-  seats = @find_seats(way)
-  way[1..].filter(hop => not seats.has(hop)).map(hop => hop.speaker)
+  joined = @find_seats(way)
+  way[1..].filter(hop => not joined.has(hop)).map(hop => hop.speaker)
 }
 
 // Sends a shelter's answer along its way. It goes alone at first, and then in bundles.
 pub fn Packing.add(edit self, way: [Hop]) {
   shelter = way[0].speaker
-  seats = @find_seats(way)
+  joined = @find_seats(way)
   var previous = @add_hop(way[0], :own_answer)
   for hop in way[1..] {
-    leg = seats.get(hop) else @open_bundle(hop)
+    leg = joined.get(hop) else @open_bundle(hop)
     @take_seat(leg, hop, shelter)
     @legs[previous].onward.push(leg)
     previous = leg
@@ -52,15 +52,15 @@ pub fn Packing.add_without_way(edit self, shelter: Station) {
 // can't join one that's waiting for a bundle further along its way: each would wait for the other.
 fn Packing.find_seats(self, way: [Hop]) -> Map<Hop, LegId> {
   shelter = way[0].speaker
-  var seats = Map<Hop, LegId>(), later = Set<LegId>()
+  var joined = Map<Hop, LegId>(), later = Set<LegId>()
   for hop in reverse way[1..] {
-    open = @with_room.get((hop.speaker, hop.listener)) else continue
+    open = @seats.bundles(hop.speaker, hop.listener)
     seat = open.first_where(leg => not later.has(leg) and not @carries(leg, shelter)) else continue
-    seats[hop] = seat
+    joined[hop] = seat
     @add_with_onward(seat, edit later)
   }
 
-  seats
+  joined
 }
 
 fn Packing.carries(self, leg: LegId, shelter: Station) -> Bool {
@@ -76,20 +76,14 @@ fn Packing.add_with_onward(self, first: LegId, edit found: Set<LegId>) {
 
 fn Packing.open_bundle(edit self, hop: Hop) -> LegId {
   leg = @add_hop(hop, :bundle([]))
-  if @legs[leg].repeats > 0 {
-    @with_room.get_or_insert((hop.speaker, hop.listener), []).push(leg)
-  }
-
+  if @legs[leg].repeats > 0 { @seats.open(hop.speaker, hop.listener, leg) }
   leg
 }
 
 fn Packing.take_seat(edit self, leg: LegId, hop: Hop, shelter: Station) {
   if edit @legs[leg].send.cargo is :bundle(shelters) {
     shelters.push(shelter)
-    if shelters.size == @bundle_size
-        and edit @with_room.get((hop.speaker, hop.listener)) is some(open) {
-      open.retain(other => other != leg)
-    }
+    if shelters.size == @bundle_size { @seats.close(hop.speaker, hop.listener, leg) }
   }
 }
 

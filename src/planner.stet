@@ -3,7 +3,7 @@ import ./budget { Budget }
 import ./loose_ends
 import ./packing { Packing }
 import ./protocol { BundleSize, Station, base_station }
-import ./routes { Hop }
+import ./routes { Hop, Router }
 import ./survey { Survey }
 import ./timetable { Audience, Offset, Send, Timetable }
 
@@ -28,7 +28,7 @@ pub fn plan(survey: Survey, effort: Effort, bundle_size: BundleSize) -> Timetabl
     and result.bundle_size == bundle_size
 
   var timetable = Timetable.new(survey.chart, survey.gauges.batteries(), bundle_size)
-  called = whom_to_call(survey, Packing.new(timetable), effort)
+  called = whom_to_call(survey, Router(survey, timetable.budget), effort)
   check_ins = if effort is :census { whom_to_check(survey) } else { List<Station>() }
   callers =
     who_calls(survey, effort, called).filter(station => can_relay(timetable.budget, station))
@@ -83,11 +83,10 @@ pub fn plan_recount(survey: Survey, bundle_size: BundleSize) -> Timetable {
 
 // In case the relays can't afford them all, those who've been heard trying to answer come first,
 // and then those who've been called least.
-fn whom_to_call(survey: Survey, packing: Packing, effort: Effort) -> List<Station> {
+fn whom_to_call(survey: Survey, router: Router, effort: Effort) -> List<Station> {
   called = survey.roll.missing().filter(shelter => match effort {
-    :leads => survey.times_called(shelter) < calls_per_lead
-      and way_home(survey, packing, shelter) is not none
-    :search => way_home(survey, packing, shelter) is not none
+    :leads => survey.times_called(shelter) < calls_per_lead and router.way_home(shelter) is not none
+    :search => router.way_home(shelter) is not none
     :census => true
   })
 
@@ -117,7 +116,7 @@ fn who_calls(survey: Survey, effort: Effort, called: [Station]) -> List<Station>
 fn suspects(survey: Survey, packing: Packing, shelters: [Station]) -> List<Station> {
   doubted = shelters.filter(shelter => survey.doubts.is_suspected(shelter))
 
-  hops = ways_out(survey, packing.budget, doubted, is_retry: true).flat_map(tree => tree)
+  hops = packing.router(survey).retry_ways_out(doubted).flat_map(tree => tree)
     + doubted.flat_map(shelter => check_in_way(survey, packing, shelter) else [])
   speakers = Set.of(hops.map(hop => hop.speaker))
   survey.roll.answers.map(answer => answer.shelter).filter(shelter => speakers.has(shelter))
@@ -146,36 +145,8 @@ fn with_repeats(survey: Survey, callers: [Station], called: [Station]) -> Map<St
   repeats
 }
 
-fn way_home(survey: Survey, packing: Packing, shelter: Station) -> List<Hop>? {
-  routes.way_home(
-    survey.chart,
-    packing.budget,
-    survey.doubts,
-    shelter,
-    (from, to) => packing.has_seat(from, to),
-  )
-}
-
-fn surer_way_home(survey: Survey, packing: Packing, first: [Hop]) -> List<Hop>? {
-  routes.surer_way_home(
-    survey.chart,
-    packing.budget,
-    survey.doubts,
-    first,
-    (from, to) => packing.has_seat(from, to),
-  )
-}
-
 fn can_relay(budget: Budget, station: Station) -> Bool {
   station == base_station or budget.spare(station) > 0
-}
-
-// The cheapest tree comes last. A faint link in it may have lost the last poll, so a retry first
-// goes by any surer ways.
-fn ways_out(survey: Survey, budget: Budget, targets: [Station], is_retry: Bool) -> List<List<Hop>> {
-  cheapest = routes.way_out(survey.chart, budget, survey.doubts, targets)
-  if not is_retry { return [cheapest] }
-  routes.surer_ways_out(survey.chart, budget, survey.doubts, targets, cheapest) + [cheapest]
 }
 
 // The callers call out in the last tree, once the poll has had every chance to reach them.
@@ -186,7 +157,9 @@ fn book_poll(
   check_ins: [Station],
   is_retry: Bool,
 ) {
-  trees = ways_out(survey, timetable.budget, callers.keys() + check_ins, is_retry)
+  router = Router(survey, timetable.budget)
+  targets = callers.keys() + check_ins
+  trees = if is_retry { router.retry_ways_out(targets) } else { [router.way_out(targets)] }
   for index, tree in trees {
     book_tree(edit timetable, tree, if index == trees.size - 1 { callers } else { Map() })
   }
@@ -228,18 +201,11 @@ fn pack_answers(edit packing: Packing, survey: Survey, effort: Effort, called: [
 // If one way has let a shelter down before, its answer is sent by two. A surer way comes first, in
 // case the relays can't afford both.
 fn ways_home(survey: Survey, packing: Packing, shelter: Station) -> List<List<Hop>> {
-  way = way_home(survey, packing, shelter) else return []
+  router = packing.router(survey)
+  way = router.way_home(shelter) else return []
   if survey.times_called(shelter) == 0 { return [way] }
-  if surer_way_home(survey, packing, way) is some(surer) { return [surer, way] }
-
-  other = routes.other_way_home(
-    survey.chart,
-    packing.budget,
-    survey.doubts,
-    way,
-    (from, to) => packing.has_seat(from, to),
-  )
-  if other is some(second) { [way, second] } else { [way] }
+  if router.surer_way_home(way) is some(surer) { return [surer, way] }
+  if router.other_way_home(way) is some(second) { [way, second] } else { [way] }
 }
 
 // Returns the shelters for which the relays' share wasn't enough.
@@ -262,8 +228,9 @@ fn pack_check_ins(
 // A check-in that's lost on a faint link makes a working relay look silent, so it takes a surer way
 // if it can.
 fn check_in_way(survey: Survey, packing: Packing, shelter: Station) -> List<Hop>? {
-  way = try way_home(survey, packing, shelter)
-  surer = surer_way_home(survey, packing, way) else return way
+  router = packing.router(survey)
+  way = try router.way_home(shelter)
+  surer = router.surer_way_home(way) else return way
   if surer[1..].any(hop => survey.doubts.is_silent(hop.speaker)) { way } else { surer }
 }
 

@@ -5,8 +5,26 @@ import ./budget { Budget }
 import ./chart { Chart }
 import ./doubts { Doubts }
 import ./protocol { Signal, Station, base_station }
+import ./seats { Seats, no_seats }
+import ./survey { Survey }
 
 pub data Hop { speaker: Station, listener: Station, repeats: Size }
+
+// All that the choice of a way depends on.
+pub type Router {
+  chart: read Chart,
+  doubts: read Doubts,
+  budget: read Budget,
+  seats: read Seats,
+  // Each of these counts as if it had been suspected once more.
+  shunned: read Set<Station> = nobody,
+}
+
+const nobody = Set<Station>()
+
+pub fn Router.new(survey: Survey, budget: Budget, seats: Seats = no_seats) -> Router {
+  Router { chart: survey.chart, doubts: survey.doubts, budget, seats }
+}
 
 // A listener may have no way to confirm a hop, so a hop over a faint link is simply repeated.
 const acceptable_loss = 0.02
@@ -38,33 +56,29 @@ const grades: List<Signal> = [clear, dependable]
 
 // The hops that take a poll to each of the targets that can be reached. They form a tree, and each
 // comes after the hop that feeds it.
-pub fn way_out(
-  chart: Chart,
-  budget: Budget,
-  doubts: Doubts,
-  targets: [Station],
-  faintest: Signal = 1,
-) -> List<Hop> {
-  paths = cheapest_paths(chart, budget, doubts, base_station, none, faintest, (_, _) => false)
+pub fn Router.way_out(self, targets: [Station], faintest: Signal = 1) -> List<Hop> {
+  // A poll can't take a seat in a bundle.
+  paths = Router { ..self, seats: no_seats }.cheapest_paths(base_station, none, faintest)
   var hops = Set<Hop>()
   for target in targets {
-    if paths.path(target) is some(path) { hops.extend(hops_along(chart, path)) }
+    if paths.path(target) is some(path) { hops.extend(@hops_along(path)) }
   }
 
   hops.keys()
 }
 
+// The cheapest tree comes last. A faint link in it may have lost the last poll, so a retry first
+// goes by any surer ways.
+pub fn Router.retry_ways_out(self, targets: [Station]) -> List<List<Hop>> {
+  cheapest = @way_out(targets)
+  @surer_ways_out(targets, cheapest) + [cheapest]
+}
+
 // A tree for each grade, with the targets for which that's the best grade, and better than `first`.
-pub fn surer_ways_out(
-  chart: Chart,
-  budget: Budget,
-  doubts: Doubts,
-  targets: [Station],
-  first: [Hop],
-) -> List<List<Hop>> {
+fn Router.surer_ways_out(self, targets: [Station], first: [Hop]) -> List<List<Hop>> {
   var signals = Map<Station, Signal>.of_pairs([(base_station, clear)])
   for hop in first {
-    signals[hop.listener] = min(signals[hop.speaker], signal_of(chart, hop))
+    signals[hop.listener] = min(signals[hop.speaker], @signal_of(hop.speaker, hop.listener))
   }
 
   var trees = List<List<Hop>>()
@@ -72,7 +86,7 @@ pub fn surer_ways_out(
     unsure = targets.filter(target => signals.get(target) is some(signal) and signal < grade)
     if unsure.is_empty() { break }
 
-    tree = way_out(chart, budget, doubts, unsure, grade)
+    tree = @way_out(unsure, grade)
     for hop in tree { signals[hop.listener] = grade }
 
     trees.push(tree)
@@ -83,60 +97,33 @@ pub fn surer_ways_out(
 
 // A relay with nothing left to spare can still take an answer to a station for which it has a seat
 // free, in a bundle that's already paid for.
-pub fn way_home(
-  chart: Chart,
-  budget: Budget,
-  doubts: Doubts,
-  shelter: Station,
-  has_seat: fn(Station, Station) -> Bool,
-  faintest: Signal = 1,
-) -> List<Hop>? {
-  paths = cheapest_paths(chart, budget, doubts, shelter, base_station, faintest, has_seat)
-  hops_along(chart, try paths.path(base_station))
+pub fn Router.way_home(self, shelter: Station, faintest: Signal = 1) -> List<Hop>? {
+  paths = @cheapest_paths(shelter, base_station, faintest)
+  @hops_along(try paths.path(base_station))
 }
 
 // A way home of the best grade, whatever it costs, if that's a better grade than `first` has.
-pub fn surer_way_home(
-  chart: Chart,
-  budget: Budget,
-  doubts: Doubts,
-  first: [Hop],
-  has_seat: fn(Station, Station) -> Bool,
-) -> List<Hop>? {
+pub fn Router.surer_way_home(self, first: [Hop]) -> List<Hop>? {
   for grade in grades {
-    if first.all(hop => signal_of(chart, hop) >= grade) { break }
-    if way_home(chart, budget, doubts, first[0].speaker, has_seat, grade) is some(way) {
-      return way
-    }
+    if first.all(hop => @signal_of(hop.speaker, hop.listener) >= grade) { break }
+    if @way_home(first[0].speaker, grade) is some(way) { return way }
   }
 
   none
 }
 
 // A way home that leaves out some of the relays of `first`, if there's one that's worth its cost.
-pub fn other_way_home(
-  chart: Chart,
-  budget: Budget,
-  doubts: Doubts,
-  first: [Hop],
-  has_seat: fn(Station, Station) -> Bool,
-) -> List<Hop>? {
+pub fn Router.other_way_home(self, first: [Hop]) -> List<Hop>? {
   shunned = Set.of(first[1..].map(hop => hop.speaker))
-  paths =
-    cheapest_paths(chart, budget, doubts, first[0].speaker, base_station, 1, has_seat, shunned)
-  other = hops_along(chart, try paths.path(base_station))
+  other = try Router { ..self, shunned }.way_home(first[0].speaker)
   if other == first { none } else { other }
 }
 
-fn cheapest_paths(
-  chart: Chart,
-  budget: Budget,
-  doubts: Doubts,
+fn Router.cheapest_paths(
+  self,
   start: Station,
   goal: Station?,
   faintest: Signal,
-  has_seat: fn(Station, Station) -> Bool,
-  shunned: Set<Station> = Set(),
 ) -> graph.ShortestPaths {
   var search = graph.Search.new(1 << 30)  // This is only an upper bound, and takes no memory.
 
@@ -145,14 +132,14 @@ fn cheapest_paths(
   while search.next() is some((speaker, _)) and goal != speaker {
     var price = airtime_price, is_spent = false
     if speaker != start {
-      spare = budget.spare(speaker)
+      spare = @budget.spare(speaker)
       is_spent = spare == 0
-      price += battery_price(spare)
-        + doubt_price * (doubts.weight(speaker) + Int(shunned.has(speaker)))
+      doubt = @doubts.weight(speaker) + Int(@shunned.has(speaker))
+      price += battery_price(spare) + doubt_price * doubt
     }
 
-    for listener, contact in chart.listeners(speaker) {
-      if contact.signal < faintest or (is_spent and not has_seat(speaker, listener)) { continue }
+    for listener, contact in @chart.listeners(speaker) {
+      if contact.signal < faintest or (is_spent and not @seats.has(speaker, listener)) { continue }
       _ = search.relax(graph.Step { to: listener, cost: u32(price * sends_for(contact.signal)) })
     }
   }
@@ -169,13 +156,14 @@ fn battery_price(spare: Int) -> Int {
   airtime_price * 20 * protocol.sends_per_percent / max(spare, 1)
 }
 
-fn signal_of(chart: Chart, hop: Hop) -> Signal { chart.listeners(hop.speaker)[hop.listener].signal }
+fn Router.signal_of(self, speaker: Station, listener: Station) -> Signal {
+  @chart.listeners(speaker)[listener].signal
+}
 
-fn hops_along(chart: Chart, path: graph.ShortestPath) -> List<Hop> {
+fn Router.hops_along(self, path: graph.ShortestPath) -> List<Hop> {
   List.filled_by(path.edges.size, index => {
     speaker = Int(path.nodes[index])
     listener = Int(path.nodes[index + 1])
-    signal = chart.listeners(speaker)[listener].signal
-    Hop { speaker, listener, repeats: repeats_for(signal) }
+    Hop { speaker, listener, repeats: repeats_for(@signal_of(speaker, listener)) }
   })
 }

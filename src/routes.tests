@@ -23,15 +23,31 @@ fn describe(hops: List<Hop>?) -> Text {
   found.map(hop => "{hop.speaker}{">".repeat(hop.repeats)}{hop.listener}").join(" ")
 }
 
-fn no_seat(_speaker: Station, _listener: Station) -> Bool { false }
+fn router(
+  chart: Chart,
+  budget: Budget,
+  seats: Seats = no_seats,
+  doubts: Doubts = no_doubts,
+) -> Router {
+  Router { chart, doubts, budget, seats }
+}
+
+const no_doubts = Doubts.new()
+
+fn seats_on(links: [(Station, Station)]) -> Seats {
+  var open = no_seats
+  for (speaker, listener) in links { open.open(speaker, listener, 0) }
+
+  open
+}
 
 fn home_from_3(chart: Chart, charges: [Charge]) -> Text {
-  describe(way_home(chart, budget_of(charges), Doubts(), 3, no_seat))
+  describe(router(chart, budget_of(charges)).way_home(3))
 }
 
 test "the way home needn't be the way out" {
   chart = chart_of([(0, 1, 100), (1, 3, 100), (3, 2, 100), (2, 0, 100)])
-  expect describe(way_out(chart, budget_of([900, 900]), Doubts(), [3])) == "0>1 1>3"
+  expect describe(router(chart, budget_of([900, 900])).way_out([3])) == "0>1 1>3"
   expect home_from_3(chart, [900, 900]) == "3>2 2>0"
 }
 
@@ -55,22 +71,26 @@ test "a faint link is avoided, or else repeated" {
 
 test "the way out shares its hops, and leaves out whom it can't reach" {
   chart = chart_of([(0, 1, 100), (1, 2, 100), (1, 3, 100), (3, 4, 100)])
-  expect describe(way_out(chart, budget_of([900, 900, 100]), Doubts(), [4, 3, 2])) == "0>1 1>3 1>2"
+  expect describe(router(chart, budget_of([900, 900, 100])).way_out([4, 3, 2])) == "0>1 1>3 1>2"
 }
 
 test "a doubted relay is a last resort" {
   chart = chart_of([(3, 1, 100), (1, 0, 100), (3, 4, 100), (4, 2, 100), (2, 0, 100)])
   doubted = doubts.suspecting(1)
-  expect describe(way_home(chart, budget_of([900; 4]), doubted, 3, no_seat)) == "3>4 4>2 2>0"
-  expect describe(way_home(chart, budget_of([900]), doubted, 3, no_seat)) == "3>1 1>0"
+  expect describe(router(chart, budget_of([900; 4]), doubts: doubted).way_home(3)) == "3>4 4>2 2>0"
+  expect describe(router(chart, budget_of([900]), doubts: doubted).way_home(3)) == "3>1 1>0"
 }
 
 test "a relay with nothing to spare takes an answer only where it has a seat, as a last resort" {
   chart = chart_of([(3, 1, 100), (1, 0, 100), (1, 2, 100), (2, 0, 100), (3, 4, 100), (4, 0, 100)])
   (spent, fresh) = (budget_of([200, 900, 900, 200]), budget_of([200, 900, 900, 900]))
-  expect describe(way_home(chart, spent, Doubts(), 3, (from, to) => (from, to) == (1, 2)))
-    == "3>1 1>2 2>0"
-  expect describe(way_home(chart, fresh, Doubts(), 3, (from, _) => from == 1)) == "3>4 4>0"
+  expect describe(router(chart, spent, seats_on([(1, 2)])).way_home(3)) == "3>1 1>2 2>0"
+  expect describe(router(chart, fresh, seats_on([(1, 0), (1, 2)])).way_home(3)) == "3>4 4>0"
+}
+
+test "a seat is of no use to a poll" {
+  chart = chart_of([(0, 1, 100), (1, 3, 100)])
+  expect router(chart, budget_of([200]), seats_on([(1, 3)])).way_out([3]).is_empty()
 }
 
 // Station 3 has a long clear way by 4, 2 and 1, a shorter one of 48% by 5, and a shortcut.
@@ -96,10 +116,11 @@ test "a surer way is clear if it can be, and otherwise has repeats enough for ea
     (100, 205, "", "no way"),
   )
   (chart, budget) = (chart_with_shortcut(signal), budget_of([first_charge, 900, 900, 900, 900]))
-  trees = surer_ways_out(chart, budget, Doubts(), [3], way_out(chart, budget, Doubts(), [3]))
+  ways = router(chart, budget)
+  trees = ways.surer_ways_out([3], ways.way_out([3]))
   expect describe(trees.flat_map(tree => tree)) == out
 
-  first = way_home(chart, budget, Doubts(), 3, no_seat) else panic("there's a shortcut")
+  first = ways.way_home(3) else panic("there's a shortcut")
   expect first.size == 1
-  expect describe(surer_way_home(chart, budget, Doubts(), first, no_seat)) == home
+  expect describe(ways.surer_way_home(first)) == home
 }
