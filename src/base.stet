@@ -164,7 +164,7 @@ fn Base.try_for_progress(edit self, best: Progress) -> Progress? {
 
   claim @has_counted_all() and @survey.gauges.includes(old @survey.gauges)
 
-  for effort in planner.Effort.all {
+  for effort in planner.efforts {
     invariant @has_counted_all()
 
     @recount()
@@ -183,24 +183,25 @@ fn Base.recount(edit self) {
 
   for _ in 0..@survey.roll.shelter_count {
     written_off = @survey.gauges.written_off()
-    @run_round(@plan(none))
+    @run_round(@plan(:recount))
     if @survey.gauges.written_off() == written_off { return }
   }
 }
 
-// Plans a round with this effort, or else a recount. On a large field, looking for routes can take
-// many seconds, and a task notices a cancel only while it waits. So that's done in slices.
-fn Base.plan(self, effort: planner.Effort?) -> Timetable {
+// On a large field, looking for routes can take many seconds, and a task notices a cancel only
+// while it waits. So that's done in slices.
+fn Base.plan(self, kind: planner.RoundKind) -> Timetable {
   claim if succeeds {
     identical(result.chart, @survey.chart)
       and identical(result.budget.batteries, @survey.gauges.batteries())
       and result.bundle_size == @bundle_size
   }
 
-  tasks.isolated_yielding(tasks.Limits {}, forever, () => match effort {
-    some(kind) => planner.plan(@survey, kind, @bundle_size)
-    none => planner.plan_recount(@survey, @bundle_size)
-  }) catch stop {
+  tasks.isolated_yielding(
+    tasks.Limits {},
+    forever,
+    () => planner.plan(@survey, kind, @bundle_size),
+  ) catch stop {
     fail interruption(stop)
   }
 }

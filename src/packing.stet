@@ -24,10 +24,22 @@ pub fn Packing.new(timetable: Timetable) -> Packing {
 // Finds ways for the answers that are still to be packed.
 pub fn Packing.router(self, survey: Survey) -> Router { Router(survey, @budget, @seats) }
 
-// The relays that would have to be given another bundle, to carry an answer along this way.
-pub fn Packing.paying_relays(self, way: [Hop]) -> List<Station> {
+// For each relay, its load once it has spent a part of what it could spare when this was made.
+pub type Share { limits: Map<Station, Int> }
+
+pub fn Packing.share(self, percent: Int) -> Share {
+  limits = Map.of(
+    @budget.batteries.keys(),
+    relay => (relay, @budget.load(relay) + @budget.spare(relay) * percent / 100),
+  )
+  Share { limits }
+}
+
+// Only the relays that would have to be given another bundle count. A way may take one past its
+// limit, so that even the smallest share pays for one bundle.
+pub fn Packing.is_within(self, share: Share, way: [Hop]) -> Bool {
   joined = @find_seats(way)
-  way[1..].filter(hop => not joined.has(hop)).map(hop => hop.speaker)
+  way[1..].all(hop => joined.has(hop) or @budget.load(hop.speaker) <= share.limits[hop.speaker])
 }
 
 // Sends a shelter's answer along its way. It goes alone at first, and then in bundles.
@@ -101,8 +113,9 @@ fn Packing.add_leg(edit self, send: Send, most_repeats: Size) -> LegId {
 }
 
 // Books the answers in the order that they were added, and each bundle as soon as all that it
-// waits for has been booked.
-pub fn Packing.book(self, edit timetable: Timetable, earliest: Offset) {
+// waits for has been booked. They all come after what the timetable has so far.
+pub fn Packing.book(self, edit timetable: Timetable) {
+  earliest: Offset = timetable.slots.size
   var awaited = List.filled(@legs.size, 0), ready = List.filled(@legs.size, earliest)
   for leg in @legs {
     for next in leg.onward { awaited[next] += 1 }

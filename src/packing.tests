@@ -17,7 +17,7 @@ fn booked(take timetable: Timetable, paths: List<List<Station>>, repeats: Size =
   var packing = Packing.new(timetable)
   for path in paths { packing.add(way_along(path, repeats)) }
 
-  packing.book(edit timetable, 0)
+  packing.book(edit timetable)
   timetable.slots.map(sends => sends.map(send => describe(send)).join("+")).join(" ")
 }
 

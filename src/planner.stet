@@ -1,90 +1,54 @@
 // Plans a round: one poll spreads out through the relays, and then the answers travel home.
 import ./budget { Budget }
-import ./loose_ends
+import ./check_ins { Pass }
 import ./packing { Packing }
 import ./protocol { BundleSize, Station, base_station }
 import ./routes { Hop, Router }
 import ./survey { Survey }
 import ./timetable { Audience, Offset, Send, Timetable }
 
-// The base tries the cheapest kind of round first, and the others when it's getting nowhere.
-pub type Effort =
-  | leads   // Most links go both ways, so those who have heard a missing shelter call out for it.
-  | search  // Every relay calls out, since a shelter may hear only stations that can't hear it.
-  | census  // A search in which everyone may speak, so that new links and silences come to light.
+pub type RoundKind =
+  | recount  // The relays that have been written off check in, to say what they really have.
+  | leads    // Most links go both ways, so those who have heard a missing shelter call out for it.
+  | search   // Every relay calls out, since a shelter may hear only stations that can't hear it.
+  | census   // A search in which everyone may speak, so that new links and silences come to light.
+
+// The kinds of round that call the missing shelters, cheapest first.
+pub const efforts: List<RoundKind> = [:leads, :search, :census]
 
 // After this many calls, a shelter is no longer a lead, and is left to the wider rounds.
 const calls_per_lead = 2
 
-// The shares of what a relay can spare that one round may put into retries, and into check-ins. The
-// base has to count an unused turn as spent, so calls in vain could otherwise leave it no relays.
+// The share of what a relay can spare that one round may put into retries. The base has to count an
+// unused turn as spent, so calls in vain could otherwise leave it no relays.
 const retry_percent = 25
-const check_in_percent = 5
 
-pub fn plan(survey: Survey, effort: Effort, bundle_size: BundleSize) -> Timetable {
+pub fn plan(survey: Survey, kind: RoundKind, bundle_size: BundleSize) -> Timetable {
   // The timetable's rules are kept by all that the base knows, and not by some other figures.
   claim identical(result.chart, survey.chart)
     and identical(result.budget.batteries, survey.gauges.batteries())
     and result.bundle_size == bundle_size
 
   var timetable = Timetable.new(survey.chart, survey.gauges.batteries(), bundle_size)
-  called = whom_to_call(survey, Router(survey, timetable.budget), effort)
-  check_ins = if effort is :census { whom_to_check(survey) } else { List<Station>() }
-  callers =
-    who_calls(survey, effort, called).filter(station => can_relay(timetable.budget, station))
-  is_retry = effort is not :leads or called.any(shelter => survey.times_called(shelter) > 0)
-  book_poll(edit timetable, survey, with_repeats(survey, callers, called), check_ins, is_retry)
+  called = whom_to_call(survey, Router(survey, timetable.budget), kind)
+  checked = whom_to_check(survey, kind)
+  book_poll(edit timetable, survey, kind, called, checked)
 
-  // There's no poll if there are no leads, or the relays toward them have all run low.
-  poll_end = timetable.slots.size
-  if poll_end == 0 { return timetable }
+  // There's no poll if there's nobody to call, or the relays toward them have all run low.
+  if timetable.slots.is_empty() { return timetable }
 
-  var answers = Packing.new(timetable)
-  pack_answers(edit answers, survey, effort, called)
-  answers.book(edit timetable, poll_end)
-
-  var checks = Packing.new(timetable)
-  left_out = pack_check_ins(edit checks, survey, check_ins)
-
-  // Those behind a failed relay can take up the whole share, so the suspects have their own.
-  suspected = suspects(survey, checks, check_ins).filter(shelter => left_out.has(shelter))
-  still_left_out = pack_check_ins(edit checks, survey, suspected)
-
-  // That may not reach far enough down a long way to find where a check-in was lost.
-  if not still_left_out.is_empty() {
-    unheard = unheard_suspects(survey, checks).filter(shelter => still_left_out.has(shelter))
-    _ = pack_check_ins(edit checks, survey, unheard, retry_percent)
-  }
+  book_answers(edit timetable, survey, kind, called)
 
   // Check-ins come last, so that they can tell of everything else in the round.
-  answers_end = timetable.slots.size
-  checks.book(edit timetable, answers_end)
-  timetable
-}
-
-// A round in which only the relays that have been written off speak, to say what they really have.
-pub fn plan_recount(survey: Survey, bundle_size: BundleSize) -> Timetable {
-  claim identical(result.chart, survey.chart)
-    and identical(result.budget.batteries, survey.gauges.batteries())
-    and result.bundle_size == bundle_size
-
-  var timetable = Timetable.new(survey.chart, survey.gauges.batteries(), bundle_size)
-  check_ins = survey.gauges.written_off()
-  book_poll(edit timetable, survey, Map(), check_ins, is_retry: true)
-  poll_end = timetable.slots.size
-  if poll_end > 0 {
-    var checks = Packing.new(timetable)
-    _ = pack_check_ins(edit checks, survey, check_ins)
-    checks.book(edit timetable, poll_end)
-  }
-
+  book_check_ins(edit timetable, survey, kind, checked)
   timetable
 }
 
 // In case the relays can't afford them all, those who've been heard trying to answer come first,
 // and then those who've been called least.
-fn whom_to_call(survey: Survey, router: Router, effort: Effort) -> List<Station> {
-  called = survey.roll.missing().filter(shelter => match effort {
+fn whom_to_call(survey: Survey, router: Router, kind: RoundKind) -> List<Station> {
+  called = survey.roll.missing().filter(shelter => match kind {
+    :recount => false
     :leads => survey.times_called(shelter) < calls_per_lead and router.way_home(shelter) is not none
     :search => router.way_home(shelter) is not none
     :census => true
@@ -95,39 +59,20 @@ fn whom_to_call(survey: Survey, router: Router, effort: Effort) -> List<Station>
   )
 }
 
-// Those who hear a missing shelter come first, since they can tell whether it's trying to answer.
-// Then it's those who've been called least, so that each gets its turn.
-fn whom_to_check(survey: Survey) -> List<Station> {
-  witnesses =
-    Set.of(survey.roll.missing().flat_map(shelter => survey.chart.listeners(shelter).keys()))
-  survey.gauges.due_to_check_in()
-    .sorted_by(shelter => (not witnesses.has(shelter), survey.times_called(shelter)))
-}
-
-fn who_calls(survey: Survey, effort: Effort, called: [Station]) -> List<Station> {
-  match effort {
-    :leads => called.flat_map(shelter => survey.chart.listeners(shelter).keys())
-    :search | :census => survey.roll.answers.map(answer => answer.shelter) + [base_station]
+fn whom_to_check(survey: Survey, kind: RoundKind) -> List<Station> {
+  match kind {
+    :recount => survey.gauges.written_off()
+    :leads | :search => []
+    :census => check_ins.due(survey)
   }
 }
 
-// The relays on the ways to and from those of the shelters that are in doubt, in the order that
-// they were reached. The first to have failed can be singled out, if those before it check in too.
-fn suspects(survey: Survey, packing: Packing, shelters: [Station]) -> List<Station> {
-  doubted = shelters.filter(shelter => survey.doubts.is_suspected(shelter))
-
-  hops = packing.router(survey).retry_ways_out(doubted).flat_map(tree => tree)
-    + doubted.flat_map(shelter => check_in_way(survey, packing, shelter) else [])
-  speakers = Set.of(hops.map(hop => hop.speaker))
-  survey.roll.answers.map(answer => answer.shelter).filter(shelter => speakers.has(shelter))
-}
-
-// The suspects for the lost check-ins, apart from those that have been on the air since.
-fn unheard_suspects(survey: Survey, packing: Packing) -> List<Station> {
-  lost = loose_ends.lost_check_ins(survey)
-  overdue = survey.doubts.overdue()
-  since = lost.map(shelter => overdue[shelter]).min() else return []
-  suspects(survey, packing, lost).filter(shelter => not survey.was_on_air_since(shelter, since))
+fn who_calls(survey: Survey, kind: RoundKind, called: [Station]) -> List<Station> {
+  match kind {
+    :recount => []
+    :leads => called.flat_map(shelter => survey.chart.listeners(shelter).keys())
+    :search | :census => survey.roll.answers.map(answer => answer.shelter) + [base_station]
+  }
 }
 
 // How many times each caller sends the poll. If a shelter has missed a call, it probably hears its
@@ -153,16 +98,20 @@ fn can_relay(budget: Budget, station: Station) -> Bool {
 fn book_poll(
   edit timetable: Timetable,
   survey: Survey,
-  callers: Map<Station, Size>,
-  check_ins: [Station],
-  is_retry: Bool,
+  kind: RoundKind,
+  called: [Station],
+  checked: [Station],
 ) {
+  relays = who_calls(survey, kind, called).filter(station => can_relay(timetable.budget, station))
+  callers = with_repeats(survey, relays, called)
+  targets = callers.keys() + checked
+  is_retry = kind is not :leads or called.any(shelter => survey.times_called(shelter) > 0)
   router = Router(survey, timetable.budget)
-  targets = callers.keys() + check_ins
   trees = if is_retry { router.retry_ways_out(targets) } else { [router.way_out(targets)] }
-  for index, tree in trees {
-    book_tree(edit timetable, tree, if index == trees.size - 1 { callers } else { Map() })
-  }
+  last = trees.size - 1
+  for tree in trees[..last] { book_tree(edit timetable, tree, callers: Map()) }
+
+  book_tree(edit timetable, trees[last], callers)
 }
 
 // The callers send the poll to anyone in range. Other relays only pass it on down the tree.
@@ -183,66 +132,37 @@ fn book_tree(edit timetable: Timetable, hops: [Hop], callers: Map<Station, Size>
   }
 }
 
-fn pack_answers(edit packing: Packing, survey: Survey, effort: Effort, called: [Station]) {
-  limits = load_limits(packing.budget, survey, retry_percent)
+fn book_answers(edit timetable: Timetable, survey: Survey, kind: RoundKind, called: [Station]) {
+  var packing = Packing.new(timetable)
+  share = packing.share(retry_percent)
   for shelter in called {
     // A first call may use all that the relays can spare, unless they have yet to check in.
-    is_rationed = effort is :census or survey.times_called(shelter) > 0
-    for way in ways_home(survey, packing, shelter) {
-      if is_rationed and not is_within(packing, way, limits) { continue }
+    is_rationed = kind is :census or survey.times_called(shelter) > 0
+    for way in ways_home(survey, packing.router(survey), shelter) {
+      if is_rationed and not packing.is_within(share, way) { continue }
       packing.add(way)
     }
 
     // If nobody can carry its answer, somebody may still hear it, and say so when they check in.
-    if effort is :census and packing.budget.load(shelter) == 0 { packing.add_without_way(shelter) }
+    if kind is :census and packing.budget.load(shelter) == 0 { packing.add_without_way(shelter) }
   }
+
+  packing.book(edit timetable)
 }
 
 // If one way has let a shelter down before, its answer is sent by two. A surer way comes first, in
 // case the relays can't afford both.
-fn ways_home(survey: Survey, packing: Packing, shelter: Station) -> List<List<Hop>> {
-  router = packing.router(survey)
+fn ways_home(survey: Survey, router: Router, shelter: Station) -> List<List<Hop>> {
   way = router.way_home(shelter) else return []
   if survey.times_called(shelter) == 0 { return [way] }
   if router.surer_way_home(way) is some(surer) { return [surer, way] }
   if router.other_way_home(way) is some(second) { [way, second] } else { [way] }
 }
 
-// Returns the shelters for which the relays' share wasn't enough.
-fn pack_check_ins(
-  edit packing: Packing,
-  survey: Survey,
-  shelters: [Station],
-  percent: Int = check_in_percent,
-) -> Set<Station> {
-  limits = load_limits(packing.budget, survey, percent)
-  var left_out = Set<Station>()
-  for shelter in shelters {
-    way = check_in_way(survey, packing, shelter) else continue
-    if is_within(packing, way, limits) { packing.add(way) } else { _ = left_out.add(shelter) }
-  }
-
-  left_out
-}
-
-// A check-in that's lost on a faint link makes a working relay look silent, so it takes a surer way
-// if it can.
-fn check_in_way(survey: Survey, packing: Packing, shelter: Station) -> List<Hop>? {
-  router = packing.router(survey)
-  way = try router.way_home(shelter)
-  surer = router.surer_way_home(way) else return way
-  if surer[1..].any(hop => survey.doubts.is_silent(hop.speaker)) { way } else { surer }
-}
-
-// For each station, its load once it has spent this share of what it can still spare.
-fn load_limits(budget: Budget, survey: Survey, percent: Int) -> List<Int> {
-  List.filled_by(
-    survey.roll.shelter_count + 1,
-    station => budget.load(station) + budget.spare(station) * percent / 100,
-  )
-}
-
-// A way may take a relay past its limit, so that even the smallest share pays for one bundle.
-fn is_within(packing: Packing, way: [Hop], limits: [Int]) -> Bool {
-  packing.paying_relays(way).all(relay => packing.budget.load(relay) <= limits[relay])
+fn book_check_ins(edit timetable: Timetable, survey: Survey, kind: RoundKind, checked: [Station]) {
+  // Only a census looks for the relays that have failed.
+  passes: List<Pass> = if kind is :census { Pass.all } else { [:anyone] }
+  var packing = Packing.new(timetable)
+  check_ins.pack(edit packing, survey, checked, passes)
+  packing.book(edit timetable)
 }

@@ -75,7 +75,7 @@ fn answers_in(send: Send) -> List<Station> {
 test "each send names the listeners that depend on it" (seed: Int, count: Count) {
   bundle_size = each(1, 2, 8)
   var survey = any_survey(seed, count)
-  for effort in Effort.all {
+  for effort in efforts {
     timetable = plan(survey, effort, bundle_size)
     for offset, sends in timetable.slots {
       earlier = timetable.slots[..offset].flat_map(slot => slot)
