@@ -4,7 +4,7 @@ import graph
 import ./budget { Budget }
 import ./chart { Chart }
 import ./doubts { Doubts }
-import ./protocol { Signal, Station, base_station }
+import ./protocol { Contact, Signal, Station, base_station }
 import ./seats { Seats, no_seats }
 import ./survey { Survey }
 
@@ -138,13 +138,29 @@ fn Router.cheapest_paths(
       price += battery_price(spare) + doubt_price * doubt
     }
 
-    for listener, contact in @chart.listeners(speaker) {
-      if contact.signal < faintest or (is_spent and not @seats.has(speaker, listener)) { continue }
-      _ = search.relax(graph.Step { to: listener, cost: u32(price * sends_for(contact.signal)) })
+    listeners = @chart.listeners(speaker)
+    if is_spent {
+      seated = listeners.filter((listener, _) => @seats.has(speaker, listener))
+      offer_hops(edit search, seated, price, faintest)
+    } else {
+      offer_hops(edit search, listeners, price, faintest)
     }
   }
 
   search.paths
+}
+
+// A crowded field spends half of its time in this loop, so the test for a seat is kept out of it.
+fn offer_hops(
+  edit search: graph.Search,
+  listeners: Map<Station, Contact>,
+  price: Int,
+  faintest: Signal,
+) {
+  for listener, contact in listeners {
+    if contact.signal < faintest { continue }
+    _ = search.relax(graph.Step { to: listener, cost: u32(price * sends_for(contact.signal)) })
+  }
 }
 
 const airtime_price = 10

@@ -1,4 +1,4 @@
-import ./protocol { Battery, Charge, Contact }
+import ./protocol { Battery, Charge }
 
 // Each link is a speaker, its listener and the signal between them.
 fn chart_of(links: [(Station, Station, Signal)]) -> Chart {
