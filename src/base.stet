@@ -7,6 +7,7 @@ import ./protocol { Bulletin, BundleSize, Charge, Frame, Slot, Stamp, Turns, bas
 import ./routes
 import ./survey { Progress, Survey, is_possible, most_places }
 import ./timetable { Timetable }
+import ./gauges
 
 pub type Base {
   pub readonly bulletin: Bulletin,
@@ -193,7 +194,7 @@ fn Base.recount(edit self) {
 fn Base.plan(self, kind: planner.RoundKind) -> Timetable {
   claim if succeeds {
     identical(result.chart, @survey.chart)
-      and identical(result.budget.batteries, @survey.gauges.batteries())
+      and identical(result.budget.estimates, @survey.gauges.estimates())
       and result.bundle_size == @bundle_size
   }
 
@@ -219,7 +220,7 @@ fn interruption(stop: tasks.StopReport) -> Interrupted {
 
 fn Base.run_round(edit self, timetable: Timetable) {
   proved require identical(timetable.chart, @survey.chart)
-  proved require identical(timetable.budget.batteries, @survey.gauges.batteries())
+  proved require identical(timetable.budget.estimates, @survey.gauges.estimates())
   proved require timetable.bundle_size == @bundle_size
 
   // What goes out is the bulletin, with just the timetable's turns, which the relays can afford.
@@ -229,7 +230,7 @@ fn Base.run_round(edit self, timetable: Timetable) {
       and frame.message is :poll(bulletin)
       and bulletin.value == old @bulletin
       and identical(frame.turns.value, timetable.turns(old @now))
-      and protocol.spares_reserves(frame.turns, (old @survey).gauges.batteries())
+      and gauges.spares_floors(frame.turns, (old @survey).gauges.estimates())
       and protocol.limits_bundles(frame.turns, old @bundle_size)
   }
 

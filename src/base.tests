@@ -174,7 +174,7 @@ fn abandoned(field: Field, seen: Run) -> List<Station> {
   working = field.shelters.filter(shelter => shelter.fails_at is none)
   var relays = Set<Station>.of([0])
   for shelter in working {
-    spare = shelter.battery.spare() - sends[shelter.station]
+    spare = shelter.battery.charge - shelter.battery.reserve - sends[shelter.station]
     if seen.base.survey.roll.has_reached(shelter.station) and spare >= ample_spare {
       _ = relays.add(shelter.station)
     }

@@ -1,23 +1,25 @@
-// What each radio can still afford to send in one round.
-import ./protocol { Battery, Cargo, Station, base_station }
+// What each radio can still afford to send in one round, without going below its floor. That is its
+// reserve or --keep, whichever is higher.
+import ./gauges { Estimate }
+import ./protocol { Cargo, Station, base_station }
 
 pub type Budget {
-  pub readonly batteries: Map<Station, Battery>,  // the least that each has at the start, if known
+  pub readonly estimates: Map<Station, Estimate>,  // at the start of the round, if known
   loads: Map<Station, Int> = Map(),
   pub readonly relays: Set<Station> = Set(),
 }
-  // A radio that relays still has its reserve after its whole load.
+  // A radio that relays still has its floor after its whole load.
   claim every station in @relays {
-    @batteries.get(station) is some(battery) and battery.charge - @load(station) >= battery.reserve
+    @estimates.get(station) is some(estimate) and estimate.charge - @load(station) >= estimate.floor
   }
   claim not @relays.has(base_station)
   claim every _, load in @loads { load >= 0 }
 
-pub fn Budget.new(take batteries: Map<Station, Battery>) -> Budget {
-  claim identical(result.batteries, old batteries) and result.relays.is_empty()
+pub fn Budget.new(take estimates: Map<Station, Estimate>) -> Budget {
+  claim identical(result.estimates, old estimates) and result.relays.is_empty()
   claim every station: Station { result.load(station) == 0 }
 
-  Budget { batteries }
+  Budget { estimates }
 }
 
 // How many times the station sends in this round.
@@ -25,17 +27,17 @@ pub fn Budget.load(self, station: Station) -> Int { @loads.get(station) else 0 }
 
 // How many more times the station could be asked to relay in this round.
 pub fn Budget.spare(self, station: Station) -> Int {
-  claim if @batteries.get(station) is some(known) {
-    result == max(known.charge - known.reserve - @load(station), 0)
+  claim if @estimates.get(station) is some(known) {
+    result == max(known.charge - known.floor - @load(station), 0)
   }
 
-  battery = @batteries.get(station) else return 0
-  max(battery.spare() - @load(station), 0)
+  estimate = @estimates.get(station) else return 0
+  max(estimate.spare() - @load(station), 0)
 }
 
 // Adds one send to the speaker's load. Returns false if it's a relay that can't afford it.
 pub fn Budget.spend(edit self, speaker: Station, cargo: Cargo) -> Bool {
-  claim identical(@batteries, old @batteries)
+  claim identical(@estimates, old @estimates)
   claim every station: Station {
     @load(station) == (old self).load(station) + Int(result and station == speaker)
   }

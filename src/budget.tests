@@ -1,5 +1,5 @@
 fn budget_with(charge: protocol.Charge) -> Budget {
-  Budget.new(Map.of_pairs([(1, Battery { charge, reserve: 200 })]))
+  Budget.new(Map.of_pairs([(1, Estimate { charge, floor: 200 })]))
 }
 
 test "a radio's own answers come out of what it can spare for relaying" {
@@ -10,7 +10,7 @@ test "a radio's own answers come out of what it can spare for relaying" {
   expect budget.load(1) == 3 and budget.spare(1) == 0
 }
 
-test "once a radio relays, even its own answers stop at its reserve" {
+test "once a radio relays, even its own answers stop at its floor" {
   var budget = budget_with(202)
   expect budget.spend(1, :poll) and budget.spend(1, :own_answer)
   expect not budget.spend(1, :own_answer)

@@ -1,5 +1,7 @@
 // What the base knows of each reached shelter's battery.
-import ./protocol { Battery, Charge, Slot, Station, Turns, turns_from }
+import ./protocol {
+  Battery, Cargo, Charge, Slot, Station, Turns, base_station, has_turn, turns_from,
+}
 
 pub type Gauges {
   pub readonly keep: Charge,  // what the crew wants left in every relay
@@ -34,22 +36,46 @@ spec fn ends_before(turns: Turns, end: Slot) -> Bool {
 // A battery as it was just before the send in this slot.
 pub data Reading { shelter: Station, slot: Slot, battery: Battery }
 
-// The base can't tell which of its turns a radio took, so it counts them all until the next report.
-data Gauge {
-  reported: Battery,
-  reported_at: Slot,
-  floor: Charge,  // the reserve that the base plans with, which `keep` can raise but never lower
-  turns_since: Size = 0,
+// A battery as the base plans with it. The floor is the radio's reserve or `keep`, whichever is
+// higher, and relaying may never take the charge below it.
+pub data Estimate { charge: Charge, floor: Charge }
+
+// How many transmissions the radio can make without going below its floor.
+pub fn Estimate.spare(self) -> Charge {
+  claim if @charge <= @floor { result == 0 } else { @charge - result == @floor }
+
+  max(@charge - @floor, 0)
 }
 
-fn Gauge.at_least(self) -> Battery {
-  Battery { charge: max(@reported.charge - @turns_since, 0), reserve: @floor }
+// Each radio that's asked to relay would still have its floor after all of its turns.
+pub spec fn spares_floors(turns: Turns, estimates: Map<Station, Estimate>) -> Bool {
+  every station: Station {
+    every cargo: Cargo {
+      every slot: Slot {
+        if station != base_station
+            and cargo != :own_answer
+            and has_turn(turns, station, cargo, slot) {
+          estimates.get(station) is some(estimate)
+            and estimate.charge - turns_from(turns, station, 0) >= estimate.floor
+        }
+      }
+    }
+  }
+}
+
+// The base can't tell which of its turns a radio took, so it counts them all until the next report.
+data Gauge { reported: Battery, reported_at: Slot, floor: Charge, turns_since: Size = 0 }
+
+fn Gauge.at_least(self) -> Estimate {
+  Estimate { charge: max(@reported.charge - @turns_since, 0), floor: @floor }
 }
 
 // The report itself cost one send.
-fn Gauge.at_most(self) -> Battery { Battery { charge: @reported.charge - 1, reserve: @floor } }
+fn Gauge.at_most(self) -> Estimate { Estimate { charge: @reported.charge - 1, floor: @floor } }
 
-fn Gauge.reported_spare(self) -> Charge { Battery { ..@reported, reserve: @floor }.spare() }
+fn Gauge.reported_spare(self) -> Charge {
+  Estimate { charge: @reported.charge, floor: @floor }.spare()
+}
 
 // How far below its floor a radio's figure may go, before the base stops hoping for a check-in.
 const check_in_overdraft = 2 * protocol.sends_per_percent
@@ -138,13 +164,13 @@ fn end_of(turns: Turns) -> Slot {
   end
 }
 
-// The least that each reached shelter's battery can have left, with its floor as its reserve.
-pub fn Gauges.batteries(self) -> Map<Station, Battery> {
+// The least that each reached shelter's battery can have left.
+pub fn Gauges.estimates(self) -> Map<Station, Estimate> {
   // Each figure is one of that shelter's readings, less at least every turn since.
   claim every shelter, figure in result {
     any reading in @readings {
       reading.shelter == shelter
-        and figure.reserve == max(reading.battery.reserve, @keep)
+        and figure.floor == max(reading.battery.reserve, @keep)
         and figure.charge
           <= max(reading.battery.charge - turns_in(@rounds, shelter, reading.slot), 0)
     }

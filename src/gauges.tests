@@ -10,12 +10,12 @@ test "a report that comes after its round has closed doesn't refund the turns si
   if not is_first_report { gauges.note(reading(10, 500)) }
   gauges.count_turns(orders([(1, :poll, [20, 21, 22])]))
   gauges.note(reading(20, 499))
-  expect gauges.batteries()[1].charge <= 496
+  expect gauges.estimates()[1].charge <= 496
   expect gauges.level(1).most == 498
 
   gauges.note(reading(23, 496))
   gauges.count_turns(orders([(1, :own_answer, [23])]))
-  expect gauges.batteries()[1].charge == 495
+  expect gauges.estimates()[1].charge == 495
 }
 
 test "a warning begins exactly at the reserve" {
@@ -24,11 +24,11 @@ test "a warning begins exactly at the reserve" {
   expect Level { least: 200, most: 200, reserve: 200 }.warning() == :low
 }
 
-test "keeping charge can raise the reserve for planning, but not the one for warnings" {
+test "keeping charge can raise the floor for planning, but not the reserve for warnings" {
   (keep, spare) = each((0, 300), (199, 300), (201, 299), (500, 0), (1000, 0))
   var gauges = Gauges.new(keep)
   gauges.note(reading(10, 500))
-  expect gauges.batteries()[1].spare() == spare
+  expect gauges.estimates()[1].spare() == spare
   expect gauges.level(1).warning() is none
 }
 

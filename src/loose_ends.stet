@@ -28,8 +28,8 @@ pub fn lost_check_ins(survey: Survey) -> List<Station> {
 }
 
 fn sound_relays(survey: Survey) -> Budget {
-  Budget.new(survey.gauges.batteries().filter((station, battery) => {
-    battery.spare() >= ample_spare and not survey.doubts.is_silent(station)
+  Budget.new(survey.gauges.estimates().filter((station, estimate) => {
+    estimate.spare() >= ample_spare and not survey.doubts.is_silent(station)
   }))
 }
 

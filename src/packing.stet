@@ -29,7 +29,7 @@ pub type Share { limits: Map<Station, Int> }
 
 pub fn Packing.share(self, percent: Int) -> Share {
   limits = Map.of(
-    @budget.batteries.keys(),
+    @budget.estimates.keys(),
     relay => (relay, @budget.load(relay) + @budget.spare(relay) * percent / 100),
   )
   Share { limits }

@@ -1,11 +1,12 @@
 import ./chart { Chart }
-import ./protocol { Battery, Charge }
+import ./gauges { Estimate }
+import ./protocol { Charge }
 
 // Stations 1 to 9 each have this much to spare. Nobody is known to hear anybody.
 fn empty_timetable(bundle_size: BundleSize, spare: Charge = 800) -> Timetable {
   stations = List<Station>.filled_by(9, index => index + 1)
-  battery = Battery { charge: 200 + spare, reserve: 200 }
-  Timetable.new(Chart.new(), Map.of(stations, station => (station, battery)), bundle_size)
+  estimate = Estimate { charge: 200 + spare, floor: 200 }
+  Timetable.new(Chart.new(), Map.of(stations, station => (station, estimate)), bundle_size)
 }
 
 fn way_along(path: [Station], repeats: Size) -> List<Hop> {

@@ -26,10 +26,10 @@ const retry_percent = 25
 pub fn plan(survey: Survey, kind: RoundKind, bundle_size: BundleSize) -> Timetable {
   // The timetable's rules are kept by all that the base knows, and not by some other figures.
   claim identical(result.chart, survey.chart)
-    and identical(result.budget.batteries, survey.gauges.batteries())
+    and identical(result.budget.estimates, survey.gauges.estimates())
     and result.bundle_size == bundle_size
 
-  var timetable = Timetable.new(survey.chart, survey.gauges.batteries(), bundle_size)
+  var timetable = Timetable.new(survey.chart, survey.gauges.estimates(), bundle_size)
   called = whom_to_call(survey, Router(survey, timetable.budget), kind)
   checked = whom_to_check(survey, kind)
   book_poll(edit timetable, survey, kind, called, checked)

@@ -15,14 +15,8 @@ pub const sends_per_percent = 10
 pub type Charge = Int where 0 <= it <= 100 * sends_per_percent
 pub type Percent = Int where 0 <= it <= 100
 
+// The reserve is always the radio's own, whatever --keep is.
 pub data Battery { charge: Charge, reserve: Charge }
-
-// How many transmissions the radio can make without going below its reserve.
-pub fn Battery.spare(self) -> Charge {
-  claim if @charge <= @reserve { result == 0 } else { @charge - result == @reserve }
-
-  max(@charge - @reserve, 0)
-}
 
 pub data Bulletin { number: Int, text: Text }
 
@@ -93,22 +87,6 @@ pub spec fn limits_bundles(turns: Turns, bundle_size: BundleSize) -> Bool {
     every cargo: Cargo {
       every slot: Slot {
         if has_turn(turns, station, cargo, slot) { cargo.fits(bundle_size) }
-      }
-    }
-  }
-}
-
-// Each radio that's asked to relay would still have its reserve after all of its turns.
-pub spec fn spares_reserves(turns: Turns, batteries: Map<Station, Battery>) -> Bool {
-  every station: Station {
-    every cargo: Cargo {
-      every slot: Slot {
-        if station != base_station
-            and cargo != :own_answer
-            and has_turn(turns, station, cargo, slot) {
-          batteries.get(station) is some(battery)
-            and battery.charge - turns_from(turns, station, 0) >= battery.reserve
-        }
       }
     }
   }

@@ -1,6 +1,6 @@
 // Why the base's figures protect a real battery, and tell the truth about it. There's no code here,
 // only proofs.
-import ./gauges { Gauges, turns_in }
+import ./gauges { Gauges, spares_floors, turns_in }
 import ./protocol { Battery, Cargo, Slot, Station, Turns, base_station, has_turn, turns_from }
 
 // What a radio really did: how its battery began, and the slots in which it has sent since.
@@ -33,8 +33,8 @@ spec fn are_given(rounds: [Turns], station: Station, sends: [Slot], first: Slot)
 // The base never thinks that a radio has more charge than it really has.
 pub proof fn figure_is_never_too_hopeful(gauges: Gauges, life: Life) {
   require life.is_obedient(gauges, gauges.rounds)
-  claim if gauges.batteries().get(life.station) is some(figure) {
-    figure.charge <= life.charge_left() and figure.reserve == max(life.first.reserve, gauges.keep)
+  claim if gauges.estimates().get(life.station) is some(figure) {
+    figure.charge <= life.charge_left() and figure.floor == max(life.first.reserve, gauges.keep)
   }
 
   charge_is_covered(gauges, life, gauges.rounds)
@@ -68,7 +68,7 @@ pub proof fn relay_keeps_its_reserve(
   cargo: Cargo,
   slot: Slot,
 ) {
-  require protocol.spares_reserves(turns, gauges.batteries())
+  require spares_floors(turns, gauges.estimates())
   require life.is_obedient(gauges, gauges.rounds + [turns])
   require has_turn(turns, life.station, cargo, slot)
   require life.station != base_station and cargo != :own_answer

@@ -166,7 +166,7 @@ fn offer_hops(
 const airtime_price = 10
 const doubt_price = 10 * airtime_price
 
-// A send costs double from a radio with 20% to spare, and ever more as it nears its reserve.
+// A send costs double from a radio with 20% to spare, and ever more as it nears its floor.
 // A seat in its last bundle costs as much as that bundle did.
 fn battery_price(spare: Int) -> Int {
   airtime_price * 20 * protocol.sends_per_percent / max(spare, 1)

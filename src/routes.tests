@@ -1,4 +1,5 @@
-import ./protocol { Battery, Charge }
+import ./gauges { Estimate }
+import ./protocol { Charge }
 
 // Each link is a speaker, its listener and the signal between them.
 fn chart_of(links: [(Station, Station, Signal)]) -> Chart {
@@ -12,10 +13,10 @@ fn chart_of(links: [(Station, Station, Signal)]) -> Chart {
 
 // The charges are those of stations 1, 2 and so on.
 fn budget_of(charges: [Charge]) -> Budget {
-  var batteries = Map<Station, Battery>()
-  for index, charge in charges { batteries[index + 1] = Battery { charge, reserve: 200 } }
+  var estimates = Map<Station, Estimate>()
+  for index, charge in charges { estimates[index + 1] = Estimate { charge, floor: 200 } }
 
-  Budget.new(batteries)
+  Budget.new(estimates)
 }
 
 fn describe(hops: List<Hop>?) -> Text {
@@ -51,14 +52,14 @@ test "the way home needn't be the way out" {
   expect home_from_3(chart, [900, 900]) == "3>2 2>0"
 }
 
-test "the stronger battery relays, and one at its reserve never does" {
+test "the stronger battery relays, and one at its floor never does" {
   chart = chart_of([(3, 1, 100), (3, 2, 100), (1, 0, 100), (2, 0, 100)])
   expect home_from_3(chart, [900, 300]) == "3>1 1>0"
   expect home_from_3(chart, [300, 900]) == "3>2 2>0"
   expect home_from_3(chart, [200, 100]) == "no way"
 }
 
-test "a longer way spares a battery that's nearly at its reserve" {
+test "a longer way spares a battery that's nearly at its floor" {
   chart = chart_of([(3, 1, 100), (1, 0, 100), (3, 4, 100), (4, 2, 100), (2, 0, 100)])
   expect home_from_3(chart, [250, 900, 900, 900]) == "3>4 4>2 2>0"
 }

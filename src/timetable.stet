@@ -2,8 +2,9 @@
 // when each may go, so the rules about batteries and interference don't depend on the planner.
 import ./budget { Budget, is_relayed }
 import ./chart { Chart }
+import ./gauges { Estimate }
 import ./protocol {
-  Battery, BundleSize, Cargo, Slot, Station, Turn, Turns, base_station, has_turn, turns_from,
+  BundleSize, Cargo, Slot, Station, Turn, Turns, base_station, has_turn, turns_from,
 }
 
 pub data Send { speaker: Station, cargo: Cargo, audience: Audience }
@@ -21,12 +22,12 @@ pub type Timetable {
   pub readonly bundle_size: BundleSize,
   pub readonly slots: List<List<Send>> = [],
 }
-  // A radio that relays still has its reserve after all that it sends in the round.
+  // A radio that relays still has its floor after all that it sends in the round.
   claim every sends in @slots {
     every send in sends {
       if send.speaker != base_station and send.cargo != :own_answer {
-        @budget.batteries.get(send.speaker) is some(battery)
-          and battery.charge - sends_by(@slots, send.speaker) >= battery.reserve
+        @budget.estimates.get(send.speaker) is some(estimate)
+          and estimate.charge - sends_by(@slots, send.speaker) >= estimate.floor
       }
     }
   }
@@ -69,13 +70,13 @@ spec fn leaves_clear(chart: Chart, other: Station, send: Send) -> Bool {
 
 pub fn Timetable.new(
   take chart: Chart,
-  take batteries: Map<Station, Battery>,
+  take estimates: Map<Station, Estimate>,
   bundle_size: BundleSize,
 ) -> Timetable {
-  claim identical(result.chart, old chart) and identical(result.budget.batteries, old batteries)
+  claim identical(result.chart, old chart) and identical(result.budget.estimates, old estimates)
   claim result.bundle_size == bundle_size
 
-  Timetable { chart, budget: Budget.new(batteries), bundle_size }
+  Timetable { chart, budget: Budget.new(estimates), bundle_size }
 }
 
 // Books the first slot from `earliest` on in which the send fits. Returns none if it would ask a
@@ -148,7 +149,7 @@ pub fn Timetable.turns(self, start: Slot) -> Turns {
   }
 
   claim every station: Station { turns_from(result, station, 0) == sends_by(@slots, station) }
-  claim protocol.spares_reserves(result, @budget.batteries)
+  claim gauges.spares_floors(result, @budget.estimates)
   claim protocol.limits_bundles(result, @bundle_size)
 
   var turns: Turns = Map()

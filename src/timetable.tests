@@ -3,14 +3,14 @@ import ./protocol { Contact }
 
 // Stations 0 to 5 stand in a line, and each hears its neighbors. Station 5 hasn't answered.
 fn line_with_charge(charge: protocol.Charge) -> Timetable {
-  var chart = Chart.new(), batteries = Map<Station, Battery>()
+  var chart = Chart.new(), estimates = Map<Station, Estimate>()
   for station in 1..=5 {
     chart.note(station, station - 1, Contact { slot: 0, signal: 100 })
     chart.note(station - 1, station, Contact { slot: 0, signal: 100 })
-    if station < 5 { batteries[station] = Battery { charge, reserve: 200 } }
+    if station < 5 { estimates[station] = Estimate { charge, floor: 200 } }
   }
 
-  Timetable.new(chart, batteries, bundle_size: 2)
+  Timetable.new(chart, estimates, bundle_size: 2)
 }
 
 fn hop(speaker: Station, listener: Station, cargo: Cargo = :poll) -> Send {
@@ -31,7 +31,7 @@ test "hops that would interfere take turns, whichever is booked first" {
   expect timetable.book(second, 0) == 1
 }
 
-test "a radio at or below its reserve may answer, but not relay" {
+test "a radio at or below its floor may answer, but not relay" {
   var timetable = line_with_charge(each(1, 199, 200))
   expect timetable.book(hop(1, 0, each(Cargo.poll, Cargo.bundle([2]))), 0) is none
   expect timetable.book(hop(1, 0, :own_answer), 0) == 0
@@ -42,7 +42,7 @@ test "a radio whose battery is unknown doesn't relay" {
   expect timetable.book(hop(5, 4), 0) is none
 }
 
-test "a relay is booked down to its reserve and no further" {
+test "a relay is booked down to its floor and no further" {
   var timetable = line_with_charge(202)
   expect timetable.book(hop(1, 2), 0) == 0
   expect timetable.book(hop(1, 2), 0) == 1
