@@ -29,16 +29,6 @@ pub spec fn Roll.accepts(self, answer: Answer) -> Bool {
   answer.acknowledges == @bulletin and 1 <= answer.shelter <= @shelter_count
 }
 
-pub fn Roll.answer_of(self, shelter: Station) -> read Answer? {
-  claim if result is some(answer) {
-    answer.shelter == shelter and answer.acknowledges == @bulletin
-  }
-
-  claim (result is not none) == @has_reached(shelter)
-
-  @answers.first_where(answer => answer.shelter == shelter)
-}
-
 pub fn Roll.has_reached(self, shelter: Station) -> Bool {
   @answers.any(answer => answer.shelter == shelter)
 }

@@ -15,9 +15,9 @@ test "an answer that arrives twice is counted once" {
 test "an answer to another bulletin neither counts nor blocks the real one" {
   var roll = Roll.new(7, 3)
   expect roll.record(answer(1, each(6, 8), "nothing")) == :other_bulletin
-  expect roll.answer_of(1) is none
+  expect roll.answers.is_empty()
   expect roll.record(answer(1, 7, "insulin")) == :counted
-  expect roll.answer_of(1)?.needs == "insulin"
+  expect roll.answers == [answer(1, 7, "insulin")]
 }
 
 test "an answer in a name that isn't on the roster doesn't count" {

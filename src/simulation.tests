@@ -6,7 +6,7 @@ test "an empty roster takes no rounds" { expect observe(sketch(0, "")).base.roun
 test "a chain is discovered one hop in each round" {
   seen = observe(sketch(4, "0=1 1=2 2=3 3=4"))
   expect seen.reached() == [1, 2, 3, 4] and seen.base.rounds == 4
-  expect seen.base.survey.roll.answer_of(4)?.needs == "needs of 4"
+  expect seen.base.survey.roll.reached()[3].needs == "needs of 4"
 }
 
 test "a weak radio answers, and tells of whom it heard, but doesn't relay" {
