@@ -1,56 +1,43 @@
 // Judges a whole roll call by what really went over the air and what the batteries really held, and
 // not by what the base believes.
-import ./base
 import ./drill {
-  Run, answers_in, is_relayed, observe, observe_interrupted, shelter_at, with_reserves_raised,
+  Options, Run, acknowledgments_in, answers_in, bulletin, is_relayed, observe, observe_interrupted,
+  shelter_at, with_reserves_raised,
 }
 import ./field { Field }
 import ./protocol { Battery, BundleSize, Charge, Frame, Slot, Stamp, Station }
 import ./report
 
-pub fn audit(
-  field: Field,
-  seed: Int,
-  bundle_size: BundleSize,
-  tries: base.Tries = base.default_tries,
-  keep: Charge = 0,
-) -> Run {
-  seen = observe(field, seed, tries, bundle_size, keep)
-  expect_rules_kept(field, seen, bundle_size, keep)
+pub fn audit(field: Field, options: Options = Options {}) -> Run {
+  seen = observe(field, options)
+  expect_rules_kept(field, seen, options)
   seen
 }
 
-pub fn audit_interrupted(
-  field: Field,
-  seed: Int,
-  bundle_size: BundleSize,
-  used_slots: Size,
-  keep: Charge = 0,
-) {
-  seen = observe_interrupted(field, seed, used_slots, bundle_size, keep)
-  expect_rules_kept(field, seen, bundle_size, keep)
+pub fn audit_interrupted(field: Field, used_slots: Size, options: Options) {
+  expect_rules_kept(field, observe_interrupted(field, used_slots, options), options)
 }
 
-fn expect_rules_kept(field: Field, seen: Run, bundle_size: BundleSize, keep: Charge) {
-  raised = with_reserves_raised(field, keep)
+fn expect_rules_kept(field: Field, seen: Run, options: Options) {
+  raised = with_reserves_raised(field, options.keep)
   expect_only_acknowledgments_count(field, seen)
   expect_radios_obey(field, seen)
-  expect_bundles_fit(seen, bundle_size)
+  expect_bundles_fit(seen, options.bundle_size)
   expect_bundles_go_with_what_arrived(field, seen)
   expect_reserves_kept(raised, seen)
   expect_orders_affordable(raised, seen)
-  expect_low_radios_left_alone(seen, keep)
+  expect_low_radios_left_alone(seen, options.keep)
   expect_no_radio_drained(raised, seen)
   expect_true_sightings(seen)
   expect_batteries_as_shown(field, seen)
-  expect_true_report(field, seen, keep)
+  expect_true_report(field, seen, options.keep)
 }
 
 fn expect_only_acknowledgments_count(field: Field, seen: Run) {
   var has_bulletin = Set<Station>(), acknowledged = Set<Station>(), came_back = Set<Station>()
   for sent in seen.sent() {
     if sent.frames[0].message is :poll(_) { has_bulletin.extend(sent.heard_by) }
-    for answer in answers_in(sent).filter(answer => answer.acknowledges == 7) {
+    for answer in acknowledgments_in(sent) {
       if sent.speaker == answer.shelter { _ = acknowledged.add(sent.speaker) }
       expect has_bulletin.has(answer.shelter) and acknowledged.has(answer.shelter)
       if sent.heard_by.has(0) { _ = came_back.add(answer.shelter) }
@@ -240,8 +227,8 @@ fn expect_no_radio_drained(field: Field, seen: Run) {
     }
 
     sends.increment(sent.speaker)
-    for answer in answers_in(sent) {
-      if sent.heard_by.has(0) and answer.acknowledges == 7 { _ = reached.add(answer.shelter) }
+    if sent.heard_by.has(0) {
+      reached.extend(acknowledgments_in(sent).map(answer => answer.shelter))
     }
   }
 }
@@ -262,7 +249,7 @@ data Heard { slot: Slot, listeners: List<Station> }
 fn latest_sightings(seen: Run) -> Map<Station, Heard> {
   var told_until = Map<Station, Int>.of_pairs([(0, seen.base.now)])
   for frame in seen.heard_at_base() {
-    if frame.message is :answer(answer) and answer.acknowledges == 7 {
+    if frame.message is :answer(answer) and answer.acknowledges == bulletin.number {
       edit latest = told_until.get_or_insert(answer.shelter, 0)
       latest = max(latest, answer.sent_at)
     }
@@ -343,7 +330,7 @@ fn battery_bounds(field: Field, seen: Run) -> Map<Station, Bounds> {
 fn first_trails(seen: Run) -> Map<Station, List<Station>> {
   var trails = Map<Station, List<Station>>()
   for frame in seen.heard_at_base() {
-    if frame.message is :answer(answer) and answer.acknowledges == 7 {
+    if frame.message is :answer(answer) and answer.acknowledges == bulletin.number {
       _ = trails.get_or_insert(answer.shelter, frame.trail.map(stamp => stamp.station) + [0])
     }
   }
@@ -398,7 +385,7 @@ fn expect_true_report(field: Field, seen: Run, keep: Charge) {
   shelters = field.shelters.size.with_noun("shelter", "shelters")
   rounds = seen.orders().size.with_noun("round", "rounds")
   var expected: List<List<Text>> = [
-    ["Bulletin 7: Boil water."],
+    ["Bulletin {bulletin.number}: {bulletin.text}"],
     ["Reached {reached.size} of {shelters} in {rounds}, by slot {seen.base.now}."],
   ]
   if not seen.base.is_finished { expected.push(["The roll call was interrupted."]) }

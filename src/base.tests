@@ -2,7 +2,8 @@
 import random
 import ./audit { audit, audit_interrupted }
 import ./drill {
-  Run, answers_in, field_of, is_relayed, observe, shelter_at, sketch, with_reserves_raised,
+  Options, Run, acknowledgments_in, field_of, is_relayed, observe, shelter_at, sketch,
+  with_reserves_raised,
 }
 import ./field { Field, Link }
 import ./protocol { BundleSize, Percent, Station }
@@ -56,7 +57,7 @@ test "over clear links, exactly the shelters that can be reached are" (
     if rng.chance(0.2) { shelter.battery.charge = 150 }
   }
 
-  expect audit(valley, seed, bundle_size).reached()
+  expect audit(valley, Options { seed, bundle_size }).reached()
     == reachable(valley, station => shelter_at(valley, station).battery.charge > 200)
 }
 
@@ -68,7 +69,7 @@ test "over clear two-way links, sharing the air never costs a second call" (
   bundle_size = each(1, bundled)
   var rng = random.new(seed)
   valley = scatter(edit rng, count, 0)
-  seen = audit(valley, seed, bundle_size)
+  seen = audit(valley, Options { seed, bundle_size })
   if reachable(valley, _ => true).size == count {
     expect valley.shelters.all(shelter => seen.base.survey.times_called(shelter.station) == 1)
   }
@@ -93,28 +94,19 @@ fn rough_field(seed: Int, count: Size) -> Field {
   valley
 }
 
-fn audit_rough_field(
-  seed: Int,
-  count: Size,
-  bundle_size: BundleSize,
-  tries: Tries = default_tries,
-) {
-  _ = audit(rough_field(seed, count), seed, bundle_size, tries)
-}
-
 test "the rules hold with faint links, marginal batteries, old answers and failing radios" (
   seed: Int,
   count: ShelterCount,
   bundled: Bundled,
 ) {
   bundle_size = each(1, bundled)
-  audit_rough_field(seed, count, bundle_size)
+  _ = audit(rough_field(seed, count), Options { seed, bundle_size })
 }
 
 test "the rules hold however long the search goes on" (seed: Int, bundled: Bundled) {
   set_time_limit(120s)
   bundle_size = each(1, bundled)
-  audit_rough_field(seed, each(8, 12, 16, 20), bundle_size, tries: 40)
+  _ = audit(rough_field(seed, each(8, 12, 16, 20)), Options { seed, tries: 40, bundle_size })
 }
 
 test "the rules hold whenever the roll call is interrupted" (
@@ -123,12 +115,12 @@ test "the rules hold whenever the roll call is interrupted" (
   bundled: Bundled,
 ) {
   set_time_limit(120s)
-  bundle_size = each(1, bundled)
+  options = Options { seed, bundle_size: each(1, bundled) }
   var rng = random.new(seed)
   for valley in [rough_field(seed, count + 1), faint_field(seed, count + 1)] {
-    used_slots = observe(valley, seed, bundle_size: bundle_size).log.size
+    used_slots = observe(valley, options).log.size
     if used_slots > 0 {
-      audit_interrupted(valley, seed, bundle_size, rng.between(1, used_slots))
+      audit_interrupted(valley, rng.between(1, used_slots), options)
     }
   }
 }
@@ -138,13 +130,13 @@ test "a relay that nobody hears is shown truly, in whichever slot the roll call 
   var valley = sketch(5, "0=1 0>2 2>1 2=3 2=4 2=5")
   shelter_at(edit valley, 1).fails_at = 28
   shelter_at(edit valley, 2).battery.charge = 220
-  bundle_size = each(1, 2)
-  used_slots = observe(valley, bundle_size: bundle_size).log.size
-  audit_interrupted(valley, 1, bundle_size, each(1..=used_slots))
+  options = Options { bundle_size: each(1, 2) }
+  used_slots = observe(valley, options).log.size
+  audit_interrupted(valley, each(1..=used_slots), options)
 }
 
 test "a lead can have a way home when there's no longer a way out to it" {
-  audit_rough_field(7, 12, each(1, 4))
+  _ = audit(rough_field(7, 12), Options { seed: 7, bundle_size: each(1, 4) })
 }
 
 test "a relay that fails costs no shelter that has another way" (
@@ -156,7 +148,7 @@ test "a relay that fails costs no shelter that has another way" (
   var rng = random.new(seed), valley = scatter(edit rng, count + 1, 7)
   failing = rng.between(1, count + 1)
   shelter_at(edit valley, failing).fails_at = rng.below(8 * (count + 1))
-  reached = audit(valley, seed, bundle_size).reached()
+  reached = audit(valley, Options { seed, bundle_size }).reached()
   for shelter in reachable(valley, station => station != failing) {
     expect shelter == failing or reached.has(shelter)
   }
@@ -234,13 +226,13 @@ type MazeCount = Int where 5 <= it <= 80
 fn expect_ways_round_failures(seed: Int, count: Size, bundle_size: BundleSize) {
   var rng = random.new(seed)
   healthy = maze(edit rng, count)
-  seen = observe(healthy, seed, bundle_size: bundle_size)
+  seen = observe(healthy, Options { seed, bundle_size })
   last = seen.base.survey.roll.answers[count - 1].shelter
   last_round = seen.orders().last() else panic("some round reached it")
   for relay in seen.base.survey.trails[last][1..].first_items(3) {
     var valley = copy healthy
     shelter_at(edit valley, relay).fails_at = last_round[0][0].slot
-    expect abandoned(valley, observe(valley, seed, bundle_size: bundle_size)) == []
+    expect abandoned(valley, observe(valley, Options { seed, bundle_size })) == []
   }
 }
 
@@ -299,7 +291,7 @@ test "faint shortcuts cost no shelter that has a clear way out and home" (
   charge = rng.between(350, 1000)
   for edit shelter in valley.shelters { shelter.battery.charge = charge }
 
-  expect abandoned(valley, observe(valley, seed, tries, bundle_size)) == []
+  expect abandoned(valley, observe(valley, Options { seed, tries, bundle_size })) == []
 }
 
 test "very faint shortcuts cost no shelter whose road has a few good links that aren't clear" {
@@ -313,7 +305,7 @@ test "very faint shortcuts cost no shelter whose road has a few good links that 
     valley.links.push(Link { speaker: far, listener: 0, signal: 8 })
   }
 
-  expect observe(valley, seed: each(1..=20)).reached().size == 40
+  expect observe(valley, Options { seed: each(1..=20) }).reached().size == 40
 }
 
 // A road with a longer way round each of some of its relays. They all fail as the last round would
@@ -352,8 +344,8 @@ test "one or two relays that fail anywhere on a road cost no shelter that has a 
   (detour, charge) = (rng.between(1, 16), rng.between(400, 1000))
   clear = road_with_failures(30, failing.first_items(each(1, 2)), detour, charge)
   for valley in [clear, with_shortcuts(edit rng, clear)] {
-    expect abandoned(valley, observe(valley, seed, 1)) == []
-    expect abandoned(valley, observe(valley, seed, default_tries, bundled)) == []
+    expect abandoned(valley, observe(valley, Options { seed, tries: 1 })) == []
+    expect abandoned(valley, observe(valley, Options { seed, bundle_size: bundled })) == []
   }
 }
 
@@ -379,7 +371,7 @@ fn expect_crowd_served(seed: Int, length: Size, crowd: Size, bundle_size: Bundle
     }
   }
 
-  expect abandoned(valley, audit(valley, seed, bundle_size)) == []
+  expect abandoned(valley, audit(valley, Options { seed, bundle_size })) == []
 }
 
 test "a crowd that can't answer costs no shelter that the relays can afford" (
@@ -403,7 +395,7 @@ test "a shelter that's heard trying to answer in the last try is called once mor
   }
 
   shelter_at(edit valley, 1).battery.charge = 300
-  expect abandoned(valley, observe(valley, tries: 1)) == []
+  expect abandoned(valley, observe(valley, Options { tries: 1 })) == []
 }
 
 // Every battery starts full, and every link is faint.
@@ -425,20 +417,20 @@ fn with_island(take valley: Field) -> Field {
 
 // Judges from the air alone that the base made at least `tries` tries in vain, and at most three
 // more. A try is in vain if it reaches nobody new, and hears of no missing shelter at a new place.
-fn expect_search_limited(valley: Field, seed: Int, tries: Tries, bundle_size: BundleSize) {
+fn expect_search_limited(valley: Field, options: Options) {
   island = valley.shelters.size + 1
   var reached = Set<Station>(), places = Set<(Station, Station)>()
   var orders: protocol.Turns = Map(), vain_tries = 0
-  for sent in observe(with_island(valley), seed, tries, bundle_size).sent() {
+  for sent in observe(with_island(valley), options).sent() {
     if sent.speaker == 0 and sent.frames[0].turns.value != orders {
-      expect vain_tries < tries + 3
+      expect vain_tries < options.tries + 3
       orders = sent.frames[0].turns.value
       if orders.has(island) { vain_tries += 1 }
     }
 
     if not sent.heard_by.has(0) { continue }
     var sightings: List<(Station, Station)> = [(sent.speaker, 0)]
-    for answer in answers_in(sent).filter(answer => answer.acknowledges == 7) {
+    for answer in acknowledgments_in(sent) {
       if reached.add(answer.shelter) { vain_tries = 0 }
       sightings += answer.heard.keys().map(speaker => (speaker, answer.shelter))
     }
@@ -449,7 +441,7 @@ fn expect_search_limited(valley: Field, seed: Int, tries: Tries, bundle_size: Bu
     }
   }
 
-  expect vain_tries >= tries
+  expect vain_tries >= options.tries
 }
 
 type FewTries = Int where 1 <= it <= 5
@@ -468,7 +460,7 @@ test "the search keeps to its limit, however many radios fall silent or seem to"
   }
 
   valley = each(failing, faint_field(seed, count), rough_field(seed, count))
-  expect_search_limited(valley, seed, tries, each(1, bundled))
+  expect_search_limited(valley, Options { seed, tries, bundle_size: each(1, bundled) })
 }
 
 // The relays that have used all 800 sends that a full battery can spare.
@@ -491,12 +483,12 @@ test "the rules hold on larger fields with faint links" (
 ) {
   set_time_limit(120s)
   bundle_size = each(1, bundled)
-  _ = audit(faint_field(seed, count), seed, bundle_size)
+  _ = audit(faint_field(seed, count), Options { seed, bundle_size })
 }
 
 test "a strong relay in a large field is worn down to its reserve, and no further" {
   seed = each(12, 38)
-  expect not worn_out(audit(faint_field(seed, 120), seed, 1)).is_empty()
+  expect not worn_out(audit(faint_field(seed, 120), Options { seed })).is_empty()
 }
 
 test "a strong relay that everyone needs is worn down to its reserve, and no further" {
@@ -510,7 +502,7 @@ test "a strong relay that everyone needs is worn down to its reserve, and no fur
   }
 
   // Some searches end by chance before that, and some spend the last of it on the relay's answers.
-  runs = List.filled_by(12, seed => audit(field_of(count, links), seed, 1))
+  runs = List.filled_by(12, seed => audit(field_of(count, links), Options { seed }))
   expect runs.any(seen => worn_out(seen) == [1])
 }
 
@@ -520,7 +512,7 @@ test "bundles wear a weak relay down to its reserve, and no further" {
   spokes = List.filled_by(60, index => "1={index + 2}")
   var valley = sketch(61, "0=1 {spokes.join(" ")}")
   shelter_at(edit valley, 1).battery.charge = 210
-  seen = audit(valley, 1, bundle_size)
+  seen = audit(valley, Options { bundle_size })
   expect seen.reached().size == 1 + 5 * bundle_size
   expect seen.sent().count(sent => sent.speaker == 1) == 10
 }
@@ -548,7 +540,7 @@ test "with one way home, K answers take K/N bundles, and then K check-ins do too
   set_time_limit(120s)
   var rng = random.new(seed)
   valley = tree(edit rng, count)
-  seen = audit(valley, seed, bundled)
+  seen = audit(valley, Options { seed, bundle_size: bundled })
   expect seen.reached() == reachable(valley, _ => true)
 
   for orders in seen.orders() {
@@ -593,12 +585,12 @@ test "the rules hold when charge is kept back, even if the roll call is interrup
   percent: Percent,
 ) {
   set_time_limit(120s)
-  (bundle_size, keep) = (each(1, bundled), 10 * percent)
+  options = Options { seed, bundle_size: each(1, bundled), keep: 10 * percent }
   var rng = random.new(seed)
-  valley = field_near(keep, seed, count)
-  used_slots = audit(valley, seed, bundle_size, keep: keep).log.size
+  valley = field_near(options.keep, seed, count)
+  used_slots = audit(valley, options).log.size
   if used_slots > 0 {
-    audit_interrupted(valley, seed, bundle_size, rng.between(1, used_slots), keep)
+    audit_interrupted(valley, rng.between(1, used_slots), options)
   }
 }
 
@@ -609,10 +601,10 @@ test "keeping charge back sends just what raising every reserve would" (
   percent: Percent,
 ) {
   set_time_limit(120s)
-  (bundle_size, tries, keep) = (each(1, bundled), each(3, 20), 10 * percent)
-  valley = field_near(keep, seed, count)
-  kept = audit(valley, seed, bundle_size, tries, keep)
-  edited = observe(with_reserves_raised(valley, keep), seed, tries, bundle_size)
+  options = Options { seed, tries: each(3, 20), bundle_size: each(1, bundled), keep: 10 * percent }
+  valley = field_near(options.keep, seed, count)
+  kept = audit(valley, options)
+  edited = observe(with_reserves_raised(valley, options.keep), Options { ..options, keep: 0 })
   expect kept.orders() == edited.orders()
   expect kept.log.map(traffic => report.log_lines(traffic, valley.names))
     == edited.log.map(traffic => report.log_lines(traffic, valley.names))
@@ -622,9 +614,9 @@ test "a relay is worn down to what's kept and no further, in whichever slot it's
   // Once it has passed the poll on, relay 1 has two sends above 50% for seven answers.
   var valley = sketch(8, "0=1 1=2 1=3 1=4 1=5 1=6 1=7 1=8")
   shelter_at(edit valley, 1).battery.charge = 507
-  bundle_size = each(1, 3)
-  seen = audit(valley, 1, bundle_size, keep: 500)
-  expect seen.reached().size == 1 + 2 * bundle_size
+  options = Options { bundle_size: each(1, 3), keep: 500 }
+  seen = audit(valley, options)
+  expect seen.reached().size == 1 + 2 * options.bundle_size
   expect seen.sent().count(sent => sent.speaker == 1) == 7
-  audit_interrupted(valley, 1, bundle_size, each(1..=seen.log.size), keep: 500)
+  audit_interrupted(valley, each(1..=seen.log.size), options)
 }

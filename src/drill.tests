@@ -47,36 +47,34 @@ pub fn with_reserves_raised(take field: Field, keep: Charge) -> Field {
 
 pub data Run { base: Base, log: List<Traffic> }
 
-fn bulletin() -> Bulletin { Bulletin { number: 7, text: "Boil water." } }
+pub const bulletin = Bulletin { number: 7, text: "Boil water." }
 
-pub fn observe(
-  field: Field,
+// How a roll call is run. The defaults are the command's.
+pub data Options {
   seed: Int = 1,
   tries: base.Tries = base.default_tries,
   bundle_size: BundleSize = 1,
   keep: Charge = 0,
-) -> Run {
+}
+
+fn Options.setup(self, pace: Duration) -> Setup {
+  Setup { bulletin, seed: @seed, tries: @tries, bundle_size: @bundle_size, keep: @keep, pace }
+}
+
+pub fn observe(field: Field, options: Options = Options {}) -> Run {
   var log = List<Traffic>()
-  setup = Setup { bulletin: bulletin(), seed, tries, bundle_size, keep }
-  outcome = simulation.run(field, setup, traffic => log.push(traffic))
+  outcome = simulation.run(field, options.setup(pace: 0s), traffic => log.push(traffic))
   expect outcome.is_finished
   Run { base: outcome, log }
 }
 
 // Interrupts the roll call once this many slots have been used. What the stations have begun to
 // send by then has cost them its charge, so the log ends with that, heard by nobody.
-pub fn observe_interrupted(
-  field: Field,
-  seed: Int,
-  used_slots: Size,
-  bundle_size: BundleSize,
-  keep: Charge,
-) -> Run {
+pub fn observe_interrupted(field: Field, used_slots: Size, options: Options) -> Run {
   var log = List<Traffic>()
   earlier_sends = Air.send.calls.size
-  setup = Setup { bulletin: bulletin(), seed, bundle_size, keep, pace: 1s }
   outcome = tasks.limit_waits(1s * used_slots - 500ms, () => {
-    simulation.run(field, setup, traffic => log.push(traffic))
+    simulation.run(field, options.setup(pace: 1s), traffic => log.push(traffic))
   })
 
   delivered = log.sum(traffic => traffic.transmissions.size)
@@ -116,4 +114,9 @@ pub fn is_relayed(sent: Transmission) -> Bool {
 
 pub fn answers_in(sent: Transmission) -> List<Frozen<Answer>> {
   sent.frames.filter_map(frame => if frame.message is :answer(answer) { answer } else { none })
+}
+
+// The answers in it that are to this bulletin.
+pub fn acknowledgments_in(sent: Transmission) -> List<Frozen<Answer>> {
+  answers_in(sent).filter(answer => answer.acknowledges == bulletin.number)
 }

@@ -1,4 +1,4 @@
-import ./drill { is_relayed, observe, shelter_at, sketch }
+import ./drill { Options, is_relayed, observe, shelter_at, sketch }
 import ./field { Link }
 
 test "an empty roster takes no rounds" { expect observe(sketch(0, "")).base.rounds == 0 }
@@ -61,7 +61,7 @@ test "a radio that can no longer be heard isn't asked to check in until it's fla
   valley.links.push(Link { speaker: 2, listener: 1, signal: 30 })
   shelter_at(edit valley, 1).fails_at = 40
   shelter_at(edit valley, 2).battery.charge = 230
-  seen = observe(valley, tries: 50)
+  seen = observe(valley, Options { tries: 50 })
   expect seen.reached() == [1, 2]
   expect 230 - seen.sent().count(sent => sent.speaker == 2) >= 175
 }
@@ -69,7 +69,7 @@ test "a radio that can no longer be heard isn't asked to check in until it's fla
 test "a census finds shelters whose call signs were all lost" {
   var valley = sketch(2, "0=1 1>2")
   valley.links.push(Link { speaker: 2, listener: 1, signal: 20 })
-  runs = List.filled_by(40, seed => observe(valley, seed))
+  runs = List.filled_by(40, seed => observe(valley, Options { seed }))
   unheard = runs.filter(
     seen => not seen.sent()
       .any(sent => sent.frames[0].message is :call_sign and sent.heard_by.has(1))
