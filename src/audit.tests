@@ -1,8 +1,8 @@
 // Judges a whole roll call by what really went over the air and what the batteries really held, and
 // not by what the base believes.
 import ./drill {
-  Options, Run, acknowledgments_in, answers_in, bulletin, is_relayed, observe, observe_interrupted,
-  shelter_at, with_reserves_raised,
+  Options, Run, acknowledgment_in, acknowledgments_in, answers_in, bulletin, is_relayed, observe,
+  observe_interrupted, shelter_at, with_reserves_raised,
 }
 import ./field { Field }
 import ./protocol { Battery, BundleSize, Charge, Frame, Slot, Stamp, Station }
@@ -22,6 +22,7 @@ fn expect_rules_kept(field: Field, seen: Run, options: Options) {
   raised = with_reserves_raised(field, options.keep)
   expect_only_acknowledgments_count(field, seen)
   expect_radios_obey(field, seen)
+  expect_true_stamps(field, seen)
   expect_bundles_fit(seen, options.bundle_size)
   expect_bundles_go_with_what_arrived(field, seen)
   expect_reserves_kept(raised, seen)
@@ -51,40 +52,54 @@ fn expect_only_acknowledgments_count(field: Field, seen: Run) {
 }
 
 // After signing on, a radio sends only in a turn that the base gave out and that the radio heard
-// of. What it sends follows on from a frame that it heard, and tells the truth about its battery.
+// of. What it sends follows on from a frame that it heard.
 fn expect_radios_obey(field: Field, seen: Run) {
-  var batteries = Map.of(field.shelters, shelter => (shelter.station, shelter.battery))
-  var orders: protocol.Turns = Map(), overheard = Map<Station, List<Frozen<Frame>>>()
-  for traffic in seen.log {
-    for sent in traffic.transmissions {
-      speaker = sent.speaker
-      if speaker == 0 and sent.frames[0].turns.value != orders {
-        orders = sent.frames[0].turns.value
-        overheard.clear()
-      }
+  first_poll_slot = protocol.first_poll_slot(field.shelters.size)
+  for stage in seen.stages() {
+    var overheard = Map<Station, List<Frozen<Frame>>>()
+    for traffic in stage.log {
+      for sent in traffic.transmissions {
+        for listener in sent.heard_by { overheard.get_or_insert(listener, []).extend(sent.frames) }
 
-      for listener in sent.heard_by { overheard.get_or_insert(listener, []).extend(sent.frames) }
-
-      for frame in sent.frames {
-        if traffic.slot < protocol.first_poll_slot(field.shelters.size) {
-          expect speaker != 0 and not is_relayed(sent) and frame.turns.is_empty()
-        } else {
-          expect orders[speaker].any(
-            turn => turn.slot == traffic.slot and fits(frame, speaker, turn)
-          )
-          expect frame.trail.last()
-            == Stamp { station: speaker, slot: traffic.slot, battery: batteries.get(speaker) }
-          if speaker != 0 {
-            expect overheard[speaker].any(earlier => follows(frame, speaker, earlier))
+        speaker = sent.speaker
+        for frame in sent.frames {
+          if traffic.slot < first_poll_slot {
+            expect speaker != 0 and not is_relayed(sent) and frame.turns.is_empty()
+          } else {
+            expect stage.orders[speaker].any(
+              turn => turn.slot == traffic.slot and fits(frame, speaker, turn)
+            )
+            expect speaker == 0
+              or overheard[speaker].any(earlier => follows(frame, speaker, earlier))
           }
         }
+      }
+    }
+  }
+}
 
-        if frame.message is :answer(answer) and answer.shelter == speaker {
-          expect answer.sent_at == traffic.slot and answer.battery == batteries[speaker]
+// Once the polls have begun, each send is stamped with its speaker, slot and real battery. A
+// radio's own answer has those too.
+fn expect_true_stamps(field: Field, seen: Run) {
+  first_poll_slot = protocol.first_poll_slot(field.shelters.size)
+  sends = seen.sends()
+  for traffic in seen.log {
+    for sent in traffic.transmissions {
+      var stamp = Stamp { station: sent.speaker, slot: traffic.slot }
+      if sent.speaker != 0 {
+        shelter = shelter_at(field, sent.speaker)
+        stamp.battery = Battery {
+          ..shelter.battery,
+          charge: sends.charge(shelter, before: traffic.slot),
         }
       }
 
-      if speaker != 0 { batteries[speaker].charge -= 1 }
+      for frame in sent.frames {
+        if traffic.slot >= first_poll_slot { expect frame.trail.last() == stamp }
+        if frame.message is :answer(answer) and answer.shelter == sent.speaker {
+          expect answer.sent_at == traffic.slot and answer.battery == stamp.battery
+        }
+      }
     }
   }
 }
@@ -130,9 +145,9 @@ fn expect_bundles_go_with_what_arrived(field: Field, seen: Run) {
     }
   }
 
-  for orders in seen.orders() {
-    start = orders[0][0].slot
-    for relay, own in orders.value {
+  for round in seen.rounds() {
+    start = round.start()
+    for relay, own in round.orders.value {
       for turn in own {
         :bundle(shelters) = turn.cargo else continue
         if turn.slot >= seen.base.now { continue }
@@ -151,36 +166,24 @@ fn expect_bundles_go_with_what_arrived(field: Field, seen: Run) {
 }
 
 fn expect_reserves_kept(field: Field, seen: Run) {
-  var margins = Map.of(
-    field.shelters,
-    shelter => (shelter.station, shelter.battery.charge - shelter.battery.reserve),
-  )
-  var orders: protocol.Turns = Map()
-  for sent in seen.sent() {
-    if sent.speaker != 0 {
-      margins[sent.speaker] -= 1
-      if is_relayed(sent) { expect margins[sent.speaker] >= 0 }
-    } else if sent.frames[0].turns.value != orders {
-      // To be named in a round's orders is to be asked, whether or not the turn is ever taken.
-      orders = sent.frames[0].turns.value
-      for station in relays_in(orders) { expect margins[station] > 0 }
+  sends = seen.sends()
+  for traffic in seen.log {
+    for sent in traffic.transmissions {
+      if is_relayed(sent) {
+        expect sends.margin(shelter_at(field, sent.speaker), before: traffic.slot) > 0
+      }
     }
   }
 }
 
-// A relay would have kept its reserve even if it had taken every turn that a round gave it.
+// To be named in a round's orders is to be asked, whether or not the turn is ever taken. A relay is
+// above its reserve when it's asked, and would have kept it even if it had taken every turn.
 fn expect_orders_affordable(field: Field, seen: Run) {
-  var sends = Map<Station, List<Slot>>()
-  for traffic in seen.log {
-    for sent in traffic.transmissions { sends.get_or_insert(sent.speaker, []).push(traffic.slot) }
-  }
-
-  for orders in seen.orders() {
-    start = orders[0][0].slot
-    for station in relays_in(orders.value) {
-      battery = shelter_at(field, station).battery
-      spent = sends[station].partition_point(slot => slot < start)
-      expect battery.charge - spent - orders[station].size >= battery.reserve
+  sends = seen.sends()
+  for round in seen.rounds() {
+    for station in relays_in(round.orders) {
+      margin = sends.margin(shelter_at(field, station), before: round.start())
+      expect margin > 0 and margin >= round.orders[station].size
     }
   }
 }
@@ -195,15 +198,10 @@ fn relays_in(orders: protocol.Turns) -> List<Station> {
 // A radio gets no turn in any round that begins after the base has heard that it's low, or has no
 // more than is to be kept.
 fn expect_low_radios_left_alone(seen: Run, keep: Charge) {
-  var low = Set<Station>(), orders: protocol.Turns = Map()
-  for sent in seen.sent() {
-    if sent.speaker == 0 and sent.frames[0].turns.value != orders {
-      orders = sent.frames[0].turns.value
-      expect orders.all((station, _) => not low.has(station))
-    }
-
-    if not sent.heard_by.has(0) { continue }
-    for stamp in sent.frames.flat_map(frame => frame.trail) {
+  var low = Set<Station>()
+  for stage in seen.stages() {
+    expect stage.orders.all((station, _) => not low.has(station))
+    for stamp in stage.heard_at_base().flat_map(frame => frame.trail) {
       if stamp.battery is some(Battery { charge, reserve }) and charge - 1 <= max(reserve, keep) {
         _ = low.add(stamp.station)
       }
@@ -214,22 +212,16 @@ fn expect_low_radios_left_alone(seen: Run, keep: Charge) {
 // Once a shelter is reached, it gets no turn in a round that it begins 2% or more below its
 // reserve, whether or not the base has heard so. Its last check-in costs at most 0.6% more.
 fn expect_no_radio_drained(field: Field, seen: Run) {
-  var sends = Map<Station, Int>(), reached = Set<Station>(), orders: protocol.Turns = Map()
-  for sent in seen.sent() {
-    if sent.speaker == 0 and sent.frames[0].turns.value != orders {
-      orders = sent.frames[0].turns.value
-      for station, own in orders {
-        if not reached.has(station) { continue }
-        battery = shelter_at(field, station).battery
-        expect battery.charge - sends[station] > battery.reserve - 20
-        expect battery.charge - sends[station] - own.size > battery.reserve - 26
-      }
+  sends = seen.sends()
+  var reached = Set<Station>()
+  for stage in seen.stages() {
+    for station, own in stage.orders.value {
+      if not reached.has(station) { continue }
+      margin = sends.margin(shelter_at(field, station), before: stage.start())
+      expect margin > -20 and margin - own.size > -26
     }
 
-    sends.increment(sent.speaker)
-    if sent.heard_by.has(0) {
-      reached.extend(acknowledgments_in(sent).map(answer => answer.shelter))
-    }
+    reached.extend(stage.heard_at_base().filter_map(frame => acknowledgment_in(frame)?.shelter))
   }
 }
 
@@ -249,7 +241,7 @@ data Heard { slot: Slot, listeners: List<Station> }
 fn latest_sightings(seen: Run) -> Map<Station, Heard> {
   var told_until = Map<Station, Int>.of_pairs([(0, seen.base.now)])
   for frame in seen.heard_at_base() {
-    if frame.message is :answer(answer) and answer.acknowledges == bulletin.number {
+    if acknowledgment_in(frame) is some(answer) {
       edit latest = told_until.get_or_insert(answer.shelter, 0)
       latest = max(latest, answer.sent_at)
     }
@@ -271,14 +263,12 @@ fn latest_sightings(seen: Run) -> Map<Station, Heard> {
 // What a reached radio really has left is within what's printed for it. It has a warning if it's at
 // or below its reserve, and is called low only then.
 fn expect_batteries_as_shown(field: Field, seen: Run) {
-  var sends = Map<Station, Int>()
-  for sent in seen.sent() { sends.increment(sent.speaker) }
-
+  sends = seen.sends()
   rows = report.summary(seen.base, field.names).lines().filter(line => line.contains("%"))
   expect rows.size == seen.reached().size
   for index, station in seen.reached() {
     shelter = shelter_at(field, station)
-    left = shelter.battery.charge - sends[station]
+    left = sends.charge(shelter)
     (percents, some(rest)) = (rows[index].cut_text(shelter.needs).1 else "").cut('%')
       else panic("a battery follows the needs")
     figures = percents.trim().split('-').map(figure => figure.to_int() else panic("a percentage"))
@@ -297,28 +287,26 @@ data Bounds { lower: Int, upper: Int }
 // The upper figure is what a shelter really had left after the last send whose stamp got to the
 // base. The lower is that, less every later turn in the base's orders.
 fn battery_bounds(field: Field, seen: Run) -> Map<Station, Bounds> {
+  sends = seen.sends()
   stamps = seen.heard_at_base().flat_map(frame => frame.trail)
   stamped = Set.of(stamps.map(stamp => (stamp.station, stamp.slot)))
-  var charges =
-    Map<Station, Int>.of(field.shelters, shelter => (shelter.station, shelter.battery.charge))
-  var reported = Map<Station, (Slot, Int)>()
+  var reported = Map<Station, Slot>()
   for traffic in seen.log {
     for sent in traffic.transmissions {
-      edit charge = charges.get(sent.speaker) else continue
-      charge -= 1
-      if stamped.has((sent.speaker, traffic.slot)) {
-        reported[sent.speaker] = (traffic.slot, charge)
+      if sent.speaker != 0 and stamped.has((sent.speaker, traffic.slot)) {
+        reported[sent.speaker] = traffic.slot
       }
     }
   }
 
   var turns = Map<Station, List<protocol.Turn>>()
-  for orders in seen.orders() {
-    for station, own in orders.value { turns.get_or_insert(station, []).extend(own) }
+  for round in seen.rounds() {
+    for station, own in round.orders.value { turns.get_or_insert(station, []).extend(own) }
   }
 
   var bounds = Map<Station, Bounds>()
-  for station, (reported_at, upper) in reported {
+  for station, reported_at in reported {
+    upper = sends.charge(shelter_at(field, station), before: reported_at + 1)
     later = turns[station].count(turn => turn.slot > reported_at)
     bounds[station] = Bounds { lower: max(upper - later, 0), upper }
   }
@@ -330,7 +318,7 @@ fn battery_bounds(field: Field, seen: Run) -> Map<Station, Bounds> {
 fn first_trails(seen: Run) -> Map<Station, List<Station>> {
   var trails = Map<Station, List<Station>>()
   for frame in seen.heard_at_base() {
-    if frame.message is :answer(answer) and answer.acknowledges == bulletin.number {
+    if acknowledgment_in(frame) is some(answer) {
       _ = trails.get_or_insert(answer.shelter, frame.trail.map(stamp => stamp.station) + [0])
     }
   }
@@ -383,7 +371,7 @@ fn expect_true_report(field: Field, seen: Run, keep: Charge) {
   }
 
   shelters = field.shelters.size.with_noun("shelter", "shelters")
-  rounds = seen.orders().size.with_noun("round", "rounds")
+  rounds = seen.rounds().size.with_noun("round", "rounds")
   var expected: List<List<Text>> = [
     ["Bulletin {bulletin.number}: {bulletin.text}"],
     ["Reached {reached.size} of {shelters} in {rounds}, by slot {seen.base.now}."],

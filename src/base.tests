@@ -160,13 +160,11 @@ const ample_spare = 20
 // The working shelters that were given up on, although the relays that the base had found could
 // still have taken a poll to them and brought their answers home, over clear links alone.
 fn abandoned(field: Field, seen: Run) -> List<Station> {
-  var sends = Map<Station, Int>()
-  for sent in seen.sent() { sends.increment(sent.speaker) }
-
+  sends = seen.sends()
   working = field.shelters.filter(shelter => shelter.fails_at is none)
   var relays = Set<Station>.of([0])
   for shelter in working {
-    spare = shelter.battery.charge - shelter.battery.reserve - sends[shelter.station]
+    spare = sends.margin(shelter)
     if seen.base.survey.roll.has_reached(shelter.station) and spare >= ample_spare {
       _ = relays.add(shelter.station)
     }
@@ -228,10 +226,10 @@ fn expect_ways_round_failures(seed: Int, count: Size, bundle_size: BundleSize) {
   healthy = maze(edit rng, count)
   seen = observe(healthy, Options { seed, bundle_size })
   last = seen.base.survey.roll.answers[count - 1].shelter
-  last_round = seen.orders().last() else panic("some round reached it")
+  last_round = seen.rounds().last() else panic("some round reached it")
   for relay in seen.base.survey.trails[last][1..].first_items(3) {
     var valley = copy healthy
-    shelter_at(edit valley, relay).fails_at = last_round[0][0].slot
+    shelter_at(edit valley, relay).fails_at = last_round.start()
     expect abandoned(valley, observe(valley, Options { seed, bundle_size })) == []
   }
 }
@@ -321,10 +319,9 @@ fn road_with_failures(length: Size, failing: [Station], detour: Size, charge: Ch
   var valley = field_of(count, links)
   for edit shelter in valley.shelters { shelter.battery.charge = charge }
 
-  last_round = observe(valley).orders().last() else panic("some round reached the end")
-  for relay in failing {
-    shelter_at(edit valley, relay).fails_at = last_round[0][0].slot
-  }
+  seen = observe(valley)
+  last_round = seen.rounds().last() else panic("some round reached the end")
+  for relay in failing { shelter_at(edit valley, relay).fails_at = last_round.start() }
 
   valley
 }
@@ -420,24 +417,23 @@ fn with_island(take valley: Field) -> Field {
 fn expect_search_limited(valley: Field, options: Options) {
   island = valley.shelters.size + 1
   var reached = Set<Station>(), places = Set<(Station, Station)>()
-  var orders: protocol.Turns = Map(), vain_tries = 0
-  for sent in observe(with_island(valley), options).sent() {
-    if sent.speaker == 0 and sent.frames[0].turns.value != orders {
-      expect vain_tries < options.tries + 3
-      orders = sent.frames[0].turns.value
-      if orders.has(island) { vain_tries += 1 }
-    }
+  var vain_tries = 0
+  seen = observe(with_island(valley), options)
+  for stage in seen.stages() {
+    expect vain_tries < options.tries + 3
+    if stage.orders.has(island) { vain_tries += 1 }
 
-    if not sent.heard_by.has(0) { continue }
-    var sightings: List<(Station, Station)> = [(sent.speaker, 0)]
-    for answer in acknowledgments_in(sent) {
-      if reached.add(answer.shelter) { vain_tries = 0 }
-      sightings += answer.heard.keys().map(speaker => (speaker, answer.shelter))
-    }
+    for sent in stage.sent().filter(sent => sent.heard_by.has(0)) {
+      var sightings: List<(Station, Station)> = [(sent.speaker, 0)]
+      for answer in acknowledgments_in(sent) {
+        if reached.add(answer.shelter) { vain_tries = 0 }
+        sightings += answer.heard.keys().map(speaker => (speaker, answer.shelter))
+      }
 
-    for (speaker, listener) in sightings {
-      is_missing = speaker != 0 and not reached.has(speaker)
-      if is_missing and places.add((speaker, listener)) { vain_tries = 0 }
+      for (speaker, listener) in sightings {
+        is_missing = speaker != 0 and not reached.has(speaker)
+        if is_missing and places.add((speaker, listener)) { vain_tries = 0 }
+      }
     }
   }
 
@@ -463,15 +459,13 @@ test "the search keeps to its limit, however many radios fall silent or seem to"
   expect_search_limited(valley, Options { seed, tries, bundle_size: each(1, bundled) })
 }
 
-// The relays that have used all 800 sends that a full battery can spare.
-fn worn_out(seen: Run) -> List<Station> {
-  var sends = Map<Station, Int>(), worn = List<Station>()
-  for sent in seen.sent() {
-    sends.increment(sent.speaker)
-    if is_relayed(sent) and sends[sent.speaker] == 800 { worn.push(sent.speaker) }
-  }
-
-  worn
+// The radios that relayed with the last send that they could spare.
+fn worn_out(field: Field, seen: Run) -> List<Station> {
+  sends = seen.sends()
+  seen.log.flat_map(traffic => {
+    relays = traffic.transmissions.filter(sent => is_relayed(sent)).map(sent => sent.speaker)
+    relays.filter(relay => sends.margin(shelter_at(field, relay), before: traffic.slot) == 1)
+  })
 }
 
 type LargeCount = Int where 21 <= it <= 120
@@ -488,7 +482,8 @@ test "the rules hold on larger fields with faint links" (
 
 test "a strong relay in a large field is worn down to its reserve, and no further" {
   seed = each(12, 38)
-  expect not worn_out(audit(faint_field(seed, 120), Options { seed })).is_empty()
+  valley = faint_field(seed, 120)
+  expect not worn_out(valley, audit(valley, Options { seed })).is_empty()
 }
 
 test "a strong relay that everyone needs is worn down to its reserve, and no further" {
@@ -502,8 +497,9 @@ test "a strong relay that everyone needs is worn down to its reserve, and no fur
   }
 
   // Some searches end by chance before that, and some spend the last of it on the relay's answers.
-  runs = List.filled_by(12, seed => audit(field_of(count, links), Options { seed }))
-  expect runs.any(seen => worn_out(seen) == [1])
+  valley = field_of(count, links)
+  runs = List.filled_by(12, seed => audit(valley, Options { seed }))
+  expect runs.any(seen => worn_out(valley, seen) == [1])
 }
 
 test "bundles wear a weak relay down to its reserve, and no further" {
@@ -543,12 +539,11 @@ test "with one way home, K answers take K/N bundles, and then K check-ins do too
   seen = audit(valley, Options { seed, bundle_size: bundled })
   expect seen.reached() == reachable(valley, _ => true)
 
-  for orders in seen.orders() {
-    start = orders[0][0].slot
+  for round in seen.rounds() {
     reached = seen.base.survey.roll.answers
-      .filter(answer => answer.sent_at < start)
+      .filter(answer => answer.sent_at < round.start())
       .map(answer => answer.shelter)
-    for _, own in orders.value {
+    for _, own in round.orders.value {
       bundles =
         own.filter_map(turn => if turn.cargo is :bundle(shelters) { shelters } else { none })
       first_check_in = bundles.find_where(bundle => reached.has(bundle[0])) else bundles.size
@@ -605,7 +600,7 @@ test "keeping charge back sends just what raising every reserve would" (
   valley = field_near(options.keep, seed, count)
   kept = audit(valley, options)
   edited = observe(with_reserves_raised(valley, options.keep), Options { ..options, keep: 0 })
-  expect kept.orders() == edited.orders()
+  expect kept.rounds().map(round => round.orders) == edited.rounds().map(round => round.orders)
   expect kept.log.map(traffic => report.log_lines(traffic, valley.names))
     == edited.log.map(traffic => report.log_lines(traffic, valley.names))
 }

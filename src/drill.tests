@@ -3,7 +3,9 @@ import tasks
 import ./air { Air, Traffic, Transmission }
 import ./base { Base }
 import ./field { Field, Link, Shelter }
-import ./protocol { Answer, Battery, Bulletin, BundleSize, Charge, Frame, Signal, Station, Turns }
+import ./protocol {
+  Answer, Battery, Bulletin, BundleSize, Charge, Frame, Signal, Slot, Station, Turns,
+}
 import ./simulation { Setup }
 
 // Builds a field from words such as "0=1", for two stations that hear each other, and "1>2", where
@@ -94,14 +96,62 @@ pub fn Run.reached(self) -> List<Station> {
 pub fn Run.sent(self) -> List<Transmission> { @log.flat_map(traffic => traffic.transmissions) }
 
 pub fn Run.heard_at_base(self) -> List<Frozen<Frame>> {
+  @stages().flat_map(stage => stage.heard_at_base())
+}
+
+// The turns that the base gave out at one time, and all that was sent until it gave out others.
+pub data Stage { orders: Frozen<Turns>, log: [Traffic] }
+
+// The slot of the base's first turn. Only a round has one.
+pub fn Stage.start(self) -> Slot { @orders[0][0].slot }
+
+pub fn Stage.sent(self) -> List<Transmission> { @log.flat_map(traffic => traffic.transmissions) }
+
+pub fn Stage.heard_at_base(self) -> List<Frozen<Frame>> {
   @sent().filter(sent => sent.heard_by.has(0)).flat_map(sent => sent.frames)
 }
 
-// The turns that the base gave out in each round.
-pub fn Run.orders(self) -> List<Frozen<Turns>> {
-  var orders = @sent().filter(sent => sent.speaker == 0).map(sent => sent.frames[0].turns)
-  orders.dedup()
-  orders
+// The whole log: first the signing on, which has no orders, and then each round.
+pub fn Run.stages(self) -> List<Stage> {
+  var stages = List<Stage>(), orders: Frozen<Turns> = Frozen.of(Map()), first = 0
+  for index, traffic in @log {
+    poll = traffic.transmissions.first_where(sent => sent.speaker == 0) else continue
+    if poll.frames[0].turns == orders { continue }
+    stages.push(Stage { orders, log: @log[first..index] })
+    (orders, first) = (poll.frames[0].turns, index)
+  }
+
+  stages.push(Stage { orders, log: @log[first..] })
+  stages
+}
+
+pub fn Run.rounds(self) -> List<Stage> {
+  var stages = @stages()
+  stages.split_off(1)
+}
+
+// The slots in which each station really sent. Each cost a radio one unit of charge.
+pub type Sends { slots: Map<Station, List<Slot>> }
+
+pub fn Run.sends(self) -> Sends {
+  var slots = Map<Station, List<Slot>>()
+  for traffic in @log {
+    for sent in traffic.transmissions { slots.get_or_insert(sent.speaker, []).push(traffic.slot) }
+  }
+
+  Sends { slots }
+}
+
+// The shelter's real charge just before this slot, or else at the end.
+pub fn Sends.charge(self, shelter: Shelter, before: Slot? = none) -> Int {
+  slots = @slots[shelter.station]
+  end = before else return shelter.battery.charge - slots.size
+  shelter.battery.charge - slots.partition_point(slot => slot < end)
+}
+
+// How far that charge is above its reserve. It's negative if it's below.
+pub fn Sends.margin(self, shelter: Shelter, before: Slot? = none) -> Int {
+  @charge(shelter, before) - shelter.battery.reserve
 }
 
 pub fn is_relayed(sent: Transmission) -> Bool {
@@ -116,7 +166,12 @@ pub fn answers_in(sent: Transmission) -> List<Frozen<Answer>> {
   sent.frames.filter_map(frame => if frame.message is :answer(answer) { answer } else { none })
 }
 
-// The answers in it that are to this bulletin.
+// The frame's answer, if that's to this bulletin.
+pub fn acknowledgment_in(frame: Frame) -> Frozen<Answer>? {
+  :answer(answer) = frame.message else return none
+  if answer.acknowledges == bulletin.number { answer } else { none }
+}
+
 pub fn acknowledgments_in(sent: Transmission) -> List<Frozen<Answer>> {
-  answers_in(sent).filter(answer => answer.acknowledges == bulletin.number)
+  sent.frames.filter_map(frame => acknowledgment_in(frame))
 }
