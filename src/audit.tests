@@ -1,12 +1,12 @@
 // Judges a whole roll call by what really went over the air and what the batteries really held, and
 // not by what the base believes.
 import ./drill {
-  Options, Run, acknowledgment_in, acknowledgments_in, answers_in, bulletin, is_relayed, observe,
+  Options, Run, acknowledgment_in, acknowledgments_in, answers_in, is_relayed, observe,
   observe_interrupted, shelter_at, with_reserves_raised,
 }
 import ./field { Field }
 import ./protocol { Battery, BundleSize, Charge, Frame, Slot, Stamp, Station }
-import ./report
+import ./report_audit { expect_batteries_as_shown, expect_true_report, expect_true_sightings }
 
 pub fn audit(field: Field, options: Options = Options {}) -> Run {
   seen = observe(field, options)
@@ -223,176 +223,4 @@ fn expect_no_radio_drained(field: Field, seen: Run) {
 
     reached.extend(stage.heard_at_base().filter_map(frame => acknowledgment_in(frame)?.shelter))
   }
-}
-
-// The base's chart has the latest place and time that it heard for itself or was told of.
-fn expect_true_sightings(seen: Run) {
-  known = latest_sightings(seen)
-  for shelter in seen.base.survey.roll.missing() {
-    last = seen.base.survey.chart.last_heard(shelter)
-    expect last?.slot == known.get(shelter)?.slot
-    if last is some(sighting) { expect known[shelter].listeners.has(sighting.listener) }
-  }
-}
-
-data Heard { slot: Slot, listeners: List<Station> }
-
-// Each station's last send that the base heard, or that a shelter heard before it answered.
-fn latest_sightings(seen: Run) -> Map<Station, Heard> {
-  var told_until = Map<Station, Int>.of_pairs([(0, seen.base.now)])
-  for frame in seen.heard_at_base() {
-    if acknowledgment_in(frame) is some(answer) {
-      edit latest = told_until.get_or_insert(answer.shelter, 0)
-      latest = max(latest, answer.sent_at)
-    }
-  }
-
-  var sightings = Map<Station, Heard>()
-  for traffic in seen.log {
-    for sent in traffic.transmissions {
-      listeners = sent.heard_by.filter(listener => traffic.slot < (told_until.get(listener) else 0))
-      if not listeners.is_empty() {
-        sightings[sent.speaker] = Heard { slot: traffic.slot, listeners }
-      }
-    }
-  }
-
-  sightings
-}
-
-// What a reached radio really has left is within what's printed for it. It has a warning if it's at
-// or below its reserve, and is called low only then.
-fn expect_batteries_as_shown(field: Field, seen: Run) {
-  sends = seen.sends()
-  rows = report.summary(seen.base, field.names).lines().filter(line => line.contains("%"))
-  expect rows.size == seen.reached().size
-  for index, station in seen.reached() {
-    shelter = shelter_at(field, station)
-    left = sends.charge(shelter)
-    (percents, some(rest)) = (rows[index].cut_text(shelter.needs).1 else "").cut('%')
-      else panic("a battery follows the needs")
-    figures = percents.trim().split('-').map(figure => figure.to_int() else panic("a percentage"))
-    expect figures[0] <= left / 10 <= figures[figures.size - 1]
-
-    if left <= shelter.battery.reserve {
-      expect rest.starts_with(" low") or rest.starts_with(" maybe low")
-    } else {
-      expect not rest.starts_with(" low")
-    }
-  }
-}
-
-data Bounds { lower: Int, upper: Int }
-
-// The upper figure is what a shelter really had left after the last send whose stamp got to the
-// base. The lower is that, less every later turn in the base's orders.
-fn battery_bounds(field: Field, seen: Run) -> Map<Station, Bounds> {
-  sends = seen.sends()
-  stamps = seen.heard_at_base().flat_map(frame => frame.trail)
-  stamped = Set.of(stamps.map(stamp => (stamp.station, stamp.slot)))
-  var reported = Map<Station, Slot>()
-  for traffic in seen.log {
-    for sent in traffic.transmissions {
-      if sent.speaker != 0 and stamped.has((sent.speaker, traffic.slot)) {
-        reported[sent.speaker] = traffic.slot
-      }
-    }
-  }
-
-  var turns = Map<Station, List<protocol.Turn>>()
-  for round in seen.rounds() {
-    for station, own in round.orders.value { turns.get_or_insert(station, []).extend(own) }
-  }
-
-  var bounds = Map<Station, Bounds>()
-  for station, reported_at in reported {
-    upper = sends.charge(shelter_at(field, station), before: reported_at + 1)
-    later = turns[station].count(turn => turn.slot > reported_at)
-    bounds[station] = Bounds { lower: max(upper - later, 0), upper }
-  }
-
-  bounds
-}
-
-// The stations through which each shelter's first acknowledgment went out and came back.
-fn first_trails(seen: Run) -> Map<Station, List<Station>> {
-  var trails = Map<Station, List<Station>>()
-  for frame in seen.heard_at_base() {
-    if acknowledgment_in(frame) is some(answer) {
-      _ = trails.get_or_insert(answer.shelter, frame.trail.map(stamp => stamp.station) + [0])
-    }
-  }
-
-  trails
-}
-
-// Every line of the printed report is what the log says that it should be, and there are no others.
-fn expect_true_report(field: Field, seen: Run, keep: Charge) {
-  trails = first_trails(seen)
-  bounds = battery_bounds(field, seen)
-  sightings = latest_sightings(seen)
-  low = bounds.filter((shelter, its) => its.upper <= shelter_at(field, shelter).battery.reserve)
-  maybe_low =
-    bounds.filter((shelter, its) => its.lower <= shelter_at(field, shelter).battery.reserve)
-
-  // For each line, the ways that it may read, since a send can be heard in several places at once.
-  var reached = List<List<Text>>(), missing = List<List<Text>>()
-  for shelter in field.shelters {
-    station = shelter.station
-    name = field.names[station]
-    if trails.get(station) is some(trail) {
-      (lower, upper) = (bounds[station].lower / 10, bounds[station].upper / 10)
-      var level = if lower == upper { "{upper}%" } else { "{lower}-{upper}%" }
-      if low.has(station) {
-        level += " low"
-      } else if maybe_low.has(station) {
-        level += " maybe low"
-      }
-
-      way = trail.map(carrier => field.names[carrier]).join(" > ")
-      reached.push(["{name} {shelter.needs} {level} {way}"])
-    } else if sightings.get(station) is some(last) {
-      missing.push(last.listeners.map(listener => {
-        why = if low.has(listener) {
-          ", where the battery is too low to relay"
-        } else if maybe_low.has(listener) {
-          ", where the battery may be too low to relay"
-        } else if listener != 0 and bounds[listener].lower <= keep {
-          ", where the battery is being saved"
-        } else {
-          ""
-        }
-
-        "{name} at {field.names[listener]} in slot {last.slot}{why}"
-      }))
-    } else {
-      missing.push(["{name} never"])
-    }
-  }
-
-  shelters = field.shelters.size.with_noun("shelter", "shelters")
-  rounds = seen.rounds().size.with_noun("round", "rounds")
-  var expected: List<List<Text>> = [
-    ["Bulletin {bulletin.number}: {bulletin.text}"],
-    ["Reached {reached.size} of {shelters} in {rounds}, by slot {seen.base.now}."],
-  ]
-  if not seen.base.is_finished { expected.push(["The roll call was interrupted."]) }
-  saved = bounds.count((shelter, its) => not maybe_low.has(shelter) and its.lower <= keep)
-  if saved > 0 and not missing.is_empty() {
-    batteries = if saved == 1 { "1 battery" } else { "{saved} batteries" }
-    expected.push([
-      "--keep {keep / 10} is saving {batteries}, so a lower --keep may reach more shelters.",
-    ])
-  }
-
-  if not reached.is_empty() {
-    expected += [[""], ["REACHED NEEDS BATTERY OUT AND BACK"]] + reached
-  }
-
-  if not missing.is_empty() { expected += [[""], ["NOT REACHED LAST HEARD"]] + missing }
-
-  printed = report.summary(seen.base, field.names)
-  lines = printed.lines().map(line => line.words().list().join(" "))
-  expect lines.size == expected.size
-  for index, line in lines { expect expected[index].has(line) }
 }
