@@ -1,50 +1,27 @@
-// Whole roll calls on generated fields, each of them audited.
+// Whole roll calls on generated fields, judged by the audit and by the models.
 import random
 import ./audit { audit, audit_interrupted }
-import ./drill {
-  Options, Run, acknowledgments_in, field_of, is_relayed, observe, shelter_at, sketch,
-  with_reserves_raised,
+import ./drill { Options, field_of, observe, shelter_at, sketch, with_reserves_raised }
+import ./field { Link }
+import ./generators {
+  crowded_chain, faint_field, field_near, maze, road, road_with_failures, rough_field, scatter,
+  tree, with_shortcuts,
 }
-import ./field { Field, Link }
+import ./models { abandoned, expect_search_limited, reachable, worn_out }
 import ./protocol { BundleSize, Percent, Station }
 import ./report
 
 type ShelterCount = Int where 0 <= it <= 20
+type MazeCount = Int where 5 <= it <= 80
+type RoadLength = Int where 40 <= it <= 70
+type ChainLength = Int where 1 <= it <= 5
+type CrowdSize = Int where 1 <= it <= 120
+type FewTries = Int where 1 <= it <= 5
+type FailingCount = Int where 10 <= it <= 40
+type LargeCount = Int where 21 <= it <= 120
 
 // A generated field is tried without bundles, and with bundles of this size.
 type Bundled = Int where 2 <= it <= 12
-
-// Scatters the stations over a square. Ranges that differ make links that go one way.
-fn scatter(edit rng: random.Rng, shelter_count: Size, range_spread: Int) -> Field {
-  side = (shelter_count * 100).isqrt() + 1
-  places = List.filled_by(shelter_count + 1, _ => (rng.below(side), rng.below(side)))
-  var links = List<Link>()
-  for speaker, (x, y) in places {
-    range = rng.between(16 - range_spread, 16 + range_spread)
-    for listener, place in places {
-      if listener != speaker and (place.0 - x).pow(2) + (place.1 - y).pow(2) <= range.pow(2) {
-        links.push(Link { speaker, listener, signal: 100 })
-      }
-    }
-  }
-
-  field_of(shelter_count, links)
-}
-
-// The model: a shelter can be reached if it hears a relay and a relay hears it. The relays are the
-// base, and those reached shelters that are fit for it.
-fn reachable(field: Field, is_fit: fn(Station) -> Bool) -> List<Station> {
-  var reached = Set<Station>(), relays = Set<Station>.of([0])
-  for _ in field.shelters {
-    for shelter in 1..=field.shelters.size {
-      hears = field.links.any(link => link.listener == shelter and relays.has(link.speaker))
-      is_heard = field.links.any(link => link.speaker == shelter and relays.has(link.listener))
-      if hears and is_heard and reached.add(shelter) and is_fit(shelter) { _ = relays.add(shelter) }
-    }
-  }
-
-  reached.keys().sorted()
-}
 
 test "over clear links, exactly the shelters that can be reached are" (
   seed: Int,
@@ -73,25 +50,6 @@ test "over clear two-way links, sharing the air never costs a second call" (
   if reachable(valley, _ => true).size == count {
     expect valley.shelters.all(shelter => seen.base.survey.times_called(shelter.station) == 1)
   }
-}
-
-fn rough_field(seed: Int, count: Size) -> Field {
-  var rng = random.new(seed), valley = scatter(edit rng, count, 7)
-  for edit link in valley.links {
-    if rng.chance(0.5) { link.signal = rng.between(1, 100) }
-  }
-
-  for edit shelter in valley.shelters {
-    shelter.battery.reserve = rng.below(2) * 200
-    if rng.chance(0.7) {
-      shelter.battery.charge = shelter.battery.reserve + rng.below(25)
-    }
-
-    if rng.chance(0.2) { shelter.old_answer = "nothing" }
-    if rng.chance(0.2) { shelter.fails_at = rng.below(200) }
-  }
-
-  valley
 }
 
 test "the rules hold with faint links, marginal batteries, old answers and failing radios" (
@@ -154,72 +112,6 @@ test "a relay that fails costs no shelter that has another way" (
   }
 }
 
-// What a relay should really have to spare, before the base is at fault for not using it.
-const ample_spare = 20
-
-// The working shelters that were given up on, although the relays that the base had found could
-// still have taken a poll to them and brought their answers home, over clear links alone.
-fn abandoned(field: Field, seen: Run) -> List<Station> {
-  sends = seen.sends()
-  working = field.shelters.filter(shelter => shelter.fails_at is none)
-  var relays = Set<Station>.of([0])
-  for shelter in working {
-    spare = sends.margin(shelter)
-    if seen.base.survey.roll.has_reached(shelter.station) and spare >= ample_spare {
-      _ = relays.add(shelter.station)
-    }
-  }
-
-  clear = field.links.filter(link => link.signal == 100)
-  polled = spread(relays, clear.map(link => (link.speaker, link.listener)))
-  heard = spread(relays, clear.map(link => (link.listener, link.speaker)))
-  working.map(shelter => shelter.station).filter(shelter => {
-    polled.has(shelter) and heard.has(shelter) and not seen.base.survey.roll.has_reached(shelter)
-  })
-}
-
-// Where these steps lead from the base, if only a relay can be stepped from.
-fn spread(relays: Set<Station>, steps: [(Station, Station)]) -> Set<Station> {
-  var found = Set<Station>.of([0]), size = 0
-  while size < found.size {
-    size = found.size
-    for (from, to) in steps {
-      if found.has(from) and relays.has(from) { _ = found.add(to) }
-    }
-  }
-
-  found
-}
-
-// Each shelter hears one of the six before it, and is heard by one, so all can be reached. Most
-// links go one way, and a few more of them join any two stations.
-fn maze(edit rng: random.Rng, shelter_count: Size) -> Field {
-  var links = Set<Link>()
-  for shelter in 1..=shelter_count {
-    nearest = max(shelter - 6, 0)
-    _ = links.add(Link {
-      speaker: rng.between(nearest, shelter - 1),
-      listener: shelter,
-      signal: 100,
-    })
-
-    _ = links.add(Link {
-      speaker: shelter,
-      listener: rng.between(nearest, shelter - 1),
-      signal: 100,
-    })
-  }
-
-  for _ in 0..shelter_count / 4 {
-    (speaker, listener) = (rng.below(shelter_count + 1), rng.below(shelter_count + 1))
-    if speaker != listener { _ = links.add(Link { speaker, listener, signal: 100 }) }
-  }
-
-  field_of(shelter_count, links.keys())
-}
-
-type MazeCount = Int where 5 <= it <= 80
-
 // Each of the first few relays toward the last shelter fails in turn, just before its answer.
 fn expect_ways_round_failures(seed: Int, count: Size, bundle_size: BundleSize) {
   var rng = random.new(seed)
@@ -251,28 +143,6 @@ test "a failed relay is found among more shelters than can check in" {
 test "a failed relay that's singled out only in the last try is still routed round" {
   expect_ways_round_failures(6, 44, each(1, 4))
 }
-
-fn road(length: Size) -> Field {
-  sketch(length, List.filled_by(length, near => "{near}={near + 1}").join(" "))
-}
-
-// Gives the shelters faint links to the base or a station near it, from there, or both.
-fn with_shortcuts(edit rng: random.Rng, take valley: Field) -> Field {
-  var pairs = Set.of(valley.links.map(link => (link.speaker, link.listener)))
-  (ways, nearest, strongest) = (rng.below(3), rng.below(2) * 4, rng.between(6, 16))
-  for far in 5..=valley.shelters.size {
-    near = rng.between(0, nearest)
-    for way, (speaker, listener) in [(far, near), (near, far)] {
-      if way != ways and pairs.add((speaker, listener)) {
-        valley.links.push(Link { speaker, listener, signal: rng.between(4, strongest) })
-      }
-    }
-  }
-
-  valley
-}
-
-type RoadLength = Int where 40 <= it <= 70
 
 test "faint shortcuts cost no shelter that has a clear way out and home" (
   seed: Int,
@@ -306,26 +176,6 @@ test "very faint shortcuts cost no shelter whose road has a few good links that 
   expect observe(valley, Options { seed: each(1..=20) }).reached().size == 40
 }
 
-// A road with a longer way round each of some of its relays. They all fail as the last round would
-// have begun.
-fn road_with_failures(length: Size, failing: [Station], detour: Size, charge: Charge) -> Field {
-  var links = road(length).links, count = length
-  for relay in failing {
-    way = [relay - 1] + List.filled_by(detour, index => count + 1 + index) + [relay + 1]
-    count += detour
-    for at in 1..way.size { links += sketch(count, "{way[at - 1]}={way[at]}").links }
-  }
-
-  var valley = field_of(count, links)
-  for edit shelter in valley.shelters { shelter.battery.charge = charge }
-
-  seen = observe(valley)
-  last_round = seen.rounds().last() else panic("some round reached the end")
-  for relay in failing { shelter_at(edit valley, relay).fails_at = last_round.start() }
-
-  valley
-}
-
 test "a relay that fails far down a road is routed round" {
   valley = road_with_failures(30, [20], detour: 12, charge: 400)
   expect abandoned(valley, observe(valley)) == []
@@ -346,28 +196,8 @@ test "one or two relays that fail anywhere on a road cost no shelter that has a 
   }
 }
 
-type ChainLength = Int where 1 <= it <= 5
-type CrowdSize = Int where 1 <= it <= 120
-
-// A chain of weak relays leads to a crowd, of which a few hear some relay. The last station is a
-// strong relay, which hears only the base.
 fn expect_crowd_served(seed: Int, length: Size, crowd: Size, bundle_size: BundleSize) {
-  var rng = random.new(seed)
-  strong = length + crowd + 1
-  chain = List.filled_by(length, near => "{near}={near + 1}")
-  var valley = sketch(strong, "0={strong} {chain.join(" ")}")
-  for relay in 1..=length {
-    shelter_at(edit valley, relay).battery.charge = rng.between(220, 400)
-  }
-
-  for shelter in length + 1..strong {
-    valley.links.push(Link { speaker: shelter, listener: rng.between(1, length), signal: 100 })
-    if rng.chance(0.05) {
-      speaker = if rng.chance(0.5) { strong } else { rng.between(1, length) }
-      valley.links.push(Link { speaker, listener: shelter, signal: 100 })
-    }
-  }
-
+  valley = crowded_chain(seed, length, crowd)
   expect abandoned(valley, audit(valley, Options { seed, bundle_size })) == []
 }
 
@@ -395,54 +225,6 @@ test "a shelter that's heard trying to answer in the last try is called once mor
   expect abandoned(valley, observe(valley, Options { tries: 1 })) == []
 }
 
-// Every battery starts full, and every link is faint.
-fn faint_field(seed: Int, count: Size) -> Field {
-  var rng = random.new(seed), valley = scatter(edit rng, count, 7)
-  for edit link in valley.links { link.signal = rng.between(1, 100) }
-
-  valley
-}
-
-// Adds a shelter that nobody hears. Only a census calls it, which is once at the end of each try.
-fn with_island(take valley: Field) -> Field {
-  island = valley.shelters.size + 1
-  var wider = field_of(island, take valley.links)
-  for index, shelter in valley.shelters { wider.shelters[index] = shelter }
-
-  wider
-}
-
-// Judges from the air alone that the base made at least `tries` tries in vain, and at most three
-// more. A try is in vain if it reaches nobody new, and hears of no missing shelter at a new place.
-fn expect_search_limited(valley: Field, options: Options) {
-  island = valley.shelters.size + 1
-  var reached = Set<Station>(), places = Set<(Station, Station)>()
-  var vain_tries = 0
-  seen = observe(with_island(valley), options)
-  for stage in seen.stages() {
-    expect vain_tries < options.tries + 3
-    if stage.orders.has(island) { vain_tries += 1 }
-
-    for sent in stage.sent().filter(sent => sent.heard_by.has(0)) {
-      var sightings: List<(Station, Station)> = [(sent.speaker, 0)]
-      for answer in acknowledgments_in(sent) {
-        if reached.add(answer.shelter) { vain_tries = 0 }
-        sightings += answer.heard.keys().map(speaker => (speaker, answer.shelter))
-      }
-
-      for (speaker, listener) in sightings {
-        is_missing = speaker != 0 and not reached.has(speaker)
-        if is_missing and places.add((speaker, listener)) { vain_tries = 0 }
-      }
-    }
-  }
-
-  expect vain_tries >= options.tries
-}
-
-type FewTries = Int where 1 <= it <= 5
-type FailingCount = Int where 10 <= it <= 40
-
 test "the search keeps to its limit, however many radios fall silent or seem to" (
   seed: Int,
   count: FailingCount,
@@ -458,17 +240,6 @@ test "the search keeps to its limit, however many radios fall silent or seem to"
   valley = each(failing, faint_field(seed, count), rough_field(seed, count))
   expect_search_limited(valley, Options { seed, tries, bundle_size: each(1, bundled) })
 }
-
-// The radios that relayed with the last send that they could spare.
-fn worn_out(field: Field, seen: Run) -> List<Station> {
-  sends = seen.sends()
-  seen.log.flat_map(traffic => {
-    relays = traffic.transmissions.filter(sent => is_relayed(sent)).map(sent => sent.speaker)
-    relays.filter(relay => sends.margin(shelter_at(field, relay), before: traffic.slot) == 1)
-  })
-}
-
-type LargeCount = Int where 21 <= it <= 120
 
 test "the rules hold on larger fields with faint links" (
   seed: Int,
@@ -513,21 +284,6 @@ test "bundles wear a weak relay down to its reserve, and no further" {
   expect seen.sent().count(sent => sent.speaker == 1) == 10
 }
 
-// Each shelter and one before it hear each other. A few shelters are deaf, so that the search goes
-// on, and the others check in.
-fn tree(edit rng: random.Rng, shelter_count: Size) -> Field {
-  var links = List<Link>()
-  for shelter in 1..=shelter_count {
-    parent = rng.between(shelter / 4, shelter - 1)
-    links.push(Link { speaker: shelter, listener: parent, signal: 100 })
-    if shelter < 10 or rng.chance(0.9) {
-      links.push(Link { speaker: parent, listener: shelter, signal: 100 })
-    }
-  }
-
-  field_of(shelter_count, links)
-}
-
 test "with one way home, K answers take K/N bundles, and then K check-ins do too" (
   seed: Int,
   count: MazeCount,
@@ -557,20 +313,6 @@ test "with one way home, K answers take K/N bundles, and then K check-ins do too
       }
     }
   }
-}
-
-// Many batteries are near what's to be kept, and some reserves are too, on either side of it.
-fn field_near(keep: Charge, seed: Int, count: Size) -> Field {
-  var rng = random.new(seed), valley = rough_field(seed, count)
-  for edit shelter in valley.shelters {
-    most = if rng.chance(0.6) { min(keep + 40, 1000) } else { 1000 }
-    shelter.battery.charge = rng.between(max(keep - 5, 0), most)
-    if rng.chance(0.3) {
-      shelter.battery.reserve = rng.between(max(keep - 20, 0), min(keep + 20, 1000))
-    }
-  }
-
-  valley
 }
 
 test "the rules hold when charge is kept back, even if the roll call is interrupted" (
