@@ -1,13 +1,16 @@
 // These tests run the real main on a simulated machine.
 import unix
 import server/scenarios { CommandResult, run_command, start_command, wait, write_file }
-import ./field_files { field_file, shelter }
+import ./field_files { farms, field_file, names, outposts, ridge_field, school_field, shelter }
+
+const farm = shelter("farm", "tents", hears: "school", battery: 80)
 
 const valley: [u8] = embed "../examples/valley.json"
 
-const pair = `{"base": {"hears": {"school": 100}}, "shelters": [`
-  + `{"name": "school", "needs": "water", "hears": {"base": 100, "mill": 100}},`
-  + `{"name": "mill", "needs": "diesel", "battery": 9, "hears": {"school": 100}}]}`
+const pair = field_file(base_hears: "school", [
+  shelter("school", "water", hears: "base mill"),
+  shelter("mill", "diesel", hears: "school", battery: 9),
+])
 
 pub fn with_tool(scene: fn()) {
   scenarios.run(
@@ -126,14 +129,9 @@ test "an interrupted roll call reports the answers so far" with scenarios {
 
 test "a relay that has been used down to its reserve is shown as low" with scenarios {
   // The school starts with ten sends to spare. Its call signs and its answer take four.
-  neighbors = ["a", "b", "c", "d", "e", "f"]
-  field = `{"base": {"hears": {"school": 100}}, "shelters": [`
-    + neighbors
-      .map(name => `{"name": "` + name + `", "needs": "", "hears": {"school": 100}},`)
-      .join("")
-    + `{"name": "school", "needs": "", "battery": 21, "hears": {"base": 100`
-    + neighbors.map(name => ", \"{name}\": 100").join("")
-    + `}}]}`
+  neighbors = ["a", "b", "c", "d", "e", "f"].map(name => shelter(name, "", hears: "school"))
+  school = shelter("school", "", hears: "base {names(neighbors)}", battery: 21)
+  field = field_file(base_hears: "school", neighbors + [school])
   with_tool(() => {
     stdout = run_command("- Evacuate", input: field).stdout
     expect stdout.contains("Reached 6 of 7") and stdout.contains("20% low")
@@ -160,7 +158,7 @@ test "every shelter is listed once, whenever the roll call is interrupted" (tent
 
 test "a hopeless search takes as many tries as were asked for" with scenarios {
   // With no leads, a try is a search and a census.
-  island = `{"base": {"hears": {}}, "shelters": [{"name": "island", "needs": "", "hears": {}}]}`
+  island = field_file(base_hears: "", [shelter("island", "", hears: "")])
   (option, rounds) = each(("", 6), ("--tries 1", 2), ("--tries 5", 10))
   with_tool(() => {
     ran = run_command("- Evacuate --log {option}", input: island)
@@ -190,22 +188,6 @@ test "a name can't forge a line of the report or the log" with scenarios {
     ran = run_command("- Evacuate --log", input: pair.replace("mill", `mill\nfarm`))
     expect ran.stdout.lines().size == 6 and ran.stderr.lines().size == 12
   })
-}
-
-// The ridge hears the base and eight farms. The school carries its answers, until it fails.
-fn ridge_field(battery: Int) -> Text {
-  farms = List.filled_by(8, index => "farm{index + 1}")
-  `{"base": {"hears": {"school": 100}}, "shelters": [`
-    + `{"name": "school", "needs": "water", "fails_at": 43, "hears": {"base": 100, "ridge": 100}},`
-    + `{"name": "ridge", "needs": "diesel", "battery": `
-    + "{battery}"
-    + `, "hears": {"base": 100`
-    + farms.map(name => ", \"{name}\": 100").join("")
-    + `}}`
-    + farms
-      .map(name => `, {"name": "` + name + `", "needs": "food", "hears": {"ridge": 100}}`)
-      .join("")
-    + `]}`
 }
 
 pub fn expect_report(options: Str, field: Str, exit_code: u8, stdout: Str) {
@@ -286,9 +268,10 @@ test "a battery has two figures only if they differ as whole percents" with scen
 }
 
 test "batteries that have just been reported have one figure each" with scenarios {
-  field = `{"base": {"hears": {"school": 100}}, "shelters": [`
-    + `{"name": "school", "needs": "water", "battery": 90, "hears": {"base": 100, "mill": 100}},`
-    + `{"name": "mill", "needs": "diesel", "battery": 12, "hears": {"school": 100}}]}`
+  field = field_file(base_hears: "school", [
+    shelter("school", "water", hears: "base mill", battery: 90),
+    shelter("mill", "diesel", hears: "school", battery: 12),
+  ])
   expect_report("", field, 0, """
     Bulletin 1: Boil all water.
     Reached 2 of 2 shelters in 2 rounds, by slot 13.
@@ -301,10 +284,11 @@ test "batteries that have just been reported have one figure each" with scenario
 }
 
 test "a battery that's known to be low can still have two figures" with scenarios {
-  field = `{"base": {"hears": {"school": 50}}, "shelters": [`
-    + `{"name": "school", "needs": "water", "battery": 21, "hears": {"base": 100, "mill": 100}},`
-    + `{"name": "mill", "needs": "diesel", "battery": 21, "hears": {"school": 50, "farm": 100}},`
-    + `{"name": "farm", "needs": "rope", "hears": {"mill": 100}}]}`
+  field = field_file(base_hears: "school:50", [
+    shelter("school", "water", hears: "base mill", battery: 21),
+    shelter("mill", "diesel", hears: "school:50 farm", battery: 21),
+    shelter("farm", "rope", hears: "mill"),
+  ])
   expect_report("--seed 7", field, 1, """
     Bulletin 1: Boil all water.
     Reached 1 of 3 shelters in 10 rounds, by slot 42.
@@ -320,10 +304,11 @@ test "a battery that's known to be low can still have two figures" with scenario
 }
 
 test "a battery is compared with its reserve before it's rounded" with scenarios {
-  field = `{"base": {"hears": {"school": 100}}, "shelters": [`
-    + `{"name": "school", "needs": "water", "battery": 21, "hears": {"base": 100, "mill": 100}},`
-    + `{"name": "mill", "needs": "diesel", "battery": 21, "hears": {"school": 100, "farm": 100}},`
-    + `{"name": "farm", "needs": "rope", "hears": {}}]}`
+  field = field_file(base_hears: "school", [
+    shelter("school", "water", hears: "base mill", battery: 21),
+    shelter("mill", "diesel", hears: "school farm", battery: 21),
+    shelter("farm", "rope", hears: ""),
+  ])
   expect_report("", field, 1, """
     Bulletin 1: Boil all water.
     Reached 2 of 3 shelters in 9 rounds, by slot 40.
@@ -339,10 +324,10 @@ test "a battery is compared with its reserve before it's rounded" with scenarios
 }
 
 test "the lower figure stops at zero, which is at even the least reserve" with scenarios {
-  field = `{"base": {"hears": {"school": 100}}, "shelters": [`
-    + `{"name": "school", "needs": "water", "battery": 2, "reserve": 0, "fails_at": 12,`
-    + ` "hears": {"base": 100, "mill": 100}},`
-    + `{"name": "mill", "needs": "diesel", "hears": {"school": 100}}]}`
+  field = field_file(base_hears: "school", [
+    shelter("school", "water", hears: "base mill", battery: 2, reserve: 0, fails_at: 12),
+    shelter("mill", "diesel", hears: "school"),
+  ])
   expect_report("--tries 20", field, 1, """
     Bulletin 1: Boil all water.
     Reached 1 of 2 shelters in 45 rounds, by slot 113.
@@ -376,33 +361,8 @@ test "an interrupted roll call counts the turns of the round that's under way" w
   })
 }
 
-// The shelters NAME1, NAME2 and so on, which hear only this relay, as entries to add to a list.
-fn outposts(name: Str, count: Size, goods: Str, relay: Str) -> Text {
-  entries = List.filled_by(count, index => {
-    `, {"name": `
-      + "\"{name}{index + 1}\", \"needs\": \"{index + 2} {goods}\""
-      + `, "hears": {`
-      + "\"{relay}\""
-      + `: 100}}`
-  })
-
-  entries.join("")
-}
-
-// The school is the only way to and from some farms.
-fn school_field(farms: Size, battery: Int = 100) -> Text {
-  `{"base": {"hears": {"school": 100}}, "shelters": [`
-    + `{"name": "school", "needs": "water", "battery": `
-    + "{battery}"
-    + `, "hears": {"base": 100`
-    + List.filled_by(farms, index => ", \"farm{index + 1}\": 100").join("")
-    + `}}`
-    + outposts("farm", farms, "tents", "school")
-    + `]}`
-}
-
 test "six answers take two bundles of up to four" with scenarios {
-  expect_report("--bundle 4", school_field(6), 0, """
+  expect_report("--bundle 4", school_field(farms(6)), 0, """
     Bulletin 1: Boil all water.
     Reached 7 of 7 shelters in 2 rounds, by slot 34.
 
@@ -419,15 +379,13 @@ test "six answers take two bundles of up to four" with scenarios {
 }
 
 test "bundles are repacked at each relay" with scenarios {
-  field = `{"base": {"hears": {"school": 100}}, "shelters": [`
-    + `{"name": "school", "needs": "water", "hears": {"base": 100, "mill": 100, "barn": 100}},`
-    + `{"name": "mill", "needs": "diesel",`
-    + ` "hears": {"school": 100, "farm1": 100, "farm2": 100, "farm3": 100}},`
-    + `{"name": "barn", "needs": "hay",`
-    + ` "hears": {"school": 100, "hut1": 100, "hut2": 100, "hut3": 100}}`
-    + outposts("farm", 3, "tents", "mill")
-    + outposts("hut", 3, "stoves", "barn")
-    + `]}`
+  relays = [
+    shelter("school", "water", hears: "base mill barn"),
+    shelter("mill", "diesel", hears: "school farm1 farm2 farm3"),
+    shelter("barn", "hay", hears: "school hut1 hut2 hut3"),
+  ]
+  beyond = outposts("farm", 3, "tents", hears: "mill") + outposts("hut", 3, "stoves", hears: "barn")
+  field = field_file(base_hears: "school", relays + beyond)
   expect_report("--bundle 8", field, 0, """
     Bulletin 1: Boil all water.
     Reached 9 of 9 shelters in 3 rounds, by slot 45.
@@ -447,7 +405,7 @@ test "bundles are repacked at each relay" with scenarios {
 }
 
 test "a relay with 0.5% to spare carries ten answers in bundles of two" with scenarios {
-  expect_report("--bundle 2", school_field(10, battery: 21), 0, """
+  expect_report("--bundle 2", school_field(farms(10), battery: 21), 0, """
     Bulletin 1: Boil all water.
     Reached 11 of 11 shelters in 2 rounds, by slot 53.
 
@@ -468,8 +426,9 @@ test "a relay with 0.5% to spare carries ten answers in bundles of two" with sce
 }
 
 test "a lost answer doesn't hold up the rest of its bundle" with scenarios {
-  field = school_field(4).replace(`"3 tents"`, `"3 tents", "fails_at": 16`)
-  expect_report("--bundle 4 --tries 1", field, 1, """
+  var beyond = farms(4)
+  beyond[1].fails_at = 16
+  expect_report("--bundle 4 --tries 1", school_field(beyond), 1, """
     Bulletin 1: Boil all water.
     Reached 4 of 5 shelters in 5 rounds, by slot 48.
 
@@ -486,13 +445,12 @@ test "a lost answer doesn't hold up the rest of its bundle" with scenarios {
 }
 
 test "each answer in a bundle keeps its own needs, battery and path" with scenarios {
-  field = `{"base": {"hears": {"school": 100}}, "shelters": [`
-    + `{"name": "school", "needs": "water",`
-    + ` "hears": {"base": 100, "lookout": 100, "farm": 100, "clinic": 100}},`
-    + `{"name": "lookout", "needs": "rope", "battery": 45, "hears": {"base": 100}},`
-    + `{"name": "farm", "needs": "tarpaulins", "battery": 12, "hears": {"school": 100}},`
-    + `{"name": "clinic", "needs": "insulin", "battery": 70, "old_answer": "nothing yet",`
-    + ` "hears": {"school": 100}}]}`
+  field = field_file(base_hears: "school", [
+    shelter("school", "water", hears: "base lookout farm clinic"),
+    shelter("lookout", "rope", hears: "base", battery: 45),
+    shelter("farm", "tarpaulins", hears: "school", battery: 12),
+    shelter("clinic", "insulin", hears: "school", battery: 70, old_answer: "nothing yet"),
+  ])
   stdout = """
     Bulletin 1: Boil all water.
     Reached 4 of 4 shelters in 2 rounds, by slot 21.
@@ -514,7 +472,7 @@ test "each answer in a bundle keeps its own needs, battery and path" with scenar
 }
 
 test "a radio at its reserve carries no bundle" with scenarios {
-  expect_report("--bundle 8", school_field(3, battery: 20), 1, """
+  expect_report("--bundle 8", school_field(farms(3), battery: 20), 1, """
     Bulletin 1: Boil all water.
     Reached 1 of 4 shelters in 7 rounds, by slot 30.
 
@@ -530,7 +488,7 @@ test "a radio at its reserve carries no bundle" with scenarios {
 }
 
 test "at --bundle 1, each answer costs its relay a send" with scenarios {
-  expect_report(each("--bundle 1", ""), school_field(10, battery: 21), 1, """
+  expect_report(each("--bundle 1", ""), school_field(farms(10), battery: 21), 1, """
     Bulletin 1: Boil all water.
     Reached 6 of 11 shelters in 8 rounds, by slot 69.
 
@@ -555,29 +513,20 @@ test "at --bundle 1, each answer costs its relay a send" with scenarios {
 test "a bundle size has to be a whole number, and at least 1" with scenarios {
   size = each("0", "-1", "1.5", "many")
   with_tool(() => {
-    ran = run_command("--bundle {size} - Evacuate", input: school_field(6))
+    ran = run_command("--bundle {size} - Evacuate", input: school_field(farms(6)))
     expect ran.exit_code == 2 and ran.stdout == "" and ran.stderr.contains("--bundle")
   })
 }
 
 test "a bundle size has no upper limit" with scenarios {
   with_tool(() => {
-    ran = run_command("--bundle {Int.max_value()} - Evacuate", input: school_field(6))
+    ran = run_command("--bundle {Int.max_value()} - Evacuate", input: school_field(farms(6)))
     expect ran.stdout.contains("Reached 7 of 7 shelters in 2 rounds, by slot 33.")
   })
 }
 
-// The school is the only way to and from one farm.
-fn farm_field(battery: Int) -> Text {
-  `{"base": {"hears": {"school": 100}}, "shelters": [`
-    + `{"name": "school", "needs": "water", "battery": `
-    + "{battery}"
-    + `, "hears": {"base": 100, "farm": 100}},`
-    + `{"name": "farm", "needs": "tents", "battery": 80, "hears": {"school": 100}}]}`
-}
-
 test "a radio with more than --keep still relays" with scenarios {
-  expect_report("--keep 50", farm_field(70), 0, """
+  expect_report("--keep 50", school_field([farm], battery: 70), 0, """
     Bulletin 1: Boil all water.
     Reached 2 of 2 shelters in 2 rounds, by slot 13.
 
@@ -589,12 +538,12 @@ test "a radio with more than --keep still relays" with scenarios {
 }
 
 test "a radio with less than --keep is routed round, and isn't marked low" with scenarios {
-  field = `{"base": {"hears": {"school": 100, "clinic": 100}}, "shelters": [`
-    + `{"name": "school", "needs": "water", "battery": 48, "hears": {"base": 100, "farm": 100}},`
-    + `{"name": "clinic", "needs": "ice", "battery": 60, "hears": {"base": 100, "chapel": 100}},`
-    + `{"name": "chapel", "needs": "blankets", "battery": 60,`
-    + ` "hears": {"clinic": 100, "farm": 100}},`
-    + `{"name": "farm", "needs": "tents", "battery": 80, "hears": {"school": 100, "chapel": 100}}]}`
+  field = field_file(base_hears: "school clinic", [
+    shelter("school", "water", hears: "base farm", battery: 48),
+    shelter("clinic", "ice", hears: "base chapel", battery: 60),
+    shelter("chapel", "blankets", hears: "clinic farm", battery: 60),
+    shelter("farm", "tents", hears: "school chapel", battery: 80),
+  ])
   expect_report("--keep 50", field, 0, """
     Bulletin 1: Boil all water.
     Reached 4 of 4 shelters in 3 rounds, by slot 26.
@@ -609,7 +558,7 @@ test "a radio with less than --keep is routed round, and isn't marked low" with 
 }
 
 test "bundles carry more answers on the charge above --keep" with scenarios {
-  expect_report("--keep 50 --bundle 4", school_field(8, battery: 51), 0, """
+  expect_report("--keep 50 --bundle 4", school_field(farms(8), battery: 51), 0, """
     Bulletin 1: Boil all water.
     Reached 9 of 9 shelters in 2 rounds, by slot 42.
 
@@ -629,7 +578,7 @@ test "bundles carry more answers on the charge above --keep" with scenarios {
 
 test "a --keep that's no higher than the reserves changes nothing" with scenarios {
   // The school has more answers to carry than its reserve allows.
-  field = school_field(10, battery: 21)
+  field = school_field(farms(10), battery: 21)
   keep = each(0, 10, 20)
   with_tool(() => {
     expect run_command("--keep {keep} --log - Evacuate", input: field)
@@ -640,18 +589,18 @@ test "a --keep that's no higher than the reserves changes nothing" with scenario
 test "--keep has to be a whole percentage" with scenarios {
   keep = each("101", "half", "-1", "50.5", "50%", `""`)
   with_tool(() => {
-    ran = run_command("--keep {keep} - Evacuate", input: farm_field(70))
+    ran = run_command("--keep {keep} - Evacuate", input: school_field([farm], battery: 70))
     expect ran.exit_code == 2 and ran.stdout == "" and ran.stderr.contains("--keep")
   })
 }
 
 test "the report tells a battery that's being saved from one that's low" with scenarios {
-  field = `{"base": {"hears": {"school": 100, "library": 100}}, "shelters": [`
-    + `{"name": "school", "needs": "water", "battery": 45, "hears": {"base": 100, "farm": 100}},`
-    + `{"name": "farm", "needs": "tents", "battery": 80, "hears": {"school": 100}},`
-    + `{"name": "library", "needs": "formula", "battery": 12,`
-    + ` "hears": {"base": 100, "quarry": 100}},`
-    + `{"name": "quarry", "needs": "a stretcher", "battery": 80, "hears": {"library": 100}}]}`
+  field = field_file(base_hears: "school library", [
+    shelter("school", "water", hears: "base farm", battery: 45),
+    shelter("farm", "tents", hears: "school", battery: 80),
+    shelter("library", "formula", hears: "base quarry", battery: 12),
+    shelter("quarry", "a stretcher", hears: "library", battery: 80),
+  ])
   expect_report("--keep 50", field, 1, """
     Bulletin 1: Boil all water.
     Reached 2 of 4 shelters in 7 rounds, by slot 28.
@@ -669,7 +618,7 @@ test "the report tells a battery that's being saved from one that's low" with sc
 }
 
 test "a relay is used down to exactly --keep, and is then being saved" with scenarios {
-  expect_report("--keep 50", school_field(8, battery: 51), 1, """
+  expect_report("--keep 50", school_field(farms(8), battery: 51), 1, """
     Bulletin 1: Boil all water.
     Reached 6 of 9 shelters in 8 rounds, by slot 57.
     --keep 50 is saving 1 battery, so a lower --keep may reach more shelters.
@@ -691,7 +640,7 @@ test "a relay is used down to exactly --keep, and is then being saved" with scen
 }
 
 test "at --keep 100, nobody relays" with scenarios {
-  expect_report("--keep 100", farm_field(100), 1, """
+  expect_report("--keep 100", school_field([farm], battery: 100), 1, """
     Bulletin 1: Boil all water.
     Reached 1 of 2 shelters in 7 rounds, by slot 18.
     --keep 100 is saving 1 battery, so a lower --keep may reach more shelters.
@@ -718,10 +667,11 @@ test "it's the lower figure, before rounding, that shows a battery is being save
 }
 
 test "the hint is given though the missing shelter's own line blames a low battery" with scenarios {
-  field = `{"base": {"hears": {"school": 100, "mill": 100}}, "shelters": [`
-    + `{"name": "mill", "needs": "diesel", "battery": 15, "hears": {"base": 100, "farm": 100}},`
-    + `{"name": "school", "needs": "water", "battery": 45, "hears": {"base": 100, "farm": 100}},`
-    + `{"name": "farm", "needs": "tents", "battery": 100, "hears": {"school": 100, "mill": 100}}]}`
+  field = field_file(base_hears: "school mill", [
+    shelter("mill", "diesel", hears: "base farm", battery: 15),
+    shelter("school", "water", hears: "base farm", battery: 45),
+    shelter("farm", "tents", hears: "school mill", battery: 100),
+  ])
   expect_report("--keep 50", field, 1, """
     Bulletin 1: Boil all water.
     Reached 2 of 3 shelters in 7 rounds, by slot 22.
@@ -738,11 +688,12 @@ test "the hint is given though the missing shelter's own line blames a low batte
 }
 
 test "the hint counts every battery that's being saved, whomever it hears" with scenarios {
-  field = `{"base": {"hears": {"school": 100, "clinic": 100}}, "shelters": [`
-    + `{"name": "school", "needs": "water", "battery": 45, "hears": {"base": 100, "mill": 100}},`
-    + `{"name": "mill", "needs": "diesel", "battery": 90, "hears": {"school": 100, "farm": 100}},`
-    + `{"name": "farm", "needs": "tents", "battery": 80, "hears": {"mill": 100}},`
-    + `{"name": "clinic", "needs": "ice", "battery": 30, "hears": {"base": 100}}]}`
+  field = field_file(base_hears: "school clinic", [
+    shelter("school", "water", hears: "base mill", battery: 45),
+    shelter("mill", "diesel", hears: "school farm", battery: 90),
+    shelter("farm", "tents", hears: "mill", battery: 80),
+    shelter("clinic", "ice", hears: "base", battery: 30),
+  ])
   expect_report("--keep 50", field, 1, """
     Bulletin 1: Boil all water.
     Reached 2 of 4 shelters in 7 rounds, by slot 28.
@@ -760,11 +711,12 @@ test "the hint counts every battery that's being saved, whomever it hears" with 
 }
 
 test "the hint leaves out a battery that's low, by its own reserve" with scenarios {
-  field = `{"base": {"hears": {"school": 100, "clinic": 100, "library": 100}}, "shelters": [`
-    + `{"name": "school", "needs": "water", "battery": 65, "hears": {"base": 100, "farm": 100}},`
-    + `{"name": "farm", "needs": "tents", "battery": 80, "hears": {"school": 100}},`
-    + `{"name": "clinic", "needs": "ice", "battery": 55, "reserve": 60, "hears": {"base": 100}},`
-    + `{"name": "library", "needs": "formula", "battery": 12, "hears": {"base": 100}}]}`
+  field = field_file(base_hears: "school clinic library", [
+    shelter("school", "water", hears: "base farm", battery: 65),
+    shelter("farm", "tents", hears: "school", battery: 80),
+    shelter("clinic", "ice", hears: "base", battery: 55, reserve: 60),
+    shelter("library", "formula", hears: "base", battery: 12),
+  ])
   expect_report("--keep 70 --bundle 8", field, 1, """
     Bulletin 1: Boil all water.
     Reached 3 of 4 shelters in 7 rounds, by slot 26.
@@ -782,11 +734,11 @@ test "the hint leaves out a battery that's low, by its own reserve" with scenari
 }
 
 test "there's no hint if no battery is being saved" with scenarios {
-  field = `{"base": {"hears": {"school": 100, "library": 100}}, "shelters": [`
-    + `{"name": "school", "needs": "water", "battery": 90, "hears": {"base": 100}},`
-    + `{"name": "library", "needs": "formula", "battery": 12,`
-    + ` "hears": {"base": 100, "quarry": 100}},`
-    + `{"name": "quarry", "needs": "a stretcher", "battery": 80, "hears": {"library": 100}}]}`
+  field = field_file(base_hears: "school library", [
+    shelter("school", "water", hears: "base", battery: 90),
+    shelter("library", "formula", hears: "base quarry", battery: 12),
+    shelter("quarry", "a stretcher", hears: "library", battery: 80),
+  ])
   expect_report("--keep 50", field, 1, """
     Bulletin 1: Boil all water.
     Reached 2 of 3 shelters in 7 rounds, by slot 31.
@@ -802,9 +754,10 @@ test "there's no hint if no battery is being saved" with scenarios {
 }
 
 test "there's no hint if nobody is missing" with scenarios {
-  field = `{"base": {"hears": {"school": 100, "clinic": 100}}, "shelters": [`
-    + `{"name": "school", "needs": "water", "battery": 45, "hears": {"base": 100}},`
-    + `{"name": "clinic", "needs": "ice", "battery": 30, "hears": {"base": 100}}]}`
+  field = field_file(base_hears: "school clinic", [
+    shelter("school", "water", hears: "base", battery: 45),
+    shelter("clinic", "ice", hears: "base", battery: 30),
+  ])
   expect_report("--keep 50", field, 0, """
     Bulletin 1: Boil all water.
     Reached 2 of 2 shelters in 1 round, by slot 10.
@@ -817,9 +770,10 @@ test "there's no hint if nobody is missing" with scenarios {
 }
 
 test "there's no hint for a battery that's above --keep before rounding" with scenarios {
-  field = `{"base": {"hears": {"school": 100}}, "shelters": [`
-    + `{"name": "school", "needs": "water", "battery": 51, "hears": {"base": 100}},`
-    + `{"name": "island", "needs": "a boat", "battery": 95, "hears": {}}]}`
+  field = field_file(base_hears: "school", [
+    shelter("school", "water", hears: "base", battery: 51),
+    shelter("island", "a boat", hears: "", battery: 95),
+  ])
   expect_report("--keep 50 --tries 1", field, 1, """
     Bulletin 1: Boil all water.
     Reached 1 of 2 shelters in 3 rounds, by slot 15.
@@ -834,9 +788,10 @@ test "there's no hint for a battery that's above --keep before rounding" with sc
 }
 
 test "the hint is given even if a lower --keep wouldn't help" with scenarios {
-  field = `{"base": {"hears": {"school": 100}}, "shelters": [`
-    + `{"name": "school", "needs": "water", "battery": 45, "hears": {"base": 100}},`
-    + `{"name": "island", "needs": "a boat", "battery": 95, "hears": {}}]}`
+  field = field_file(base_hears: "school", [
+    shelter("school", "water", hears: "base", battery: 45),
+    shelter("island", "a boat", hears: "", battery: 95),
+  ])
   expect_report("--keep 50", field, 1, """
     Bulletin 1: Boil all water.
     Reached 1 of 2 shelters in 7 rounds, by slot 18.
