@@ -1,7 +1,7 @@
 // Whom the command reaches, by which ways, and when it gives up.
 import server/scenarios { CommandResult, run_command, write_file }
 import ./field_files { field_file, shelter }
-import ./main { expect_report, with_tool }
+import ./main { expect_report, pair, with_tool }
 
 test "an empty roster takes no rounds" with scenarios {
   field = field_file(base_hears: "", [])
@@ -10,29 +10,6 @@ test "an empty roster takes no rounds" with scenarios {
     Reached 0 of 0 shelters in 0 rounds, by slot 1.
 
     """)
-}
-
-test "a deaf shelter's old answer shows where it is, but doesn't count" with scenarios {
-  field = field_file(base_hears: "school ferry", [
-    shelter("school", "water", hears: "base", old_answer: "sandbags"),
-    shelter("ferry", "rope", hears: "", old_answer: "nothing yet"),
-  ])
-  stdout = """
-    Bulletin 7: Boil all water.
-    Reached 1 of 2 shelters in 8 rounds, by slot 33.
-
-    REACHED  NEEDS  BATTERY  OUT AND BACK
-    school   water  98%      base > school > base
-
-    NOT REACHED  LAST HEARD
-    ferry        at base in slot 6
-
-    """
-  with_tool(() => {
-    write_file("field.json", field)
-    expect run_command(`--number 7 field.json "Boil all water."`)
-      == CommandResult { exit_code: 1, stdout }
-  })
 }
 
 test "an answer that comes home by two ways is counted once" with scenarios {
@@ -104,6 +81,51 @@ test "a shortcut is used where it works, and the clear way where it doesn't" wit
     """)
 }
 
+test "the seed alone decides what a faint link loses" with scenarios {
+  faint = pair.replace("100", "50")
+  with_tool(() => {
+    first = run_command("- Evacuate --log --seed 2", input: faint)
+    expect run_command("- Evacuate --log --seed 2", input: faint) == first
+    expect run_command("- Evacuate --log --seed 3", input: faint).stderr != first.stderr
+  })
+}
+
+test "the report says where each missing shelter was last heard" with scenarios {
+  with_tool(() => {
+    ran = run_command("valley Evacuate")
+    expect ran.exit_code == 1
+    expect ran.stdout.cut_text("NOT REACHED  LAST HEARD\n").1 == """
+      quarry       at library in slot 31, where the battery is too low to relay
+      ferry        at harbor in slot 32
+      island       never
+
+      """
+  })
+}
+
+test "a deaf shelter's old answer shows where it is, but doesn't count" with scenarios {
+  field = field_file(base_hears: "school ferry", [
+    shelter("school", "water", hears: "base", old_answer: "sandbags"),
+    shelter("ferry", "rope", hears: "", old_answer: "nothing yet"),
+  ])
+  stdout = """
+    Bulletin 7: Boil all water.
+    Reached 1 of 2 shelters in 8 rounds, by slot 33.
+
+    REACHED  NEEDS  BATTERY  OUT AND BACK
+    school   water  98%      base > school > base
+
+    NOT REACHED  LAST HEARD
+    ferry        at base in slot 6
+
+    """
+  with_tool(() => {
+    write_file("field.json", field)
+    expect run_command(`--number 7 field.json "Boil all water."`)
+      == CommandResult { exit_code: 1, stdout }
+  })
+}
+
 test "a one-way loop stays unreached" with scenarios {
   field = field_file(base_hears: "mill", [
     shelter("school", "water", hears: "base"),
@@ -130,4 +152,22 @@ test "the base gives up after the tries that were asked for" with scenarios {
     island       never
 
     """)
+}
+
+test "a hopeless search takes as many tries as were asked for" with scenarios {
+  // With no leads, a try is a search and a census.
+  island = field_file(base_hears: "", [shelter("island", "", hears: "")])
+  (option, rounds) = each(("", 6), ("--tries 1", 2), ("--tries 5", 10))
+  with_tool(() => {
+    ran = run_command("- Evacuate --log {option}", input: island)
+    expect ran.exit_code == 1 and ran.stdout.contains("Reached 0 of 1 shelter in {rounds} rounds")
+    expect ran.stderr.starts_with("slot 1: island signs on; heard by nobody\n")
+  })
+}
+
+test "the help gives the limit on tries, and --tries has none of its own" with scenarios {
+  with_tool(() => {
+    expect run_command("--help").stdout.contains("N plus three at most")
+    expect run_command("pair Evacuate --tries {Int.max_value()}").exit_code == 0
+  })
 }
