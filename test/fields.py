@@ -1,5 +1,5 @@
-"""The fields that the scripts use, as JSON."""
-import json
+"""The fields that the scripts use, each as the dictionary that its JSON would give."""
+import math
 import random
 
 
@@ -10,23 +10,38 @@ def road(count, signal):
         {"name": names[at], "needs": "water", "hears": {other: 100 for other in names[at - 1 : at + 2 : 2]}}
         for at in range(1, count + 1)
     ]
-    return json.dumps({"base": {"hears": {"s1": 100, **{name: signal for name in names[2:]}}}, "shelters": shelters})
+    return {"base": {"hears": {"s1": 100, **{name: signal for name in names[2:]}}}, "shelters": shelters}
 
 
-def grid(radius, signal):
-    """The base is in the middle, each station hears its eight neighbors, and nobody hears the island."""
+def grid(radius, signal, has_diagonals=True):
+    """The base is in the middle, and each station hears its eight neighbors, or else just four."""
     span = range(-radius, radius + 1)
+    steps = [(a, b) for a in (-1, 0, 1) for b in (-1, 0, 1) if (a or b) and (has_diagonals or not (a and b))]
 
     def name(x, y):
         return f"{x},{y}" if x or y else "base"
 
     def hears(x, y):
-        near = [(a, b) for a in (x - 1, x, x + 1) for b in (y - 1, y, y + 1) if a in span and b in span]
-        return {name(a, b): signal for a, b in near if (a, b) != (x, y)}
+        return {name(x + a, y + b): signal for a, b in steps if x + a in span and y + b in span}
 
     shelters = [{"name": name(x, y), "needs": "water", "hears": hears(x, y)} for x in span for y in span if x or y]
-    shelters.append({"name": "island", "needs": "a boat", "hears": {}})
-    return json.dumps({"base": {"hears": hears(0, 0)}, "shelters": shelters})
+    return {"base": {"hears": hears(0, 0)}, "shelters": shelters}
+
+
+def grid_with_weak_radios(radius, **settings):
+    """A clear grid with no diagonals. One battery in 16 is at 10%, and the others are at 90%."""
+    field = grid(radius, 100, has_diagonals=False)
+    for shelter in field["shelters"]:
+        is_weak = all(int(coordinate) % 4 == 2 for coordinate in shelter["name"].split(","))
+        shelter.update(battery=10 if is_weak else 90, **settings)
+    return field
+
+
+def star(count):
+    """Each shelter and the base hear each other, and nobody else."""
+    names = [f"s{number}" for number in range(count)]
+    shelters = [{"name": name, "needs": "water", "hears": {"base": 100}} for name in names]
+    return {"base": {"hears": dict.fromkeys(names, 100)}, "shelters": shelters}
 
 
 def town(count, failing_share):
@@ -41,4 +56,31 @@ def town(count, failing_share):
     for shelter in shelters[3:]:
         if rng.random() < failing_share:
             shelter["fails_at"] = rng.randrange(count, 9 * count)
-    return json.dumps({"base": {"hears": {name: 100 for name in names[:3]}}, "shelters": shelters})
+    return {"base": {"hears": {name: 100 for name in names[:3]}}, "shelters": shelters}
+
+
+def scatter(seed, is_stormy):
+    """A storm leaves uneven ranges, faint links, part-used batteries and some radios that fail."""
+    rng = random.Random(seed)
+    names = ["base"] + [f"s{number}" for number in range(1, 121)]
+    places = {name: (rng.uniform(0, 110), rng.uniform(0, 110)) for name in names}
+    ranges = {name: rng.uniform(14, 22) if is_stormy else 18 for name in names}
+
+    def hears(listener):
+        return {
+            speaker: rng.randint(30, 100) if is_stormy and rng.random() < 0.5 else 100
+            for speaker in names
+            if speaker != listener and math.dist(places[speaker], places[listener]) <= ranges[speaker]
+        }
+
+    shelters = [{"name": name, "needs": "water", "hears": hears(name), "battery": 100} for name in names[1:]]
+    for shelter in shelters if is_stormy else []:
+        shelter["battery"] = rng.randint(30, 100)
+        if rng.random() < 0.05:
+            shelter["fails_at"] = rng.randrange(1200)
+    return {"base": {"hears": hears("base")}, "shelters": shelters}
+
+
+def with_island(field):
+    """Adds a shelter that hears nobody, and that nobody hears."""
+    return {**field, "shelters": field["shelters"] + [{"name": "island", "needs": "a boat", "hears": {}}]}

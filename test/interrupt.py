@@ -3,38 +3,31 @@
 import os
 import select
 import signal
-import subprocess
 import time
 
 import fields
+import rollcall
 
-# The program would inherit it, if this script were started with Ctrl-C ignored.
-signal.signal(signal.SIGINT, signal.SIG_DFL)
+field = fields.with_island(fields.grid(50, 70))
+process = rollcall.start(field, "--bundle", 100, "--log")
 
-with open("grid.json", "w") as file:
-    file.write(fields.grid(50, 70))
+# The log stands still while a round is being planned. The report comes only at the end.
+while (ready := select.select([process.stdout, process.stderr], [], [], 3)[0]) == [process.stderr]:
+    os.read(process.stderr.fileno(), 1 << 20)
 
-command = [os.environ["PROGRAM"], "grid.json", "Boil all water.", "--bundle", "100", "--log"]
-with open("report", "w") as report, subprocess.Popen(command, stdout=report, stderr=subprocess.PIPE) as run:
-    # The log stands still while a round is being planned.
-    log = run.stderr.fileno()
-    while (is_open := os.read(log, 1 << 20)) and select.select([log], [], [], 3)[0]:
-        pass
+if ready:
+    assert rollcall.finish(process).exit_code == 1
+    with open(os.environ["SKIP_FILE"], "w") as reason:
+        reason.write("no round takes three seconds to plan on this machine")
+    raise SystemExit
 
-    if not is_open and run.wait() == 1:
-        with open(os.environ["SKIP_FILE"], "w") as reason:
-            reason.write("no round takes three seconds to plan on this machine")
-        raise SystemExit
+process.send_signal(signal.SIGINT)
+sent_at = time.monotonic()
+run = rollcall.finish(process, timeout=300)
+seconds = time.monotonic() - sent_at
 
-    run.send_signal(signal.SIGINT)
-    sent_at = time.monotonic()
-    last_words = run.communicate(timeout=300)[1][-200:]
-    seconds = time.monotonic() - sent_at
-
-with open("report") as report:
-    lines = report.read().splitlines()
-
-assert run.returncode == -signal.SIGINT and lines[2:3] == ["The roll call was interrupted."], last_words
-assert len({line.split()[0] for line in lines[3:] if line and "REACHED" not in line}) == 10_201
-print(f"{lines[1]} It was printed {seconds:.1f} s after the signal.")
+report = run.report()
+assert run.exit_code == -signal.SIGINT and report.was_interrupted, run.stderr[-200:]
+assert len(field["shelters"]) == 10_201 and report.lists_once(field)
+print(f"{report.heading[1]} It was printed {seconds:.1f} s after the signal.")
 assert seconds < 5

@@ -1,28 +1,26 @@
 #!/usr/bin/env python3
 """Checks what it costs to search in vain, on a grid of faint links and in a town where radios fail."""
-import os
 import re
-import subprocess
+import statistics
 
 import fields
+from rollcall import call_roll
 
 
-def call_roll(field, *options):
-    """Returns how many were reached, in how many rounds, and the least that each battery has left."""
-    command = [os.environ["PROGRAM"], "-", "Boil all water.", *options]
-    report = subprocess.run(command, input=field, capture_output=True, text=True, timeout=300).stdout
-    reached, rounds = re.search(r"Reached ([\d,]+) of .* in (\d+) rounds", report).groups()
-    return reached, int(rounds), [int(least) for least in re.findall(r" water +(\d+)", report)]
+def least_left(report):
+    """The lower figure for each reached radio's battery."""
+    return [int(re.match(r"\d+", row.battery)[0]) for row in report.reached]
 
 
-reached, _, batteries = call_roll(fields.grid(16, 70), "--bundle", "100")
-spent = 100 - sum(batteries) / len(batteries)
-print(f"grid: {reached} reached, and at most {spent:.1f}% of the mean battery spent")
-grid_is_spared = reached == "1,088" and spent < 15
+grid = call_roll(fields.with_island(fields.grid(16, 70)), "--bundle", 100, timeout=300).report()
+spent = 100 - statistics.mean(least_left(grid))
+print(f"grid: {len(grid.reached)} reached, and at most {spent:.1f}% of the mean battery spent")
+grid_is_spared = len(grid.reached) == 1088 and spent < 15
 
 # All have answered by round 2. Six tries of three rounds may follow.
-reached, rounds, batteries = call_roll(fields.town(1000, 0.1))
-print(f"town: {reached} reached in {rounds} rounds, and the relays have {batteries[:3]}")
-town_is_spared = reached == "958" and rounds <= 2 + 6 * 3 and min(batteries[:3]) >= 50
+town = call_roll(fields.town(1000, 0.1), timeout=300).report()
+relays = least_left(town)[:3]
+print(f"town: {len(town.reached)} reached in {town.rounds} rounds, and the relays have {relays}")
+town_is_spared = len(town.reached) == 958 and town.rounds <= 2 + 6 * 3 and min(relays) >= 50
 
 assert grid_is_spared and town_is_spared
