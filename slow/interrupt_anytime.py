@@ -1,11 +1,18 @@
 #!/usr/bin/env python3
 """Sends each signal at moments all through the largest roll calls, and expects a report within five seconds.
 
-It takes about ten minutes. Run it as `PROGRAM=tmp/main slow/interrupt_anytime.py`.
+It takes about ten minutes, and needs Linux. Run it as `PROGRAM=tmp/main slow/interrupt_anytime.py`.
+
+No moment goes by the clock, since a machine's speed and load vary. Each is a measure of the processor time
+that the program has used, or else the start of its report.
 """
 import concurrent.futures
+import fcntl
+import itertools
+import math
 import os
 import random
+import select
 import sys
 import time
 
@@ -13,36 +20,73 @@ sys.path.insert(0, os.path.join(os.path.dirname(__file__), "../test"))
 import fields
 import rollcall
 
-MOMENTS = 12
+SEARCH_MOMENTS = 12
+
+# Once its input has ended, only parsing or the search can take the program this much processor time.
+PARSING = 0.03
+WRITING = math.inf
 
 
-def interrupt(field, options, moment, sign):
+def processor_seconds(process):
+    with open(f"/proc/{process.pid}/stat") as stat:
+        user, system = stat.read().rpartition(")")[2].split()[11:13]
+    return (int(user) + int(system)) / os.sysconf("SC_CLK_TCK")
+
+
+def is_writing(process, wait=0):
+    return bool(select.select([process.stdout], [], [], wait)[0])
+
+
+def run_until(moment, field, options):
+    """Returns the process and how long it has worked. Its report can't fit in the pipe, so it can't have ended."""
+    process = rollcall.start(field, *options, pipesize=4096)
+    first = processor_seconds(process)
+    while (worked := processor_seconds(process) - first) < moment and not is_writing(process, wait=0.005):
+        pass
+    return process, worked
+
+
+def interrupt(moment, sign, field, options):
     """Returns whether the whole report came in time."""
-    process = rollcall.start(field, *options)
-    time.sleep(moment)
+    process, worked = run_until(moment, field, options)
+    pipe_size = fcntl.fcntl(process.stdout, fcntl.F_GETPIPE_SZ)
+    was_writing = is_writing(process)
     process.send_signal(sign)
     sent_at = time.monotonic()
+    if was_writing:
+        time.sleep(1)  # Let it see the signal before the pipe is emptied.
     run = rollcall.finish(process, timeout=None)
     seconds = time.monotonic() - sent_at
 
-    is_whole = run.stdout and run.report().lists_once(field)
-    outcome = run.report().heading[1] if is_whole else "NO REPORT."
-    print(f"{sign.name} at {moment:.1f} s: {outcome} It took {seconds:.1f} s.", flush=True)
-    return is_whole and seconds < 5 and run.exit_code == -sign
+    when = "in the report" if was_writing else f"after {worked:.2f} s of work"
+    if not run.stdout or not run.report().lists_once(field):
+        print(f"{sign.name} {when}: NO WHOLE REPORT.", flush=True)
+        return False
+
+    report = run.report()
+    assert len(run.stdout) > pipe_size, "the report fits in the pipe, so the signal may have come too late"
+    print(f"{sign.name} {when}: {report.heading[1]} It took {seconds:.1f} s, and gave {run.exit_code}.", flush=True)
+    if seconds >= 5 or run.exit_code != -sign:
+        return False
+    if report.was_interrupted or moment == WRITING:
+        return True
+
+    # This run was quicker than the one that was measured, and its search was over.
+    assert worked > PARSING * 2, "the signal didn't interrupt the search"
+    return interrupt(worked * 0.8, sign, field, options)
 
 
-def count_failures(field, *options):
-    started_at = time.monotonic()
-    rollcall.call_roll(field, *options, timeout=None)
-    duration = time.monotonic() - started_at
+def check_every_moment(field, *options):
+    process, duration = run_until(WRITING, field, options)
+    rollcall.finish(process)
 
-    # The first is while the field is being parsed, and the last is while the report is being written.
-    moments = [0.15] + [duration * (part + random.random()) / MOMENTS for part in range(MOMENTS)] + [duration + 9]
+    searching = [duration * (part + random.random()) / SEARCH_MOMENTS for part in range(SEARCH_MOMENTS)]
+    moments = [PARSING] + [max(moment, PARSING) for moment in searching] + [WRITING]
     with concurrent.futures.ThreadPoolExecutor(3) as pool:
-        runs = [pool.submit(interrupt, field, options, at, rollcall.SIGNALS[index % 3]) for index, at in enumerate(moments)]
-    return sum(not run.result() for run in runs)
+        signs = itertools.cycle(rollcall.SIGNALS)
+        return list(pool.map(lambda moment, sign: interrupt(moment, sign, field, options), moments, signs))
 
 
-failures = count_failures(fields.town(1000, 0.1))
-failures += count_failures(fields.with_island(fields.grid(50, 70)), "--bundle", 100)
-assert failures == 0, f"{failures} of {2 * (MOMENTS + 2)} reports were lost or late"
+results = check_every_moment(fields.town(1000, 0.1))
+results += check_every_moment(fields.with_island(fields.grid(50, 70)), "--bundle", 100)
+assert all(results), f"{results.count(False)} of {len(results)} reports were lost or late, or had the wrong exit code"
