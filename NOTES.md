@@ -24,7 +24,7 @@ Each of these holds whatever the options are. A radio's *floor* is its reserve o
 - Of two ways, the base prefers the one with stronger batteries, even if it's a little longer.
 - A first call takes the cheapest way, even over a faint link. Every later call also takes a clear way out and home, if the base knows of one, however long it is. Failing that, it takes one with no link under 48%, which is the faintest that repeats make up for. Check-ins prefer those ways too.
 - A relay that falls silent is avoided wherever there's another way, until it's heard again. Finding one starts the count of `--tries` over, within the limit of rule 8.
-- Within that limit, the base also goes on while a check-in is lost, or a missing shelter is trying to answer, if it knows of a clear way through relays that have 2% to spare and haven't been found silent.
+- Within that limit, the base also goes on while a check-in is lost, or a missing shelter is trying to answer, if it knows of a clear way through relays that have 2% to spare and haven't been found silent. A missing shelter counts as silent once it has missed 10,000 calls.
 
 **Spending charge**
 - The base counts what a radio can spare from its floor, for ways, retries and check-ins alike. The base itself has no battery to run down.
@@ -33,6 +33,8 @@ Each of these holds whatever the options are. A radio's *floor* is its reserve o
 - To find where a check-in was lost, a relay may put a further quarter of what it can spare into the check-ins of those on that way.
 
 **Bundles**
+- A radio's own answer goes alone, and each relay repacks what it carries. A bundle goes in its turn with whatever has arrived, and isn't sent if that's nothing.
+- A listener gets all of a bundle or none of it. The log has one line for it, with its names in the roster's order.
 - A relay waits until a bundle's answers have had their turns to arrive, and each transmission then takes the earliest slot that it can.
 - Where each station has one way home, a relay that's asked to carry K answers in a round is given K/N bundles, rounded up, at `--bundle N`. Elsewhere, answers that are going to the same next station share bundles as far as they can: an answer doesn't join a bundle if two bundles would then each wait for the other.
 - Check-ins are bundled in the same way, but apart from the round's other answers, and after them.

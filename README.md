@@ -1,69 +1,87 @@
 # Roll Call by Relay
 
-Delivers one bulletin to a field of simulated radios, and gathers each shelter's answer. The base starts with only a roster. It learns who hears whom from the replies, relays through radios that have battery to spare, and uses distant paths at the same time.
+After a storm, a relief crew needs every shelter to hear a bulletin and say what it needs. Many shelters are out of the base station's range, so other shelters' radios have to relay for them. This command simulates that roll call. The base starts with only a list of names, learns who hears whom from the replies, and spares the weak batteries. It ends with each shelter's answer, or with the last place that the shelter was heard.
 
-    stet build -o tmp/rollcall
-    tmp/rollcall examples/valley.json "Boil all water."
+## Your first roll call
 
+Build the program from the top of this project.
+
+```sh
+stet build -o tmp/rollcall
 ```
-Bulletin 1: Boil all water.
-Reached 8 of 11 shelters in 11 rounds, by slot 194.
 
-REACHED  NEEDS          BATTERY  OUT AND BACK
-school   water for 120  87%      base > school > base
-mill     diesel         71%      base > school > mill > school > base
-farm     tarpaulins     57-58%   base > school > mill > farm > mill > school > base
-clinic   insulin, ice   82%      base > clinic > base
-chapel   40 blankets    67%      base > clinic > chapel > clinic > base
-harbor   a pump         53%      base > clinic > chapel > harbor > chapel > clinic > base
-lookout  nothing        43%      base > lookout > chapel > clinic > base
-library  baby formula   11% low  base > library > base
+A *field* is a JSON file that describes the radios. In this one, the base, a school, a mill and a farm stand in a line, and each hears only its neighbors. Save it as `tmp/village.json`.
+
+```json
+{
+  "base": {"hears": {"school": 100}},
+  "shelters": [
+    {"name": "school", "needs": "water", "battery": 90, "hears": {"base": 100, "mill": 100}},
+    {"name": "mill", "needs": "diesel", "battery": 12, "hears": {"school": 100, "farm": 80}},
+    {"name": "farm", "needs": "tents", "hears": {"mill": 80}}
+  ]
+}
+```
+
+Now call its roll. The report counts time in *slots*, each long enough for one transmission. A *round* is one call from the base, together with the answers to it.
+
+```console
+$ tmp/rollcall tmp/village.json "Boil all water."
+Bulletin 1: Boil all water.
+Reached 2 of 3 shelters in 8 rounds, by slot 34.
+
+REACHED  NEEDS   BATTERY  OUT AND BACK
+school   water   88%      base > school > base
+mill     diesel  11% low  base > school > mill > school > base
 
 NOT REACHED  LAST HEARD
-quarry       at library in slot 31, where the battery is too low to relay
-ferry        at harbor in slot 32
-island       never
+farm         at mill in slot 9, where the battery is too low to relay
 ```
 
-To watch each transmission, add `--log --pace 100ms`. Ctrl-C, SIGTERM or SIGHUP reports the answers so far, within five seconds even on a field of 10,000. `--help` lists the other options. The exit code is 0 if every shelter was reached, 1 if not, 2 for bad input, and 3 if the report couldn't be written.
+The school relayed for the mill. Only the mill could have relayed for the farm, and its battery is too low. Change the mill's battery to 60, and all three are reached.
 
-## Saving charge with `--bundle`
+Add `--log --pace 100ms` to watch each transmission, or see `--help` for all the options. Ctrl-C, SIGTERM or SIGHUP stops the roll call and reports the answers so far, within five seconds even with 10,000 shelters. The exit code is 0 if every shelter was reached, 1 if some weren't, 2 for bad input, and 3 if the report couldn't be written.
 
-By default, every answer costs each of its relays a transmission. With `--bundle N`, a relay may send up to N other shelters' answers in one, which fills one slot, uses 0.1% and counts as one turn. So a relay with 0.5% to spare can carry ten answers at `--bundle 2`. N is at least 1, which is the default.
+## Writing a field
 
-A radio's own answer still goes alone, and each relay repacks what it carries. A bundle goes in its turn with whatever has arrived, and isn't sent if that's nothing. A listener gets all of it or none. The report keeps its form, with each shelter's own path, and the log has one line for a bundle, with its names in the roster's order:
+The base has only `hears`, and each shelter has the keys below. There's a larger field in examples/valley.json. To read a field from standard input, give `-` as its name.
 
-    slot 107: clinic relays the answers of chapel, harbor, lookout; heard by base, chapel
+| Key | Meaning |
+|-|-|
+| `name`, `needs` | These are what the shelter is called and what it will answer. |
+| `hears` | This lists the stations that it hears, each with the percentage of transmissions that get through. A link goes one way only. It's *clear* at 100, and otherwise *faint*. |
+| `battery` | This is its charge, which is 100% by default. Sending uses 0.1%, and listening is free. |
+| `reserve` | Relaying never takes the battery below this, which is 20% by default. |
+| `fails_at` | If this is given, the radio falls silent for good in that slot. |
+| `old_answer` | If this is given, the radio is still sending that answer to the previous bulletin. |
 
-These are the means over 40 fields of 120 shelters, as test/savings.py measures them. On its stormy fields, half of the links are faint, some go one way, batteries start at 30 to 100%, and one radio in 20 fails.
+## How the base calls the roll
+
+All stations share one channel, so two transmissions that reach a station in the same slot jam each other. The radios begin by sending their call signs. In each round, the base then sends the bulletin with a timetable, which gives each radio its *turns*, the slots in which it is to send. Distant radios may be given the same slot. Each answer tells the base what a shelter needs, what its battery has left and whom it has heard, and so leads the base to shelters farther out.
+
+The base looks for missing shelters in *tries*. A try is a few rounds that call more and more widely, until one finds something new. The widest round also asks for *check-ins*, in which shelters that have been reached answer again. Those show who is trying to answer, and which relays have failed.
+
+## Reading the report
+
+A shelter is reached only when its own answer to this bulletin comes back, so one that hears the bulletin but can't be heard isn't reached. LAST HEARD is the latest contact that the base heard or was told of, and `never` means that it knows of none.
+
+The base can't know what a radio has spent since it was last heard, so BATTERY may be a range, such as `70-79%`. The upper figure is what the radio had left after its latest report. The lower figure takes off 0.1% for every turn that the base has given it since, and stops at 0. Both are rounded down.
+
+A battery is `low` if the upper figure is at or below its reserve, and `maybe low` if only the lower one is. That's decided before rounding. If a missing shelter was last heard at such a place, its line says so.
+
+## Saving charge
+
+**`--bundle N` lets a relay send up to N other shelters' answers in one transmission.** At the default of 1, each answer costs each of its relays a transmission. These are averages over 40 fields of 120 shelters, from test/savings.py. Its stormy fields have faint links, part-used batteries and some radios that fail.
 
 | | `--bundle 1` | `--bundle 2` | `--bundle 8` |
 |-|-:|-:|-:|
-| Clear: the busiest radio spends | 10.3% | 7.2% | 3.4% |
-| Clear: shelters reached | 119.2 | 119.2 | 119.2 |
-| Stormy: the busiest radio spends | 21.3% | 17.4% | 10.7% |
-| Stormy: shelters reached | 111.7 | 112.1 | 112.5 |
-| Stormy: reached by a fifth bulletin on the same batteries | 61.1 | 76.9 | 95.2 |
+| On a clear field, the busiest radio spends | 10.3% | 7.2% | 3.4% |
+| On a stormy field, it spends | 21.3% | 17.4% | 10.7% |
+| A fifth bulletin on those stormy batteries reaches | 61.1 | 76.9 | 95.2 |
 
-Bundles save less where nearly every link is faint. The relays can then afford more retries and check-ins, so the other radios can spend more than they would have. On a grid of 1,089 with 70% links and one shelter out of range, the mean battery loses 10% without bundles, and 13% at `--bundle 100`.
+Bundles save less where nearly every link is faint. The relays can then afford more retries and check-ins, so the other radios can spend more. On a grid of 1,089 with 70% links and one shelter out of range, the average battery loses 10% without bundles, and 13% at `--bundle 100`.
 
-## Keeping charge back with `--keep`
-
-Routine bulletins wear the relays down. Send them with `--keep P`, and relaying takes no radio below P%. Then leave the option off for an urgent bulletin, which can use what was kept. P is a whole percentage from 0 to 100. A radio's reserve still holds if it's higher than P, so the default of 0 changes nothing.
-
-The base counts what each radio has to spare from P%, in choosing its paths, retries and check-ins. A radio at or below P% still gets the bulletin and answers, and is then left in peace. Its own call signs, answers and check-ins can take a radio below P%, just as they can below its reserve (see Limits).
-
-BATTERY still goes by each radio's own reserve, so one at 45% isn't marked `low` at `--keep 50`. If a missing shelter was last heard at a place whose battery has no mark, but whose lower figure is P% or less before rounding, its line says so. A lower `--keep` may reach it.
-
-    farm         at school in slot 10, where the battery is being saved
-
-But a shelter that `--keep` left out may just as well read `never`. So if any shelter is missing, and any reached radio's battery is being saved by that same test, the report counts those batteries at its top:
-
-    --keep 50 is saving 2 batteries, so a lower --keep may reach more shelters.
-
-That's a hint, and it can be wrong either way, since the base can't know whom it would have reached. It appears even if the only missing shelter is out of everyone's range. And it's left out if every battery ends above P%, though `--keep` may still have held back the retries that would have reached someone.
-
-The routine bulletins pay for this, by reaching fewer. These are the mean numbers reached on the stormy fields above, at `--bundle 8` and on the same batteries:
+**`--keep P` stops relaying from taking any radio below P%,** or below its reserve if that's higher. P is a whole number from 0 to 100. Use it for routine bulletins, and leave it off for an urgent one. The routine ones pay for this by reaching fewer shelters, as they do here on the stormy fields at `--bundle 8`.
 
 | The first six bulletins have | no `--keep` | `--keep 30` | `--keep 50` |
 |-|-:|-:|-:|
@@ -71,95 +89,83 @@ The routine bulletins pay for this, by reaching fewer. These are the mean number
 | The sixth reaches | 84.3 | 49.7 | 17.4 |
 | A seventh, with no `--keep`, reaches | 66.4 | 112.3 | 112.3 |
 
-## Reading the batteries
+The report says that a battery is "being saved" if it isn't `low` or `maybe low`, but its lower figure is P% or less before rounding. If any shelter is missing, the report counts those batteries at its top, and suggests a lower `--keep`. That hint can be wrong either way. It appears even if the missing shelter is out of everyone's range, and it's left out if every battery ends above P%, though `--keep` may still have held back a retry.
 
-The base can't know what a radio has spent since it was last heard from, so BATTERY gives a range, as in `70-79%`. The upper figure is what the radio had left once it had sent its latest report. The lower is that, less 0.1% for every later turn that the base gave it, taken or not, and is never below 0. After Ctrl-C, that includes every turn of the round that was under way. Both are rounded down, and if they're then equal, just one is shown.
+## Limits
 
-A battery is `low` if the upper figure is at or below its reserve, and otherwise `maybe low` if the lower one is. That's decided before rounding, so `19-20% low` and `20% maybe low` can both appear. If a missing shelter was last heard at such a place, its line says that the battery there is, or may be, too low to relay.
+The base gives up after three tries in a row find nothing new, or as many as `--tries` says. It goes on longer to find a way round relays that have failed, but **it makes at most `--tries` plus three tries in a row** that neither reach a new shelter nor hear of a missing one at a new place. So it can miss a shelter that could have answered.
 
-## Limits, and when to raise `--tries`
+- **A faint link can fail by bad luck,** if the base knows of no clear way out and back. A lone shelter on a 50% link is missed in about one run of 20, and in one of 250 with `--tries 10`.
+- **Several relays can fail together,** and the limit can come before the base has found them all. That's rare, and more tries mend most such cases, but not all.
+- **The relays can be within a few percent of their reserves or `--keep`,** so that a lost call uses up what was needed. On a road of ten shelters with 3% to spare, one faint shortcut loses some of them in about half of the runs.
 
-The base gives up after three tries in a row find nothing new (`--tries`). It goes on longer to route round relays that have fallen silent, but **it makes at most `--tries` plus three tries in a row** that neither reach a new shelter nor hear of a missing one at a new place. So it can miss a shelter that could have answered:
-- **Over faint links,** by bad luck, if the base knows of no clear way to it and back. A lone shelter on a 50% link is missed in about one run of 20, and in one of 250 with `--tries 10`.
-- **Over clear links,** rarely, if several relays have failed and the limit comes before the base has found them all. More tries mend most such cases, but not all.
-- **When the relays are within a few percent of their reserves or `--keep`,** since a call that's lost can use up what was needed. On a road of ten with 3% to spare, one faint shortcut loses shelters in about half of the runs.
+Raise `--tries` if a shelter that should be working isn't reached, and its links are faint or relays have failed. That won't help one that's deaf or out of everyone's range, or whose only relay is `low` or down to `--keep`. Nor will it reach shelters on a purely one-way loop, since a radio isn't asked to relay until it has reported its own battery.
 
-Raise `--tries` if a shelter that you expect to be working isn't reached, and its links are faint or relays have failed. It won't help a shelter that's deaf or out of everyone's range, or whose only relay is `low` or down to `--keep`. Nor will it reach shelters on a purely one-way loop, where none can answer without another's help, since a radio isn't asked to relay until it has reported its battery.
+More tries cost time and charge.
 
-More tries cost time and charge:
-- **Every relay pays for every try.** In the valley above, `--tries 10` reaches nobody new, takes 474 slots and not 194, and uses 8.9% of the mill's battery and not 3.3%. Relaying never takes a radio below its reserve.
-- **A reached radio's own check-ins can take it below its reserve.** They stop once it may be 2% below, and the last can cost 0.6% more. The report then marks it `low` or `maybe low`. If `--keep` is higher than the reserve, the 2% is counted from that, but the marks aren't.
-- **A shelter that hears the base's calls but is never heard has no such limit,** and the report can't show its battery. It spends at least 0.1% in each try that it answers, so `--tries 50` can run one at 5% flat.
+- **Every relay pays for every try.** In examples/valley.json, `--tries 10` reaches nobody new, takes 474 slots and not 194, and uses 8.9% of the mill's battery and not 3.3%.
+- **A radio's own call signs, answers and check-ins can take it below its reserve, or below `--keep`.** Its check-ins stop once it may be 2% below the higher of those, and the last one can cost 0.6% more.
+- **A shelter that hears the calls but is never heard has no such limit,** and the report can't show its battery. It spends at least 0.1% in each try that it answers, so `--tries 50` can run one at 5% flat.
 
-## The field
+The batteries near the base limit how many shelters can be reached, since every answer or bundle passes through them.
 
-A field is a JSON file, or `-` for standard input. It has a `base`, with just `hears`, and a list of `shelters`:
-
-| Key | Meaning |
-|-|-|
-| `name`, `needs` | What the shelter is called, and what it will answer |
-| `hears` | The stations that it hears, each with the percentage of transmissions that get through, as in `{"base": 100, "mill": 80}`. A link goes one way |
-| `battery`, `reserve` | Percentages, 100 and 20 by default. A transmission uses 0.1% |
-| `fails_at` | Optional: the time slot in which the radio falls silent for good |
-| `old_answer` | Optional: an answer to the previous bulletin, which the radio is still sending |
-
-## How it works
-
-The base and each radio run as tasks that share one channel, in slots of time. Two transmissions that reach a station in one slot jam each other. The radios first send their call signs, and the base then polls in rounds. A poll carries the bulletin and a timetable, and an answer carries the shelter's needs, its battery and whom it has heard. A first call takes the cheapest way, and a later one also takes a clear way, however long, if one is known. When the known leads run out, the base has every relay call out, and it repeats such tries as Limits above says. Each try ends with check-ins, which show who is trying to answer and which relay has failed.
-
-Every answer or bundle costs its relays some charge, so the batteries near the base limit how many shelters can be reached. A thousand shelters take a second or two to simulate, unless they're crowded and some are missing. A town of 1,000 where all hear each other takes about two seconds if all answer, and about 20 seconds if one radio in ten fails, since each try in vain then takes about three seconds. A grid of 10,201 with faint links takes over two minutes.
-
-| In src/ | What it has |
-|-|-|
-| protocol | What goes over the air |
-| field, radio, air, simulation | The simulated world |
-| base, planner, routes, packing | The rounds, and the paths and bundles that they use |
-| survey, chart, gauges, roll | What the base has learned |
-| loose_ends | What it has yet to clear up before it gives up |
-| budget, timetable | Which transmissions may go, and when |
-| reserve | The proofs that the base's figures protect a real battery, and are true of it |
-| main, report | The command and its output |
+A thousand shelters take a second or two to simulate, unless they're crowded and some are missing. A town of 1,000 where all hear each other takes about two seconds if all answer. If one radio in ten fails, it takes 20 to 30 seconds, since each try in vain takes about three. A grid of 10,201 with faint links can take over two minutes.
 
 ## What's proved
 
-Each proof is about the base or about one radio, whatever it hears and whatever `--bundle` and `--keep` are. What joins them is only tested: reading the field and the options, printing the report, and that the simulated air delivers each transmission whole and unchanged and moves time forward. Below, a *turn* is a slot in which the base has told a radio to send.
+`stet prove` proves the rules below, whatever `--bundle` and `--keep` are. Each is about the base or about one radio, whatever it hears.
 
 **Who is reached**
-- A shelter on the roster is reached exactly when the base hears an answer in its name with this bulletin's number. The first such answer is kept unchanged, and no shelter is counted twice.
+- A shelter on the list is reached exactly when the base hears an answer in its name with this bulletin's number. The first such answer is kept unchanged, with the path that it came by.
+- Every shelter is either reached or not reached, and is counted once.
 - A radio answers only in its own name. It acknowledges this bulletin only after hearing it, and then with its own needs.
-- Every shelter is on just one of the two lists, reached or not reached, and is there once.
+- A shelter's "last heard" is the latest time that the base heard it, or that an answer to this bulletin told of hearing it. A radio tells only of what it really heard.
 
 **Relays and bundles**
-- A relay passes on only what it heard. It changes nothing, apart from adding itself to the path.
-- The base takes every answer in a bundle that it hears. A shelter's path is the one that came with its counted answer.
-- A bundle has only other shelters' answers, none of them twice, and costs the same as any other transmission.
-- The base gives no turn for more answers than `--bundle`, and a radio keeps to the limit of the turns that it's given. The base's part is checked each time that it plans a transmission, and that the check never stops the program is only tested. So are how well answers are packed, and that a bundle takes all that has arrived.
+- A relay passes on only what it heard, and changes nothing but to add itself to the path.
+- A bundle has only other shelters' answers, none of them twice, and costs the same as any other transmission. The base takes every answer in a bundle that it hears.
+- The base gives no turn for more answers than `--bundle`, and a radio keeps to that. The base's part is checked each time that it plans a transmission.
+- Two radios are given the same slot only if, as far as the base knows, nobody who is meant to hear one of them can hear the other, or is sending. A link that the base hasn't learned can still cause a jam.
 
 **Batteries**
-- The base's estimate of a battery is a level that the radio reported, less at least 0.1% for every turn from then on. By the end, every turn has been counted, even if the roll call was interrupted.
-- A round asks a radio to relay only if that estimate still covers both its reserve and `--keep` after all of its turns in the round.
-- A radio reports its battery truly, and uses charge only to send. Apart from signing on, it sends only in turns that it has heard of, and it passes the turns on unchanged.
+- A radio reports its battery truly, and uses charge only to send. After its call signs, it sends only in turns that it has heard of.
+- The base's estimate of a battery is a level that the radio reported, less at least 0.1% for every turn since. By the end, every turn has been counted, even after an interruption.
+- A round asks a radio to relay only if that estimate covers both its reserve and `--keep` after all of its turns in the round.
 
-The next two rules are about the real battery (src/reserve.stet). They assume that each level the base has for a radio is true and came with one of its transmissions, and that after the first, the radio sends only in the base's turns, once in a slot at most. That this holds across a whole field is only tested.
-- The estimate is never too high. So a radio that's asked to relay ends that round with at least its reserve, and at least `--keep`. Its own check-ins in later rounds can still take it lower (see Limits).
+The next two rules are about the real battery. They assume that each level the base has for a radio is true and came with one of its transmissions, and that after the first, the radio sends only in the base's turns, at most once in a slot.
+- The estimate is never too high. So a radio that's asked to relay ends that round with at least its reserve, and at least `--keep`.
 - What a reached radio really has left is within its BATTERY range, before rounding. If it's at or below its reserve, it's judged `low` or `maybe low`, and it's judged `low` only then.
 
-That the estimate and the range come from the latest report, and aren't needlessly low, is only tested.
+**Giving up**
+- The base keeps to the limit of `--tries` plus three, and makes a limited number of tries in all.
 
-**Sharing the air**
-- Two radios are given the same slot only if, as far as the base knows, nobody who is meant to hear one of them can hear the other, or is sending. Choosing who is meant to hear is only tested. A link that the base hasn't learned can still cause a jam.
+## What's only tested
 
-**Last heard**
-- A shelter's "last heard" is the latest time that the base heard it, or that an answer to this bulletin told of hearing it.
-- A radio tells only of what it really heard. That it tells of the latest time is only tested.
+Everything else is only tested, including these things.
 
-**Ending**
-- Whatever it hears, the base makes at most `--tries` plus three tries in a row that add neither to the shelters reached nor to the places where missing ones have been heard. Those can only rise so often, so it makes a limited number of tries in all. That each try ends, and what it costs, are only tested.
+- The field and the options are read correctly, and the report is printed correctly, and in time after a signal.
+- The simulated air delivers each transmission whole and moves time forward, and the assumptions about the real battery hold across a whole field.
+- Every shelter that can be reached is reached, apart from the cases under Limits.
+- The base chooses good ways, packs bundles well, and names the right listeners for each transmission. Its check of a bundle's size never stops the program.
+- A relay sends all of a bundle that has arrived, and a radio tells of the latest time that it heard each station.
+- A battery's estimate comes from its latest report, and isn't needlessly low.
+- Each try ends, a search in vain on a grid or in a town stays cheap, and check-ins stop where Limits says.
 
-## What's tested
+`stet test --scripts` runs the tests. Those in src/main*.tests run the command on small fields. Those in src/base.tests call the roll of generated fields, and judge it by an audit of what really went over the air and by plain models of who could have been reached. A long `stet test --for` may find one of the rare misses under Limits.
 
-The rest is only tested, including the routes, how far check-ins can take a radio below its reserve or `--keep`, and the report. So is reaching every shelter that can be reached, with the exceptions under Limits above, and that a signal gets the report out in time.
+The scripts in test/ run the built program on large fields, and on the example above. Run slow/interrupt_anytime.py by hand to try each signal all through the largest roll calls.
 
-src/base.tests calls the roll of generated fields of up to 120 shelters, and of some in which a full battery is worn down to its reserve. src/audit.tests judges each by what really went over the air: every send, every round's turns against the real batteries, and every line of the printed report, whose batteries have to cover what the radios really have left. It judges interrupted roll calls in the same way. The generated fields are tried without bundles and with bundles of 2 to 12, and where each station has one way home, K answers have to take K/N bundles, rounded up. Some are tried with `--keep`, with batteries and reserves on either side of it, and have to give the same log as if every lower reserve had been raised to it. On fields of up to 20 with clear links, and relays that have ample charge, it expects exactly the shelters that a plain model can reach. On roads and in mazes with faint shortcuts or failing relays, and behind weak relays that hear a crowd of deaf shelters, it expects the base to give up on no shelter that it could still have served over clear links. Those exceptions are rare there, but a long `stet test --for` may find one. It also counts the tries in vain from the air, on fields where most radios fail or every link is faint.
+## Finding your way in the code
 
-The scripts in test/ run the built program. large.py has about 1,000 shelters, road.py has faint shortcuts with 200 seeds, and long_search.py measures what a search in vain costs. interrupt.py sends Ctrl-C while a round of 10,201 shelters is being planned, and savings.py checks that bundles and `--keep` pay. slow/interrupt_anytime.py, which has to be run by hand, sends each signal at moments all through the largest roll calls.
+NOTES.md lists the rules that a change has to keep.
+
+| In src/ | What it has |
+|-|-|
+| main, report | The command and its output |
+| field, radio, air, simulation | The simulated world |
+| protocol | What goes over the air |
+| base, loose_ends | The tries and rounds, and when to give up |
+| planner, check_ins, routes, packing, seats | Who speaks in a round, by which ways, and in which bundles |
+| budget, timetable | Which transmissions may go, and when |
+| survey, roll, chart, gauges, doubts | What the base has learned of answers, links, batteries and failed radios |
+| reserve | The proofs about a real battery |
